@@ -1,0 +1,33 @@
+# Notes
+
+## Open questions
+The brief leaves these open. Each has the answer that the app gives today.
+
+- **When do a block's days begin?** When it's saved, even during the notice period. Different maintainers' blocks run side by side, and don't add up.
+- **Which quarter pays for a block that runs into the next?** The one in which it was pledged. Unused days go back to that quarter, so they're no use once it's over.
+- **Who confirms the repair if a maintainer blocks their own proposal?** Nobody. They may block it, and are warned first.
+- **What if the proposer never answers?** The block runs out as pledged. Nobody can confirm in their place, but the lead sees the waiting repair and can decline the proposal.
+- **Do days come back if a proposal is withdrawn or declined?** Yes, or a contributor could drain an allowance by proposing and withdrawing. Whoever closes it gets none of their own back.
+
+## Rules that always hold
+Who may do what:
+- A visitor sees nothing until they sign in. Anyone may join, as a contributor.
+- A contributor sees every proposal, block and allowance, and may propose switching a test off.
+- A proposer may edit their evidence, withdraw their proposal, and confirm a repair or send it back.
+- A maintainer may also block a proposal, and report the repair that they promised.
+- A project lead is a maintainer who may also switch a test off, decline a proposal, change the settings and manage people. Only a lead sees email addresses.
+
+What never happens:
+1. No test is switched off before its notice period and every block have ended, or by anyone but a lead.
+2. A block that's saved before the lead acts always stops the removal. One that comes after is refused, and costs nothing.
+3. Nobody's blocks cost more days in a quarter than their allowance.
+4. Only a maintainer blocks, and only with their own days.
+5. Nobody can delete a block, shorten it or hand it to someone else.
+6. Only the proposer confirms a repair, and never one of their own.
+7. Only whole unused days come back, once, when the proposal closes. Nobody gives days back to themselves.
+8. A proposal's test, proposer and notice period never change, and a closed proposal stays as it was closed.
+9. A test has one open proposal at most, so that a second can't get round a block.
+10. A proposal's history is never rewritten.
+
+## Other rules that a user would notice
+- A day is 24 hours, and one that has begun is spent. Quarters are calendar quarters in UTC, and days left over don't carry on.
