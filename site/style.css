@@ -11,4 +11,5 @@
 .sign-in-again::backdrop { background: var(--background) }
 fieldset[name=code] { display: contents }
 
-.me { display: flex; align-items: center; gap: 0.5rem; color: inherit; text-decoration: none }
+.fields { --column-width: 12rem; --gap: 1rem }
+.person { display: inline-flex; align-items: center; gap: 0.5rem; color: inherit; text-decoration: none }

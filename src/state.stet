@@ -5,7 +5,7 @@ import server/members
 import server/saved_state
 import server/store
 import ../share/inputs { Evidence, TestName }
-import ./roles { Role }
+import ../share/roles { Role }
 
 // A form shows the message that follows each `where`.
 pub type UserName = Text
@@ -41,16 +41,16 @@ pub const store_options: saved_state.Options = saved_state.Options {
   members: members.Options {
     token_transport: :cookie,
     names: :confirmed_emails,
-    // So that an admin who leaves can be removed by another. Any admin can then demote or disable
-    // the rest, so say that in your README.
-    top_role: Role.admin.rank(),
+    top_role: Role.lead.rank,  // so that a lead who leaves can be removed by another
   },
 }
 
 pub State is saved_state.Stored {
   keeps_members = true
   keeps_jobs = true
-  staff_role = Role.staff.rank()  // The lowest rank for an export that takes `Staff`.
+
+  // Maintainers aren't staff, or one could disable the proposer whom they disagree with.
+  staff_role = Role.lead.rank
 
   // This runs after every change, whichever mutation, job or sign-up made it. If a rule is broken,
   // nothing is saved. To add a rule, copy one of these, and test it in state.tests.
@@ -60,8 +60,8 @@ pub State is saved_state.Stored {
 
     only_own_name = names.all_changes(before.names, (member_id, _, _) => member_id == tx.user_id)
     tx.guard_rule(
-      "only staff can set someone else's name",
-      only_own_name or tx.role >= Role.staff.rank(),
+      "only a lead can set someone else's name",
+      only_own_name or tx.role >= Role.lead.rank,
     )
 
     in_own_name =

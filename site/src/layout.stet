@@ -2,6 +2,7 @@
 import avatar { Avatar }
 import icons { Icon }
 import router
+import widgets/toasts
 import ../../src/account
 import ./sign_in { SignInAgain }
 
@@ -19,8 +20,7 @@ pub view Layout(children: view()) {
 
 // Goes around the screens that need an account.
 pub view Shell(children: view()) in Layout {
-  live name = await Server.account.my_name()
-  live section = router.segments().first() else ""
+  live me = await Server.account.me()
 
   task live { await Server.follow_changes() }
 
@@ -28,19 +28,29 @@ pub view Shell(children: view()) in Layout {
     <header>
       <a class="brand" href="/"><Icon name={icons.hourglass}/>"Reprieve"</a>
       <nav>
-        <a href="/" aria-current={if @section == "" { "page" }}>
-          <Icon name={icons.chart_no_axes_gantt}/>"Board"
-        </a>
+        <NavLink section=""><Icon name={icons.chart_no_axes_gantt}/>"Board"</NavLink>
+        if @me.role is :lead {
+          <NavLink section="people"><Icon name={icons.users}/>"People"</NavLink>
+        }
       </nav>
       <div class="row">
-        <a class="me" href="/account" aria-label="Your account">
-          <Avatar name={@name}/><span class="wide-only">{@name}</span>
+        <a class="person" href="/account" aria-label="Your account">
+          <Avatar name={@me.name}/><span class="wide-only">{@me.name}</span>
         </a>
         <button class="ghost" on.click={Server.sign_out("/")}>"Sign out"</button>
       </div>
     </header>
     children()
   </div>
+  <toasts.ToastList/>
+}
+
+view NavLink(section: Str, children: view()) {
+  live is_current = (router.segments().first() else "") == section
+
+  <a href={Href.on_this_site("/{section}")} aria-current={if @is_current { "page" }}>
+    children()
+  </a>
 }
 
 // An input and its label. If what's typed is refused, Stet puts the reason after the label, inside

@@ -1,79 +1,92 @@
-// The staff's list of accounts. For anyone else the query is refused, and they get the error page.
-import ../../src/account
+// The lead's list of accounts. For anyone else the query is refused, and they get the error page.
+import avatar { Avatar }
+import icons { Icon }
+import extra/data_table { DataTable, column }
+import widgets/menus { Menu, MenuItem }
+import widgets/toasts
+import ../../share/roles { Role }
 import ../../src/people { Person }
-import ../../src/roles { Role }
 import ./layout { Field, Shell }
 
 view PeopleScreen() at "/people" in Shell {
   live everyone = await Server.people.list()
-  live is_admin = await Server.account.is_admin()
+  live columns = [
+    column("name", "Name"),
+    column("email", "Email"),
+    column("role", "Role", filter: true),
+    data_table.actions_column("Actions"),
+  ]
+  live table = data_table.table(@everyone, person => person.id, @columns)
 
-  <title>"People"</title>
-  <main class="flow narrow">
-    <nav><a href="/account">"Back"</a></nav>
-    <h1>"People"</h1>
-    <ul class="list">
-      for person in @everyone { <PersonRow person={person} is_admin={@is_admin}/> }
-    </ul>
-    <h2>"Invite someone"</h2>
-    <form
-      class="card"
-      on.submit={
-        await Server.people.invite(form)
-        form.reset()
+  <title>"People · Reprieve"</title>
+  <main class="flow">
+    <hgroup>
+      <h1>"People"</h1>
+      <p>
+        "Anyone can join as a contributor. Make someone a maintainer, and they can block proposals."
+      </p>
+    </hgroup>
+    <DataTable table={@table} label="People">
+      view cell(person, field) {
+        match field {
+          "name" => <span class="person"><Avatar name={person.name}/>{person.name}</span>
+          "email" => "{person.email}"
+          "role" => <RoleCell person={person}/>
+          else => if person.may_change { <PersonMenu person={person}/> }
+        }
       }
-    >
-      <Field label="Their name" name="name" required autocomplete="off"/>
-      <Field label="Their email" name="email" type="email" required autocomplete="off"/>
-      <label>
-        "Their role"
-        <select name="role">
-          for role in Role.all.filter(it => @is_admin or it is :member) key role {
-            <option value={role}>{role.name}</option>
-          }
-        </select>
-      </label>
-      if @is_admin {
-        <p class="muted">"An admin can demote or disable any other admin, including you."</p>
-      }
-      <button class="primary">"Invite"</button>
-    </form>
+    </DataTable>
+    <InviteForm/>
   </main>
 }
 
-view PersonRow(person: Person, is_admin: Bool) {
-  <li tabindex="-1">
-    <div>
-      "{person.name} ({person.email})"
-      <small>
-        {person.role.name}
-        if person.is_invited { ", invited" }
-      </small>
-    </div>
-    if person.may_change {
-      for role in Role.all.filter(it => is_admin and it != person.role) key role {
-        <button
-          aria-label="Make {person.email} {role.name}"
-          on.click={await Server.people.set_role(person.id, role)}
-        >
-          "Make {role.name}"
-        </button>
-      }
-      verb = if person.is_disabled { "Enable" } else { "Disable" }
-      <button
-        aria-label="{verb} {person.email}"
-        on.click={await Server.people.set_disabled(person.id, not person.is_disabled)}
-      >
-        {verb}
-      </button>
-      if person.is_invited {
-        <button
-          aria-label="Delete {person.email}"
-          on.click={await Server.people.withdraw(person.id)}
-        >
-          "Delete"
-        </button>
-      }
+view RoleCell(person: Person) {
+  <span class="row">
+    {person.role.title}
+    if person.is_invited { <span class="badge">"Invited"</span> }
+    if person.is_disabled { <span class="badge danger">"Disabled"</span> }
+  </span>
+}
+
+view PersonMenu(person: Person) {
+  <Menu class="ghost icon" aria-label="Change {person.email}">
+    view label() { <Icon name={icons.ellipsis}/> }
+    for role in Role.all if role != person.role {
+      <MenuItem on.click={await Server.people.set_role(person.id, role)}>
+        "Make {role.name}"
+      </MenuItem>
     }
-  </li>
+    <MenuItem on.click={await Server.people.set_disabled(person.id, not person.is_disabled)}>
+      if person.is_disabled { "Enable" } else { "Disable" }
+    </MenuItem>
+    if person.is_invited {
+      <MenuItem on.click={await Server.people.withdraw(person.id)}>"Withdraw invitation"</MenuItem>
+    }
+  </Menu>
+}
+
+view InviteForm() {
+  <section>
+    <h2>"Invite someone"</h2>
+    <form
+      on.submit={
+        await Server.people.invite(form)
+        form.reset()
+        toasts.show("The invitation is on its way.", kind: :success)
+      }
+    >
+      <div class="columns fields">
+        <Field label="Their name" name="name" required autocomplete="off"/>
+        <Field label="Their email" name="email" type="email" required autocomplete="off"/>
+        <label>
+          "Their role"
+          <select name="role">
+            for role in Role.all { <option value={role}>{role.title}</option> }
+          </select>
+        </label>
+      </div>
+      <p class="muted">"A project lead can demote or disable any other lead, including you."</p>
+      <footer><button class="primary">"Invite"</button></footer>
+    </form>
+  </section>
 }
