@@ -13,3 +13,23 @@ fieldset[name=code] { display: contents }
 
 .fields { --column-width: 12rem; --gap: 1rem }
 .person { display: inline-flex; align-items: center; gap: 0.5rem; color: inherit; text-decoration: none }
+.code { font-family: var(--font-mono, ui-monospace, monospace); overflow-wrap: anywhere }
+h1.code { font-size: clamp(1.1rem, 3vw, 1.5rem) }
+.prose { white-space: pre-wrap; overflow-wrap: anywhere }
+.outside { overflow-wrap: anywhere }
+.outside svg { margin-inline-end: 0.35em }
+
+/* Each stage has one color, wherever it's shown. */
+.clear { --tone: var(--success); --tone-soft: var(--success-soft); --tone-mark: var(--success-mark) }
+.blocked { --tone: var(--primary-text); --tone-soft: var(--selected); --tone-mark: var(--chart-1) }
+.notice { --tone: var(--warning); --tone-soft: var(--warning-soft); --tone-mark: var(--warning-mark) }
+.toned { color: var(--tone); background: var(--tone-soft); border-color: transparent }
+
+/* One proposal. */
+.standing { border-top: 3px solid var(--tone-mark) }
+.verdict { font-size: 1.1rem; font-weight: 600 }
+.proposal { display: grid; gap: 2rem 3.5rem; align-items: start; grid-template-columns: minmax(0, 1fr); --code-max-height: 24rem }
+.proposal > div { gap: 2rem }
+@media (width >= 56rem) { .proposal { grid-template-columns: minmax(0, 1fr) 21rem } }
+.history { display: grid; gap: 1rem; margin: 0; padding: 0; list-style: none }
+.history li { display: grid; grid-template-columns: auto minmax(0, 1fr); gap: 0.75rem; margin: 0 }

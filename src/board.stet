@@ -1,14 +1,41 @@
-// The proposals that are open.
-import server/backend { User }
+// The proposals that are open, and where each stands.
+import server/backend { Now, User }
+import ../share/timing { Period, Stage }
+import ./access { Actor }
 import ./account
+import ./rows { Proposal }
 import ./state { State }
 
-pub data Card { key number: Int, test_name: Text, proposer: Text }
+pub data Card {
+  key number: Int,
+  test_name: Text,
+  proposer: Text,
+  notice: Period,
+  stage: Stage,
+  clear_at: Moment,
+}
 
-export query open(_user: User, db: State) -> List<Card> {
-  db.proposals.all().map(row => Card {
-    number: row.key(),
-    test_name: row.value().test_name,
-    proposer: account.name_of(db, row.value().proposer_id),
-  })
+pub fn card(db: State, number: Int, proposal: Proposal, now: Moment) -> Card {
+  schedule = timing.Schedule { notice: proposal.notice, blocks: [] }
+  Card {
+    number,
+    test_name: proposal.test_name,
+    proposer: account.name_of(db, proposal.proposer_id),
+    notice: proposal.notice,
+    stage: schedule.stage(now),
+    clear_at: schedule.clear_at(),
+  }
+}
+
+// The page counts down by the server's clock, since its own may be wrong. That's sent to the
+// minute, so that a result doesn't change each time that it's asked for.
+pub fn page_clock(now: Moment) -> Moment { now.round_down(1m) }
+
+// The cards are in the order that they become clear.
+pub data Board { now: Moment, cards: List<Card> }
+
+export query open(user: User, db: State, now: Now) -> Board {
+  proposals = access.open_proposals(db, Actor.reading(user))
+  cards = proposals.map((number, proposal) => card(db, number, proposal, now))
+  Board { now: page_clock(now), cards: cards.sorted_by(it => (it.clear_at, it.number)) }
 }

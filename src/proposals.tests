@@ -1,20 +1,29 @@
 import test_tabs { css }
-import server/scenarios { TestClient, anonymous }
+import server/scenarios { TestClient, anonymous, wait }
 import ./account { joined }
+import ./detail { Detail }
 import ./main { play }
 
 pub fn proposed(proposer: TestClient, test_name: TestName = "test_retry") -> Int {
   proposer.send(Server.proposals.propose(test_name, Evidence { summary: "Times out." }))
 }
 
-test "a contributor proposes switching a test off" with scenarios, test_tabs {
+pub fn shown_to(reader: TestClient, number: Int = 1) -> Detail {
+  reader.send(Server.detail.one(number))
+}
+
+test "a contributor proposes switching a test off, and it's clear a week later"
+    with scenarios, test_tabs {
   play(() => {
     tab = joined("ann").open_tab("/")
     tab.click("New proposal")
     tab.type("Test", "test_retry")
-    tab.type("How it fails", "Times out.")
+    tab.type("What goes wrong", "Times out.")
     tab.click("Propose")
-    expect tab.texts(css("li")) == ["#1 test_retry (ann)"]
+    expect tab.address() == "/proposals/1" and tab.is_visible("On notice")
+    expect tab.texts(css(".verdict")) == ["Stays on until at least Mar 8, 9:00 AM"]
+    wait(timing.day * 7 + 1m)
+    expect tab.is_visible("Free to switch off") and tab.is_visible("Clear since Mar 8, 9:00 AM")
   })
 }
 
@@ -33,3 +42,24 @@ test "a visitor can't propose" with scenarios {
     expect proposed(anonymous()) fails e and e.kind is :signed_out
   })
 }
+
+test "only the proposer edits the evidence, and the history says so" with scenarios, test_tabs {
+  play(() => {
+    (ann, bo) = (joined("ann"), joined("bo"))
+    tab = ann.open_tab("/proposals/{proposed(ann)}")
+    tab.click("Edit")
+    tab.type("What goes wrong", "Hangs on ARM.")
+    tab.type("Link to a failed run (optional)", "https://ci.example/7")
+    tab.click("Save")
+    expect tab.is_visible("Hangs on ARM.")
+    expect tab.attribute("ci.example/7", "href") == "https://ci.example/7"
+    expect tab.texts(css(".deed"))
+      == ["ann proposed switching the test off", "ann edited the evidence"]
+
+    expect not bo.open_tab("/proposals/1").is_visible("Edit")
+    change = Edit.of(shown_to(bo).evidence, Evidence { summary: "It's fine." })
+    expect bo.send(Server.proposals.edit_evidence(1, change)) fails e and e.kind is :forbidden
+  })
+}
+
+expect inputs.Link.of("javascript:alert(1)") is none

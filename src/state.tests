@@ -1,33 +1,81 @@
 // These tests break each rule in `State.rules` on purpose. The mutations never do, so nothing else
-// would notice if a rule were weakened or removed. The same works for a rule that you add.
+// would notice if a rule were weakened or removed.
+import ../share/inputs { Evidence }
 
-// Returns whether the rules let `user_id` make this edit, starting from a State in which Ann has
-// one proposal.
-fn is_allowed(user_id: Str, role: Int = 0, make_edit: fn(edit State)) -> Bool {
-  var before = State {}
-  before.proposals.insert(1, proposal_by("ann"))
-  var after = copy before, tx = saved_state.fake_tx(user_id, Moment.epoch(), role)
-  make_edit(edit after)
-  saved_state.run_rules(before, after, edit tx)
-  tx.broken_rule is none  // It's an Error, whose text() is the rule's message, or else its name.
+// Lena is the lead, Mia and Max are maintainers, and anyone else is a contributor.
+table role_of(user_id: Str) -> Role {
+  "lena"         => :lead
+  "mia" or "max" => :maintainer
+  else           => :contributor
 }
 
-test "only a lead can set someone else's name" {
-  expect is_allowed("ann", current => current.names.put("ann", "Ann"))
-  expect not is_allowed("bo", current => current.names.put("ann", "Ann"))
-  expect is_allowed("bo", Role.lead.rank, current => current.names.put("ann", "Ann"))
-}
-
-test "nobody proposes in someone else's name" {
-  expect is_allowed("ann", db => db.proposals.put(2, proposal_by("ann")))
-  expect not is_allowed("bo", db => db.proposals.put(2, proposal_by("ann")))
-}
+fn on_day(number: Int) -> Moment { Moment.epoch() + timing.day * number }
 
 fn proposal_by(proposer_id: Str) -> Proposal {
   Proposal {
     test_name: "test_retry",
     proposer_id,
     evidence: Evidence { summary: "Times out." },
-    proposed_at: Moment.epoch(),
+    notice: Period { starts: on_day(0), days: 7 },
   }
+}
+
+// Ann made proposal 1 on day 0.
+fn sample() -> State {
+  var db = State {}
+  db.proposals.insert(1, proposal_by("ann"))
+  db.history.insert((1, "a"), event_by("ann"))
+  db
+}
+
+fn event_by(actor_id: Str) -> Event {
+  Event { at: on_day(0), actor_id, deed: :proposed, note: none, link: none }
+}
+
+// Returns the first rule that this edit of the sample breaks, or "" if it's allowed.
+fn broken(user_id: Str, day: Int = 0, make_edit: fn(edit State)) -> Text {
+  before = sample()
+  var after = copy before, tx = saved_state.fake_tx(user_id, on_day(day), role_of(user_id).rank)
+  make_edit(edit after)
+  saved_state.run_rules(before, after, edit tx)
+  if tx.broken_rule is some(rule) { "{rule.text()}" } else { "" }
+}
+
+test "only a lead can set someone else's name" {
+  expect broken(each("ann", "lena"), db => db.names.put("ann", "Ann")) == ""
+  expect broken("mia", db => db.names.put("ann", "Ann")).contains("someone else's name")
+}
+
+test "a proposal starts in its proposer's name, with the whole notice period ahead" {
+  rule = "a proposal starts in its proposer's name, with full notice"
+  anns = Proposal { ..proposal_by("ann"), test_name: "test_other" }
+  hurried = Proposal { ..anns, notice: Period { starts: on_day(0), days: 6 } }
+  expect broken("ann", db => db.proposals.put(9, anns)) == ""
+  expect broken("lena", db => db.proposals.put(9, anns)) == rule
+  expect broken("ann", day: 1, db => db.proposals.put(9, anns)) == rule
+  expect broken("ann", db => db.proposals.put(9, hurried)) == rule
+}
+
+test "only a proposal's evidence is edited, and only by its proposer" {
+  rule = "only a proposal's evidence is edited, by its proposer"
+  saved = proposal_by("ann")
+  reworded = Proposal { ..saved, evidence: Evidence { summary: "Hangs." } }
+  expect broken("ann", db => db.proposals.put(1, reworded)) == ""
+  expect broken("lena", db => db.proposals.put(1, reworded)) == rule
+  expect broken("ann", db => db.proposals.remove(1)) == rule
+  for altered in [
+    Proposal { ..saved, test_name: "test_other" },
+    Proposal { ..saved, proposer_id: "bo" },
+    Proposal { ..saved, notice: Period { starts: on_day(0), days: 1 } },
+  ] {
+    expect broken("ann", db => db.proposals.put(1, altered)) == rule
+  }
+}
+
+test "the history is never rewritten or forged" {
+  rule = "the history is never rewritten"
+  expect broken("bo", db => db.history.put((1, "b"), event_by("bo"))) == ""
+  expect broken("bo", db => db.history.put((1, "b"), event_by("ann"))) == rule
+  expect broken("bo", db => db.history.put((1, "a"), event_by("bo"))) == rule
+  expect broken("lena", db => db.history.remove((1, "a"))) == rule
 }

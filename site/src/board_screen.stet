@@ -3,7 +3,7 @@ import ../../src/board
 import ./layout { Shell }
 
 view BoardScreen() at "/" in Shell {
-  live cards = await Server.board.open()
+  live open = await Server.board.open()
 
   <main class="flow">
     <header>
@@ -11,7 +11,9 @@ view BoardScreen() at "/" in Shell {
       <a class="button primary" href="/propose">"New proposal"</a>
     </header>
     <ul class="list">
-      for card in @cards { <li>"#{card.number} {card.test_name} ({card.proposer})"</li> }
+      for card in @open.cards {
+        <li><a href="/proposals/{card.number}">{card.test_name}</a></li>
+      }
     </ul>
   </main>
 }

@@ -2,32 +2,41 @@
 import router
 import ../../src/proposals
 import ./layout { Field, Shell }
+import ./parts { TextField }
 
 view ProposeScreen() at "/propose" in Shell {
-  <title>"New proposal"</title>
+  <title>"New proposal · Reprieve"</title>
   <main class="flow narrow">
     <h1>"Propose switching a test off"</h1>
     <form
       class="card"
       on.submit={
-        _ = await Server.proposals.propose(form)
-        router.push("/")
+        number = await Server.proposals.propose(form)
+        router.push("/proposals/{number}")
       }
     >
       <Field
         label="Test"
         name="test_name"
+        class="code"
+        placeholder="net/pool_test.py::test_reconnect"
         required
         autofocus
         autocomplete="off"
         spellcheck="false"
       />
-      <div><label>"How it fails" <textarea name="summary" required></textarea></label></div>
+      <TextField
+        label="What goes wrong"
+        name="summary"
+        placeholder="How often it fails, where, and what that holds up"
+        required
+      />
       <Field label="Link to a failed run (optional)" name="link" type="url"/>
-      <div>
-        <label>"Output (optional)" <textarea name="output" spellcheck="false"></textarea></label>
-      </div>
-      <footer><button class="primary">"Propose"</button></footer>
+      <TextField label="Output (optional)" name="output" class="code" spellcheck="false"/>
+      <footer>
+        <button class="primary">"Propose"</button>
+        <button type="button" on.click={router.push("/")}>"Cancel"</button>
+      </footer>
     </form>
   </main>
 }

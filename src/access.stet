@@ -1,0 +1,50 @@
+// Who may do what. Queries and mutations get their proposals from here, and don't test the user
+// themselves.
+import calls
+import server/backend { Tx, User }
+import ../share/roles { Role }
+import ./rows { Proposal }
+import ./state { State }
+
+pub type Actor { pub readonly id: Text, role: Role }
+
+pub fn Actor.reading(user: User) -> Actor {
+  Actor { id: user.id, role: roles.with_rank(user.role) }
+}
+
+// A mutation goes by its Tx, since that's who the rules see.
+fn Actor.changing(tx: Tx) -> Actor { Actor { id: tx.user_id, role: roles.with_rank(tx.role) } }
+
+pub type Action = edit_evidence | block
+
+// Gives the reason why not, or none if it's allowed. The first row that matches wins.
+table refusal(action: Action, role: Role, is_proposer: Bool) -> Str? {
+  :edit_evidence | _            | false => "Only the proposer can edit the evidence."
+  :block         | :contributor | _     => "Only a maintainer can block a proposal."
+  _              | _            | _     => none
+}
+
+// The page offers just these.
+pub fn allowed(actor: Actor, saved: Proposal) -> List<Action> {
+  Action.all.filter(action => refusal(action, actor.role, saved.proposer_id == actor.id) is none)
+}
+
+// Everyone who is signed in may read every proposal.
+pub fn proposal(db: State, _actor: Actor, number: Int) -> Proposal {
+  db.proposals.get(number) else fail calls.not_found("There's no proposal #{number}.")
+}
+
+pub fn open_proposals(db: State, _actor: Actor) -> Map<Int, Proposal> {
+  db.proposals.all_by(it => it.open_test).to_map()
+}
+
+// Returns the proposal if the caller may do `action` to it. Otherwise the page shows why not.
+pub fn proposal_to(action: Action, db: State, tx: Tx, number: Int) -> Proposal {
+  actor = Actor.changing(tx)
+  saved = proposal(db, actor, number)
+  if refusal(action, actor.role, saved.proposer_id == actor.id) is some(reason) {
+    fail calls.forbidden(reason)
+  }
+
+  saved
+}

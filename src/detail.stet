@@ -1,0 +1,27 @@
+// All that's shown about one proposal.
+import server/backend { Now, User }
+import ../share/inputs { Evidence }
+import ./access { Action, Actor }
+import ./board { Card }
+import ./history
+import ./state { State }
+
+pub data Detail {
+  now: Moment,
+  card: Card,
+  evidence: Evidence,
+  history: List<history.Entry>,
+  allowed: List<Action>,
+}
+
+export query one(user: User, db: State, now: Now, number: Int) -> Detail {
+  actor = Actor.reading(user)
+  proposal = access.proposal(db, actor, number)
+  Detail {
+    now: board.page_clock(now),
+    card: board.card(db, number, proposal, now),
+    evidence: proposal.evidence,
+    history: history.entries(db, number),
+    allowed: access.allowed(actor, proposal),
+  }
+}

@@ -1,0 +1,37 @@
+// What has happened to each proposal.
+import server/backend { Tx }
+import ../share/inputs { Link, Note }
+import ./account
+import ./rows { Deed, Event }
+import ./state { State }
+
+pub fn record(
+  edit db: State,
+  edit tx: Tx,
+  number: Int,
+  deed: Deed,
+  note: Note? = none,
+  link: Link? = none,
+) {
+  event = Event { at: tx.now, actor_id: tx.user_id, deed, note, link }
+  db.history.insert((number, tx.new_id()), event)
+}
+
+// `actor` and `did` make a sentence.
+pub data Entry { key id: Text, at: Moment, actor: Text, did: Text, note: Text?, link: Text? }
+
+pub fn entries(db: State, number: Int) -> List<Entry> {
+  db.history.all().under(number).map(row => entry(db, row.key().1, row.value()))
+}
+
+fn entry(db: State, id: Str, event: Event) -> Entry {
+  actor = account.name_of(db, event.actor_id)
+  Entry { id, at: event.at, actor, did: describe(event.deed), note: event.note, link: event.link }
+}
+
+fn describe(deed: Deed) -> Text {
+  match deed {
+    :proposed => "proposed switching the test off"
+    :edited => "edited the evidence"
+  }
+}

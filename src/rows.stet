@@ -1,0 +1,23 @@
+// The rows that the server saves. state.stet has their tables.
+import unicode
+import server/store
+import ../share/inputs { Evidence, Link, Note, TestName }
+import ../share/timing { Days, Period }
+
+// The lead's settings. `allowance` is the days that each maintainer gets in a quarter.
+pub data Policy { notice_days: Days = 7, allowance: Days = 21 }
+
+pub data Proposal { test_name: TestName, proposer_id: Text, evidence: Evidence, notice: Period }
+
+pub data ProposalIndexes { open_test: store.Index<Text> }
+
+pub ProposalIndexes is store.Indexes<Int, Proposal> {
+  fn add_keys(edit self, _number: Int, proposal: Proposal) {
+    @open_test.add_unique(unicode.name_key(proposal.test_name))
+  }
+}
+
+pub type Deed = proposed | edited
+
+// A line of a proposal's history.
+pub data Event { at: Moment, actor_id: Text, deed: Deed, note: Note?, link: Link? }
