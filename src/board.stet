@@ -16,7 +16,7 @@ pub data Card {
 }
 
 pub fn card(db: State, number: Int, proposal: Proposal, now: Moment) -> Card {
-  schedule = timing.Schedule { notice: proposal.notice, blocks: [] }
+  schedule = db.schedule(number, proposal)
   Card {
     number,
     test_name: proposal.test_name,

@@ -1,7 +1,9 @@
 // All that's shown about one proposal.
 import server/backend { Now, User }
 import ../share/inputs { Evidence }
+import ../share/timing { Quarter }
 import ./access { Action, Actor }
+import ./blocks
 import ./board { Card }
 import ./history
 import ./state { State }
@@ -11,7 +13,11 @@ pub data Detail {
   card: Card,
   evidence: Evidence,
   history: List<history.Entry>,
+
+  // The rest is about the reader.
   allowed: List<Action>,
+  held_until: Moment?,
+  days_left: Int,
 }
 
 export query one(user: User, db: State, now: Now, number: Int) -> Detail {
@@ -23,5 +29,7 @@ export query one(user: User, db: State, now: Now, number: Int) -> Detail {
     evidence: proposal.evidence,
     history: history.entries(db, number),
     allowed: access.allowed(actor, proposal),
+    held_until: blocks.held_until(db, number, actor.id),
+    days_left: db.policy.allowance - db.days_spent(Quarter.at(now), actor.id),
   }
 }

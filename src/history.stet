@@ -33,5 +33,7 @@ fn describe(deed: Deed) -> Text {
   match deed {
     :proposed => "proposed switching the test off"
     :edited => "edited the evidence"
+    :blocked(days) => "blocked the proposal for {days.with_noun("day", "days")}"
+    :extended(days) => "extended their block by {days.with_noun("day", "days")}"
   }
 }

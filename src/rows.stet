@@ -2,7 +2,7 @@
 import unicode
 import server/store
 import ../share/inputs { Evidence, Link, Note, TestName }
-import ../share/timing { Days, Period }
+import ../share/timing { Days, Period, Quarter }
 
 // The lead's settings. `allowance` is the days that each maintainer gets in a quarter.
 pub data Policy { notice_days: Days = 7, allowance: Days = 21 }
@@ -17,7 +17,18 @@ pub ProposalIndexes is store.Indexes<Int, Proposal> {
   }
 }
 
-pub type Deed = proposed | edited
+// `quarter` is the one that pays for it, and `returned` is the days that its owner has had back.
+pub data Block {
+  owner_id: Text,
+  promise: Note,
+  quarter: Quarter,
+  period: Period,
+  returned: Size = 0,
+} where returned <= period.days
+
+pub fn Block.cost(self) -> Int { @period.days - @returned }
+
+pub type Deed = proposed | edited | blocked(days: Days) | extended(days: Days)
 
 // A line of a proposal's history.
 pub data Event { at: Moment, actor_id: Text, deed: Deed, note: Note?, link: Link? }

@@ -25,6 +25,47 @@ fn proposals_keep_their_terms(before: State, after: State, tx: Tx) -> Bool {
   })
 }
 
+fn blocks_start_fairly(before: State, after: State, tx: Tx) -> Bool {
+  after.blocks.all_changes(before.blocks, (key, earlier, later) => match (earlier, later) {
+    (none, some(added)) => tx.role >= Role.maintainer.rank
+      and added.owner_id == tx.user_id
+      and added.quarter == Quarter.at(tx.now)
+      and added.period.starts >= tx.now
+      and added.returned == 0
+      and after.proposals.has(key.0)
+    else => true
+  })
+}
+
+fn blocks_stand(before: State, after: State) -> Bool {
+  after.blocks.all_changes(before.blocks, (_, earlier, later) => {
+    was = earlier else return true
+    now = later else return false
+    now.owner_id == was.owner_id
+      and now.promise == was.promise
+      and now.quarter == was.quarter
+      and now.period == was.period
+  })
+}
+
+// The allowance takes two rules. This one limits each total, and the next keeps the totals right.
+fn is_within_allowance(before: State, after: State) -> Bool {
+  after.spent.all_changes(before.spent, (_, earlier, later) => {
+    (later else 0) <= max(earlier else 0, after.policy.allowance)
+  })
+}
+
+fn spending_adds_up(before: State, after: State) -> Bool {
+  after.blocks.totals_match(
+    before.blocks,
+    key: block => (block.quarter, block.owner_id),
+    amount: block => block.period.days - block.returned,
+    totals: after.spent,
+    totals_before: before.spent,
+    total: days => days,
+  )
+}
+
 fn history_only_grows(before: State, after: State, tx: Tx) -> Bool {
   after.history.all_changes(before.history, (_, earlier, later) => {
     earlier is none and later is some(event) and event.actor_id == tx.user_id and event.at == tx.now

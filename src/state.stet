@@ -6,8 +6,8 @@ import server/members
 import server/saved_state { Tx }
 import server/store
 import ../share/roles { Role }
-import ../share/timing { Period }
-import ./rows { Event, Policy, Proposal, ProposalIndexes }
+import ../share/timing { Period, Quarter, Schedule }
+import ./rows { Block, Event, Policy, Proposal, ProposalIndexes }
 
 // A form shows the message that follows each `where`.
 pub type UserName = Text
@@ -18,10 +18,22 @@ pub type State {
   pub policy: Policy = Policy {},
   pub names: store.Table<Text, UserName> = store.Table(),  // by user id
   pub proposals: store.Table<Int, Proposal, store.InMemory, ProposalIndexes> = store.Table(),
-  pub history: store.Table<(Int, Text), Event> = store.Table(),  // by proposal and id
+  pub blocks: store.Table<(Int, Text), Block> = store.Table(),    // by proposal and id
+  pub spent: store.Table<(Quarter, Text), Size> = store.Table(),  // days, by quarter and maintainer
+  pub history: store.Table<(Int, Text), Event> = store.Table(),   // by proposal and id
 }
 
 pub State is store.Tables
+
+pub fn State.blocks_on(self, number: Int) -> List<Block> { @blocks.all().under(number).values() }
+
+pub fn State.schedule(self, number: Int, proposal: Proposal) -> Schedule {
+  Schedule { notice: proposal.notice, blocks: @blocks_on(number).map(block => block.period) }
+}
+
+pub fn State.days_spent(self, quarter: Quarter, owner_id: Str) -> Size {
+  @spent.get((quarter, owner_id)) else 0
+}
 
 pub const database = saved_state.Database<State>.new()
 
@@ -45,7 +57,7 @@ pub State is saved_state.Stored {
   // nothing is saved. state.tests breaks each one on purpose.
   fn rules(before: State, after: State, edit tx: Tx) {
     // A new table won't compile until it's listed here, as a reminder to give it a rule.
-    State { policy: _, names: _, proposals: _, history: _ } = after
+    State { policy: _, names: _, proposals: _, blocks: _, spent: _, history: _ } = after
 
     tx.guard_rule("only a lead can set someone else's name", names_are_own(before, after, tx))
     tx.guard_rule(
@@ -56,6 +68,17 @@ pub State is saved_state.Stored {
       "only a proposal's evidence is edited, by its proposer",
       proposals_keep_their_terms(before, after, tx),
     )
+    tx.guard_rule(
+      "only a maintainer blocks, with their own days",
+      blocks_start_fairly(before, after, tx),
+    )
+    tx.guard_rule("a block is never removed, shortened or handed on", blocks_stand(before, after))
+    tx.guard_rule("nobody spends more than their allowance", is_within_allowance(before, after))
     tx.guard_rule("the history is never rewritten", history_only_grows(before, after, tx))
+  }
+
+  // A release also tests this on the rows that it starts with.
+  fn invariants(before: State, after: State, edit checks: saved_state.Checks) {
+    checks.guard_rule("the days spent are what the blocks cost", spending_adds_up(before, after))
   }
 }

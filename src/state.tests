@@ -20,12 +20,41 @@ fn proposal_by(proposer_id: Str) -> Proposal {
   }
 }
 
-// Ann made proposal 1 on day 0.
+// Ann made proposal 1 on day 0, and Mia blocked it for ten days.
 fn sample() -> State {
   var db = State {}
   db.proposals.insert(1, proposal_by("ann"))
   db.history.insert((1, "a"), event_by("ann"))
+  put_block(edit db, "a", block_by("mia", 10))
   db
+}
+
+const first_quarter = Quarter { year: 1970, number: 1 }
+
+fn block_by(owner_id: Str, days: timing.Days) -> Block {
+  Block {
+    owner_id,
+    promise: "Soon.",
+    quarter: first_quarter,
+    period: Period { starts: on_day(0), days },
+  }
+}
+
+// Saves a block on proposal 1, or replaces one, and keeps the totals right.
+fn put_block(edit db: State, id: Str, block: Block) {
+  remove_block(edit db, id)
+  db.blocks.put((1, id), block)
+  charge(edit db, block, block.cost())
+}
+
+fn remove_block(edit db: State, id: Str) {
+  block = db.blocks.get((1, id)) else return
+  db.blocks.remove((1, id))
+  charge(edit db, block, -block.cost())
+}
+
+fn charge(edit db: State, block: Block, days: Int) {
+  db.spent.put((block.quarter, block.owner_id), db.days_spent(block.quarter, block.owner_id) + days)
 }
 
 fn event_by(actor_id: Str) -> Event {
@@ -78,4 +107,34 @@ test "the history is never rewritten or forged" {
   expect broken("bo", db => db.history.put((1, "b"), event_by("ann"))) == rule
   expect broken("bo", db => db.history.put((1, "a"), event_by("bo"))) == rule
   expect broken("lena", db => db.history.remove((1, "a"))) == rule
+}
+
+test "only a maintainer blocks, with their own days from this quarter" {
+  rule = "only a maintainer blocks, with their own days"
+  expect broken("max", db => put_block(edit db, "b", block_by("max", 3))) == ""
+  expect broken("bo", db => put_block(edit db, "b", block_by("bo", 3))) == rule
+  expect broken("max", day: 5, db => put_block(edit db, "b", block_by("max", 3))) == rule
+  for unfair in [
+    block_by("mia", 3),
+    Block { ..block_by("max", 3), returned: 3 },
+    Block { ..block_by("max", 3), quarter: Quarter { year: 1970, number: 2 } },
+  ] {
+    expect broken("max", db => put_block(edit db, "b", unfair)) == rule
+  }
+}
+
+test "a block stands" {
+  rule = "a block is never removed, shortened or handed on"
+  user_id = each("lena", "mia")
+  expect broken(user_id, db => remove_block(edit db, "a")) == rule
+  expect broken(user_id, db => put_block(edit db, "a", block_by("mia", 9))) == rule
+  expect broken(user_id, db => put_block(edit db, "a", block_by("max", 10))) == rule
+}
+
+test "blocks never cost more than the allowance" {
+  expect broken("mia", db => put_block(edit db, "b", block_by("mia", 11))) == ""
+  expect broken("mia", db => put_block(edit db, "b", block_by("mia", 12)))
+    == "nobody spends more than their allowance"
+  expect broken("mia", db => db.blocks.put((1, "b"), block_by("mia", 12)))
+    == "the days spent are what the blocks cost"
 }

@@ -1,0 +1,100 @@
+import calls { ExportCall }
+import server/scenarios { TestClient, wait }
+import ./account { joined, signed_in }
+import ./main { play }
+import ./people { invited }
+import ./proposals { proposed, shown_to }
+
+with scenarios
+
+pub fn maintainer(name: Str) -> TestClient { invited(name, :maintainer).0 }
+
+pub fn wait_days(count: Int) { wait(timing.day * count) }
+
+// The call that blocks a proposal for someone who hasn't yet.
+pub fn first_pledge(days: Days, number: Int = 1) -> ExportCall<()> {
+  Server.blocks.pledge(number, Seen.of(none), days, "I'll fake the clock.")
+}
+
+pub fn block(owner: TestClient, days: Days, number: Int = 1) {
+  seen = Seen.of(shown_to(owner, number).held_until)
+  owner.send(Server.blocks.pledge(number, seen, days, "I'll fake the clock."))
+}
+
+pub fn days_left(owner: TestClient) -> Int { shown_to(owner).days_left }
+
+test "a proposal is clear only when its notice and every block have ended" {
+  play(() => {
+    (ann, mia, max) = (joined("ann"), maintainer("mia"), maintainer("max"))
+    _ = proposed(ann)
+    block(mia, 10)
+    block(max, 8)
+    expect (days_left(mia), days_left(max)) == (11, 13)
+    wait_days(9)
+    expect shown_to(ann).card.stage is :blocked
+    wait_days(1)
+    expect shown_to(ann).card.stage is :clear and days_left(mia) == 11
+  })
+}
+
+test "a maintainer can spend their whole allowance, over several proposals, and no more" {
+  play(() => {
+    (ann, mia) = (joined("ann"), maintainer("mia"))
+    block(mia, 20, number: proposed(ann, "test_a"))
+    second = proposed(ann, "test_b")
+    expect block(mia, 2, number: second) fails e
+      and e.message == "You have 1 day left this quarter."
+    block(mia, 1, number: second)
+    expect days_left(mia) == 0
+  })
+}
+
+test "a block is paid for by the quarter in which it's pledged" {
+  play(() => {
+    (ann, mia) = (joined("ann"), maintainer("mia"))
+    wait_days(29)
+    block(mia, 21, number: proposed(ann))
+    wait_days(2)  // It's April now, and her session has ended.
+    in_april = signed_in("mia")
+    expect days_left(in_april) == 21 and shown_to(in_april).card.stage is :blocked
+  })
+}
+
+test "an extension starts when the running block ends, but a late one starts at once" {
+  play(() => {
+    (ann, mia) = (joined("ann"), maintainer("mia"))
+    block(mia, 8, number: proposed(ann))
+    first_end = shown_to(ann).card.clear_at
+    wait_days(3)
+    block(mia, 2)
+    expect shown_to(ann).card.clear_at == first_end + 48h
+    wait_days(12)
+    block(mia, 1)
+    expect (shown_to(ann).card.clear_at - first_end) / timing.day == 8
+    expect days_left(mia) == 10
+  })
+}
+
+test "a page that's behind doesn't pledge a second time" {
+  play(() => {
+    mia = maintainer("mia")
+    _ = proposed(joined("ann"))
+    mia.send(first_pledge(5))
+    expect mia.send(first_pledge(5)) fails e and e.message.contains("You've just pledged")
+    expect days_left(mia) == 16
+  })
+}
+
+test "a contributor can't block, and a demoted maintainer's block stands" {
+  play(() => {
+    (ann, (mia, mia_id)) = (joined("ann"), invited("mia", :maintainer))
+    block(mia, 5, number: proposed(ann))
+    signed_in("admin").send(Server.people.set_role(mia_id, :contributor))
+    for contributor in [copy ann, mia] {
+      expect block(contributor, 1) fails e
+        and e.message == "Only a maintainer can block a proposal."
+    }
+
+    expect shown_to(ann).card.stage is :blocked
+  })
+}
