@@ -9,6 +9,11 @@ pub type Days = Int where 1 <= it <= 90, "Choose from 1 to 90 days."
 // A notice period, or the time that a block lasts.
 pub data Period { starts: Moment, days: Days }
 
+// A period that starts now, or when the one before it ends if that's later.
+pub fn Period.following(previous_end: Moment?, now: Moment, days: Days) -> Period {
+  Period { starts: max(now, previous_end else now), days }
+}
+
 pub fn Period.ends(self) -> Moment {
   // The limit is the last Moment that there is.
   claim result.micros() == min(@starts.micros() + @days * 86_400_000_000, 1 << 59)

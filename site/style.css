@@ -25,7 +25,13 @@ h1.code { font-size: clamp(1.1rem, 3vw, 1.5rem) }
 .notice { --tone: var(--warning); --tone-soft: var(--warning-soft); --tone-mark: var(--warning-mark) }
 .toned { color: var(--tone); background: var(--tone-soft); border-color: transparent }
 
+.day-meter { display: flex; flex-wrap: wrap; gap: 3px }
+.day-meter span { width: 0.65rem; height: 1.1rem; border-radius: 3px; background: var(--accent) }
+.day-meter .unspent { background: var(--chart-1) }
+
 /* One proposal. */
+.actions:not(:has(*)) { display: none }
+.preview, .promise { gap: 0.6rem }
 .standing { border-top: 3px solid var(--tone-mark) }
 .verdict { font-size: 1.1rem; font-weight: 600 }
 .proposal { display: grid; gap: 2rem 3.5rem; align-items: start; grid-template-columns: minmax(0, 1fr); --code-max-height: 24rem }

@@ -34,7 +34,7 @@ export mutation pledge(
 
   quarter = Quarter.at(tx.now)
   spend(edit db, quarter, tx.user_id, days)
-  period = Period { starts: max(tx.now, until else tx.now), days }
+  period = Period.following(until, tx.now, days)
   db.blocks.insert((number, tx.new_id()), Block { owner_id: tx.user_id, promise, quarter, period })
 
   deed: rows.Deed = if period.starts > tx.now { :extended(days) } else { :blocked(days) }

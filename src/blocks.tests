@@ -1,4 +1,5 @@
 import calls { ExportCall }
+import test_tabs { css, role }
 import server/scenarios { TestClient, wait }
 import ./account { joined, signed_in }
 import ./main { play }
@@ -96,5 +97,55 @@ test "a contributor can't block, and a demoted maintainer's block stands" {
     }
 
     expect shown_to(ann).card.stage is :blocked
+  })
+}
+
+// ## Through the page
+
+test "a maintainer sees what a pledge would buy, and makes it" with test_tabs {
+  play(() => {
+    ann = joined("ann")
+    tab = maintainer("mia").open_tab("/proposals/{proposed(ann)}")
+    tab.click("Block and promise a repair")
+    tab.type("What you'll do to repair it", "Fake the clock.")
+    tab.type("Days to pledge", "22")
+    tab.click("Pledge")
+    expect tab.is_visible("You have 21 days left this quarter.")
+    tab.type("Days to pledge", "3")
+    expect tab.has_text(css(".preview"), "That buys no time")
+    tab.type("Days to pledge", "10")
+    expect tab.texts(css(".preview p")) == ["Blocks until Mar 11, 9:00 AM, and leaves you 11 days."]
+    expect tab.count(css(".day-meter .unspent")) == 11
+    tab.click("Pledge")
+    expect tab.texts(css(".verdict")) == ["Blocked by mia until Mar 11, 9:00 AM"]
+    expect tab.is_visible("Extend my block")
+    expect not ann.open_tab("/proposals/1").is_visible("Block and promise a repair")
+  })
+}
+
+test "a proposal shows who blocks it and until when, in words and to scale" with test_tabs {
+  play(() => {
+    (ann, mia, max, kim) = (joined("ann"), maintainer("mia"), maintainer("max"), maintainer("kim"))
+    block(kim, 2, number: proposed(ann))
+    block(mia, 12)
+    wait_days(4)
+    block(mia, 6)
+    block(max, 5)
+    tab = ann.open_tab("/proposals/1")
+    expect tab.texts(css(".verdict")) == ["Blocked by mia and max until Mar 19, 9:00 AM"]
+    expect tab.texts(css(".countdown")) == ["Clear in 14d"]
+    expect tab.texts(css(".terms")) == [
+      "2 days pledged, ran out Mar 3, 9:00 AM",
+      "18 days pledged, until Mar 19, 9:00 AM",
+      "5 days pledged, until Mar 10, 9:00 AM",
+    ]
+
+    // The 18 days and a day's margin at each end make 5% a day.
+    style = tab.attribute(role(:img, "max: 5 days, until Mar 10, 9:00 AM"), "style") else ""
+    expect style.contains("left: 25%") and style.contains("width: 25%")
+    expect (tab.attribute(role(:img, "mia: 6 days, until Mar 19, 9:00 AM"), "style")
+      else "").contains("left: 65%")
+    expect tab.texts(css(".bar.ended")) == ["kim"]
+    expect tab.texts(css(".scale span")) == ["Mar 1", "Now", "Mar 9", "Mar 13", "Mar 17"]
   })
 }

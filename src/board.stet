@@ -6,11 +6,41 @@ import ./account
 import ./rows { Proposal }
 import ./state { State }
 
+// One maintainer's blocks on a proposal, with the latest of their promises.
+pub data Hold {
+  key owner_id: Text,
+  owner: Text,
+  promise: Text,
+  periods: List<Period>,
+  until: Moment,
+  is_running: Bool,
+}
+
+fn holds(db: State, number: Int, now: Moment) -> List<Hold> {
+  blocks = db.blocks_on(number)
+  var found = List<Hold>()
+  for owner_id in Set.of(blocks.map(it => it.owner_id)) {
+    own = blocks.filter(it => it.owner_id == owner_id)
+    latest = own.max_by(it => it.period.ends()) else panic("each owner has a block")
+    found.push(Hold {
+      owner_id,
+      owner: account.name_of(db, owner_id),
+      promise: latest.promise,
+      periods: own.map(it => it.period),
+      until: latest.period.ends(),
+      is_running: now < latest.period.ends(),
+    })
+  }
+
+  found
+}
+
 pub data Card {
   key number: Int,
   test_name: Text,
   proposer: Text,
   notice: Period,
+  holds: List<Hold>,
   stage: Stage,
   clear_at: Moment,
 }
@@ -22,6 +52,7 @@ pub fn card(db: State, number: Int, proposal: Proposal, now: Moment) -> Card {
     test_name: proposal.test_name,
     proposer: account.name_of(db, proposal.proposer_id),
     notice: proposal.notice,
+    holds: holds(db, number, now),
     stage: schedule.stage(now),
     clear_at: schedule.clear_at(),
   }

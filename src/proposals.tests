@@ -21,7 +21,7 @@ test "a contributor proposes switching a test off, and it's clear a week later"
     tab.type("What goes wrong", "Times out.")
     tab.click("Propose")
     expect tab.address() == "/proposals/1" and tab.is_visible("On notice")
-    expect tab.texts(css(".verdict")) == ["Stays on until at least Mar 8, 9:00 AM"]
+    expect tab.texts(css(".verdict")) == ["Notice ends Mar 8, 9:00 AM"]
     wait(timing.day * 7 + 1m)
     expect tab.is_visible("Free to switch off") and tab.is_visible("Clear since Mar 8, 9:00 AM")
   })

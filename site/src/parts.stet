@@ -1,7 +1,9 @@
 // Small views and wording that several screens use.
 import icons { Icon }
 import locale
+import widgets/dialog
 import ../../share/timing { Stage }
+import ../../src/board { Card }
 
 pub fn days(count: Int) -> Text { count.with_noun("day", "days") }
 
@@ -14,6 +16,21 @@ pub table stage_title(stage: Stage) -> Str {
   :clear   => "Free to switch off"
   :blocked => "Blocked"
   :notice  => "On notice"
+}
+
+// Says what holds up an open proposal, and until when.
+pub fn verdict(card: Card) -> Text {
+  running = card.holds.filter(it => it.is_running)
+  if running.map(it => it.until).max() is some(until) {
+    return "Blocked by {locale.list(running.map(it => it.owner))} until {deadline(until)}"
+  }
+
+  "{if card.stage is :clear { "Clear since" } else { "Notice ends" }} {deadline(card.clear_at)}"
+}
+
+pub fn time_left(card: Card, now: Moment) -> Text {
+  if card.stage is :clear { return "" }
+  "Clear in {locale.duration(max((card.clear_at - now).round_down(1m), 1m))}"
 }
 
 pub view StageBadge(stage: Stage) {
@@ -30,4 +47,17 @@ pub view OutsideLink(address: Str) {
 
 pub view TextField(label: Str, ...textarea) {
   <div><label>{label} <textarea ...></textarea></label></div>
+}
+
+pub view FormDialog(title: Str, on.close, children: view()) {
+  <dialog.Dialog aria-label={title} on.close={on.close()}>
+    <div class="stack"><h2>{title}</h2>children()</div>
+  </dialog.Dialog>
+}
+
+// A square for each day, which is filled if the day is still there to spend.
+pub view DayMeter(total: Int, left: Int) {
+  <div class="day-meter" aria-hidden="true">
+    for i in 0..total { <span class.unspent={i < left}></span> }
+  </div>
 }

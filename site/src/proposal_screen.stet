@@ -7,6 +7,7 @@ import ../../src/history { Entry }
 import ./evidence { EvidenceSection }
 import ./layout { Shell }
 import ./parts { OutsideLink }
+import ./promises { Promises }
 import ./standing { Standing }
 
 view ProposalScreen(number: Int) at "/proposals/{number}" in Shell {
@@ -22,6 +23,7 @@ view ProposalScreen(number: Int) at "/proposals/{number}" in Shell {
     <Standing shown={@shown}/>
     <div class="proposal">
       <div class="stack">
+        <Promises shown={@shown}/>
         <EvidenceSection
           number={number}
           evidence={@shown.evidence}

@@ -1,0 +1,73 @@
+// Where a maintainer pledges days, and sees what they would buy before they do.
+import calls
+import icons { Icon }
+import widgets/toasts
+import ../../share/timing { Days, Period }
+import ../../src/blocks
+import ../../src/detail { Detail }
+import ./layout { Field }
+import ./parts { DayMeter, FormDialog, TextField, days, deadline }
+
+pub view BlockButton(shown: Detail) {
+  live is_holding = shown.held_until is some(until) and until > shown.now
+  live title = if @is_holding { "Extend my block" } else { "Block and promise a repair" }
+  var is_open = false
+
+  if shown.days_left > 0 {
+    <button on.click={@is_open = true}><Icon name={icons.hand}/>{@title}</button>
+  } else {
+    <p class="muted">"You have no days left to block with this quarter."</p>
+  }
+  if @is_open {
+    <FormDialog title={@title} on.close={@is_open = false}>
+      <PledgeForm shown={shown} on.close={@is_open = false}/>
+    </FormDialog>
+  }
+}
+
+view PledgeForm(shown: Detail, on.close) {
+  live decision = calls.deciding_on(shown.held_until)
+  var pledged: Days? = none
+
+  <form
+    on.submit={
+      await Server.blocks.pledge(shown.card.number, @decision.seen, form)
+      toasts.show("Your block is saved.", kind: :success)
+      await on.close()
+    }
+  >
+    <Field
+      label="Days to pledge"
+      name="days"
+      type="number"
+      min="1"
+      value={edit @pledged}
+      required
+      autofocus
+    />
+    <PledgePreview shown={shown} pledged={@pledged}/>
+    <TextField label="What you'll do to repair it" name="promise" required/>
+    <p class="muted">"A block starts at once, and can't be taken back."</p>
+    <footer>
+      <button class="primary">"Pledge"</button>
+      <button type="button" on.click={on.close()}>"Cancel"</button>
+    </footer>
+  </form>
+}
+
+view PledgePreview(shown: Detail, pledged: Days?) {
+  <div class="stack preview" role="status">
+    <DayMeter total={shown.days_left} left={shown.days_left - (pledged else 0)}/>
+    if pledged is some(count) and count <= shown.days_left {
+      ends = Period.following(shown.held_until, shown.now, count).ends()
+      <p>"Blocks until {deadline(ends)}, and leaves you {days(shown.days_left - count)}."</p>
+      if ends <= shown.card.clear_at {
+        <p class="warning">
+          "That buys no time, since the test already stays on until {deadline(shown.card.clear_at)}."
+        </p>
+      }
+    } else {
+      <p>"You can pledge up to {days(shown.days_left)}."</p>
+    }
+  </div>
+}
