@@ -31,3 +31,6 @@ What never happens:
 
 ## Other rules that a user would notice
 - A day is 24 hours, and one that has begun is spent. Quarters are calendar quarters in UTC, and days left over don't carry on.
+- A maintainer who blocks again while their block is running extends it. A block stands even if its owner is demoted or disabled.
+- Test names are compared without regard to case, or to spaces at either end.
+- A test can be proposed again once its proposal has closed, with a new notice period and no blocks. Whoever withdrew it has to wait a week.

@@ -2,6 +2,7 @@
 // themselves.
 import calls
 import server/backend { Tx, User }
+import ../share/outcomes { Outcome }
 import ../share/roles { Role }
 import ./rows { Proposal }
 import ./state { State }
@@ -15,17 +16,21 @@ pub fn Actor.reading(user: User) -> Actor {
 // A mutation goes by its Tx, since that's who the rules see.
 fn Actor.changing(tx: Tx) -> Actor { Actor { id: tx.user_id, role: roles.with_rank(tx.role) } }
 
-pub type Action = edit_evidence | block
+pub type Action = edit_evidence | withdraw | block | switch_off | decline
 
 // Gives the reason why not, or none if it's allowed. The first row that matches wins.
 table refusal(action: Action, role: Role, is_proposer: Bool) -> Str? {
-  :edit_evidence | _            | false => "Only the proposer can edit the evidence."
-  :block         | :contributor | _     => "Only a maintainer can block a proposal."
-  _              | _            | _     => none
+  :edit_evidence | _                           | false => "Only the proposer can edit the evidence."
+  :withdraw      | _                           | false => "Only the proposer can withdraw a proposal."
+  :switch_off    | :contributor or :maintainer | _     => "Only a project lead can switch a test off."
+  :decline       | :contributor or :maintainer | _     => "Only a project lead can decline a proposal."
+  :block         | :contributor                | _     => "Only a maintainer can block a proposal."
+  _              | _                           | _     => none
 }
 
 // The page offers just these.
 pub fn allowed(actor: Actor, saved: Proposal) -> List<Action> {
+  if saved.ending is not none { return [] }
   Action.all.filter(action => refusal(action, actor.role, saved.proposer_id == actor.id) is none)
 }
 
@@ -38,7 +43,7 @@ pub fn open_proposals(db: State, _actor: Actor) -> Map<Int, Proposal> {
   db.proposals.all_by(it => it.open_test).to_map()
 }
 
-// Returns the proposal if the caller may do `action` to it. Otherwise the page shows why not.
+// Returns the proposal if it's open, and the caller may do `action` to it.
 pub fn proposal_to(action: Action, db: State, tx: Tx, number: Int) -> Proposal {
   actor = Actor.changing(tx)
   saved = proposal(db, actor, number)
@@ -46,5 +51,15 @@ pub fn proposal_to(action: Action, db: State, tx: Tx, number: Int) -> Proposal {
     fail calls.forbidden(reason)
   }
 
+  if saved.ending is some(ending) {
+    fail calls.invalid("It's too late: {too_late(ending.outcome)}.")
+  }
+
   saved
+}
+
+table too_late(outcome: Outcome) -> Str {
+  :switched_off => "this test has already been switched off"
+  :withdrawn    => "this proposal has already been withdrawn"
+  :declined     => "this proposal has already been declined"
 }

@@ -15,6 +15,7 @@ test "each route keeps users apart" with scenarios {
     :shared("/_calls/reset/*"),
     :shared("/_calls/blocks/*"),
     :shared("/_calls/board/*"),
+    :shared("/_calls/closing/*"),
     :shared("/_calls/detail/*"),
     :shared("/_calls/proposals/*"),
   ])

@@ -1,16 +1,23 @@
 // All that's shown about one proposal.
 import server/backend { Now, User }
 import ../share/inputs { Evidence }
+import ../share/outcomes { Outcome }
 import ../share/timing { Quarter }
 import ./access { Action, Actor }
+import ./account
 import ./blocks
 import ./board { Card }
+import ./closing { Situation }
 import ./history
 import ./state { State }
+
+pub data Closed { outcome: Outcome, by: Text, at: Moment }
 
 pub data Detail {
   now: Moment,
   card: Card,
+  situation: Situation,
+  closed: Closed?,
   evidence: Evidence,
   history: List<history.Entry>,
 
@@ -26,6 +33,12 @@ export query one(user: User, db: State, now: Now, number: Int) -> Detail {
   Detail {
     now: board.page_clock(now),
     card: board.card(db, number, proposal, now),
+    situation: closing.situation(db, number, proposal),
+    closed: proposal.ending.map(it => Closed {
+      outcome: it.outcome,
+      by: account.name_of(db, it.by_id),
+      at: it.at,
+    }),
     evidence: proposal.evidence,
     history: history.entries(db, number),
     allowed: access.allowed(actor, proposal),

@@ -26,14 +26,26 @@ pub fn entries(db: State, number: Int) -> List<Entry> {
 
 fn entry(db: State, id: Str, event: Event) -> Entry {
   actor = account.name_of(db, event.actor_id)
-  Entry { id, at: event.at, actor, did: describe(event.deed), note: event.note, link: event.link }
+  Entry {
+    id,
+    at: event.at,
+    actor,
+    did: describe(db, event.deed),
+    note: event.note,
+    link: event.link,
+  }
 }
 
-fn describe(deed: Deed) -> Text {
+fn describe(db: State, deed: Deed) -> Text {
   match deed {
     :proposed => "proposed switching the test off"
     :edited => "edited the evidence"
     :blocked(days) => "blocked the proposal for {days.with_noun("day", "days")}"
     :extended(days) => "extended their block by {days.with_noun("day", "days")}"
+    :switched_off => "switched the test off"
+    :withdrew => "withdrew the proposal"
+    :declined => "declined the proposal"
+    :returned(owner_id, days) =>
+      "gave {days.with_noun("unused day", "unused days")} back to {account.name_of(db, owner_id)}"
   }
 }

@@ -16,15 +16,35 @@ export mutation propose(
   test_name: TestName,
   evidence: Evidence,
 ) -> Int {
-  if db.proposals.find(it => it.open_test, unicode.name_key(test_name)) is some((other, _)) {
-    fail calls.invalid("Proposal #{other} is already open for that test.", field: "test_name")
-  }
-
+  check_test_is_free(db, tx, unicode.name_key(test_name))
   number = db.proposals.size() + 1
   notice = Period { starts: tx.now, days: db.policy.notice_days }
   db.proposals.insert(number, Proposal { test_name, proposer_id: tx.user_id, evidence, notice })
   history.record(edit db, edit tx, number, :proposed)
   number
+}
+
+fn check_test_is_free(db: State, tx: Tx, test_key: Text) {
+  if db.proposals.find(it => it.open_test, test_key) is some((other, _)) {
+    fail calls.invalid("Proposal #{other} is already open for that test.", field: "test_name")
+  }
+
+  // Otherwise someone could protect a test for nothing, by holding its one open proposal and
+  // replacing that just before each notice period ends.
+  earlier = db.proposals.all_with_key(it => it.closed_test, test_key).values()
+  has_just_withdrawn = earlier.any(it => {
+    it.ending is some(ending)
+      and ending.outcome is :withdrawn
+      and ending.by_id == tx.user_id
+      and tx.now < ending.at + timing.day * 7
+  })
+
+  if has_just_withdrawn {
+    fail calls.invalid(
+      "You withdrew a proposal for that test less than a week ago.",
+      field: "test_name",
+    )
+  }
 }
 
 export mutation edit_evidence(

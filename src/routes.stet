@@ -5,6 +5,7 @@ import ./account
 import ./account_mail
 import ./blocks
 import ./board
+import ./closing
 import ./detail
 import ./proposals
 import ./people
@@ -23,6 +24,7 @@ pub fn add(edit router: backend.Router) {
   account.add_routes(edit router)
   blocks.add_routes(edit router)
   board.add_routes(edit router)
+  closing.add_routes(edit router)
   detail.add_routes(edit router)
   proposals.add_routes(edit router)
   people.add_routes(edit router)

@@ -2,18 +2,33 @@
 import unicode
 import server/store
 import ../share/inputs { Evidence, Link, Note, TestName }
+import ../share/outcomes { Outcome }
 import ../share/timing { Days, Period, Quarter }
 
 // The lead's settings. `allowance` is the days that each maintainer gets in a quarter.
 pub data Policy { notice_days: Days = 7, allowance: Days = 21 }
 
-pub data Proposal { test_name: TestName, proposer_id: Text, evidence: Evidence, notice: Period }
+pub data Ending { outcome: Outcome, by_id: Text, at: Moment }
 
-pub data ProposalIndexes { open_test: store.Index<Text> }
+// A proposal is open until it has an ending.
+pub data Proposal {
+  test_name: TestName,
+  proposer_id: Text,
+  evidence: Evidence,
+  notice: Period,
+  ending: Ending? = none,
+}
+
+pub data ProposalIndexes { open_test: store.Index<Text>, closed_test: store.Index<Text> }
 
 pub ProposalIndexes is store.Indexes<Int, Proposal> {
   fn add_keys(edit self, _number: Int, proposal: Proposal) {
-    @open_test.add_unique(unicode.name_key(proposal.test_name))
+    test_key = unicode.name_key(proposal.test_name)
+    if proposal.ending is none {
+      @open_test.add_unique(test_key)
+    } else {
+      @closed_test.add(test_key)
+    }
   }
 }
 
@@ -28,7 +43,15 @@ pub data Block {
 
 pub fn Block.cost(self) -> Int { @period.days - @returned }
 
-pub type Deed = proposed | edited | blocked(days: Days) | extended(days: Days)
+pub type Deed =
+  | proposed
+  | edited
+  | blocked(days: Days)
+  | extended(days: Days)
+  | switched_off
+  | withdrew
+  | declined
+  | returned(owner_id: Text, days: Size)
 
 // A line of a proposal's history.
 pub data Event { at: Moment, actor_id: Text, deed: Deed, note: Note?, link: Link? }

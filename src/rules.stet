@@ -9,7 +9,8 @@ fn names_are_own(before: State, after: State, tx: Tx) -> Bool {
 fn proposals_start_fairly(before: State, after: State, tx: Tx) -> Bool {
   full_notice = Period { starts: tx.now, days: before.policy.notice_days }
   after.proposals.all_changes(before.proposals, (_, earlier, later) => match (earlier, later) {
-    (none, some(added)) => added.proposer_id == tx.user_id and added.notice == full_notice
+    (none, some(added)) =>
+      added.proposer_id == tx.user_id and added.notice == full_notice and added.ending is none
     else => true
   })
 }
@@ -25,6 +26,33 @@ fn proposals_keep_their_terms(before: State, after: State, tx: Tx) -> Bool {
   })
 }
 
+fn State.is_open(self, number: Int) -> Bool {
+  @proposals.get(number) is some(proposal) and proposal.ending is none
+}
+
+fn closings_are_allowed(before: State, after: State, tx: Tx) -> Bool {
+  after.proposals.all_changes(before.proposals, (_, earlier, later) => {
+    was = earlier else return true
+    if was.ending is not none { return later == was }
+    ending = later?.ending else return true
+    may_close = match ending.outcome {
+      :switched_off | :declined => tx.role >= Role.lead.rank
+      :withdrawn => tx.user_id == was.proposer_id
+    }
+
+    may_close and ending.by_id == tx.user_id and ending.at == tx.now
+  })
+}
+
+fn removals_are_clear(before: State, after: State, tx: Tx) -> Bool {
+  after.proposals.all_changes(before.proposals, (number, _, later) => {
+    proposal = later else return true
+    if proposal.ending?.outcome != :switched_off { return true }
+    proposal.notice.ends() <= tx.now
+      and before.blocks.all().under(number).values().all(block => block.period.ends() <= tx.now)
+  })
+}
+
 fn blocks_start_fairly(before: State, after: State, tx: Tx) -> Bool {
   after.blocks.all_changes(before.blocks, (key, earlier, later) => match (earlier, later) {
     (none, some(added)) => tx.role >= Role.maintainer.rank
@@ -32,7 +60,7 @@ fn blocks_start_fairly(before: State, after: State, tx: Tx) -> Bool {
       and added.quarter == Quarter.at(tx.now)
       and added.period.starts >= tx.now
       and added.returned == 0
-      and after.proposals.has(key.0)
+      and after.is_open(key.0)
     else => true
   })
 }
@@ -45,6 +73,16 @@ fn blocks_stand(before: State, after: State) -> Bool {
       and now.promise == was.promise
       and now.quarter == was.quarter
       and now.period == was.period
+  })
+}
+
+fn refunds_are_fair(before: State, after: State, tx: Tx) -> Bool {
+  after.blocks.all_changes(before.blocks, (key, earlier, later) => match (earlier, later) {
+    (some(was), some(now)) if now.returned != was.returned => was.owner_id != tx.user_id
+      and now.returned == was.period.unused_days(tx.now)
+      and before.is_open(key.0)
+      and not after.is_open(key.0)
+    else => true
   })
 }
 

@@ -74,6 +74,18 @@ pub State is saved_state.Stored {
     )
     tx.guard_rule("a block is never removed, shortened or handed on", blocks_stand(before, after))
     tx.guard_rule("nobody spends more than their allowance", is_within_allowance(before, after))
+    tx.guard_rule(
+      "a proposal is closed once, by someone who may",
+      closings_are_allowed(before, after, tx),
+    )
+    tx.guard_rule(
+      "a test is only switched off once its notice and every block have ended",
+      removals_are_clear(before, after, tx),
+    )
+    tx.guard_rule(
+      "only unused days come back, when someone else closes the proposal",
+      refunds_are_fair(before, after, tx),
+    )
     tx.guard_rule("the history is never rewritten", history_only_grows(before, after, tx))
   }
 

@@ -1,6 +1,7 @@
 // These tests break each rule in `State.rules` on purpose. The mutations never do, so nothing else
 // would notice if a rule were weakened or removed.
 import ../share/inputs { Evidence }
+import ../share/outcomes { Outcome }
 
 // Lena is the lead, Mia and Max are maintainers, and anyone else is a contributor.
 table role_of(user_id: Str) -> Role {
@@ -62,8 +63,7 @@ fn event_by(actor_id: Str) -> Event {
 }
 
 // Returns the first rule that this edit of the sample breaks, or "" if it's allowed.
-fn broken(user_id: Str, day: Int = 0, make_edit: fn(edit State)) -> Text {
-  before = sample()
+fn broken(user_id: Str, day: Int = 0, before: State = sample(), make_edit: fn(edit State)) -> Text {
   var after = copy before, tx = saved_state.fake_tx(user_id, on_day(day), role_of(user_id).rank)
   make_edit(edit after)
   saved_state.run_rules(before, after, edit tx)
@@ -137,4 +137,61 @@ test "blocks never cost more than the allowance" {
     == "nobody spends more than their allowance"
   expect broken("mia", db => db.blocks.put((1, "b"), block_by("mia", 12)))
     == "the days spent are what the blocks cost"
+}
+
+fn close(edit db: State, outcome: Outcome, by_id: Str, day: Int) {
+  ending = rows.Ending { outcome, by_id, at: on_day(day) }
+  db.proposals.put(1, Proposal { ..proposal_by("ann"), ending })
+}
+
+fn closing_breaks(outcome: Outcome, user_id: Str, day: Int) -> Text {
+  broken(user_id, day: day, db => close(edit db, outcome, user_id, day))
+}
+
+test "only a lead switches off or declines, and only the proposer withdraws" {
+  rule = "a proposal is closed once, by someone who may"
+  expect closing_breaks(:declined, "lena", 1) == "" and closing_breaks(:withdrawn, "ann", 1) == ""
+  expect closing_breaks(each(:switched_off, :declined), each("ann", "mia"), 10) == rule
+  expect closing_breaks(:withdrawn, "lena", 1) == rule
+  expect broken("lena", db => close(edit db, :declined, "mia", 0)) == rule
+}
+
+test "a closed proposal isn't reopened or blocked" {
+  var closed = sample()
+  close(edit closed, :declined, "lena", 0)
+  expect broken("lena", before: closed, db => db.proposals.put(1, proposal_by("ann")))
+    .contains("closed once")
+  expect broken("max", before: closed, db => put_block(edit db, "b", block_by("max", 1)))
+    .contains("blocks")
+}
+
+test "a test isn't switched off during its notice or a block" {
+  rule = "a test is only switched off once its notice and every block have ended"
+  expect closing_breaks(:switched_off, "lena", 9) == rule
+  expect closing_breaks(:switched_off, "lena", 10) == ""
+
+  var unblocked = sample()
+  remove_block(edit unblocked, "a")
+  expect broken("lena", day: 6, before: unblocked, db => close(edit db, :switched_off, "lena", 6))
+    == rule
+  expect broken("lena", day: 7, before: unblocked, db => close(edit db, :switched_off, "lena", 7))
+    == ""
+}
+
+// On day 3, Lena gives back days from a block of ten.
+fn refund_breaks(owner_id: Str, returned: Size, is_closing: Bool = true) -> Text {
+  var before = sample()
+  put_block(edit before, "a", block_by(owner_id, 10))
+  broken("lena", day: 3, before: before, db => {
+    if is_closing { close(edit db, :declined, "lena", 3) }
+    put_block(edit db, "a", Block { ..block_by(owner_id, 10), returned })
+  })
+}
+
+test "only unused days come back, when someone else closes the proposal" {
+  rule = "only unused days come back, when someone else closes the proposal"
+  expect refund_breaks("mia", 7) == ""
+  expect refund_breaks("mia", 8) == rule
+  expect refund_breaks("mia", 7, is_closing: false) == rule
+  expect refund_breaks("lena", 7) == rule
 }

@@ -1,0 +1,6 @@
+// The ways that a proposal can close. Only the first turns the test off.
+pub table Outcome | title: Str {
+  switched_off    | "Switched off"
+  withdrawn       | "Withdrawn"
+  declined        | "Declined"
+}

@@ -1,0 +1,78 @@
+// Closing a proposal, which gives back the days that its blocks haven't used.
+import calls { Seen }
+import server/backend { Tx }
+import ../share/inputs { Link, Note }
+import ./access
+import ./account
+import ./history
+import ./rows { Ending, Proposal }
+import ./state { State }
+
+// What a decision to close a proposal depends on. If it has changed since the person saw it, they
+// have to look again.
+pub data Situation { number: Int, clear_at: Moment }
+
+pub fn situation(db: State, number: Int, proposal: Proposal) -> Situation {
+  Situation { number, clear_at: db.schedule(number, proposal).clear_at() }
+}
+
+// Changes are saved one at a time, so this sees every block that was saved before it.
+export mutation switch_off(edit db: State, edit tx: Tx, seen: Seen<Situation>, link: Link?) {
+  number = seen.value.number
+  proposal = access.proposal_to(:switch_off, db, tx, number)
+  check_clear(db, number, proposal, tx.now)
+  seen.check_unchanged(situation(db, number, proposal))
+  history.record(edit db, edit tx, number, :switched_off, link: link)
+  close(edit db, edit tx, number, Ending { outcome: :switched_off, by_id: tx.user_id, at: tx.now })
+}
+
+fn check_clear(db: State, number: Int, proposal: Proposal, now: Moment) {
+  // Nothing but the notice and the blocks ever holds a removal up.
+  claim succeeds
+    == (proposal.notice.ends() <= now
+      and every block in db.blocks_on(number) { block.period.ends() <= now })
+
+  if db.blocks_on(number).first_where(block => now < block.period.ends()) is some(running) {
+    owner = account.name_of(db, running.owner_id)
+    fail calls.invalid("{owner} has blocked this proposal, so the test has to stay on.")
+  }
+
+  if now < proposal.notice.ends() {
+    fail calls.invalid("The notice period hasn't ended, so the test has to stay on.")
+  }
+}
+
+export mutation withdraw(edit db: State, edit tx: Tx, seen: Seen<Situation>, reason: Note) {
+  number = seen.value.number
+  proposal = access.proposal_to(:withdraw, db, tx, number)
+  seen.check_unchanged(situation(db, number, proposal))
+  history.record(edit db, edit tx, number, :withdrew, note: reason)
+  close(edit db, edit tx, number, Ending { outcome: :withdrawn, by_id: tx.user_id, at: tx.now })
+}
+
+export mutation decline(edit db: State, edit tx: Tx, seen: Seen<Situation>, reason: Note) {
+  number = seen.value.number
+  proposal = access.proposal_to(:decline, db, tx, number)
+  seen.check_unchanged(situation(db, number, proposal))
+  history.record(edit db, edit tx, number, :declined, note: reason)
+  close(edit db, edit tx, number, Ending { outcome: :declined, by_id: tx.user_id, at: tx.now })
+}
+
+pub fn close(edit db: State, edit tx: Tx, number: Int, ending: Ending) {
+  proposal = db.proposals.get(number) else panic("the caller has found it")
+  db.proposals.put(number, Proposal { ..proposal, ending })
+  for key in db.blocks.all().under(number).keys() { return_unused_days(edit db, edit tx, key) }
+}
+
+fn return_unused_days(edit db: State, edit tx: Tx, key: (Int, Text)) {
+  block = db.blocks.get(key) else panic("the caller has found it")
+  unused = block.period.unused_days(tx.now)
+
+  // To get one's own days back by closing a proposal would be to confirm one's own repair.
+  if block.owner_id == tx.user_id or unused <= block.returned { return }
+
+  db.blocks.put(key, rows.Block { ..block, returned: unused })
+  spent = db.days_spent(block.quarter, block.owner_id)
+  db.spent.put((block.quarter, block.owner_id), spent + block.returned - unused)
+  history.record(edit db, edit tx, key.0, :returned(block.owner_id, unused))
+}

@@ -1,0 +1,100 @@
+import calls { ExportCall }
+import server/scenarios { TestClient, wait }
+import ./account { joined, signed_in }
+import ./blocks { block, days_left, first_pledge, maintainer, wait_days }
+import ./main { play }
+import ./proposals { proposed, shown_to }
+
+with scenarios
+
+fn as_seen_by(reader: TestClient, number: Int) -> Seen<Situation> {
+  Seen.of(shown_to(reader, number).situation)
+}
+
+// Each of these makes the call that someone's page would send, going by what it shows now.
+pub fn switching_off(lead: TestClient, number: Int = 1) -> ExportCall<()> {
+  Server.closing.switch_off(as_seen_by(lead, number), none)
+}
+
+pub fn withdrawing(proposer: TestClient, number: Int = 1) -> ExportCall<()> {
+  Server.closing.withdraw(as_seen_by(proposer, number), "It was my machine.")
+}
+
+pub fn declining(lead: TestClient, number: Int = 1) -> ExportCall<()> {
+  Server.closing.decline(as_seen_by(lead, number), "It's finding a real bug.")
+}
+
+test "the lead has to wait for the notice period, and then for the block" {
+  play(() => {
+    (lead, mia) = (signed_in("admin"), maintainer("mia"))
+    _ = proposed(joined("ann"))
+    wait(167h + 59m)
+    expect lead.send(switching_off(lead)) fails e
+      and e.message.contains("notice period hasn't ended")
+    block(mia, 1)
+    wait(23h + 59m)
+    expect lead.send(switching_off(lead)) fails e and e.message.contains("mia has blocked")
+    wait(1m)
+    lead.send(switching_off(lead))
+    expect shown_to(mia).closed?.outcome == :switched_off and days_left(mia) == 20
+  })
+}
+
+test "a block stops a removal that was decided on before it, and one that's too late is free" {
+  play(() => {
+    (lead, mia, max) = (signed_in("admin"), maintainer("mia"), maintainer("max"))
+    _ = proposed(joined("ann"))
+    wait_days(8)
+    decided_earlier = switching_off(lead)
+    block(mia, 1)
+    expect lead.send(decided_earlier) fails e and e.message.contains("mia has blocked")
+    wait_days(1)
+    expect lead.send(decided_earlier) fails e and e.code == "changed_elsewhere"
+
+    lead.send(switching_off(lead))
+    expect max.send(first_pledge(3)) fails e
+      and e.message == "It's too late: this test has already been switched off."
+    expect days_left(max) == 21
+  })
+}
+
+test "only a lead switches off or declines, and only the proposer withdraws" {
+  play(() => {
+    (lead, ann, mia) = (signed_in("admin"), joined("ann"), maintainer("mia"))
+    _ = proposed(ann)
+    wait_days(8)
+    for other in [ann, copy mia] {
+      expect other.send(switching_off(other)) fails e and e.kind is :forbidden
+      expect other.send(declining(other)) fails e and e.kind is :forbidden
+    }
+
+    for other in [lead, mia] {
+      expect other.send(withdrawing(other)) fails e and e.kind is :forbidden
+    }
+  })
+}
+
+test "closing a proposal gives back others' unused days, once, but not the closer's own" {
+  play(() => {
+    (lead, mia) = (signed_in("admin"), maintainer("mia"))
+    block(lead, 10, number: proposed(lead))
+    block(mia, 10)
+    block(mia, 4, number: proposed(lead, "test_other"))
+    wait(49h)
+    call = if each(true, false) { withdrawing(lead) } else { declining(lead) }
+    lead.send(call)
+    expect lead.send(call) fails e and e.message.contains("too late")
+    expect (days_left(lead), days_left(mia)) == (21 - 10, 21 - 3 - 4)
+  })
+}
+
+test "someone who withdraws can't keep others from proposing the test by proposing it again" {
+  play(() => {
+    (mia, ann) = (maintainer("mia"), joined("ann"))
+    mia.send(withdrawing(mia, number: proposed(mia)))
+    expect proposed(mia) fails e and e.message.contains("You withdrew")
+    ann.send(withdrawing(ann, number: proposed(ann)))
+    wait_days(8)
+    expect proposed(mia) == 3 and shown_to(mia, 3).card.stage is :notice
+  })
+}
