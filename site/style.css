@@ -23,6 +23,8 @@ h1.code { font-size: clamp(1.1rem, 3vw, 1.5rem) }
 .clear { --tone: var(--success); --tone-soft: var(--success-soft); --tone-mark: var(--success-mark) }
 .blocked { --tone: var(--primary-text); --tone-soft: var(--selected); --tone-mark: var(--chart-1) }
 .notice { --tone: var(--warning); --tone-soft: var(--warning-soft); --tone-mark: var(--warning-mark) }
+.switched_off { --tone: var(--destructive); --tone-soft: var(--destructive-soft); --tone-mark: var(--destructive) }
+.withdrawn, .declined { --tone: var(--muted-foreground); --tone-soft: var(--secondary); --tone-mark: var(--input) }
 .toned { color: var(--tone); background: var(--tone-soft); border-color: transparent }
 
 .day-meter { display: flex; flex-wrap: wrap; gap: 3px }
@@ -33,6 +35,7 @@ h1.code { font-size: clamp(1.1rem, 3vw, 1.5rem) }
 .actions:not(:has(*)) { display: none }
 .preview, .promise { gap: 0.6rem }
 .standing { border-top: 3px solid var(--tone-mark) }
+.cut-short { filter: grayscale(1) }
 .verdict { font-size: 1.1rem; font-weight: 600 }
 .proposal { display: grid; gap: 2rem 3.5rem; align-items: start; grid-template-columns: minmax(0, 1fr); --code-max-height: 24rem }
 .proposal > div { gap: 2rem }

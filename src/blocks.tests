@@ -10,7 +10,9 @@ with scenarios
 
 pub fn maintainer(name: Str) -> TestClient { invited(name, :maintainer).0 }
 
-pub fn wait_days(count: Int) { wait(timing.day * count) }
+// An open tab reconnects and polls after each jump of the clock. Over the usual hundred jumps, the
+// simulator would take all those requests for a loop.
+pub fn wait_days(count: Int) { wait(timing.day * count, jumps: 5) }
 
 // The call that blocks a proposal for someone who hasn't yet.
 pub fn first_pledge(days: Days, number: Int = 1) -> ExportCall<()> {

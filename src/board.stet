@@ -14,6 +14,7 @@ pub data Hold {
   periods: List<Period>,
   until: Moment,
   is_running: Bool,
+  returned: Int,
 }
 
 fn holds(db: State, number: Int, now: Moment) -> List<Hold> {
@@ -29,6 +30,7 @@ fn holds(db: State, number: Int, now: Moment) -> List<Hold> {
       periods: own.map(it => it.period),
       until: latest.period.ends(),
       is_running: now < latest.period.ends(),
+      returned: own.sum(it => it.returned),
     })
   }
 

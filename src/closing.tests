@@ -1,4 +1,5 @@
 import calls { ExportCall }
+import test_tabs { css }
 import server/scenarios { TestClient, wait }
 import ./account { joined, signed_in }
 import ./blocks { block, days_left, first_pledge, maintainer, wait_days }
@@ -96,5 +97,60 @@ test "someone who withdraws can't keep others from proposing the test by proposi
     ann.send(withdrawing(ann, number: proposed(ann)))
     wait_days(8)
     expect proposed(mia) == 3 and shown_to(mia, 3).card.stage is :notice
+  })
+}
+
+// ## Through the page
+
+test "the lead is offered a removal once the proposal is clear, and carries it out" with test_tabs {
+  play(() => {
+    mia = maintainer("mia")
+    tab = signed_in("admin").open_tab("/proposals/{proposed(joined("ann"))}")
+    expect not tab.is_visible("Switch the test off")
+    wait_days(8)
+    expect mia.open_tab("/proposals/1").texts(css(".actions button"))
+      == ["Block and promise a repair"]
+    tab.click("Switch the test off")
+    tab.type("Link to the change (optional)", "https://git.example/pull/9")
+    tab.click("Switch it off")
+    expect tab.is_visible("Switched off") and tab.is_visible("git.example/pull/9")
+    expect tab.texts(css(".verdict")) == ["Closed by Project lead on Mar 9, 2027"]
+  })
+}
+
+test "a block overtakes the lead's slow request, and the lead is told" with test_tabs {
+  play(() => {
+    mia = maintainer("mia")
+    _ = proposed(joined("ann"))
+    wait_days(8)
+    tab = signed_in("admin").open_tab("/proposals/1")
+    tab.click("Switch the test off")
+    tab.set_network(:late_request(2s))
+    tab.click("Switch it off")
+    block(mia, 2)
+    wait(10s)
+    expect tab.is_visible("mia has blocked this proposal, so the test has to stay on.")
+    expect shown_to(mia).closed is none
+  })
+}
+
+test "a proposal is withdrawn or declined with a reason, and shows the days given back"
+    with test_tabs {
+  play(() => {
+    (ann, mia) = (joined("ann"), maintainer("mia"))
+    block(mia, 10, number: proposed(ann))
+    wait(25h)
+    (closer, verb, outcome) = if each(true, false) {
+      (ann, "Withdraw", "Withdrawn")
+    } else {
+      (signed_in("admin"), "Decline", "Declined")
+    }
+
+    tab = closer.open_tab("/proposals/1")
+    tab.click(verb)
+    tab.type("Why", "It found a real bug.")
+    tab.click("{verb} this proposal")
+    expect tab.is_visible(outcome) and tab.is_visible("It found a real bug.")
+    expect tab.texts(css(".terms")) == ["10 days pledged, 8 given back"]
   })
 }

@@ -5,8 +5,9 @@ import widgets/toasts
 import ../../share/timing { Days, Period }
 import ../../src/blocks
 import ../../src/detail { Detail }
+import ./dialogs { FormDialog }
 import ./layout { Field }
-import ./parts { DayMeter, FormDialog, TextField, days, deadline }
+import ./parts { DayMeter, TextField, days, deadline }
 
 pub view BlockButton(shown: Detail) {
   live is_holding = shown.held_until is some(until) and until > shown.now

@@ -1,7 +1,7 @@
 // Small views and wording that several screens use.
 import icons { Icon }
 import locale
-import widgets/dialog
+import ../../share/outcomes { Outcome }
 import ../../share/timing { Stage }
 import ../../src/board { Card }
 
@@ -37,6 +37,10 @@ pub view StageBadge(stage: Stage) {
   <span class="badge toned {stage.name}">{stage_title(stage)}</span>
 }
 
+pub view OutcomeBadge(outcome: Outcome) {
+  <span class="badge toned {outcome.name}">{outcome.title}</span>
+}
+
 // An address that someone typed. It's shown in full, so that the reader can see where it leads.
 pub view OutsideLink(address: Str) {
   <a class="outside" href={safe_href(address)} target="_blank" rel="noopener noreferrer">
@@ -47,12 +51,6 @@ pub view OutsideLink(address: Str) {
 
 pub view TextField(label: Str, ...textarea) {
   <div><label>{label} <textarea ...></textarea></label></div>
-}
-
-pub view FormDialog(title: Str, on.close, children: view()) {
-  <dialog.Dialog aria-label={title} on.close={on.close()}>
-    <div class="stack"><h2>{title}</h2>children()</div>
-  </dialog.Dialog>
 }
 
 // A square for each day, which is filled if the day is still there to spend.

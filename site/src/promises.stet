@@ -8,21 +8,22 @@ pub view Promises(shown: Detail) {
   <section class="stack">
     <h2>"Promised repairs"</h2>
     if shown.card.holds.is_empty() { <p class="muted">"No maintainer has promised a repair."</p> }
-    for hold in shown.card.holds { <Promise hold={hold}/> }
+    for hold in shown.card.holds { <Promise shown={shown} hold={hold}/> }
   </section>
 }
 
-view Promise(hold: Hold) {
+view Promise(shown: Detail, hold: Hold) {
   <article class="card stack promise">
     <div class="row">
       <strong class="person"><Avatar name={hold.owner}/>{hold.owner}</strong>
-      <small class="muted end terms">{terms(hold)}</small>
+      <small class="muted end terms">{terms(hold, is_open: shown.closed is none)}</small>
     </div>
     <p class="prose">{hold.promise}</p>
   </article>
 }
 
-fn terms(hold: Hold) -> Text {
+fn terms(hold: Hold, is_open: Bool) -> Text {
   pledged = "{days(hold.periods.sum(it => it.days))} pledged"
+  if not is_open { return "{pledged}, {hold.returned} given back" }
   "{pledged}, {if hold.is_running { "until" } else { "ran out" }} {deadline(hold.until)}"
 }

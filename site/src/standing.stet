@@ -1,10 +1,21 @@
 // The panel at the top of a proposal, which says where it stands and offers what the reader may do.
-import ../../src/detail { Detail }
+import locale
+import ../../src/board { Card }
+import ../../src/detail { Closed, Detail }
 import ./block_dialog { BlockButton }
-import ./parts { StageBadge, time_left, verdict }
+import ./closing_buttons { ClosingButtons }
+import ./parts { OutcomeBadge, StageBadge, time_left, verdict }
 import ./timeline { Axis, Lanes, Scale }
 
 pub view Standing(shown: Detail) {
+  if shown.closed is some(closed) {
+    <ClosedPanel card={shown.card} closed={closed}/>
+  } else {
+    <OpenPanel shown={shown}/>
+  }
+}
+
+view OpenPanel(shown: Detail) {
   live card = shown.card
   live axis = Axis(@card.notice.starts, @card.clear_at, shown.now)
 
@@ -17,6 +28,21 @@ pub view Standing(shown: Detail) {
     <div><Scale axis={@axis}/><Lanes axis={@axis} card={@card}/></div>
     <div class="row actions">
       if shown.allowed.has(:block) { <BlockButton shown={shown}/> }
+      <ClosingButtons shown={shown}/>
+    </div>
+  </div>
+}
+
+view ClosedPanel(card: Card, closed: Closed) {
+  live axis = Axis(card.notice.starts, card.clear_at, closed.at)
+
+  <div class="card stack standing closed {closed.outcome.name}">
+    <div class="row">
+      <OutcomeBadge outcome={closed.outcome}/>
+      <p class="verdict">"Closed by {closed.by} on {locale.moment_date(closed.at)}"</p>
+    </div>
+    <div class="cut-short">
+      <Scale axis={@axis} now_label="Closed"/><Lanes axis={@axis} card={card}/>
     </div>
   </div>
 }

@@ -1,0 +1,80 @@
+// The buttons that close a proposal. That can't be undone, so each asks first.
+import calls
+import icons { Icon }
+import ../../share/inputs { Link }
+import ../../src/closing
+import ../../src/detail { Detail }
+import ./dialogs { FormDialog, ReasonDialog }
+import ./layout { Field }
+import ./parts { verdict }
+
+type Question = switch_off | decline | withdraw
+
+pub view ClosingButtons(shown: Detail) {
+  live decision = calls.deciding_on(shown.situation)
+  var asking: Question? = none
+
+  if shown.allowed.has(:switch_off) and shown.card.stage is :clear {
+    <button class="primary" on.click={@asking = :switch_off}>
+      <Icon name={icons.power_off}/>"Switch the test off"
+    </button>
+  }
+  if shown.allowed.has(:withdraw) {
+    <button class="ghost" on.click={@asking = :withdraw}>"Withdraw"</button>
+  }
+  if shown.allowed.has(:decline) {
+    <button class="ghost" on.click={@asking = :decline}>"Decline"</button>
+  }
+
+  question = @asking else return
+
+  match question {
+    :switch_off => <SwitchOffDialog
+      shown={shown}
+      on.accept={await Server.closing.switch_off(@decision.seen, value.link)}
+      on.close={@asking = none}
+    />
+    :decline => <ReasonDialog
+      title="Decline this proposal"
+      on.accept={await Server.closing.decline(@decision.seen, value.reason)}
+      on.close={@asking = none}
+    >
+      {stays_on}
+    </ReasonDialog>
+    :withdraw => <ReasonDialog
+      title="Withdraw this proposal"
+      on.accept={await Server.closing.withdraw(@decision.seen, value.reason)}
+      on.close={@asking = none}
+    >
+      {stays_on}
+    </ReasonDialog>
+  }
+}
+
+const stays_on =
+  "The test stays on. Anyone else who has blocked the proposal gets their unused days back."
+
+data Removal { link: Link? }
+
+view SwitchOffDialog(shown: Detail, on.accept: Removal, on.close) {
+  <FormDialog title="Switch this test off?" on.close={on.close()}>
+    <p><code>{shown.card.test_name}</code></p>
+    if shown.card.stage is :clear {
+      <p>"Do this before you merge the change. Until then, a maintainer can still block it."</p>
+    } else {
+      <p class="alert danger">{verdict(shown.card)}</p>
+    }
+    <form
+      on.submit={
+        await on.accept(form)
+        await on.close()
+      }
+    >
+      <Field label="Link to the change (optional)" name="link" type="url"/>
+      <footer>
+        <button class="danger">"Switch it off"</button>
+        <button type="button" on.click={on.close()}>"Cancel"</button>
+      </footer>
+    </form>
+  </FormDialog>
+}
