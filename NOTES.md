@@ -34,3 +34,5 @@ What never happens:
 - A maintainer who blocks again while their block is running extends it. A block stands even if its owner is demoted or disabled.
 - Test names are compared without regard to case, or to spaces at either end.
 - A test can be proposed again once its proposal has closed, with a new notice period and no blocks. Whoever withdrew it has to wait a week.
+- A repair has to be reported before it can be confirmed. Reporting one doesn't stop the clock or hold up a removal, but the lead is warned.
+- Confirming a repair closes the proposal, so the other maintainers who blocked it get their unused days back too.

@@ -20,7 +20,7 @@ h1.code { font-size: clamp(1.1rem, 3vw, 1.5rem) }
 .outside svg { margin-inline-end: 0.35em }
 
 /* Each stage has one color, wherever it's shown. */
-.clear { --tone: var(--success); --tone-soft: var(--success-soft); --tone-mark: var(--success-mark) }
+.clear, .repaired { --tone: var(--success); --tone-soft: var(--success-soft); --tone-mark: var(--success-mark) }
 .blocked { --tone: var(--primary-text); --tone-soft: var(--selected); --tone-mark: var(--chart-1) }
 .notice { --tone: var(--warning); --tone-soft: var(--warning-soft); --tone-mark: var(--warning-mark) }
 .switched_off { --tone: var(--destructive); --tone-soft: var(--destructive-soft); --tone-mark: var(--destructive) }
@@ -35,6 +35,7 @@ h1.code { font-size: clamp(1.1rem, 3vw, 1.5rem) }
 .actions:not(:has(*)) { display: none }
 .preview, .promise { gap: 0.6rem }
 .standing { border-top: 3px solid var(--tone-mark) }
+.report { gap: 0.6rem; padding: 0.9rem 1rem; border-radius: var(--radius); background: var(--muted) }
 .cut-short { filter: grayscale(1) }
 .verdict { font-size: 1.1rem; font-weight: 600 }
 .proposal { display: grid; gap: 2rem 3.5rem; align-items: start; grid-template-columns: minmax(0, 1fr); --code-max-height: 24rem }

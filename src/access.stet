@@ -16,7 +16,14 @@ pub fn Actor.reading(user: User) -> Actor {
 // A mutation goes by its Tx, since that's who the rules see.
 fn Actor.changing(tx: Tx) -> Actor { Actor { id: tx.user_id, role: roles.with_rank(tx.role) } }
 
-pub type Action = edit_evidence | withdraw | block | switch_off | decline
+pub type Action =
+  | edit_evidence
+  | withdraw
+  | block
+  | report_repair
+  | judge_repair
+  | switch_off
+  | decline
 
 // Gives the reason why not, or none if it's allowed. The first row that matches wins.
 table refusal(action: Action, role: Role, is_proposer: Bool) -> Str? {
@@ -24,6 +31,7 @@ table refusal(action: Action, role: Role, is_proposer: Bool) -> Str? {
   :withdraw      | _                           | false => "Only the proposer can withdraw a proposal."
   :switch_off    | :contributor or :maintainer | _     => "Only a project lead can switch a test off."
   :decline       | :contributor or :maintainer | _     => "Only a project lead can decline a proposal."
+  :judge_repair  | _                           | false => "Only the proposer can say whether a repair works."
   :block         | :contributor                | _     => "Only a maintainer can block a proposal."
   _              | _                           | _     => none
 }
@@ -58,8 +66,22 @@ pub fn proposal_to(action: Action, db: State, tx: Tx, number: Int) -> Proposal {
   saved
 }
 
+// This goes by who has pledged, and not by role, so a demoted maintainer can still keep a promise.
+pub fn check_may_report(db: State, tx: Tx, number: Int) {
+  _ = proposal_to(:report_repair, db, tx, number)
+  if not db.blocks_on(number).any(block => block.owner_id == tx.user_id) {
+    fail calls.forbidden("You haven't promised a repair for this proposal.")
+  }
+}
+
+pub fn check_may_judge(db: State, tx: Tx, number: Int, repairer_id: Str) {
+  if repairer_id == tx.user_id { fail calls.forbidden("You can't judge your own repair.") }
+  _ = proposal_to(:judge_repair, db, tx, number)
+}
+
 table too_late(outcome: Outcome) -> Str {
   :switched_off => "this test has already been switched off"
+  :repaired     => "this test has already been repaired"
   :withdrawn    => "this proposal has already been withdrawn"
   :declined     => "this proposal has already been declined"
 }

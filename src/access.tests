@@ -18,6 +18,7 @@ test "each route keeps users apart" with scenarios {
     :shared("/_calls/closing/*"),
     :shared("/_calls/detail/*"),
     :shared("/_calls/proposals/*"),
+    :shared("/_calls/repairs/*"),
   ])
 }
 

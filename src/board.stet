@@ -3,6 +3,7 @@ import server/backend { Now, User }
 import ../share/timing { Period, Stage }
 import ./access { Actor }
 import ./account
+import ./repairs { Report }
 import ./rows { Proposal }
 import ./state { State }
 
@@ -15,9 +16,11 @@ pub data Hold {
   until: Moment,
   is_running: Bool,
   returned: Int,
+  report: Report?,
+  is_mine: Bool,
 }
 
-fn holds(db: State, number: Int, now: Moment) -> List<Hold> {
+fn holds(db: State, reader: Actor, number: Int, now: Moment) -> List<Hold> {
   blocks = db.blocks_on(number)
   var found = List<Hold>()
   for owner_id in Set.of(blocks.map(it => it.owner_id)) {
@@ -31,6 +34,8 @@ fn holds(db: State, number: Int, now: Moment) -> List<Hold> {
       until: latest.period.ends(),
       is_running: now < latest.period.ends(),
       returned: own.sum(it => it.returned),
+      report: repairs.report_by(db, number, owner_id),
+      is_mine: owner_id == reader.id,
     })
   }
 
@@ -41,20 +46,22 @@ pub data Card {
   key number: Int,
   test_name: Text,
   proposer: Text,
+  is_mine: Bool,
   notice: Period,
   holds: List<Hold>,
   stage: Stage,
   clear_at: Moment,
 }
 
-pub fn card(db: State, number: Int, proposal: Proposal, now: Moment) -> Card {
+pub fn card(db: State, reader: Actor, number: Int, proposal: Proposal, now: Moment) -> Card {
   schedule = db.schedule(number, proposal)
   Card {
     number,
     test_name: proposal.test_name,
     proposer: account.name_of(db, proposal.proposer_id),
+    is_mine: proposal.proposer_id == reader.id,
     notice: proposal.notice,
-    holds: holds(db, number, now),
+    holds: holds(db, reader, number, now),
     stage: schedule.stage(now),
     clear_at: schedule.clear_at(),
   }
@@ -68,7 +75,8 @@ pub fn page_clock(now: Moment) -> Moment { now.round_down(1m) }
 pub data Board { now: Moment, cards: List<Card> }
 
 export query open(user: User, db: State, now: Now) -> Board {
-  proposals = access.open_proposals(db, Actor.reading(user))
-  cards = proposals.map((number, proposal) => card(db, number, proposal, now))
+  reader = Actor.reading(user)
+  proposals = access.open_proposals(db, reader)
+  cards = proposals.map((number, proposal) => card(db, reader, number, proposal, now))
   Board { now: page_clock(now), cards: cards.sorted_by(it => (it.clear_at, it.number)) }
 }

@@ -10,10 +10,14 @@ import ./state { State }
 
 // What a decision to close a proposal depends on. If it has changed since the person saw it, they
 // have to look again.
-pub data Situation { number: Int, clear_at: Moment }
+pub data Situation { number: Int, clear_at: Moment, waiting_repairs: Int }
 
 pub fn situation(db: State, number: Int, proposal: Proposal) -> Situation {
-  Situation { number, clear_at: db.schedule(number, proposal).clear_at() }
+  Situation {
+    number,
+    clear_at: db.schedule(number, proposal).clear_at(),
+    waiting_repairs: db.repairs.count_under(number),
+  }
 }
 
 // Changes are saved one at a time, so this sees every block that was saved before it.

@@ -11,7 +11,7 @@ import ./closing { Situation }
 import ./history
 import ./state { State }
 
-pub data Closed { outcome: Outcome, by: Text, at: Moment }
+pub data Closed { outcome: Outcome, by: Text, at: Moment, repairer_id: Text? }
 
 pub data Detail {
   now: Moment,
@@ -32,12 +32,13 @@ export query one(user: User, db: State, now: Now, number: Int) -> Detail {
   proposal = access.proposal(db, actor, number)
   Detail {
     now: board.page_clock(now),
-    card: board.card(db, number, proposal, now),
+    card: board.card(db, actor, number, proposal, now),
     situation: closing.situation(db, number, proposal),
     closed: proposal.ending.map(it => Closed {
       outcome: it.outcome,
       by: account.name_of(db, it.by_id),
       at: it.at,
+      repairer_id: it.repairer_id,
     }),
     evidence: proposal.evidence,
     history: history.entries(db, number),

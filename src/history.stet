@@ -42,6 +42,9 @@ fn describe(db: State, deed: Deed) -> Text {
     :edited => "edited the evidence"
     :blocked(days) => "blocked the proposal for {days.with_noun("day", "days")}"
     :extended(days) => "extended their block by {days.with_noun("day", "days")}"
+    :reported => "reported a repair"
+    :sent_back(owner_id) => "sent back {account.name_of(db, owner_id)}'s repair"
+    :confirmed(owner_id) => "confirmed {account.name_of(db, owner_id)}'s repair"
     :switched_off => "switched the test off"
     :withdrew => "withdrew the proposal"
     :declined => "declined the proposal"

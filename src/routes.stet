@@ -9,6 +9,7 @@ import ./closing
 import ./detail
 import ./proposals
 import ./people
+import ./repairs
 import ./reset
 import ./state { database }
 
@@ -28,6 +29,7 @@ pub fn add(edit router: backend.Router) {
   detail.add_routes(edit router)
   proposals.add_routes(edit router)
   people.add_routes(edit router)
+  repairs.add_routes(edit router)
   reset.add_routes(edit router)
   backend.add_sign_out(edit router, database)
   router.background(() => account_mail.send_codes(database))

@@ -8,7 +8,9 @@ import ../share/timing { Days, Period, Quarter }
 // The lead's settings. `allowance` is the days that each maintainer gets in a quarter.
 pub data Policy { notice_days: Days = 7, allowance: Days = 21 }
 
-pub data Ending { outcome: Outcome, by_id: Text, at: Moment }
+// `repairer_id` is the maintainer whose repair was confirmed.
+pub data Ending { outcome: Outcome, by_id: Text, at: Moment, repairer_id: Text? = none }
+  where (outcome is :repaired) == (repairer_id is not none)
 
 // A proposal is open until it has an ending.
 pub data Proposal {
@@ -43,11 +45,17 @@ pub data Block {
 
 pub fn Block.cost(self) -> Int { @period.days - @returned }
 
+// A repair that has been reported, and hasn't been sent back.
+pub data Repair { at: Moment, note: Note, link: Link? }
+
 pub type Deed =
   | proposed
   | edited
   | blocked(days: Days)
   | extended(days: Days)
+  | reported
+  | sent_back(owner_id: Text)
+  | confirmed(owner_id: Text)
   | switched_off
   | withdrew
   | declined

@@ -31,13 +31,17 @@ fn State.is_open(self, number: Int) -> Bool {
 }
 
 fn closings_are_allowed(before: State, after: State, tx: Tx) -> Bool {
-  after.proposals.all_changes(before.proposals, (_, earlier, later) => {
+  after.proposals.all_changes(before.proposals, (number, earlier, later) => {
     was = earlier else return true
     if was.ending is not none { return later == was }
     ending = later?.ending else return true
     may_close = match ending.outcome {
       :switched_off | :declined => tx.role >= Role.lead.rank
       :withdrawn => tx.user_id == was.proposer_id
+      :repaired => tx.user_id == was.proposer_id
+        and ending.repairer_id is some(repairer_id)
+        and repairer_id != tx.user_id
+        and before.repairs.has((number, repairer_id))
     }
 
     may_close and ending.by_id == tx.user_id and ending.at == tx.now
@@ -102,6 +106,18 @@ fn spending_adds_up(before: State, after: State) -> Bool {
     totals_before: before.spent,
     total: days => days,
   )
+}
+
+fn repairs_are_own(before: State, after: State, tx: Tx) -> Bool {
+  after.repairs.all_changes(before.repairs, (key, _, later) => {
+    (number, owner_id) = key
+    if not before.is_open(number) { return false }
+    if later is none {
+      before.proposals.get(number)?.proposer_id == tx.user_id
+    } else {
+      owner_id == tx.user_id
+    }
+  })
 }
 
 fn history_only_grows(before: State, after: State, tx: Tx) -> Bool {

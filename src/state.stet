@@ -7,7 +7,7 @@ import server/saved_state { Tx }
 import server/store
 import ../share/roles { Role }
 import ../share/timing { Period, Quarter, Schedule }
-import ./rows { Block, Event, Policy, Proposal, ProposalIndexes }
+import ./rows { Block, Event, Policy, Proposal, ProposalIndexes, Repair }
 
 // A form shows the message that follows each `where`.
 pub type UserName = Text
@@ -20,6 +20,7 @@ pub type State {
   pub proposals: store.Table<Int, Proposal, store.InMemory, ProposalIndexes> = store.Table(),
   pub blocks: store.Table<(Int, Text), Block> = store.Table(),    // by proposal and id
   pub spent: store.Table<(Quarter, Text), Size> = store.Table(),  // days, by quarter and maintainer
+  pub repairs: store.Table<(Int, Text), Repair> = store.Table(),  // by proposal and maintainer
   pub history: store.Table<(Int, Text), Event> = store.Table(),   // by proposal and id
 }
 
@@ -57,7 +58,7 @@ pub State is saved_state.Stored {
   // nothing is saved. state.tests breaks each one on purpose.
   fn rules(before: State, after: State, edit tx: Tx) {
     // A new table won't compile until it's listed here, as a reminder to give it a rule.
-    State { policy: _, names: _, proposals: _, blocks: _, spent: _, history: _ } = after
+    State { policy: _, names: _, proposals: _, blocks: _, spent: _, repairs: _, history: _ } = after
 
     tx.guard_rule("only a lead can set someone else's name", names_are_own(before, after, tx))
     tx.guard_rule(
@@ -85,6 +86,10 @@ pub State is saved_state.Stored {
     tx.guard_rule(
       "only unused days come back, when someone else closes the proposal",
       refunds_are_fair(before, after, tx),
+    )
+    tx.guard_rule(
+      "a repair is reported by its maker, and sent back by the proposer",
+      repairs_are_own(before, after, tx),
     )
     tx.guard_rule("the history is never rewritten", history_only_grows(before, after, tx))
   }

@@ -195,3 +195,34 @@ test "only unused days come back, when someone else closes the proposal" {
   expect refund_breaks("mia", 7, is_closing: false) == rule
   expect refund_breaks("lena", 7) == rule
 }
+
+const repair = Repair { at: Moment.epoch(), note: "Done.", link: none }
+
+// Ann and Mia have each reported a repair of Ann's proposal.
+fn with_repairs() -> State {
+  var db = sample()
+  for owner_id in ["ann", "mia"] { db.repairs.put((1, owner_id), repair) }
+  db
+}
+
+fn confirming_breaks(user_id: Str, repairer_id: Text) -> Text {
+  ending = rows.Ending { outcome: :repaired, by_id: user_id, at: on_day(0), repairer_id }
+  broken(user_id, before: with_repairs(), db => db.proposals.put(1, Proposal {
+    ..proposal_by("ann"),
+    ending,
+  }))
+}
+
+test "the proposer confirms a repair that someone else has reported" {
+  expect confirming_breaks("ann", "mia") == ""
+  expect confirming_breaks("ann", each("ann", "max")).contains("by someone who may")
+  expect confirming_breaks(each("mia", "lena"), "mia").contains("by someone who may")
+}
+
+test "a repair is reported by its maker, and sent back by the proposer" {
+  expect broken("mia", db => db.repairs.put((1, "mia"), repair)) == ""
+  expect broken("ann", db => db.repairs.put((1, "mia"), repair)).contains("its maker")
+  expect broken("ann", before: with_repairs(), db => db.repairs.remove((1, "mia"))) == ""
+  expect broken("lena", before: with_repairs(), db => db.repairs.remove((1, "mia")))
+    .contains("its maker")
+}

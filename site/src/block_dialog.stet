@@ -49,6 +49,9 @@ view PledgeForm(shown: Detail, on.close) {
     <PledgePreview shown={shown} pledged={@pledged}/>
     <TextField label="What you'll do to repair it" name="promise" required/>
     <p class="muted">"A block starts at once, and can't be taken back."</p>
+    if shown.card.is_mine {
+      <p class="warning">"This is your own proposal, so nobody could confirm your repair."</p>
+    }
     <footer>
       <button class="primary">"Pledge"</button>
       <button type="button" on.click={on.close()}>"Cancel"</button>

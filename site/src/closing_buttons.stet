@@ -64,6 +64,9 @@ view SwitchOffDialog(shown: Detail, on.accept: Removal, on.close) {
     } else {
       <p class="alert danger">{verdict(shown.card)}</p>
     }
+    if shown.situation.waiting_repairs > 0 {
+      <p class="alert warning">"A repair is waiting for {shown.card.proposer} to confirm it."</p>
+    }
     <form
       on.submit={
         await on.accept(form)

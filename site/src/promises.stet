@@ -2,7 +2,8 @@
 import avatar { Avatar }
 import ../../src/board { Hold }
 import ../../src/detail { Detail }
-import ./parts { days, deadline }
+import ./parts { OutsideLink, days, deadline }
+import ./repair { JudgeButtons, ReportButton }
 
 pub view Promises(shown: Detail) {
   <section class="stack">
@@ -19,7 +20,28 @@ view Promise(shown: Detail, hold: Hold) {
       <small class="muted end terms">{terms(hold, is_open: shown.closed is none)}</small>
     </div>
     <p class="prose">{hold.promise}</p>
+    if hold.report is some(report) {
+      <div class="stack report">
+        <strong>{report_title(shown, hold)}</strong>
+        <p class="prose">{report.note}</p>
+        if report.link is some(link) { <OutsideLink address={link}/> }
+        if shown.allowed.has(:judge_repair) and not hold.is_mine {
+          <div class="row"><JudgeButtons report={report} owner={hold.owner}/></div>
+        }
+      </div>
+    } else if hold.is_mine and shown.allowed.has(:report_repair) {
+      <div class="row"><ReportButton number={shown.card.number}/></div>
+    }
   </article>
+}
+
+fn report_title(shown: Detail, hold: Hold) -> Text {
+  closed = shown.closed else return "Repair waiting for {shown.card.proposer} to confirm"
+  if closed.repairer_id == hold.owner_id {
+    "Repair confirmed by {closed.by}"
+  } else {
+    "Repair never confirmed"
+  }
 }
 
 fn terms(hold: Hold, is_open: Bool) -> Text {

@@ -1,0 +1,132 @@
+import test_tabs { css }
+import server/scenarios { TestClient, wait }
+import ./account { joined, signed_in }
+import ./blocks { block, days_left, maintainer, wait_days }
+import ./closing { switching_off }
+import ./main { play }
+import ./proposals { proposed, shown_to }
+
+with scenarios
+
+// Reports a repair, and returns it as a page would now show it.
+pub fn reported(owner: TestClient, number: Int = 1) -> Seen<Report> {
+  owner.send(Server.repairs.report(number, "The clock is faked.", none))
+  own = shown_to(owner, number).card.holds.first_where(it => it.is_mine)
+  Seen.of(own?.report else panic("it has just been reported"))
+}
+
+test "an early repair gives each maintainer their unused days back, once" {
+  play(() => {
+    (ann, mia, max) = (joined("ann"), maintainer("mia"), maintainer("max"))
+    block(mia, 10, number: proposed(ann))
+    block(mia, 4)
+    block(max, 2)
+    wait(60h)
+    confirming = Server.repairs.confirm(reported(mia))
+    ann.send(confirming)
+    expect ann.send(confirming) fails e and e.message.contains("already been repaired")
+    expect (days_left(mia), days_left(max)) == (21 - 3, 21 - 2)
+  })
+}
+
+test "days go back to the quarter that paid for them, and don't add to the next" {
+  play(() => {
+    wait_days(29)
+    (ann, mia) = (joined("ann"), maintainer("mia"))
+    block(mia, 20, number: proposed(ann))
+    wait_days(3)
+    block(mia, 5, number: proposed(ann, "test_other"))
+    ann.send(Server.repairs.confirm(reported(mia)))
+    expect days_left(mia) == 16
+  })
+}
+
+test "nobody but the proposer judges a repair" {
+  play(() => {
+    mia = maintainer("mia")
+    block(mia, 10, number: proposed(joined("ann")))
+    seen = reported(mia)
+    for other in [mia, joined("bo"), signed_in("admin")] {
+      expect other.send(Server.repairs.confirm(seen)) fails e and e.kind is :forbidden
+      expect other.send(Server.repairs.send_back(seen, "No.")) fails e and e.kind is :forbidden
+    }
+  })
+}
+
+test "a maintainer can't confirm their own repair, even as the proposer" with test_tabs {
+  play(() => {
+    mia = maintainer("mia")
+    block(mia, 10, number: proposed(mia))
+    expect mia.send(Server.repairs.confirm(reported(mia))) fails e
+      and e.message == "You can't judge your own repair."
+    tab = mia.open_tab("/proposals/1")
+    expect tab.is_visible("The clock is faked.") and not tab.is_visible("Confirm repair by mia")
+  })
+}
+
+test "only someone who has blocked a proposal reports a repair" {
+  play(() => {
+    _ = proposed(joined("ann"))
+    expect reported(maintainer("mia")) fails e and e.kind is :forbidden
+  })
+}
+
+test "a repair that was replaced or sent back isn't confirmed from a page that's behind" {
+  play(() => {
+    (ann, mia) = (joined("ann"), maintainer("mia"))
+    block(mia, 10, number: proposed(ann))
+    first = reported(mia)
+    wait(1m)
+    second = reported(mia)
+    expect ann.send(Server.repairs.confirm(first)) fails e and e.code == "changed_elsewhere"
+    ann.send(Server.repairs.send_back(second, "It failed again."))
+    expect ann.send(Server.repairs.confirm(second)) fails e and e.message.contains("isn't waiting")
+  })
+}
+
+test "a waiting repair doesn't stop a removal, but the lead has to have seen it" {
+  play(() => {
+    (lead, mia) = (signed_in("admin"), maintainer("mia"))
+    block(mia, 8, number: proposed(joined("ann")))
+    wait_days(9)
+    unaware = switching_off(lead)
+    _ = reported(mia)
+    expect lead.send(unaware) fails e and e.code == "changed_elsewhere"
+    aware = switching_off(lead)
+    _ = reported(mia)
+    lead.send(aware)
+  })
+}
+
+test "a repair is reported, sent back, reported again and confirmed" with test_tabs {
+  play(() => {
+    (ann, mia) = (joined("ann"), maintainer("mia"))
+    block(mia, 10, number: proposed(ann))
+    wait(30h)
+    (anns, mias) = (ann.open_tab("/proposals/1"), mia.open_tab("/proposals/1"))
+    mias.click("Report my repair")
+    mias.type("What you changed", "A longer timeout.")
+    mias.click("Ask the proposer to confirm")
+    wait(2s)
+    anns.click("Send back repair by mia")
+    anns.type("Why", "It failed twice more.")
+    anns.click("Send this repair back")
+    wait(2s)
+    expect mias.is_visible("It failed twice more.") and mias.is_visible("Report my repair")
+
+    _ = reported(mia)
+    wait(2s)
+    anns.click("Confirm repair by mia")
+    anns.click("Yes, it's repaired")
+    expect anns.is_visible("Repaired") and anns.is_visible("Repair confirmed by ann")
+    expect anns.texts(css(".deed")) == [
+      "ann proposed switching the test off",
+      "mia blocked the proposal for 10 days",
+      "mia reported a repair",
+      "ann sent back mia's repair",
+      "mia reported a repair",
+      "ann confirmed mia's repair",
+      "ann gave 8 unused days back to mia",
+    ]
+  })
+}
