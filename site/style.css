@@ -35,11 +35,13 @@ h1.code { font-size: clamp(1.1rem, 3vw, 1.5rem) }
 .actions:not(:has(*)) { display: none }
 .preview, .promise { gap: 0.6rem }
 .standing { border-top: 3px solid var(--tone-mark) }
-.report { gap: 0.6rem; padding: 0.9rem 1rem; border-radius: var(--radius); background: var(--muted) }
+.report { gap: 0.6rem; padding: 0.9rem 1rem; border-radius: var(--radius); border: 1px dashed var(--success-mark) }
 .cut-short { filter: grayscale(1) }
 .verdict { font-size: 1.1rem; font-weight: 600 }
-.proposal { display: grid; gap: 2rem 3.5rem; align-items: start; grid-template-columns: minmax(0, 1fr); --code-max-height: 24rem }
+.proposal { display: grid; margin-top: 2rem; gap: 2rem 3.5rem; align-items: start; grid-template-columns: minmax(0, 1fr); --code-max-height: 24rem }
+.proposal :is(p, header) { margin: 0 }
 .proposal > div { gap: 2rem }
 @media (width >= 56rem) { .proposal { grid-template-columns: minmax(0, 1fr) 21rem } }
 .history { display: grid; gap: 1rem; margin: 0; padding: 0; list-style: none }
+.history li > div { display: grid; gap: 0.15rem }
 .history li { display: grid; grid-template-columns: auto minmax(0, 1fr); gap: 0.75rem; margin: 0 }

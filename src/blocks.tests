@@ -1,6 +1,6 @@
 import calls { ExportCall }
 import test_tabs { css, role }
-import server/scenarios { TestClient, wait }
+import server/scenarios { TestClient, move_clock }
 import ./account { joined, signed_in }
 import ./main { play }
 import ./people { invited }
@@ -10,9 +10,9 @@ with scenarios
 
 pub fn maintainer(name: Str) -> TestClient { invited(name, :maintainer).0 }
 
-// An open tab reconnects and polls after each jump of the clock. Over the usual hundred jumps, the
-// simulator would take all those requests for a loop.
-pub fn wait_days(count: Int) { wait(timing.day * count, jumps: 5) }
+// Only the date moves. An open tab keeps asking the server for news, and days of that are more
+// requests than the simulator allows.
+pub fn skip_days(count: Int) { move_clock(timing.day * count) }
 
 // The call that blocks a proposal for someone who hasn't yet.
 pub fn first_pledge(days: Days, number: Int = 1) -> ExportCall<()> {
@@ -33,9 +33,9 @@ test "a proposal is clear only when its notice and every block have ended" {
     block(mia, 10)
     block(max, 8)
     expect (days_left(mia), days_left(max)) == (11, 13)
-    wait_days(9)
+    skip_days(9)
     expect shown_to(ann).card.stage is :blocked
-    wait_days(1)
+    skip_days(1)
     expect shown_to(ann).card.stage is :clear and days_left(mia) == 11
   })
 }
@@ -55,9 +55,9 @@ test "a maintainer can spend their whole allowance, over several proposals, and 
 test "a block is paid for by the quarter in which it's pledged" {
   play(() => {
     (ann, mia) = (joined("ann"), maintainer("mia"))
-    wait_days(29)
+    skip_days(29)
     block(mia, 21, number: proposed(ann))
-    wait_days(2)  // It's April now, and her session has ended.
+    skip_days(2)  // It's April now, and her session has ended.
     in_april = signed_in("mia")
     expect days_left(in_april) == 21 and shown_to(in_april).card.stage is :blocked
   })
@@ -68,10 +68,10 @@ test "an extension starts when the running block ends, but a late one starts at 
     (ann, mia) = (joined("ann"), maintainer("mia"))
     block(mia, 8, number: proposed(ann))
     first_end = shown_to(ann).card.clear_at
-    wait_days(3)
+    skip_days(3)
     block(mia, 2)
     expect shown_to(ann).card.clear_at == first_end + 48h
-    wait_days(12)
+    skip_days(12)
     block(mia, 1)
     expect (shown_to(ann).card.clear_at - first_end) / timing.day == 8
     expect days_left(mia) == 10
@@ -130,11 +130,12 @@ test "a proposal shows who blocks it and until when, in words and to scale" with
     (ann, mia, max, kim) = (joined("ann"), maintainer("mia"), maintainer("max"), maintainer("kim"))
     block(kim, 2, number: proposed(ann))
     block(mia, 12)
-    wait_days(4)
+    skip_days(4)
     block(mia, 6)
     block(max, 5)
     tab = ann.open_tab("/proposals/1")
-    expect tab.texts(css(".verdict")) == ["Blocked by mia and max until Mar 19, 9:00 AM"]
+    expect tab.texts(css(".verdict"))
+      == ["Blocked by mia until Mar 19, 9:00 AM and max until Mar 10"]
     expect tab.texts(css(".countdown")) == ["Clear in 14d"]
     expect tab.texts(css(".terms")) == [
       "2 days pledged, ran out Mar 3, 9:00 AM",

@@ -2,7 +2,7 @@ import calls { ExportCall }
 import test_tabs { css }
 import server/scenarios { TestClient, wait }
 import ./account { joined, signed_in }
-import ./blocks { block, days_left, first_pledge, maintainer, wait_days }
+import ./blocks { block, days_left, first_pledge, maintainer, skip_days }
 import ./main { play }
 import ./proposals { proposed, shown_to }
 
@@ -45,11 +45,11 @@ test "a block stops a removal that was decided on before it, and one that's too 
   play(() => {
     (lead, mia, max) = (signed_in("admin"), maintainer("mia"), maintainer("max"))
     _ = proposed(joined("ann"))
-    wait_days(8)
+    skip_days(8)
     decided_earlier = switching_off(lead)
     block(mia, 1)
     expect lead.send(decided_earlier) fails e and e.message.contains("mia has blocked")
-    wait_days(1)
+    skip_days(1)
     expect lead.send(decided_earlier) fails e and e.code == "changed_elsewhere"
 
     lead.send(switching_off(lead))
@@ -63,7 +63,7 @@ test "only a lead switches off or declines, and only the proposer withdraws" {
   play(() => {
     (lead, ann, mia) = (signed_in("admin"), joined("ann"), maintainer("mia"))
     _ = proposed(ann)
-    wait_days(8)
+    skip_days(8)
     for other in [ann, copy mia] {
       expect other.send(switching_off(other)) fails e and e.kind is :forbidden
       expect other.send(declining(other)) fails e and e.kind is :forbidden
@@ -95,7 +95,7 @@ test "someone who withdraws can't keep others from proposing the test by proposi
     mia.send(withdrawing(mia, number: proposed(mia)))
     expect proposed(mia) fails e and e.message.contains("You withdrew")
     ann.send(withdrawing(ann, number: proposed(ann)))
-    wait_days(8)
+    skip_days(8)
     expect proposed(mia) == 3 and shown_to(mia, 3).card.stage is :notice
   })
 }
@@ -107,7 +107,7 @@ test "the lead is offered a removal once the proposal is clear, and carries it o
     mia = maintainer("mia")
     tab = signed_in("admin").open_tab("/proposals/{proposed(joined("ann"))}")
     expect not tab.is_visible("Switch the test off")
-    wait_days(8)
+    skip_days(8)
     expect mia.open_tab("/proposals/1").texts(css(".actions button"))
       == ["Block and promise a repair"]
     tab.click("Switch the test off")
@@ -122,7 +122,7 @@ test "a block overtakes the lead's slow request, and the lead is told" with test
   play(() => {
     mia = maintainer("mia")
     _ = proposed(joined("ann"))
-    wait_days(8)
+    skip_days(8)
     tab = signed_in("admin").open_tab("/proposals/1")
     tab.click("Switch the test off")
     tab.set_network(:late_request(2s))

@@ -1,7 +1,7 @@
 import test_tabs { css }
 import server/scenarios { TestClient, anonymous, wait }
 import ./account { joined }
-import ./blocks { wait_days }
+import ./blocks { skip_days }
 import ./detail { Detail }
 import ./main { play }
 
@@ -23,7 +23,7 @@ test "a contributor proposes switching a test off, and it's clear a week later"
     tab.click("Propose")
     expect tab.address() == "/proposals/1" and tab.is_visible("On notice")
     expect tab.texts(css(".verdict")) == ["Notice ends Mar 8, 9:00 AM"]
-    wait_days(7)
+    skip_days(7)
     wait(1m)
     expect tab.is_visible("Free to switch off") and tab.is_visible("Clear since Mar 8, 9:00 AM")
   })

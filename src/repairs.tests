@@ -1,7 +1,7 @@
 import test_tabs { css }
 import server/scenarios { TestClient, wait }
 import ./account { joined, signed_in }
-import ./blocks { block, days_left, maintainer, wait_days }
+import ./blocks { block, days_left, maintainer, skip_days }
 import ./closing { switching_off }
 import ./main { play }
 import ./proposals { proposed, shown_to }
@@ -31,10 +31,10 @@ test "an early repair gives each maintainer their unused days back, once" {
 
 test "days go back to the quarter that paid for them, and don't add to the next" {
   play(() => {
-    wait_days(29)
+    skip_days(29)
     (ann, mia) = (joined("ann"), maintainer("mia"))
     block(mia, 20, number: proposed(ann))
-    wait_days(3)
+    skip_days(3)
     block(mia, 5, number: proposed(ann, "test_other"))
     ann.send(Server.repairs.confirm(reported(mia)))
     expect days_left(mia) == 16
@@ -88,7 +88,7 @@ test "a waiting repair doesn't stop a removal, but the lead has to have seen it"
   play(() => {
     (lead, mia) = (signed_in("admin"), maintainer("mia"))
     block(mia, 8, number: proposed(joined("ann")))
-    wait_days(9)
+    skip_days(9)
     unaware = switching_off(lead)
     _ = reported(mia)
     expect lead.send(unaware) fails e and e.code == "changed_elsewhere"

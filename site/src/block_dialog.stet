@@ -48,7 +48,9 @@ view PledgeForm(shown: Detail, on.close) {
     />
     <PledgePreview shown={shown} pledged={@pledged}/>
     <TextField label="What you'll do to repair it" name="promise" required/>
-    <p class="muted">"A block starts at once, and can't be taken back."</p>
+    <p class="muted">
+      "A pledge can't be taken back. If your repair is confirmed early, the unused days return to you."
+    </p>
     if shown.card.is_mine {
       <p class="warning">"This is your own proposal, so nobody could confirm your repair."</p>
     }

@@ -20,10 +20,10 @@ pub view ClosingButtons(shown: Detail) {
     </button>
   }
   if shown.allowed.has(:withdraw) {
-    <button class="ghost" on.click={@asking = :withdraw}>"Withdraw"</button>
+    <button on.click={@asking = :withdraw}>"Withdraw"</button>
   }
   if shown.allowed.has(:decline) {
-    <button class="ghost" on.click={@asking = :decline}>"Decline"</button>
+    <button on.click={@asking = :decline}>"Decline"</button>
   }
 
   question = @asking else return

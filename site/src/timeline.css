@@ -14,7 +14,7 @@
   overflow: hidden;
   border-right: 3px solid var(--tone-mark);
   border-radius: 4px;
-  background: color-mix(in oklab, var(--tone-mark) 22%, transparent);
+  background: color-mix(in oklab, var(--tone-mark) 24%, var(--card));
   color: var(--foreground);
   font-size: 0.75rem;
   font-weight: 500;

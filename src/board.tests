@@ -1,0 +1,79 @@
+import test_tabs { css }
+import server/scenarios { becomes_true }
+import ./account { joined }
+import ./blocks { block, skip_days }
+import ./main { play }
+import ./sample { Team, busy_project }
+
+with scenarios, test_tabs
+
+test "the board shows what's free, who blocks what until when, and what's on notice" {
+  play(() => {
+    tab = busy_project().ann.open_tab("/")
+    expect tab.texts(css("h2")) == ["Free to switch off 1", "Blocked 2", "On notice 1"]
+    expect tab.texts(css(".about a")) == [
+      "cli/watch_test.py::test_debounce",
+      "sync/merge_test.py::test_three_way",
+      "net/pool_test.py::test_reconnect",
+      "ui/render_test.py::test_emoji_width",
+    ]
+    expect tab.texts(css(".state")) == [
+      "Clear since Mar 13, 9:00 AM",
+      "Blocked by Omar Haddad until Mar 21, 9:00 AM",
+      "Blocked by Mia Tanaka until Mar 23, 9:00 AM and Omar Haddad until Mar 18",
+      "Notice ends Mar 20, 9:00 AM",
+    ]
+    expect tab.texts(css(".about small")) == [
+      "#3 by Omar Haddad",
+      "#5 by Mia Tanaka · Clear in 6d",
+      "#4 by Ann Okafor · Clear in 8d · Repair reported",
+      "#6 by Ann Okafor · Clear in 5d",
+    ]
+  })
+}
+
+test "an open board follows new blocks, and the clock" {
+  play(() => {
+    team = busy_project()
+    tab = team.lena.open_tab("/")
+    block(team.mia, 1, number: 3)
+    expect becomes_true(
+      3s,
+      () => tab.texts(css("h2")) == ["Free to switch off 0", "Blocked 3", "On notice 1"],
+    )
+    skip_days(7)
+    expect becomes_true(
+      1m,
+      () => tab.texts(css("h2")) == ["Free to switch off 3", "Blocked 1", "On notice 0"],
+    )
+  })
+}
+
+test "each person is shown what's waiting for them" {
+  play(() => {
+    Team { lena, mia, omar, ann } = busy_project()
+    errands = css(".errands strong")
+    expect ann.open_tab("/").texts(errands) == ["Check Omar Haddad's repair"]
+    expect mia.open_tab("/").texts(errands) == ["Your repair is due Mar 23, 9:00 AM"]
+    expect lena.open_tab("/").texts(errands) == ["Your repair was due Mar 13, 9:00 AM"]
+    expect omar.open_tab("/").texts(errands) == ["Your repair is due Mar 21, 9:00 AM"]
+  })
+}
+
+test "a search finds a test, a proposer or a blocker" {
+  play(() => {
+    tab = busy_project().ann.open_tab("/")
+    for (search, count) in [("EMOJI", 1), ("mia", 2), ("nothing", 0)] {
+      tab.type("Search", search)
+      expect tab.count(css(".about")) == count
+    }
+
+    expect tab.is_visible("No open proposal matches that.")
+  })
+}
+
+test "an empty board says so" {
+  play(() => {
+    expect joined("ann").open_tab("/").is_visible("No proposals are open")
+  })
+}
