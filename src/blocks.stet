@@ -45,11 +45,10 @@ fn spend(edit db: State, quarter: Quarter, owner_id: Str, days: Days) {
   // The rules would all hold if every pledge were refused, so this says just when one is.
   claim succeeds == ((old db).days_spent(quarter, owner_id) + days <= (old db).policy.allowance)
 
-  spent = db.days_spent(quarter, owner_id)
-  left = db.policy.allowance - spent
+  left = db.days_left(quarter, owner_id)
   if days > left {
     fail calls.invalid("You have {left.with_noun("day", "days")} left this quarter.", field: "days")
   }
 
-  db.spent.put((quarter, owner_id), spent + days)
+  db.spent.put((quarter, owner_id), db.days_spent(quarter, owner_id) + days)
 }

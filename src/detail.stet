@@ -44,6 +44,6 @@ export query one(user: User, db: State, now: Now, number: Int) -> Detail {
     history: history.entries(db, number),
     allowed: access.allowed(actor, proposal),
     held_until: blocks.held_until(db, number, actor.id),
-    days_left: db.policy.allowance - db.days_spent(Quarter.at(now), actor.id),
+    days_left: db.days_left(Quarter.at(now), actor.id),
   }
 }

@@ -3,6 +3,7 @@ import server/backend
 import server/http
 import ./account
 import ./account_mail
+import ./allowances
 import ./blocks
 import ./board
 import ./closing
@@ -23,6 +24,7 @@ pub fn config() -> http.Config {
 // A file's add_routes serves its queries and mutations.
 pub fn add(edit router: backend.Router) {
   account.add_routes(edit router)
+  allowances.add_routes(edit router)
   blocks.add_routes(edit router)
   board.add_routes(edit router)
   closing.add_routes(edit router)

@@ -36,6 +36,10 @@ pub fn State.days_spent(self, quarter: Quarter, owner_id: Str) -> Size {
   @spent.get((quarter, owner_id)) else 0
 }
 
+pub fn State.days_left(self, quarter: Quarter, owner_id: Str) -> Int {
+  @policy.allowance - @days_spent(quarter, owner_id)
+}
+
 pub const database = saved_state.Database<State>.new()
 
 // Users sign in with an email address that they've shown is theirs. Their session is in a cookie.

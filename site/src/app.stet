@@ -4,6 +4,7 @@ import calls { CallError }
 import site
 import ./layout { Layout }
 import ./account_screen
+import ./allowances_screen
 import ./board_screen
 import ./proposal_screen
 import ./propose_screen

@@ -31,6 +31,7 @@ pub view Shell(children: view()) in Layout {
       <a class="brand" href="/"><Icon name={icons.hourglass}/>"Reprieve"</a>
       <nav>
         <NavLink section=""><Icon name={icons.chart_no_axes_gantt}/>"Board"</NavLink>
+        <NavLink section="allowances"><Icon name={icons.calendar_days}/>"Allowances"</NavLink>
         if @me.role is :lead {
           <NavLink section="people"><Icon name={icons.users}/>"People"</NavLink>
         }

@@ -1,0 +1,33 @@
+import test_tabs { css }
+import server/scenarios
+import ./account { joined }
+import ./blocks { skip_days }
+import ./main { play }
+import ./sample { busy_project }
+
+with scenarios, test_tabs
+
+test "everyone can see what each maintainer has left, and where the rest went" {
+  play(() => {
+    tab = busy_project().ann.open_tab("/")
+    tab.click("Allowances")
+    expect tab.texts(css(".balances strong")) == ["Lena Fischer", "Mia Tanaka", "Omar Haddad"]
+    expect tab.texts(css(".balances p"))
+      == ["9 of 21 days left", "3 of 21 days left", "8 of 21 days left"]
+    expect tab.count(css(".unspent")) == 20 and tab.count(css("tbody tr")) == 5
+
+    // Mia's repair was confirmed a moment after her fourth day began.
+    expect tab.texts(css("tbody tr:last-child :is(td, th)"))
+      == ["store/lock_test.py::test_stale_lock", "Mia Tanaka", "2027 Q1", "Mar 1", "9", "5", "4"]
+  })
+}
+
+test "a new quarter starts everyone afresh" {
+  play(() => {
+    _ = busy_project()
+    skip_days(17)
+    tab = joined("bo").open_tab("/allowances")
+    expect tab.is_visible("Allowances for 2027 Q2")
+    expect tab.texts(css(".balances b")) == ["21", "21", "21"]
+  })
+}
