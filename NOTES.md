@@ -36,3 +36,4 @@ What never happens:
 - A test can be proposed again once its proposal has closed, with a new notice period and no blocks. Whoever withdrew it has to wait a week.
 - A repair has to be reported before it can be confirmed. Reporting one doesn't stop the clock or hold up a removal, but the lead is warned.
 - Confirming a repair closes the proposal, so the other maintainers who blocked it get their unused days back too.
+- The notice period starts at 7 days and the allowance at 21, and a lead can set either from 1 to 90. A new notice period is only for new proposals. A new allowance applies to every maintainer at once, and can't be below what someone has spent this quarter.

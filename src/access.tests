@@ -18,6 +18,7 @@ test "each route keeps users apart" with scenarios {
     :shared("/_calls/board/*"),
     :shared("/_calls/closing/*"),
     :shared("/_calls/detail/*"),
+    :shared("/_calls/policy/current"),
     :shared("/_calls/proposals/*"),
     :shared("/_calls/repairs/*"),
   ])
@@ -49,7 +50,7 @@ fn set_up_users(name: Str) -> Customer {
   Customer {
     people: [user, copy maintainer],
     staff: [copy admin],
-    staff_only: ["/_calls/people/*"],
+    staff_only: ["/_calls/people/*", "/_calls/policy/update"],
     refused: [(signed_out, "/_calls/account/me"), (maintainer, "/_calls/people/*")],
     leavers: [(leaver, admin.new_call(Server.people.set_disabled(leaver_id, true)))],
   }

@@ -8,6 +8,7 @@ import ./blocks
 import ./board
 import ./closing
 import ./detail
+import ./policy
 import ./proposals
 import ./people
 import ./repairs
@@ -29,6 +30,7 @@ pub fn add(edit router: backend.Router) {
   board.add_routes(edit router)
   closing.add_routes(edit router)
   detail.add_routes(edit router)
+  policy.add_routes(edit router)
   proposals.add_routes(edit router)
   people.add_routes(edit router)
   repairs.add_routes(edit router)

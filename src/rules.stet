@@ -108,6 +108,15 @@ fn spending_adds_up(before: State, after: State) -> Bool {
   )
 }
 
+fn policy_is_fair(before: State, after: State, tx: Tx) -> Bool {
+  if after.policy == before.policy { return true }
+  tx.role >= Role.lead.rank
+    and after.spent.all()
+      .under(Quarter.at(tx.now))
+      .values()
+      .all(days => days <= after.policy.allowance)
+}
+
 fn repairs_are_own(before: State, after: State, tx: Tx) -> Bool {
   after.repairs.all_changes(before.repairs, (key, _, later) => {
     (number, owner_id) = key

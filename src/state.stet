@@ -36,6 +36,11 @@ pub fn State.days_spent(self, quarter: Quarter, owner_id: Str) -> Size {
   @spent.get((quarter, owner_id)) else 0
 }
 
+// Each maintainer's total.
+pub fn State.spending_in(self, quarter: Quarter) -> List<Size> {
+  @spent.all().under(quarter).values()
+}
+
 pub fn State.days_left(self, quarter: Quarter, owner_id: Str) -> Int {
   @policy.allowance - @days_spent(quarter, owner_id)
 }
@@ -94,6 +99,10 @@ pub State is saved_state.Stored {
     tx.guard_rule(
       "a repair is reported by its maker, and sent back by the proposer",
       repairs_are_own(before, after, tx),
+    )
+    tx.guard_rule(
+      "only a lead sets the allowance, and never below what's been spent",
+      policy_is_fair(before, after, tx),
     )
     tx.guard_rule("the history is never rewritten", history_only_grows(before, after, tx))
   }

@@ -226,3 +226,11 @@ test "a repair is reported by its maker, and sent back by the proposer" {
   expect broken("lena", before: with_repairs(), db => db.repairs.remove((1, "mia")))
     .contains("its maker")
 }
+
+test "only a lead sets the allowance, and never below what's been spent" {
+  rule = "only a lead sets the allowance, and never below what's been spent"
+  expect broken("lena", db => { db.policy.allowance = 10 }) == ""
+  expect broken("lena", db => { db.policy.allowance = 9 }) == rule
+  expect broken("lena", day: 100, db => { db.policy.allowance = 9 }) == ""
+  expect broken("mia", db => { db.policy.allowance = 30 }) == rule
+}

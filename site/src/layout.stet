@@ -34,6 +34,7 @@ pub view Shell(children: view()) in Layout {
         <NavLink section="allowances"><Icon name={icons.calendar_days}/>"Allowances"</NavLink>
         if @me.role is :lead {
           <NavLink section="people"><Icon name={icons.users}/>"People"</NavLink>
+          <NavLink section="settings"><Icon name={icons.settings}/>"Settings"</NavLink>
         }
       </nav>
       <div class="row">

@@ -1,13 +1,21 @@
 // The form for a new proposal.
 import router
+import ../../src/policy
 import ../../src/proposals
 import ./layout { Field, Shell }
-import ./parts { TextField }
+import ./parts { TextField, days }
 
 view ProposeScreen() at "/propose" in Shell {
+  live settings = await Server.policy.current()
+
   <title>"New proposal · Reprieve"</title>
   <main class="flow narrow">
-    <h1>"Propose switching a test off"</h1>
+    <hgroup>
+      <h1>"Propose switching a test off"</h1>
+      <p>
+        "Maintainers get {days(@settings.notice_days)} of notice. If none of them promises a repair, the project lead can go ahead."
+      </p>
+    </hgroup>
     <form
       class="card"
       on.submit={

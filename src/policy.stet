@@ -1,0 +1,33 @@
+// The notice period and the allowance, which everyone can read and a lead can change.
+import calls { Edit }
+import server/backend { Staff, Tx, User }
+import ../share/timing { Days, Quarter }
+import ./rows { Policy }
+import ./state { State }
+
+pub data Settings { notice_days: Days, allowance: Days }
+
+fn Settings.of(policy: Policy) -> Settings {
+  Settings { notice_days: policy.notice_days, allowance: policy.allowance }
+}
+
+export query current(_user: User, db: State) -> Settings { Settings.of(db.policy) }
+
+export mutation update(
+  _lead: Staff,
+  edit db: State,
+  edit tx: Tx,
+  change: Edit<Settings>,
+) -> Settings {
+  Settings { notice_days, allowance } = change.over(Settings.of(db.policy))
+  most_spent = db.spending_in(Quarter.at(tx.now)).max() else 0
+  if allowance < most_spent {
+    fail calls.invalid(
+      "A maintainer has already spent {most_spent} days this quarter.",
+      field: "allowance",
+    )
+  }
+
+  db.policy = Policy { notice_days, allowance }
+  Settings.of(db.policy)
+}

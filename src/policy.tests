@@ -1,0 +1,48 @@
+import test_tabs
+import server/scenarios { TestClient }
+import ./account { joined, signed_in }
+import ./blocks { block, days_left, maintainer, skip_days }
+import ./main { play }
+import ./proposals { proposed, shown_to }
+
+with scenarios
+
+pub fn setting(notice_days: Days = 7, allowance: Days = 21) -> calls.ExportCall<Settings> {
+  Server.policy.update(Edit.of(Settings.of(Policy {}), Settings { notice_days, allowance }))
+}
+
+test "a shorter notice period doesn't hurry a proposal that's already open" {
+  play(() => {
+    ann = joined("ann")
+    _ = proposed(ann, "test_old")
+    _ = signed_in("admin").send(setting(notice_days: 2))
+    _ = proposed(ann, "test_new")
+    skip_days(3)
+    expect shown_to(ann, 1).card.stage is :notice and shown_to(ann, 2).card.stage is :clear
+  })
+}
+
+test "a maintainer can't raise the allowance" with test_tabs {
+  play(() => {
+    mia = maintainer("mia")
+    expect mia.send(setting(allowance: 90)) fails e and e.kind is :forbidden
+    expect not mia.open_tab("/settings").is_visible("Save")
+  })
+}
+
+test "the lead can lower the allowance, but not below what someone has spent" with test_tabs {
+  play(() => {
+    mia = maintainer("mia")
+    block(mia, 12, number: proposed(joined("ann")))
+    tab = signed_in("admin").open_tab("/")
+    tab.click("Settings")
+    tab.type("Allowance, in days", "11")
+    tab.click("Save")
+    expect tab.is_visible("A maintainer has already spent 12 days this quarter.")
+    tab.type("Allowance, in days", "12")
+    tab.click("Save")
+    expect days_left(mia) == 0
+    expect mia.open_tab("/proposals/1")
+      .is_visible("You have no days left to block with this quarter.")
+  })
+}
