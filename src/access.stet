@@ -1,6 +1,7 @@
 // Who may do what. Queries and mutations get their proposals from here, and don't test the user
 // themselves.
 import calls
+import unicode
 import server/backend { Tx, User }
 import ../share/outcomes { Outcome }
 import ../share/roles { Role }
@@ -49,6 +50,14 @@ pub fn proposal(db: State, _actor: Actor, number: Int) -> Proposal {
 
 pub fn open_proposals(db: State, _actor: Actor) -> Map<Int, Proposal> {
   db.proposals.all_by(it => it.open_test).to_map()
+}
+
+pub fn closed_proposals(db: State, _actor: Actor) -> Map<Int, Proposal> {
+  db.proposals.all_by(it => it.closed_test).to_map()
+}
+
+pub fn closed_proposals_for(db: State, _actor: Actor, test_name: Str) -> Map<Int, Proposal> {
+  db.proposals.all_with_key(it => it.closed_test, unicode.name_key(test_name)).to_map()
 }
 
 // Returns the proposal if it's open, and the caller may do `action` to it.

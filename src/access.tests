@@ -14,6 +14,7 @@ test "each route keeps users apart" with scenarios {
     :shared("/_calls/account/join"),
     :shared("/_calls/reset/*"),
     :shared("/_calls/allowances/*"),
+    :shared("/_calls/archive/*"),
     :shared("/_calls/blocks/*"),
     :shared("/_calls/board/*"),
     :shared("/_calls/closing/*"),

@@ -5,6 +5,7 @@ import ../share/outcomes { Outcome }
 import ../share/timing { Quarter }
 import ./access { Action, Actor }
 import ./account
+import ./archive { PastProposal }
 import ./blocks
 import ./board { Card }
 import ./closing { Situation }
@@ -20,6 +21,7 @@ pub data Detail {
   closed: Closed?,
   evidence: Evidence,
   history: List<history.Entry>,
+  earlier: List<PastProposal>,  // for the same test
 
   // The rest is about the reader.
   allowed: List<Action>,
@@ -30,6 +32,7 @@ pub data Detail {
 export query one(user: User, db: State, now: Now, number: Int) -> Detail {
   actor = Actor.reading(user)
   proposal = access.proposal(db, actor, number)
+  same_test = access.closed_proposals_for(db, actor, proposal.test_name)
   Detail {
     now: board.page_clock(now),
     card: board.card(db, actor, number, proposal, now),
@@ -42,6 +45,9 @@ export query one(user: User, db: State, now: Now, number: Int) -> Detail {
     }),
     evidence: proposal.evidence,
     history: history.entries(db, number),
+    earlier: same_test
+      .map((other, it) => archive.past(db, other, it))
+      .filter(it => it.number < number),
     allowed: access.allowed(actor, proposal),
     held_until: blocks.held_until(db, number, actor.id),
     days_left: db.days_left(Quarter.at(now), actor.id),

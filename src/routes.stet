@@ -4,6 +4,7 @@ import server/http
 import ./account
 import ./account_mail
 import ./allowances
+import ./archive
 import ./blocks
 import ./board
 import ./closing
@@ -26,6 +27,7 @@ pub fn config() -> http.Config {
 pub fn add(edit router: backend.Router) {
   account.add_routes(edit router)
   allowances.add_routes(edit router)
+  archive.add_routes(edit router)
   blocks.add_routes(edit router)
   board.add_routes(edit router)
   closing.add_routes(edit router)

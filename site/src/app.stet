@@ -5,6 +5,7 @@ import site
 import ./layout { Layout }
 import ./account_screen
 import ./allowances_screen
+import ./archive_screen
 import ./board_screen
 import ./proposal_screen
 import ./propose_screen

@@ -32,6 +32,7 @@ pub view Shell(children: view()) in Layout {
       <nav>
         <NavLink section=""><Icon name={icons.chart_no_axes_gantt}/>"Board"</NavLink>
         <NavLink section="allowances"><Icon name={icons.calendar_days}/>"Allowances"</NavLink>
+        <NavLink section="closed"><Icon name={icons.archive}/>"Closed"</NavLink>
         if @me.role is :lead {
           <NavLink section="people"><Icon name={icons.users}/>"People"</NavLink>
           <NavLink section="settings"><Icon name={icons.settings}/>"Settings"</NavLink>

@@ -19,6 +19,14 @@ view ProposalScreen(number: Int) at "/proposals/{number}" in Shell {
     <hgroup>
       <h1 class="code">{@card.test_name}</h1>
       <p>"#{number} · proposed by {@card.proposer} on {locale.moment_date(@card.notice.starts)}"</p>
+      for past in @shown.earlier {
+        <p class="earlier">
+          "Proposed before as "
+          <a href="/proposals/{past.number}">
+            "#{past.number}, {past.outcome.title.lower_ascii()} on {locale.moment_date(past.closed_at)}"
+          </a>
+        </p>
+      }
     </hgroup>
     <Standing shown={@shown}/>
     <div class="proposal">
