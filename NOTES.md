@@ -37,3 +37,5 @@ What never happens:
 - A repair has to be reported before it can be confirmed. Reporting one doesn't stop the clock or hold up a removal, but the lead is warned.
 - Confirming a repair closes the proposal, so the other maintainers who blocked it get their unused days back too.
 - The notice period starts at 7 days and the allowance at 21, and a lead can set either from 1 to 90. A new notice period is only for new proposals. A new allowance applies to every maintainer at once, and can't be below what someone has spent this quarter.
+- Every maintainer is emailed about a new proposal. After that, its proposer and blockers hear of each block, repair and closing. Anyone can turn their own mail off.
+- Nobody can make more than 20 proposals in 24 hours.

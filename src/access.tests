@@ -5,29 +5,15 @@ import ./account { joined, signed_in }
 import ./main { play }
 import ./people { invited }
 
-// This fails if a user can see or change what's another's, or use what's only for staff. It finds
-// each export by itself, so keep it when you replace the example. If the app is meant to share
-// something, list that here.
-test "each route keeps users apart" with scenarios {
+// Everyone who is signed in works on the same proposals. So this fails only if a visitor or someone
+// who has left gets in, or a role uses what's above it. It finds each export by itself.
+test "each route turns away visitors, leavers and lower roles" with scenarios {
   set_time_limit(5m)
-  access_test.run(play, set_up_users, [
-    :shared("/_calls/account/join"),
-    :shared("/_calls/reset/*"),
-    :shared("/_calls/allowances/*"),
-    :shared("/_calls/archive/*"),
-    :shared("/_calls/blocks/*"),
-    :shared("/_calls/board/*"),
-    :shared("/_calls/closing/*"),
-    :shared("/_calls/detail/*"),
-    :shared("/_calls/policy/current"),
-    :shared("/_calls/proposals/*"),
-    :shared("/_calls/repairs/*"),
-  ])
+  access_test.run(play, set_up_users, [:shared("/*")])
 }
 
 // The test above lets a `:shared` route send anything. This one plays a scene twice, changing only
-// a secret, and fails if any route then sends an outsider something different. Copy it for each
-// thing that your app hides, such as a private title or a bid.
+// a secret, and fails if any route then sends an outsider something different.
 test "only a lead can tell what a member's email address is" with scenarios {
   set_time_limit(5m)
   two_worlds.run(play, worlds => {
@@ -48,11 +34,23 @@ fn set_up_users(name: Str) -> Customer {
   expect signed_out.post("/_calls/sign_out", "").status() == 204
   (maintainer, _) = invited("maintainer-{name}", :maintainer)
   (leaver, leaver_id) = invited("left-{name}", :lead)
+  admin.send(Server.people.set_disabled(leaver_id, true))
   Customer {
-    people: [user, copy maintainer],
-    staff: [copy admin],
+    people: [copy user, copy maintainer],
+    staff: [admin],
     staff_only: ["/_calls/people/*", "/_calls/policy/update"],
-    refused: [(signed_out, "/_calls/account/me"), (maintainer, "/_calls/people/*")],
-    leavers: [(leaver, admin.new_call(Server.people.set_disabled(leaver_id, true)))],
+    refused: [
+      (signed_out, for_members),
+      (leaver, for_members),
+      (user, "/_calls/blocks/* {for_leads}"),
+      (maintainer, for_leads),
+    ],
   }
 }
+
+const for_members = """
+  /_calls/* except /_calls/account/join /_calls/account/sign_in /_calls/reset/*
+  /_calls/session /_calls/sign_out
+  """
+
+const for_leads = "/_calls/closing/* except /_calls/closing/withdraw"

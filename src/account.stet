@@ -10,16 +10,24 @@ pub type UserName = state.UserName
 
 pub fn name_of(db: State, user_id: Str) -> UserName { db.names.get(user_id) else "Someone" }
 
-pub data Me { name: UserName, role: Role }
+pub data Me { name: UserName, role: Role, wants_mail: Bool }
 
 export query me(user: User, db: State) -> Me {
-  Me { name: name_of(db, user.id), role: roles.with_rank(user.role) }
+  Me {
+    name: name_of(db, user.id),
+    role: roles.with_rank(user.role),
+    wants_mail: db.wants_mail(user.id),
+  }
 }
 
 export mutation rename(edit db: State, edit tx: Tx, name: Edit<UserName>) -> UserName {
   new_name = name.over(name_of(db, tx.user_id))
   db.names.put(tx.user_id, new_name)
   new_name
+}
+
+export mutation choose_mail(edit db: State, edit tx: Tx, wants_mail: Bool) {
+  db.mail_choices.put(tx.user_id, wants_mail)
 }
 
 // The page calls this twice: the first call mails a code, and the second brings it. Without that, a

@@ -87,6 +87,6 @@ test "someone changes their name" with scenarios, test_tabs {
     tab = lead.open_tab("/account")
     tab.type("Your name", "Lena")
     tab.click("Change name")
-    expect lead.send(Server.account.me()) == Me { name: "Lena", role: :lead }
+    expect lead.send(Server.account.me()) == Me { name: "Lena", role: :lead, wants_mail: true }
   })
 }

@@ -1,7 +1,9 @@
-// What has happened to each proposal.
+// What has happened to each proposal, and who is told about it.
 import server/backend { Tx }
 import ../share/inputs { Link, Note }
+import ../share/roles { Role }
 import ./account
+import ./letters
 import ./rows { Deed, Event }
 import ./state { State }
 
@@ -15,6 +17,24 @@ pub fn record(
 ) {
   event = Event { at: tx.now, actor_id: tx.user_id, deed, note, link }
   db.history.insert((number, tx.new_id()), event)
+
+  news: Text = "{account.name_of(db, tx.user_id)} {describe(db, deed)}."
+  for recipient_id in Set.of(audience(db, tx, number, deed)) {
+    if recipient_id != tx.user_id { letters.queue(edit tx, recipient_id, number, news) }
+  }
+}
+
+// Notice only means something if it's given, so every maintainer hears of a new proposal.
+fn audience(db: State, tx: Tx, number: Int, deed: Deed) -> List<Text> {
+  match deed {
+    :proposed =>
+      tx.members.list().items.filter(it => it.role >= Role.maintainer.rank).map(it => it.id)
+    :edited | :returned(_, _) => []
+    else => {
+      proposal = db.proposals.get(number) else panic("the caller has found it")
+      db.blocks_on(number).map(it => it.owner_id) + [proposal.proposer_id]
+    }
+  }
 }
 
 // `actor` and `did` make a sentence.

@@ -17,11 +17,22 @@ export mutation propose(
   evidence: Evidence,
 ) -> Int {
   check_test_is_free(db, tx, unicode.name_key(test_name))
+  check_daily_limit(db, tx)
   number = db.proposals.size() + 1
   notice = Period { starts: tx.now, days: db.policy.notice_days }
   db.proposals.insert(number, Proposal { test_name, proposer_id: tx.user_id, evidence, notice })
   history.record(edit db, edit tx, number, :proposed)
   number
+}
+
+// Anyone can join, and each proposal is mailed to every maintainer.
+const daily_limit = 20
+
+fn check_daily_limit(db: State, tx: Tx) {
+  latest = db.proposals.all_with_key(it => it.proposer, tx.user_id).reversed().limit(daily_limit)
+  if latest.values().count(it => tx.now < it.notice.starts + timing.day) == daily_limit {
+    fail calls.invalid("You've made {daily_limit} proposals in a day. Try again tomorrow.")
+  }
 }
 
 fn check_test_is_free(db: State, tx: Tx, test_key: Text) {

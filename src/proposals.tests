@@ -39,6 +39,17 @@ test "a test has one open proposal, however its name is typed" with scenarios {
   })
 }
 
+test "nobody makes more than 20 proposals in a day" with scenarios {
+  play(() => {
+    ann = joined("ann")
+    for i in 0..20 { _ = proposed(ann, "test_{i}") }
+    expect proposed(ann) fails e and e.message.contains("Try again tomorrow")
+    expect proposed(joined("bo"), "test_other") == 21
+    skip_days(1)
+    expect proposed(ann) == 22
+  })
+}
+
 test "a visitor can't propose" with scenarios {
   play(() => {
     expect proposed(anonymous()) fails e and e.kind is :signed_out

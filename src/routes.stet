@@ -11,6 +11,7 @@ import ./closing
 import ./detail
 import ./policy
 import ./proposals
+import ./letters
 import ./people
 import ./repairs
 import ./reset
@@ -40,6 +41,7 @@ pub fn add(edit router: backend.Router) {
   backend.add_sign_out(edit router, database)
   router.background(() => account_mail.send_codes(database))
   router.background(() => account_mail.send_links(database))
+  router.background(() => letters.send_queued())
 }
 
 // Says who sent each request.

@@ -21,10 +21,15 @@ pub data Proposal {
   ending: Ending? = none,
 }
 
-pub data ProposalIndexes { open_test: store.Index<Text>, closed_test: store.Index<Text> }
+pub data ProposalIndexes {
+  open_test: store.Index<Text>,
+  closed_test: store.Index<Text>,
+  proposer: store.Index<Text>,
+}
 
 pub ProposalIndexes is store.Indexes<Int, Proposal> {
   fn add_keys(edit self, _number: Int, proposal: Proposal) {
+    @proposer.add(proposal.proposer_id)
     test_key = unicode.name_key(proposal.test_name)
     if proposal.ending is none {
       @open_test.add_unique(test_key)

@@ -6,6 +6,10 @@ fn names_are_own(before: State, after: State, tx: Tx) -> Bool {
   tx.role >= Role.lead.rank or after.names.all_changes(before.names, (id, _, _) => id == tx.user_id)
 }
 
+fn mail_choices_are_own(before: State, after: State, tx: Tx) -> Bool {
+  after.mail_choices.all_changes(before.mail_choices, (id, _, _) => id == tx.user_id)
+}
+
 fn proposals_start_fairly(before: State, after: State, tx: Tx) -> Bool {
   full_notice = Period { starts: tx.now, days: before.policy.notice_days }
   after.proposals.all_changes(before.proposals, (_, earlier, later) => match (earlier, later) {

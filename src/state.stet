@@ -16,7 +16,8 @@ pub type UserName = Text
 // Everyone who is signed in may see all of these rows. Email addresses are kept with the accounts.
 pub type State {
   pub policy: Policy = Policy {},
-  pub names: store.Table<Text, UserName> = store.Table(),  // by user id
+  pub names: store.Table<Text, UserName> = store.Table(),     // by user id
+  pub mail_choices: store.Table<Text, Bool> = store.Table(),  // by user id
   pub proposals: store.Table<Int, Proposal, store.InMemory, ProposalIndexes> = store.Table(),
   pub blocks: store.Table<(Int, Text), Block> = store.Table(),    // by proposal and id
   pub spent: store.Table<(Quarter, Text), Size> = store.Table(),  // days, by quarter and maintainer
@@ -25,6 +26,8 @@ pub type State {
 }
 
 pub State is store.Tables
+
+pub fn State.wants_mail(self, user_id: Str) -> Bool { @mail_choices.get(user_id) else true }
 
 pub fn State.blocks_on(self, number: Int) -> List<Block> { @blocks.all().under(number).values() }
 
@@ -67,9 +70,19 @@ pub State is saved_state.Stored {
   // nothing is saved. state.tests breaks each one on purpose.
   fn rules(before: State, after: State, edit tx: Tx) {
     // A new table won't compile until it's listed here, as a reminder to give it a rule.
-    State { policy: _, names: _, proposals: _, blocks: _, spent: _, repairs: _, history: _ } = after
+    State {
+      policy: _,
+      names: _,
+      mail_choices: _,
+      proposals: _,
+      blocks: _,
+      spent: _,
+      repairs: _,
+      history: _,
+    } = after
 
     tx.guard_rule("only a lead can set someone else's name", names_are_own(before, after, tx))
+    tx.guard_rule("nobody turns off someone else's mail", mail_choices_are_own(before, after, tx))
     tx.guard_rule(
       "a proposal starts in its proposer's name, with full notice",
       proposals_start_fairly(before, after, tx),

@@ -75,6 +75,11 @@ test "only a lead can set someone else's name" {
   expect broken("mia", db => db.names.put("ann", "Ann")).contains("someone else's name")
 }
 
+test "nobody turns off someone else's mail" {
+  expect broken("mia", db => db.mail_choices.put("mia", false)) == ""
+  expect broken("lena", db => db.mail_choices.put("mia", false)).contains("someone else's mail")
+}
+
 test "a proposal starts in its proposer's name, with the whole notice period ahead" {
   rule = "a proposal starts in its proposer's name, with full notice"
   anns = Proposal { ..proposal_by("ann"), test_name: "test_other" }

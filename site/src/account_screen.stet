@@ -11,6 +11,20 @@ view AccountScreen() at "/account" in Shell {
   <main class="flow narrow">
     <hgroup><h1>"Your account"</h1><p>{@me.role.title}</p></hgroup>
     <NameForm name={@me.name}/>
+    <div class="card stack">
+      <label>
+        <input
+          type="checkbox"
+          role="switch"
+          checked={@me.wants_mail}
+          on.change={await Server.account.choose_mail(checked)}
+        />
+        "Email me about proposals"
+      </label>
+      <p class="muted">
+        "You hear about those that you've made or blocked. Maintainers also hear of each new one."
+      </p>
+    </div>
     <PasswordForm/>
   </main>
 }
