@@ -2,8 +2,11 @@ import server/access_test { Customer }
 import server/scenarios { anonymous }
 import server/two_worlds
 import ./account { joined, signed_in }
+import ./blocks { block, skip_days }
 import ./main { play }
 import ./people { invited }
+import ./proposals { proposed }
+import ./repairs { reported }
 
 // Everyone who is signed in works on the same proposals. So this fails only if a visitor or someone
 // who has left gets in, or a role uses what's above it. It finds each export by itself.
@@ -35,6 +38,13 @@ fn set_up_users(name: Str) -> Customer {
   (maintainer, _) = invited("maintainer-{name}", :maintainer)
   (leaver, leaver_id) = invited("left-{name}", :lead)
   admin.send(Server.people.set_disabled(leaver_id, true))
+
+  // The test needs a proposal in each state that a route acts on.
+  _ = proposed(user, "test_clear_{name}")
+  skip_days(8)
+  blocked = proposed(user, "test_blocked_{name}")
+  block(maintainer, 10, number: blocked)
+  _ = reported(maintainer, number: blocked)
   Customer {
     people: [copy user, copy maintainer],
     staff: [admin],

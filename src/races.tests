@@ -1,0 +1,81 @@
+// What happens between people: calls that arrive together, lost replies and crashes.
+import tasks
+import test_tabs
+import server/scenarios { kill, start, wait }
+import ./account { joined, signed_in }
+import ./blocks { block, days_left, first_pledge, maintainer, skip_days }
+import ./closing { declining, switching_off }
+import ./main { play }
+import ./proposals { proposed, shown_to }
+import ./repairs { reported }
+
+with scenarios
+
+test "of a block and a removal that arrive together, exactly one is saved" {
+  play(() => {
+    (lead, mia) = (signed_in("admin"), maintainer("mia"))
+    _ = proposed(lead)
+    skip_days(8)
+    racers = [(copy mia, first_pledge(3)), (copy lead, switching_off(lead))]
+    simulate(only: [], () => {
+      saved = tasks.map_index(2, i => racers[i].0.post_call(racers[i].1).status() == 200)
+      expect saved[0] != saved[1]
+      expect (shown_to(mia).closed is none) == saved[0]
+      expect days_left(mia) == if saved[0] { 18 } else { 21 }
+    })
+  })
+}
+
+test "three pledges at once can't overdraw an allowance" {
+  play(() => {
+    (ann, mia) = (joined("ann"), maintainer("mia"))
+    for i in 0..3 { _ = proposed(ann, "test_{i}") }
+    simulate(only: [], () => {
+      replies = tasks.map_index(3, i => mia.post_call(first_pledge(10, number: i + 1)))
+      expect replies.count(it => it.status() == 200) == 2 and days_left(mia) == 1
+    })
+  })
+}
+
+test "a confirmation and a refusal at once give the days back once" {
+  play(() => {
+    (lead, ann, mia) = (signed_in("admin"), joined("ann"), maintainer("mia"))
+    block(mia, 10, number: proposed(ann))
+    wait(1s)
+    racers = [(ann, Server.repairs.confirm(reported(mia))), (copy lead, declining(lead))]
+    simulate(only: [], () => {
+      saved = tasks.map_index(2, i => racers[i].0.post_call(racers[i].1).status() == 200)
+      expect saved[0] != saved[1] and days_left(mia) == 20
+    })
+  })
+}
+
+test "a pledge is charged once and stops the removal, even if the server crashes" {
+  set_time_limit(3m)
+  play(() => {
+    (lead, mia) = (signed_in("admin"), maintainer("mia"))
+    _ = proposed(lead)
+    same_call = mia.with_header("idempotency-key", "pledge")
+    _ = simulate(() => same_call.post_call(first_pledge(15)))
+    same_call.send(first_pledge(15))
+    kill()
+    start([])
+    skip_days(8)
+    expect days_left(mia) == 6
+    expect lead.send(switching_off(lead)) fails e and e.message.contains("mia has blocked")
+  })
+}
+
+test "a pledge is charged once, whatever the network does" with test_tabs {
+  play(() => {
+    mia = maintainer("mia")
+    tab = mia.open_tab("/proposals/{proposed(joined("ann"))}")
+    tab.click("Block and promise a repair")
+    tab.type("Days to pledge", "9")
+    tab.type("What you'll do to repair it", "Fake the clock.")
+    tab.set_network(each(:lost_request(1), :lost_reply(1), :repeat(5s)))
+    tab.click("Pledge")
+    wait(45s)
+    expect days_left(mia) == 12 and not tab.is_visible("Pledge")
+  })
+}
