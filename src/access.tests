@@ -3,6 +3,7 @@ import server/scenarios { anonymous }
 import server/two_worlds
 import ./account { joined, signed_in }
 import ./blocks { block, skip_days }
+import ./closing { declining, switching_off }
 import ./main { play }
 import ./people { invited }
 import ./proposals { proposed }
@@ -41,14 +42,20 @@ fn set_up_users(name: Str) -> Customer {
 
   // The test needs a proposal in each state that a route acts on.
   _ = proposed(user, "test_clear_{name}")
+  removed = proposed(user, "test_removed_{name}")
   skip_days(8)
   blocked = proposed(user, "test_blocked_{name}")
   block(maintainer, 10, number: blocked)
   _ = reported(maintainer, number: blocked)
+  admin.send(switching_off(admin, number: removed))
+  admin.send(declining(admin, number: proposed(user, "test_declined_{name}")))
   Customer {
     people: [copy user, copy maintainer],
     staff: [admin],
-    staff_only: ["/_calls/people/*", "/_calls/policy/update"],
+    staff_only: [
+      "/_calls/people/*", "/_calls/policy/update", "/_calls/closing/switch_off",
+      "/_calls/closing/decline",
+    ],
     refused: [
       (signed_out, for_members),
       (leaver, for_members),
