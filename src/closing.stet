@@ -65,18 +65,27 @@ export mutation decline(edit db: State, edit tx: Tx, seen: Seen<Situation>, reas
 pub fn close(edit db: State, edit tx: Tx, number: Int, ending: Ending) {
   proposal = db.proposals.get(number) else panic("the caller has found it")
   db.proposals.put(number, Proposal { ..proposal, ending })
-  for key in db.blocks.all().under(number).keys() { return_unused_days(edit db, edit tx, key) }
+  returned = return_unused_days(edit db, number, tx.user_id, tx.now)
+  if returned > 0 {
+    history.record(edit db, edit tx, number, :returned(returned))
+  }
 }
 
-fn return_unused_days(edit db: State, edit tx: Tx, key: (Int, Text)) {
-  block = db.blocks.get(key) else panic("the caller has found it")
-  unused = block.period.unused_days(tx.now)
+// Returns how many days went back in all.
+fn return_unused_days(edit db: State, number: Int, closer_id: Str, now: Moment) -> Int {
+  var total = 0
+  for key in db.blocks.all().under(number).keys() {
+    block = db.blocks.get(key) else panic("no block is removed")
+    unused = block.period.unused_days(now)
 
-  // To get one's own days back by closing a proposal would be to confirm one's own repair.
-  if block.owner_id == tx.user_id or unused <= block.returned { return }
+    // To get one's own days back by closing a proposal would be to confirm one's own repair.
+    if block.owner_id == closer_id or unused <= block.returned { continue }
 
-  db.blocks.put(key, rows.Block { ..block, returned: unused })
-  spent = db.days_spent(block.quarter, block.owner_id)
-  db.spent.put((block.quarter, block.owner_id), spent + block.returned - unused)
-  history.record(edit db, edit tx, key.0, :returned(block.owner_id, unused))
+    db.blocks.put(key, rows.Block { ..block, returned: unused })
+    spent = db.days_spent(block.quarter, block.owner_id)
+    db.spent.put((block.quarter, block.owner_id), spent + block.returned - unused)
+    total += unused
+  }
+
+  total
 }

@@ -29,7 +29,7 @@ fn audience(db: State, tx: Tx, number: Int, deed: Deed) -> List<Text> {
   match deed {
     :proposed =>
       tx.members.list().items.filter(it => it.role >= Role.maintainer.rank).map(it => it.id)
-    :edited | :returned(_, _) => []
+    :edited | :returned(_) => []
     else => {
       proposal = db.proposals.get(number) else panic("the caller has found it")
       db.blocks_on(number).map(it => it.owner_id) + [proposal.proposer_id]
@@ -68,7 +68,6 @@ fn describe(db: State, deed: Deed) -> Text {
     :switched_off => "switched the test off"
     :withdrew => "withdrew the proposal"
     :declined => "declined the proposal"
-    :returned(owner_id, days) =>
-      "gave {days.with_noun("unused day", "unused days")} back to {account.name_of(db, owner_id)}"
+    :returned(days) => "gave back {days.with_noun("unused day", "unused days")}"
   }
 }

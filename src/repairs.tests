@@ -126,7 +126,7 @@ test "a repair is reported, sent back, reported again and confirmed" with test_t
       "ann sent back mia's repair",
       "mia reported a repair",
       "ann confirmed mia's repair",
-      "ann gave 8 unused days back to mia",
+      "ann gave back 8 unused days",
     ]
   })
 }

@@ -64,7 +64,7 @@ pub type Deed =
   | switched_off
   | withdrew
   | declined
-  | returned(owner_id: Text, days: Size)
+  | returned(days: Int)
 
 // A line of a proposal's history.
 pub data Event { at: Moment, actor_id: Text, deed: Deed, note: Note?, link: Link? }

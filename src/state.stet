@@ -81,43 +81,67 @@ pub State is saved_state.Stored {
       history: _,
     } = after
 
-    tx.guard_rule("only a lead can set someone else's name", names_are_own(before, after, tx))
-    tx.guard_rule("nobody turns off someone else's mail", mail_choices_are_own(before, after, tx))
-    tx.guard_rule(
+    kept_names =
+      tx.keeps_rule("only a lead can set someone else's name", names_are_own(before, after, tx))
+    proved require kept_names
+
+    kept_mail =
+      tx.keeps_rule("nobody turns off someone else's mail", mail_choices_are_own(before, after, tx))
+    proved require kept_mail
+
+    kept_notice = tx.keeps_rule(
       "a proposal starts in its proposer's name, with full notice",
       proposals_start_fairly(before, after, tx),
     )
-    tx.guard_rule(
+    proved require kept_notice
+
+    kept_terms = tx.keeps_rule(
       "only a proposal's evidence is edited, by its proposer",
       proposals_keep_their_terms(before, after, tx),
     )
+    proved require kept_terms
+
     tx.guard_rule(
       "only a maintainer blocks, with their own days",
       blocks_start_fairly(before, after, tx),
     )
+
     tx.guard_rule("a block is never removed, shortened or handed on", blocks_stand(before, after))
+
     tx.guard_rule("nobody spends more than their allowance", is_within_allowance(before, after))
-    tx.guard_rule(
+
+    kept_closing = tx.keeps_rule(
       "a proposal is closed once, by someone who may",
       closings_are_allowed(before, after, tx),
     )
-    tx.guard_rule(
+    proved require kept_closing
+
+    kept_clear = tx.keeps_rule(
       "a test is only switched off once its notice and every block have ended",
       removals_are_clear(before, after, tx),
     )
+    proved require kept_clear
+
     tx.guard_rule(
       "only unused days come back, when someone else closes the proposal",
       refunds_are_fair(before, after, tx),
     )
-    tx.guard_rule(
+
+    kept_repairs = tx.keeps_rule(
       "a repair is reported by its maker, and sent back by the proposer",
       repairs_are_own(before, after, tx),
     )
-    tx.guard_rule(
+    proved require kept_repairs
+
+    kept_policy = tx.keeps_rule(
       "only a lead sets the allowance, and never below what's been spent",
       policy_is_fair(before, after, tx),
     )
-    tx.guard_rule("the history is never rewritten", history_only_grows(before, after, tx))
+    proved require kept_policy
+
+    kept_history =
+      tx.keeps_rule("the history is never rewritten", history_only_grows(before, after, tx))
+    proved require kept_history
   }
 
   // A release also tests this on the rows that it starts with.
