@@ -9,10 +9,10 @@ import ./archive_screen
 import ./board_screen
 import ./proposal_screen
 import ./propose_screen
+import ./front_door { FrontDoor }
 import ./people_screen
 import ./reset_screens
 import ./settings_screen
-import ./sign_in { SignInForm }
 
 // The page's settings, which an ordinary app leaves as they are.
 const config = site.Config {}
@@ -20,13 +20,13 @@ const config = site.Config {}
 // This takes a screen's place if there's no such address, or if a query that the screen awaits is
 // refused.
 view ErrorPage(error: CallError) at else in Layout {
-  <main class="flow narrow">
-    // If a session has just ended, the layout is already offering a sign-in.
-    if error.kind is :signed_out and not Server.session_ended {
-      <SignInForm/>
-    } else {
+  // If a session has just ended, the layout is already offering a sign-in.
+  if error.kind is :signed_out and not Server.session_ended {
+    <FrontDoor/>
+  } else {
+    <main class="flow narrow">
       <h1>{error.message}</h1>
       <a href="/">"Go to the board"</a>
-    }
-  </main>
+    </main>
+  }
 }
