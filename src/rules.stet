@@ -66,10 +66,24 @@ fn blocks_start_fairly(before: State, after: State, tx: Tx) -> Bool {
     (none, some(added)) => tx.role >= Role.maintainer.rank
       and added.owner_id == tx.user_id
       and added.quarter == Quarter.at(tx.now)
-      and added.period.starts >= tx.now
       and added.returned == 0
       and after.is_open(key.0)
     else => true
+  })
+}
+
+// Days that could start later would hold a proposal for the time in between, which nobody paid for.
+// Days that started sooner would be paid for twice.
+fn blocks_leave_no_gap(before: State, after: State, tx: Tx) -> Bool {
+  after.blocks.all_changes(before.blocks, (key, earlier, later) => {
+    if earlier is not none { return true }
+    added = later else return true
+    starts = added.period.starts
+    others = before.blocks.all().under(key.0).values()
+    starts >= tx.now
+      and others.all(it => it.owner_id != added.owner_id or it.period.ends() <= starts)
+      and (starts == tx.now
+        or others.any(it => it.owner_id == added.owner_id and it.period.ends() == starts))
   })
 }
 

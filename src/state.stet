@@ -106,6 +106,11 @@ pub State is saved_state.Stored {
       blocks_start_fairly(before, after, tx),
     )
 
+    tx.guard_rule(
+      "a block starts at once, or when its owner's running block ends",
+      blocks_leave_no_gap(before, after, tx),
+    )
+
     tx.guard_rule("a block is never removed, shortened or handed on", blocks_stand(before, after))
 
     tx.guard_rule("nobody spends more than their allowance", is_within_allowance(before, after))

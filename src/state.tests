@@ -118,7 +118,6 @@ test "only a maintainer blocks, with their own days from this quarter" {
   rule = "only a maintainer blocks, with their own days"
   expect broken("max", db => put_block(edit db, "b", block_by("max", 3))) == ""
   expect broken("bo", db => put_block(edit db, "b", block_by("bo", 3))) == rule
-  expect broken("max", day: 5, db => put_block(edit db, "b", block_by("max", 3))) == rule
   for unfair in [
     block_by("mia", 3),
     Block { ..block_by("max", 3), returned: 3 },
@@ -126,6 +125,32 @@ test "only a maintainer blocks, with their own days from this quarter" {
   ] {
     expect broken("max", db => put_block(edit db, "b", unfair)) == rule
   }
+}
+
+fn starting_breaks(owner_id: Str, day: Int, starts_on: Int, before: State = sample()) -> Text {
+  block = Block { ..block_by(owner_id, 1), period: Period { starts: on_day(starts_on), days: 1 } }
+  broken(owner_id, day: day, before: before, db => put_block(edit db, "b", block))
+}
+
+test "a block starts at once, or when its owner's running block ends" {
+  rule = "a block starts at once, or when its owner's running block ends"
+  expect starting_breaks("max", day: 3, starts_on: 3) == ""
+  expect starting_breaks("max", day: 3, starts_on: each(0, 2, 4, 10, 365)) == rule
+
+  // Mia's block runs until day 10.
+  expect starting_breaks("mia", day: 3, starts_on: 10) == ""
+  expect starting_breaks("mia", day: 3, starts_on: each(3, 9, 11, 365)) == rule
+  expect starting_breaks("mia", day: 12, starts_on: 12) == ""
+  expect starting_breaks("mia", day: 12, starts_on: 10) == rule
+}
+
+test "a block on one proposal doesn't put off the start of one on another" {
+  var before = sample()
+  before.proposals.insert(2, Proposal { ..proposal_by("ann"), test_name: "test_other" })
+  before.blocks.insert((2, "a"), block_by("max", 5))
+  charge(edit before, block_by("max", 5), 5)
+  expect starting_breaks("max", day: 3, starts_on: 3, before: before) == ""
+  expect starting_breaks("max", day: 3, starts_on: 5, before: before).contains("starts at once")
 }
 
 test "a block stands" {
@@ -136,11 +161,15 @@ test "a block stands" {
   expect broken(user_id, db => put_block(edit db, "a", block_by("max", 10))) == rule
 }
 
+fn mias_extension(days: timing.Days) -> Block {
+  Block { ..block_by("mia", days), period: Period { starts: on_day(10), days } }
+}
+
 test "blocks never cost more than the allowance" {
-  expect broken("mia", db => put_block(edit db, "b", block_by("mia", 11))) == ""
-  expect broken("mia", db => put_block(edit db, "b", block_by("mia", 12)))
+  expect broken("mia", db => put_block(edit db, "b", mias_extension(11))) == ""
+  expect broken("mia", db => put_block(edit db, "b", mias_extension(12)))
     == "nobody spends more than their allowance"
-  expect broken("mia", db => db.blocks.put((1, "b"), block_by("mia", 12)))
+  expect broken("mia", db => db.blocks.put((1, "b"), mias_extension(12)))
     == "the days spent are what the blocks cost"
 }
 
