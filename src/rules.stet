@@ -108,6 +108,17 @@ fn refunds_are_fair(before: State, after: State, tx: Tx) -> Bool {
   })
 }
 
+// The rule above limits what comes back, and this one sees that it does.
+fn refunds_are_made(before: State, after: State, tx: Tx) -> Bool {
+  after.proposals.all_changes(before.proposals, (number, _, _) => {
+    if not before.is_open(number) or after.is_open(number) { return true }
+    after.blocks.all()
+      .under(number)
+      .values()
+      .all(it => it.owner_id == tx.user_id or it.returned >= it.period.unused_days(tx.now))
+  })
+}
+
 // The allowance takes two rules. This one limits each total, and the next keeps the totals right.
 fn is_within_allowance(before: State, after: State) -> Bool {
   after.spent.all_changes(before.spent, (_, earlier, later) => {

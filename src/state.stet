@@ -132,6 +132,11 @@ pub State is saved_state.Stored {
       refunds_are_fair(before, after, tx),
     )
 
+    tx.guard_rule(
+      "closing a proposal gives everyone else their unused days back",
+      refunds_are_made(before, after, tx),
+    )
+
     kept_repairs = tx.keeps_rule(
       "a repair is reported by its maker, and sent back by the proposer",
       repairs_are_own(before, after, tx),

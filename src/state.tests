@@ -173,13 +173,22 @@ test "blocks never cost more than the allowance" {
     == "the days spent are what the blocks cost"
 }
 
-fn close(edit db: State, outcome: Outcome, by_id: Str, day: Int) {
-  ending = rows.Ending { outcome, by_id, at: on_day(day) }
+// Closes proposal 1, and leaves its blocks as they are.
+fn close(edit db: State, outcome: Outcome, by_id: Str, day: Int, repairer_id: Text? = none) {
+  ending = rows.Ending { outcome, by_id, at: on_day(day), repairer_id }
   db.proposals.put(1, Proposal { ..proposal_by("ann"), ending })
 }
 
+// Gives days back from Mia's block in the sample.
+fn refund(edit db: State, days: Size) {
+  put_block(edit db, "a", Block { ..block_by("mia", 10), returned: days })
+}
+
 fn closing_breaks(outcome: Outcome, user_id: Str, day: Int) -> Text {
-  broken(user_id, day: day, db => close(edit db, outcome, user_id, day))
+  broken(user_id, day: day, db => {
+    close(edit db, outcome, user_id, day)
+    refund(edit db, 10 - day)
+  })
 }
 
 test "only a lead switches off or declines, and only the proposer withdraws" {
@@ -225,7 +234,7 @@ fn refund_breaks(owner_id: Str, returned: Size, is_closing: Bool = true) -> Text
 test "only unused days come back, when someone else closes the proposal" {
   rule = "only unused days come back, when someone else closes the proposal"
   expect refund_breaks("mia", 7) == ""
-  expect refund_breaks("mia", 8) == rule
+  expect refund_breaks("mia", each(6, 8)) == rule
   expect refund_breaks("mia", 7, is_closing: false) == rule
   expect refund_breaks("lena", 7) == rule
 }
@@ -240,17 +249,35 @@ fn with_repairs() -> State {
 }
 
 fn confirming_breaks(user_id: Str, repairer_id: Text) -> Text {
-  ending = rows.Ending { outcome: :repaired, by_id: user_id, at: on_day(0), repairer_id }
-  broken(user_id, before: with_repairs(), db => db.proposals.put(1, Proposal {
-    ..proposal_by("ann"),
-    ending,
-  }))
+  broken(user_id, before: with_repairs(), db => {
+    close(edit db, :repaired, user_id, 0, repairer_id: repairer_id)
+    refund(edit db, 10)
+  })
 }
 
 test "the proposer confirms a repair that someone else has reported" {
   expect confirming_breaks("ann", "mia") == ""
   expect confirming_breaks("ann", each("ann", "max")).contains("by someone who may")
   expect confirming_breaks(each("mia", "lena"), "mia").contains("by someone who may")
+}
+
+test "closing a proposal gives everyone else their unused days back" {
+  rule = "closing a proposal gives everyone else their unused days back"
+  expect broken("ann", before: with_repairs(), db => {
+    close(edit db, :repaired, "ann", 0, repairer_id: "mia")
+  }) == rule
+
+  expect broken("ann", day: 9, db => close(edit db, :withdrawn, "ann", 9)) == rule
+  expect broken("ann", day: 10, db => close(edit db, :withdrawn, "ann", 10)) == ""
+  expect refund_breaks("mia", 0) == rule
+  expect refund_breaks("lena", 0) == ""
+
+  var extended = sample()
+  put_block(edit extended, "b", mias_extension(2))
+  expect broken("lena", before: extended, db => {
+    close(edit db, :declined, "lena", 0)
+    refund(edit db, 10)
+  }) == rule
 }
 
 test "a repair is reported by its maker, and sent back by the proposer" {
