@@ -5,8 +5,8 @@ import ../share/inputs { Link, Note }
 import ./access
 import ./account
 import ./history
-import ./rows { Ending, Proposal }
-import ./state { State }
+import ./rows { Block, Ending, Proposal }
+import ./state { Payer, State }
 
 // What a decision to close a proposal depends on. If it has changed since the person saw it, they
 // have to look again.
@@ -74,14 +74,37 @@ pub fn close(edit db: State, edit tx: Tx, number: Int, ending: Ending) {
 // Returns how many days went back in all.
 fn return_unused_days(edit db: State, number: Int, closer_id: Str, now: Moment) -> Int {
   var total = 0
-  for key in db.blocks.all().under(number).keys() {
+  keys = db.blocks.all().under(number).keys()
+  for done, key in keys {
+    // Each block is as it was, or has had its unused days back.
+    invariant every other: (Int, Text) {
+      db.blocks.row(other) == (old db).blocks.row(other)
+        or (other.0 == number
+          and (old db).blocks.row(other) is some(was)
+          and was.owner_id != closer_id
+          and db.blocks.row(other) == Block { ..was, returned: was.period.unused_days(now) })
+    }
+
+    // None has been missed.
+    invariant every i in 0..done {
+      db.blocks.row(keys[i]) is some(it)
+        and (it.owner_id == closer_id or it.returned >= it.period.unused_days(now))
+    }
+
+    // Each total has only gone down, and by as much as the cost of its blocks has.
+    invariant every payer: Payer { db.total_for(payer) <= (old db).total_for(payer) }
+    invariant every payer: Payer {
+      db.cost_of_blocks(payer) - db.total_for(payer)
+        == (old db).cost_of_blocks(payer) - (old db).total_for(payer)
+    }
+
     block = db.blocks.get(key) else panic("no block is removed")
     unused = block.period.unused_days(now)
 
     // To get one's own days back by closing a proposal would be to confirm one's own repair.
     if block.owner_id == closer_id or unused <= block.returned { continue }
 
-    db.blocks.put(key, rows.Block { ..block, returned: unused })
+    db.blocks.put(key, Block { ..block, returned: unused })
     spent = db.days_spent(block.quarter, block.owner_id)
     db.spent.put((block.quarter, block.owner_id), spent + block.returned - unused)
     total += unused

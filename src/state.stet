@@ -101,19 +101,25 @@ pub State is saved_state.Stored {
     )
     proved require kept_terms
 
-    tx.guard_rule(
+    kept_blocker = tx.keeps_rule(
       "only a maintainer blocks, with their own days",
       blocks_start_fairly(before, after, tx),
     )
+    proved require kept_blocker
 
-    tx.guard_rule(
+    kept_start = tx.keeps_rule(
       "a block starts at once, or when its owner's running block ends",
       blocks_leave_no_gap(before, after, tx),
     )
+    proved require kept_start
 
-    tx.guard_rule("a block is never removed, shortened or handed on", blocks_stand(before, after))
+    kept_blocks =
+      tx.keeps_rule("a block is never removed, shortened or handed on", blocks_stand(before, after))
+    proved require kept_blocks
 
-    tx.guard_rule("nobody spends more than their allowance", is_within_allowance(before, after))
+    kept_allowance =
+      tx.keeps_rule("nobody spends more than their allowance", is_within_allowance(before, after))
+    proved require kept_allowance
 
     kept_closing = tx.keeps_rule(
       "a proposal is closed once, by someone who may",
@@ -127,15 +133,17 @@ pub State is saved_state.Stored {
     )
     proved require kept_clear
 
-    tx.guard_rule(
+    kept_refund_limit = tx.keeps_rule(
       "only unused days come back, when someone else closes the proposal",
       refunds_are_fair(before, after, tx),
     )
+    proved require kept_refund_limit
 
-    tx.guard_rule(
+    kept_refunds = tx.keeps_rule(
       "closing a proposal gives everyone else their unused days back",
       refunds_are_made(before, after, tx),
     )
+    proved require kept_refunds
 
     kept_repairs = tx.keeps_rule(
       "a repair is reported by its maker, and sent back by the proposer",
@@ -152,6 +160,12 @@ pub State is saved_state.Stored {
     kept_history =
       tx.keeps_rule("the history is never rewritten", history_only_grows(before, after, tx))
     proved require kept_history
+
+    // Only state.tests skips these, since package.stet doesn't let the server.
+    if not tx.skips_proof {
+      proved require if before.has_true_totals() { after.has_true_totals() }
+      proved require if before.has_true_totals() { blocks_fit_allowance(before, after, tx.now) }
+    }
   }
 
   // A release also tests this on the rows that it starts with.
