@@ -2,6 +2,7 @@
 import calls { Seen }
 import server/backend { Tx }
 import ../share/inputs { Link, Note }
+import ../share/roles { Role }
 import ./access
 import ./account
 import ./history
@@ -20,8 +21,21 @@ pub fn situation(db: State, number: Int, proposal: Proposal) -> Situation {
   }
 }
 
+spec fn is_as_seen(db: State, seen: Situation) -> Bool {
+  db.proposals.row(seen.number) is some(proposal)
+    and proposal.ending is none
+    and seen == situation(db, seen.number, proposal)
+}
+
 // Changes are saved one at a time, so this sees every block that was saved before it.
 export mutation switch_off(edit db: State, edit tx: Tx, seen: Seen<Situation>, link: Link?) {
+  // The veto has a deadline: once that has passed, nothing stops a lead whose page is up to date.
+  claim succeeds
+    == (tx.role >= Role.lead.rank
+      and is_as_seen(old db, seen.value)
+      and (old db).is_clear(seen.value.number, tx.now))
+  claim if succeeds { db.outcome_of(seen.value.number) == :switched_off }
+
   number = seen.value.number
   proposal = access.proposal_to(:switch_off, db, tx, number)
   check_clear(db, number, proposal, tx.now)
@@ -47,6 +61,10 @@ fn check_clear(db: State, number: Int, proposal: Proposal, now: Moment) {
 }
 
 export mutation withdraw(edit db: State, edit tx: Tx, seen: Seen<Situation>, reason: Note) {
+  spec proposer_id = (old db).proposals.row(seen.value.number)?.proposer_id
+  claim succeeds == (proposer_id == tx.user_id and is_as_seen(old db, seen.value))
+  claim if succeeds { db.outcome_of(seen.value.number) == :withdrawn }
+
   number = seen.value.number
   proposal = access.proposal_to(:withdraw, db, tx, number)
   seen.check_unchanged(situation(db, number, proposal))
@@ -55,6 +73,9 @@ export mutation withdraw(edit db: State, edit tx: Tx, seen: Seen<Situation>, rea
 }
 
 export mutation decline(edit db: State, edit tx: Tx, seen: Seen<Situation>, reason: Note) {
+  claim succeeds == (tx.role >= Role.lead.rank and is_as_seen(old db, seen.value))
+  claim if succeeds { db.outcome_of(seen.value.number) == :declined }
+
   number = seen.value.number
   proposal = access.proposal_to(:decline, db, tx, number)
   seen.check_unchanged(situation(db, number, proposal))

@@ -30,7 +30,7 @@ fn proposals_keep_their_terms(before: State, after: State, tx: Tx) -> Bool {
   })
 }
 
-fn State.is_open(self, number: Int) -> Bool {
+pub fn State.is_open(self, number: Int) -> Bool {
   @proposals.get(number) is some(proposal) and proposal.ending is none
 }
 

@@ -5,6 +5,7 @@ part rules
 import server/members
 import server/saved_state { Tx }
 import server/store
+import ../share/outcomes { Outcome }
 import ../share/roles { Role }
 import ../share/timing { Period, Quarter, Schedule }
 import ./rows { Block, Event, Policy, Proposal, ProposalIndexes, Repair }
@@ -33,6 +34,21 @@ pub fn State.blocks_on(self, number: Int) -> List<Block> { @blocks.all().under(n
 
 pub fn State.schedule(self, number: Int, proposal: Proposal) -> Schedule {
   Schedule { notice: proposal.notice, blocks: @blocks_on(number).map(block => block.period) }
+}
+
+pub spec fn State.outcome_of(self, number: Int) -> Outcome? {
+  @proposals.row(number)?.ending?.outcome
+}
+
+// This doesn't use `blocks_on`, so that a mistake there can't be in the claims too.
+pub spec fn State.is_blocked(self, number: Int, now: Moment) -> Bool {
+  any block in @blocks.all().under(number).values() { now < block.period.ends() }
+}
+
+pub spec fn State.is_clear(self, number: Int, now: Moment) -> Bool {
+  @proposals.row(number) is some(proposal)
+    and proposal.notice.ends() <= now
+    and not @is_blocked(number, now)
 }
 
 pub fn State.days_spent(self, quarter: Quarter, owner_id: Str) -> Size {
