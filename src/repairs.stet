@@ -19,12 +19,38 @@ pub fn report_by(db: State, number: Int, owner_id: Str) -> Report? {
 
 // This replaces any earlier report of the caller's.
 export mutation report(edit db: State, edit tx: Tx, number: Int, note: Note, link: Link?) {
+  // A promise can be kept whatever has become of its maker's role, and even if it's overdue.
+  spec has_promised = any it in (old db).blocks_on(number) { it.owner_id == (old tx).user_id }
+  claim succeeds == ((old db).is_open(number) and has_promised)
+  claim if succeeds {
+    db.repairs.row((number, tx.user_id)) == Repair { at: tx.now, note, link }
+  }
+
   access.check_may_report(db, tx, number)
   db.repairs.put((number, tx.user_id), Repair { at: tx.now, note, link })
   history.record(edit db, edit tx, number, :reported, note: note, link: link)
 }
 
+// Whether this is someone else's report on an open proposal of the judge's, and is unchanged.
+spec fn is_waiting_for(db: State, judge_id: Str, seen: Report) -> Bool {
+  db.proposals.row(seen.number) is some(proposal)
+    and proposal.ending is none
+    and proposal.proposer_id == judge_id
+    and seen.owner_id != judge_id
+    and db.repairs.row((seen.number, seen.owner_id)) is some(repair)
+    and repair.at == seen.at
+    and repair.note == seen.note
+    and repair.link == seen.link
+}
+
 export mutation confirm(edit db: State, edit tx: Tx, seen: Seen<Report>) {
+  claim succeeds == is_waiting_for(old db, tx.user_id, seen.value)
+  claim if succeeds {
+    db.proposals.row(seen.value.number)?.ending is some(saved)
+      and saved.outcome is :repaired
+      and saved.repairer_id == seen.value.owner_id
+  }
+
   Report { number, owner_id, .. } = seen.value
   check_can_judge(db, tx, seen)
   history.record(edit db, edit tx, number, :confirmed(owner_id))
@@ -33,6 +59,12 @@ export mutation confirm(edit db: State, edit tx: Tx, seen: Seen<Report>) {
 }
 
 export mutation send_back(edit db: State, edit tx: Tx, seen: Seen<Report>, reason: Note) {
+  claim succeeds == is_waiting_for(old db, tx.user_id, seen.value)
+  claim if succeeds {
+    db.repairs.row((seen.value.number, seen.value.owner_id)) is none
+      and db.is_open(seen.value.number)
+  }
+
   Report { number, owner_id, .. } = seen.value
   check_can_judge(db, tx, seen)
   db.repairs.remove((number, owner_id))

@@ -182,10 +182,12 @@ fn repairs_are_own(before: State, after: State, tx: Tx) -> Bool {
   after.repairs.all_changes(before.repairs, (key, _, later) => {
     (number, owner_id) = key
     if not before.is_open(number) { return false }
-    if later is none {
-      before.proposals.get(number)?.proposer_id == tx.user_id
-    } else {
+    if later is some(repair) {
       owner_id == tx.user_id
+        and repair.at == tx.now
+        and before.blocks.all().under(number).values().any(it => it.owner_id == owner_id)
+    } else {
+      before.proposals.get(number)?.proposer_id == tx.user_id and owner_id != tx.user_id
     }
   })
 }

@@ -288,6 +288,22 @@ test "a repair is reported by its maker, and sent back by the proposer" {
     .contains("its maker")
 }
 
+test "a report takes a block and today's date, and nobody sends back their own" {
+  rule = "a repair is reported by its maker, and sent back by the proposer"
+  expect broken("max", db => db.repairs.put((1, "max"), repair)) == rule
+  expect broken("mia", day: 1, db => db.repairs.put((1, "mia"), repair)) == rule
+  expect broken("ann", before: with_repairs(), db => db.repairs.remove((1, "ann"))) == rule
+}
+
+test "a closed proposal's repairs stay as they were" {
+  var closed = with_repairs()
+  close(edit closed, :declined, "lena", 0)
+  reworded = Repair { ..repair, note: "Really done." }
+  expect broken("mia", before: closed, db => db.repairs.put((1, "mia"), reworded))
+    .contains("its maker")
+  expect broken("ann", before: closed, db => db.repairs.remove((1, "mia"))).contains("its maker")
+}
+
 test "only a lead sets the allowance, and never below what's been spent" {
   rule = "only a lead sets the allowance, and never below what's been spent"
   expect broken("lena", db => { db.policy.allowance = 10 }) == ""
