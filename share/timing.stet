@@ -65,6 +65,10 @@ pub Quarter is Ordered
 
 // Quarters are in UTC, since a project's maintainers are all over the world.
 pub fn Quarter.at(moment: Moment) -> Quarter {
+  // The rules and the code both call this, so only this claim would notice a mistake in it.
+  claim result.year == time.date(moment).year
+  claim result.number * 3 - 2 <= time.date(moment).month <= result.number * 3
+
   date = time.date(moment)
   Quarter { year: date.year, number: (date.month + 2) / 3 }
 }

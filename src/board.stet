@@ -54,6 +54,12 @@ pub data Card {
 }
 
 pub fn card(db: State, reader: Actor, number: Int, proposal: Proposal, now: Moment) -> Card {
+  // The board calls a proposal free just when `closing.switch_off` would find it so.
+  claim (result.stage is :blocked) == db.is_blocked(number, now)
+  claim (result.stage is :clear)
+    == (proposal.notice.ends() <= now and not db.is_blocked(number, now))
+  claim (result.stage is :clear) == (result.clear_at <= now)
+
   schedule = db.schedule(number, proposal)
   Card {
     number,

@@ -16,6 +16,12 @@ export mutation propose(
   test_name: TestName,
   evidence: Evidence,
 ) -> Int {
+  claim if succeeds {
+    (old db).proposals.row(result) is none
+      and db.proposals.row(result) is some(saved)
+      and (saved.test_name, saved.evidence) == (test_name, evidence)
+  }
+
   check_test_is_free(db, tx, unicode.name_key(test_name))
   check_daily_limit(db, tx)
   number = db.proposals.size() + 1
@@ -36,6 +42,15 @@ fn check_daily_limit(db: State, tx: Tx) {
 }
 
 fn check_test_is_free(db: State, tx: Tx, test_key: Text) {
+  claim succeeds == every number: Int {
+    if db.proposals.row(number) is some(it) and unicode.name_key(it.test_name) == test_key {
+      it.ending is some(ending)
+        and not (ending.outcome is :withdrawn
+          and ending.by_id == tx.user_id
+          and tx.now < ending.at + 168h)
+    }
+  }
+
   if db.proposals.find(it => it.open_test, test_key) is some((other, _)) {
     fail calls.invalid("Proposal #{other} is already open for that test.", field: "test_name")
   }

@@ -19,6 +19,15 @@ fn proposals_start_fairly(before: State, after: State, tx: Tx) -> Bool {
   })
 }
 
+// It's enough to look at new proposals, since other rules keep one from being renamed or reopened.
+fn tests_have_one_open_proposal(before: State, after: State) -> Bool {
+  after.proposals.all_changes(before.proposals, (_, earlier, later) => match (earlier, later) {
+    (none, some(added)) =>
+      after.proposals.count_by(it => it.open_test, unicode.name_key(added.test_name)) <= 1
+    else => true
+  })
+}
+
 fn proposals_keep_their_terms(before: State, after: State, tx: Tx) -> Bool {
   after.proposals.all_changes(before.proposals, (_, earlier, later) => {
     was = earlier else return true

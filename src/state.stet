@@ -2,6 +2,7 @@
 // synced to a log on disk before the reply is sent.
 part rules
 
+import unicode
 import server/members
 import server/saved_state { Tx }
 import server/store
@@ -110,6 +111,12 @@ pub State is saved_state.Stored {
       proposals_start_fairly(before, after, tx),
     )
     proved require kept_notice
+
+    kept_one_open = tx.keeps_rule(
+      "a test has one open proposal at most",
+      tests_have_one_open_proposal(before, after),
+    )
+    proved require kept_one_open
 
     kept_terms = tx.keeps_rule(
       "only a proposal's evidence is edited, by its proposer",

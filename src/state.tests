@@ -90,6 +90,15 @@ test "a proposal starts in its proposer's name, with the whole notice period ahe
   expect broken("ann", db => db.proposals.put(9, hurried)) == rule
 }
 
+test "a test has one open proposal at most" {
+  second = Proposal { ..proposal_by("bo"), test_name: each("test_retry", " TEST_RETRY") }
+  expect broken("bo", db => db.proposals.put(9, second)) == "a test has one open proposal at most"
+
+  var closed = sample()
+  close(edit closed, :declined, "lena", 0)
+  expect broken("bo", before: closed, db => db.proposals.put(9, second)) == ""
+}
+
 test "only a proposal's evidence is edited, and only by its proposer" {
   rule = "only a proposal's evidence is edited, by its proposer"
   saved = proposal_by("ann")
