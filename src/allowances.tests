@@ -1,8 +1,10 @@
 import test_tabs { css }
 import server/scenarios
-import ./account { joined }
-import ./blocks { skip_days }
+import ./account { joined, signed_in }
+import ./blocks { block, maintainer, skip_days }
 import ./main { play }
+import ./people { invited }
+import ./proposals { proposed }
 import ./sample { busy_project }
 
 with scenarios, test_tabs
@@ -19,6 +21,21 @@ test "everyone can see what each maintainer has left, and where the rest went" {
     // Mia's repair was confirmed a moment after her fourth day began.
     expect tab.texts(css("tbody tr:last-child :is(td, th)"))
       == ["store/lock_test.py::test_stale_lock", "Mia Tanaka", "2027 Q1", "Mar 1", "9", "5", "4"]
+  })
+}
+
+test "only those who can block now are listed, and a leaver's pledges stay in the ledger" {
+  play(() => {
+    (lead, ann, _) = (signed_in("admin"), joined("ann"), maintainer("mia"))
+    ((max, max_id), (_, kim_id)) = (invited("max", :maintainer), invited("kim", :maintainer))
+    block(max, 5, number: proposed(ann))
+    lead.send(Server.people.set_disabled(max_id, true))
+    lead.send(Server.people.set_role(kim_id, :contributor))
+    lead.send(Server.people.invite("new", "new@example.com", :maintainer))
+    tab = ann.open_tab("/allowances")
+    expect tab.texts(css(".balances strong")) == ["Project lead", "mia"]
+    expect tab.texts(css("tbody :is(td, th)"))
+      == ["test_retry", "max", "2027 Q1", "Mar 1", "5", "0", "5"]
   })
 }
 

@@ -1,10 +1,11 @@
 import calls { ExportCall }
 import test_tabs { css }
-import server/scenarios { TestClient, wait }
+import server/scenarios { TestClient, move_clock, wait }
 import ./account { joined, signed_in }
 import ./blocks { block, days_left, first_pledge, maintainer, skip_days }
 import ./main { play }
 import ./proposals { proposed, shown_to }
+import ./repairs { reported }
 
 with scenarios
 
@@ -59,6 +60,22 @@ test "a block stops a removal that was decided on before it, and one that's too 
   })
 }
 
+test "nobody declines or withdraws without having seen a new block or repair" {
+  play(() => {
+    (lead, mia) = (signed_in("admin"), maintainer("mia"))
+    _ = proposed(lead)
+    is_declining = each(true, false)
+    before_block = if is_declining { declining(lead) } else { withdrawing(lead) }
+    block(mia, 10)
+    expect lead.send(before_block) fails e and e.code == "changed_elsewhere"
+
+    before_repair = if is_declining { declining(lead) } else { withdrawing(lead) }
+    _ = reported(mia)
+    expect lead.send(before_repair) fails e and e.code == "changed_elsewhere"
+    expect shown_to(mia).closed is none
+  })
+}
+
 test "only a lead switches off or declines, and only the proposer withdraws" {
   play(() => {
     (lead, ann, mia) = (signed_in("admin"), joined("ann"), maintainer("mia"))
@@ -97,6 +114,21 @@ test "someone who withdraws can't keep others from proposing the test by proposi
     ann.send(withdrawing(ann, number: proposed(ann)))
     skip_days(8)
     expect proposed(mia) == 3 and shown_to(mia, 3).card.stage is :notice
+  })
+}
+
+test "the wait after a withdrawal is a week from then, and there's none after any other closing" {
+  play(() => {
+    lead = signed_in("admin")
+    lead.send(declining(lead, number: proposed(lead)))
+    number = proposed(lead)
+    skip_days(2)
+    lead.send(withdrawing(lead, number: number))
+    move_clock(167h + 59m)
+    expect proposed(lead, " Test_Retry") fails e and e.message.contains("You withdrew")
+    expect proposed(lead, "test_other") == 3
+    move_clock(1m)
+    expect proposed(lead) == 4
   })
 }
 
@@ -152,5 +184,18 @@ test "a proposal is withdrawn or declined with a reason, and shows the days give
     tab.click("{verb} this proposal")
     expect tab.is_visible(outcome) and tab.is_visible("It found a real bug.")
     expect tab.texts(css(".terms")) == ["10 days pledged, 8 given back"]
+  })
+}
+
+test "a maintainer who extended their block is shown the days back from both" with test_tabs {
+  play(() => {
+    (ann, mia, max) = (joined("ann"), maintainer("mia"), maintainer("max"))
+    block(mia, 10, number: proposed(ann))
+    block(max, 3)
+    block(mia, 4)
+    wait(25h)
+    ann.send(withdrawing(ann))
+    expect mia.open_tab("/proposals/1").texts(css(".terms"))
+      == ["14 days pledged, 12 given back", "3 days pledged, 1 given back"]
   })
 }

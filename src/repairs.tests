@@ -4,6 +4,7 @@ import ./account { joined, signed_in }
 import ./blocks { block, days_left, maintainer, skip_days }
 import ./closing { switching_off }
 import ./main { play }
+import ./people { invited }
 import ./proposals { proposed, shown_to }
 
 with scenarios
@@ -68,6 +69,17 @@ test "only someone who has blocked a proposal reports a repair" {
   play(() => {
     _ = proposed(joined("ann"))
     expect reported(maintainer("mia")) fails e and e.kind is :forbidden
+  })
+}
+
+test "a demoted maintainer can still report the repair that they promised" with test_tabs {
+  play(() => {
+    (ann, (mia, mia_id)) = (joined("ann"), invited("mia", :maintainer))
+    block(mia, 10, number: proposed(ann))
+    signed_in("admin").send(Server.people.set_role(mia_id, :contributor))
+    expect mia.open_tab("/proposals/1").is_visible("Report my repair")
+    ann.send(Server.repairs.confirm(reported(mia)))
+    expect days_left(mia) == 20
   })
 }
 
