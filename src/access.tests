@@ -1,13 +1,16 @@
+import calls { Edit, ExportCall }
 import server/access_test { Customer }
-import server/scenarios { anonymous }
+import server/scenarios { Reply, TestClient, anonymous, as_user, checkpoint }
 import server/two_worlds
-import ./account { joined, signed_in }
-import ./blocks { block, skip_days }
-import ./closing { declining, switching_off }
+import ../share/inputs { Evidence }
+import ./account { joined, mailed_code, signed_in }
+import ./blocks { block, maintainer, skip_days }
+import ./closing { declining, switching_off, withdrawing }
 import ./main { play }
 import ./people { invited }
-import ./proposals { proposed }
+import ./proposals { proposed, shown_to }
 import ./repairs { reported }
+import ./reset
 
 // Everyone who is signed in works on the same proposals. So this fails only if a visitor or someone
 // who has left gets in, or a role uses what's above it. It finds each export by itself.
@@ -24,11 +27,75 @@ test "only a lead can tell what a member's email address is" with scenarios {
     (admin, (bo, _)) = (signed_in("admin"), invited("bo"))
     _ = worlds.secretly_either(
       owner: admin,
-      outsiders: [bo, anonymous()],
+      outsiders: [copy bo, anonymous()],
       () => admin.post_call(Server.people.invite("Ann", "ann@example.com", :contributor)),
       () => admin.post_call(Server.people.invite("Ann", "amy@example.com", :contributor)),
     )
+
+    try_hard_calls(bo, proposed(bo))
+    mia = maintainer("mia")
+    block(mia, 1)
+    bo.send(Server.repairs.send_back(reported(mia), "No."))
+    bo.send(Server.repairs.confirm(reported(mia)))
+    bo.send(withdrawing(bo, number: proposed(bo)))
+    _ = proposed(bo, "test_other")
   })
+}
+
+// An address is likeliest to leak where its owner is named, so here Ann takes every part.
+test "a maintainer can't tell the email address of someone whom they work with" with scenarios {
+  set_time_limit(5m)
+
+  // The outsiders are given every word in the scene, and would sign in with Ann's own password.
+  two_worlds.run(
+    play,
+    worlds => {
+      (admin, mia) = (signed_in("admin"), maintainer("mia"))
+      ann = as_user("ann").with_login(
+        worlds.secretly_either(
+          owner: admin,
+          outsiders: [copy mia],
+          () => ann_signs_in(admin, "ann"),
+          () => ann_signs_in(admin, "amy"),
+        )
+      )
+
+      _ = mia.post_call(Server.account.sign_in("ann@example.com", "a-wrong-one"))
+      ann.send(declining(ann, number: proposed(ann)))
+      repaired = proposed(mia)
+      block(ann, 1, number: repaired)
+      mia.send(Server.repairs.send_back(reported(ann, number: repaired), "No."))
+      mia.send(Server.repairs.confirm(reported(ann, number: repaired)))
+      mia.send(withdrawing(mia, number: proposed(mia, "test_withdrawn")))
+      for open in [proposed(ann), proposed(mia, "test_other")] {
+        block(ann, 1, number: open)
+        block(mia, 1, number: open)
+        _ = reported(ann, number: open)
+        try_hard_calls(mia, open)
+      }
+    },
+    except: ["POST /_calls/account/sign_in"],
+  )
+}
+
+// Makes Ann a lead, whose address begins with `mailbox`.
+fn ann_signs_in(admin: TestClient, mailbox: Str) -> Reply {
+  (address, since) = (Text("{mailbox}@example.com"), checkpoint())
+  admin.send(Server.people.invite("Ann", address, :lead))
+  anonymous().send(Server.reset.set_password(mailed_code(mailbox, since), "a-password"))
+  anonymous().post_call(Server.account.sign_in(address, "a-password"))
+}
+
+// two_worlds can't make up the arguments of these. It compares their replies, even if refused.
+fn try_hard_calls(outsider: TestClient, number: Int) {
+  _ = outsider.post_call(rewording(outsider, number))
+  _ = outsider.post_call(Server.repairs.report(number, "Done.", none))
+  _ = outsider.post_call(switching_off(outsider, number: number))
+}
+
+fn rewording(proposer: TestClient, number: Int) -> ExportCall<Evidence> {
+  evidence = Evidence { summary: "Hangs.", link: "https://ci.example/7", output: "Timed out." }
+  Server.proposals.edit_evidence(number, Edit.of(shown_to(proposer, number).evidence, evidence))
 }
 
 // This is called for each of two users, on one server. If the test can't make an export work, it
@@ -36,7 +103,7 @@ test "only a lead can tell what a member's email address is" with scenarios {
 fn set_up_users(name: Str) -> Customer {
   (user, signed_out, admin) = (joined(name), joined("old-{name}"), signed_in("admin"))
   expect signed_out.post("/_calls/sign_out", "").status() == 204
-  (maintainer, _) = invited("maintainer-{name}", :maintainer)
+  blocker = maintainer("maintainer-{name}")
   (leaver, leaver_id) = invited("left-{name}", :lead)
   admin.send(Server.people.set_disabled(leaver_id, true))
 
@@ -45,12 +112,13 @@ fn set_up_users(name: Str) -> Customer {
   removed = proposed(user, "test_removed_{name}")
   skip_days(8)
   blocked = proposed(user, "test_blocked_{name}")
-  block(maintainer, 10, number: blocked)
-  _ = reported(maintainer, number: blocked)
+  _ = user.send(rewording(user, blocked))
+  block(blocker, 10, number: blocked)
+  _ = reported(blocker, number: blocked)
   admin.send(switching_off(admin, number: removed))
   admin.send(declining(admin, number: proposed(user, "test_declined_{name}")))
   Customer {
-    people: [copy user, copy maintainer],
+    people: [copy user, copy blocker],
     staff: [admin],
     staff_only: [
       "/_calls/people/*", "/_calls/policy/update", "/_calls/closing/switch_off",
@@ -60,7 +128,7 @@ fn set_up_users(name: Str) -> Customer {
       (signed_out, for_members),
       (leaver, for_members),
       (user, "/_calls/blocks/* {for_leads}"),
-      (maintainer, for_leads),
+      (blocker, for_leads),
     ],
   }
 }
