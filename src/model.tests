@@ -1,0 +1,314 @@
+// Takes random steps on the server and on a plain model, which is written from NOTES.md and calls
+// none of the server's code. They have to accept the same steps, and show the same things.
+import calls { Edit, Seen }
+import random { Rng }
+import time
+import server/scenarios { TestClient, kill, move_clock, start }
+import ../share/inputs { Evidence }
+import ../share/outcomes { Outcome }
+import ../share/roles { Role }
+import ../share/timing { Days, Stage }
+import ./account { signed_in }
+import ./allowances
+import ./archive
+import ./blocks
+import ./board
+import ./closing { declining, switching_off, withdrawing }
+import ./main { play }
+import ./people { invited }
+import ./policy { Settings }
+import ./proposals { shown_to }
+import ./repairs { Report }
+
+// The admin leads, Ann contributes, and Max is a maintainer for some of the time.
+table Person | shown_as: Str {
+  admin      | "Project lead"
+  mia        | "mia"
+  max        | "max"
+  ann        | "ann"
+}
+
+type Step =
+  | propose(test_name: Text)
+  | pledge(number: Int, days: Days)
+  | report(number: Int)
+  | confirm(number: Int, repairer: Person)
+  | send_back(number: Int, repairer: Person)
+  | switch_off(number: Int)
+  | withdraw(number: Int)
+  | decline(number: Int)
+  | set_policy(Settings)
+  | change_role_of_max
+  | pause(Duration)
+  | crash
+
+// ## The model
+
+data PlainBlock {
+  number: Int,
+  owner: Person,
+  quarter: Int,
+  days: Int,
+  ends: Moment,
+  returned: Int = 0,
+}
+
+data PlainProposal {
+  test_name: Text,
+  proposer: Person,
+  notice_ends: Moment,
+  reporters: List<Person> = [],
+  outcome: Outcome? = none,
+  closed_at: Moment? = none,
+}
+
+type Model {
+  now: Moment,
+  policy: Settings = Settings { notice_days: 7, allowance: 21 },
+  is_max_demoted: Bool = false,
+  proposals: Map<Int, PlainProposal> = Map(),
+  blocks: List<PlainBlock> = [],
+}
+
+fn Model.quarter(self) -> Int {
+  date = time.date(@now)
+  (date.year * 12 + date.month - 1) / 3
+}
+
+fn Model.maintainers(self) -> List<Person> {
+  if @is_max_demoted { [:admin, :mia] } else { [:admin, :mia, :max] }
+}
+
+fn Model.days_left(self, owner: Person) -> Int {
+  own = @blocks.filter(it => it.owner == owner and it.quarter == @quarter())
+  @policy.allowance - own.sum(it => it.days - it.returned)
+}
+
+fn Model.blocks_by(self, owner: Person, number: Int) -> List<PlainBlock> {
+  @blocks.filter(it => it.number == number and it.owner == owner)
+}
+
+fn Model.stage(self, number: Int) -> Stage {
+  if @blocks.any(it => it.number == number and @now < it.ends) { return :blocked }
+  if @now < @proposal(number).notice_ends { :notice } else { :clear }
+}
+
+fn Model.proposal(self, number: Int) -> PlainProposal {
+  @proposals.get(number) else panic("a step only names a proposal that exists")
+}
+
+fn Model.is_open(self, number: Int) -> Bool { @proposal(number).outcome is none }
+
+fn Model.accepts(self, actor: Person, step: Step) -> Bool {
+  match step {
+    :propose(test_name) => @proposals.all((_, it) => {
+      has_just_withdrawn = it.outcome == :withdrawn
+        and it.proposer == actor
+        and it.closed_at is some(at)
+        and @now < at + 168h
+      it.test_name != test_name or (it.outcome is not none and not has_just_withdrawn)
+    })
+    :pledge(number, days) =>
+      @is_open(number) and @maintainers().has(actor) and days <= @days_left(actor)
+    :report(number) => @is_open(number) and not @blocks_by(actor, number).is_empty()
+    :confirm(number, repairer) | :send_back(number, repairer) => @is_open(number)
+      and actor == @proposal(number).proposer
+      and actor != repairer
+      and @proposal(number).reporters.has(repairer)
+    :switch_off(number) => @is_open(number) and actor == :admin and @stage(number) is :clear
+    :withdraw(number) => @is_open(number) and actor == @proposal(number).proposer
+    :decline(number) => @is_open(number) and actor == :admin
+    :set_policy(wanted) => actor == :admin
+      and Person.all.all(it => @policy.allowance - @days_left(it) <= wanted.allowance)
+    :change_role_of_max => actor == :admin
+    :pause(_) | :crash => true
+  }
+}
+
+fn Model.apply(edit self, actor: Person, step: Step) {
+  match step {
+    :propose(test_name) => {
+      notice_ends = @now + 24h * @policy.notice_days
+      @proposals[@proposals.size + 1] = PlainProposal { test_name, proposer: actor, notice_ends }
+    }
+    :pledge(number, days) => {
+      starts = max(@now, @blocks_by(actor, number).last()?.ends else @now)
+      ends = starts + 24h * days
+      @blocks.push(PlainBlock { number, owner: actor, quarter: @quarter(), days, ends })
+    }
+    :report(number) => if edit @proposals.get(number) is some(it) { it.reporters.push(actor) }
+    :send_back(number, repairer) => if edit @proposals.get(number) is some(it) {
+      it.reporters.retain(reporter => reporter != repairer)
+    }
+    :confirm(number, _) => @close(actor, number, :repaired)
+    :switch_off(number) => @close(actor, number, :switched_off)
+    :withdraw(number) => @close(actor, number, :withdrawn)
+    :decline(number) => @close(actor, number, :declined)
+    :set_policy(wanted) => @policy = wanted
+    :change_role_of_max => @is_max_demoted = not @is_max_demoted
+    :pause(length) => @now += length
+    :crash => {}
+  }
+}
+
+fn Model.close(edit self, closer: Person, number: Int, outcome: Outcome) {
+  now = @now
+  @proposals[number] = PlainProposal { ..@proposal(number), outcome, closed_at: now }
+  for edit block in @blocks {
+    if block.number != number or block.owner == closer { continue }
+    for day in 1..=block.days {
+      if block.ends - 24h * day >= now { block.returned += 1 }
+    }
+  }
+}
+
+// ## Choosing steps
+
+// Most steps are by someone who may take them, on a proposal that's open, or few would be accepted.
+fn choose_step(edit rng: Rng, model: Model) -> (Person, Step) {
+  anyone = pick(edit rng, Person.all)
+  open = model.proposals.keys().filter(it => model.is_open(it))
+  if open.is_empty() or rng.chance(0.1) {
+    return (anyone, :propose(pick(edit rng, ["red", "green", "blue"])))
+  }
+
+  number = pick(edit rng, if rng.chance(0.9) { open } else { model.proposals.keys() })
+  proposal = model.proposal(number)
+  blocker = rng.choice(model.blocks.filter(it => it.number == number))?.owner else anyone
+  repairer = rng.choice(proposal.reporters) else blocker
+  days: Days = pick(edit rng, [1, 2, 5, 8, 13])
+  (usual_actor, step): (Person, Step) = match rng.below(24) {
+    0..=6 => (anyone, :pledge(number, days))
+    7..=9 => (blocker, :report(number))
+    10..=11 => (proposal.proposer, :confirm(number, repairer))
+    12 => (proposal.proposer, :send_back(number, repairer))
+    13..=14 => (:admin, :switch_off(number))
+    15 => (proposal.proposer, :withdraw(number))
+    16 => (:admin, :decline(number))
+    17 => (:admin, :set_policy(Settings { notice_days: days, allowance: rng.between(5, 30) }))
+    18 => (:admin, :change_role_of_max)
+    19 => (anyone, :crash)
+    else => (anyone, :pause(pick(edit rng, [12h, 24h, 48h, 168h, 480h])))
+  }
+
+  (if rng.chance(0.8) { usual_actor } else { anyone }, step)
+}
+
+fn pick<T: Copy>(edit rng: Rng, choices: [T]) -> T { rng.choice(choices) else panic("no choices") }
+
+// ## The server
+
+// Both lists are in the order of Person.
+data Accounts { clients: List<TestClient>, ids: List<Text> }
+
+// Returns whether the server accepted the step. It mustn't refuse one by breaking a rule.
+fn send_step(edit accounts: Accounts, model: Model, actor: Person, step: Step) -> Bool {
+  client = copy accounts.clients[Int(actor)]
+  reply = match step {
+    :propose(test_name) =>
+      client.post_call(Server.proposals.propose(test_name, Evidence { summary: "Times out." }))
+    :pledge(number, days) => {
+      seen = Seen.of(shown_to(client, number).held_until)
+      client.post_call(Server.blocks.pledge(number, seen, days, "Soon."))
+    }
+    :report(number) => client.post_call(Server.repairs.report(number, "Done.", none))
+    :confirm(number, repairer) =>
+      client.post_call(Server.repairs.confirm(report_of(accounts, repairer, number)))
+    :send_back(number, repairer) =>
+      client.post_call(Server.repairs.send_back(report_of(accounts, repairer, number), "No."))
+    :switch_off(number) => client.post_call(switching_off(client, number: number))
+    :withdraw(number) => client.post_call(withdrawing(client, number: number))
+    :decline(number) => client.post_call(declining(client, number: number))
+    :set_policy(wanted) => client.post_call(Server.policy.update(Edit.of(model.policy, wanted)))
+    :change_role_of_max => client.post_call(
+      Server.people.set_role(
+        accounts.ids[Int(Person.max)],
+        if model.is_max_demoted { :maintainer } else { :contributor },
+      )
+    )
+    :pause(length) => {
+      move_clock(length)
+      accounts.clients = Person.all.map(it => signed_in(it.name))  // Sessions don't last.
+      return true
+    }
+    :crash => {
+      kill()
+      start([])
+      return true
+    }
+  }
+
+  expect reply.status() is 200 | 400 | 403
+  reply.status() == 200
+}
+
+// Makes one up if there's none, as someone who was cheating would.
+fn report_of(accounts: Accounts, repairer: Person, number: Int) -> Seen<Report> {
+  owner_id = accounts.ids[Int(repairer)]
+  hold = shown_to(accounts.clients[0], number).card.holds.first_where(it => it.owner_id == owner_id)
+  made_up = Report { number, owner_id, at: Moment.epoch(), note: "Done.", link: none }
+  Seen.of(hold?.report else made_up)
+}
+
+fn expect_same(reader: TestClient, model: Model) {
+  balances = reader.send(Server.allowances.this_quarter())
+  expect balances.allowance == model.policy.allowance
+  expect balances.maintainers.map(it => (it.name, it.left))
+    == model.maintainers().map(it => (Text(it.shown_as), model.days_left(it)))
+
+  ledger = reader.send(Server.allowances.ledger())
+  expect ledger.map(it => (it.number, it.maintainer, it.pledged, it.returned))
+    == model.blocks
+      .sorted_by(it => it.number)
+      .map(it => (it.number, Text(it.owner.shown_as), it.days, it.returned))
+
+  closed = reader.send(Server.archive.list()).sorted_by(it => it.number)
+  expect closed.map(it => (it.number, some(it.outcome)))
+    == model.proposals.keys()
+      .filter(it => not model.is_open(it))
+      .map(it => (it, model.proposal(it).outcome))
+
+  cards = reader.send(Server.board.open()).cards
+  expect cards.size + closed.size == model.proposals.size
+  for card in cards {
+    expect model.is_open(card.number) and card.stage == model.stage(card.number)
+    expect card.holds.size
+      == Person.all.count(it => not model.blocks_by(it, card.number).is_empty())
+    for hold in card.holds {
+      owner = Person.all.first_where(it => it.shown_as == hold.owner) else panic("a stranger")
+      ends = model.blocks_by(owner, card.number).last()?.ends else panic("they haven't blocked it")
+      expect hold.until.round_down(1h) == ends.round_down(1h)
+        and hold.is_running == (model.now < ends)
+      expect (hold.report is not none) == model.proposal(card.number).reporters.has(owner)
+    }
+  }
+}
+
+test "the server agrees with a plain model" (seed: u32) with scenarios {
+  set_time_limit(2m)
+  play(() => {
+    for (name, role) in [("mia", Role.maintainer), ("max", :maintainer), ("ann", :contributor)] {
+      _ = invited(name, role)
+    }
+
+    admin = signed_in("admin")
+    var accounts = Accounts {
+      clients: Person.all.map(it => signed_in(it.name)),
+      ids: admin.send(Server.people.list()).map(it => it.id),
+    }
+
+    var model = Model { now: Clock.now() }, rng = random.new(seed)
+    for _ in 0..80 {
+      (actor, step) = choose_step(edit rng, model)
+
+      // Pauses are whole hours, so the model's clock only has to put the steps in order.
+      model.now += 1ms
+      is_accepted = model.accepts(actor, step)
+      expect (actor, step, send_step(edit accounts, model, actor, step))
+        == (actor, step, is_accepted)
+      if is_accepted { model.apply(actor, step) }
+      model.now += 1ms
+      expect_same(accounts.clients[Int(actor)], model)
+    }
+  })
+}
