@@ -88,6 +88,9 @@ test "a proposal starts in its proposer's name, with the whole notice period ahe
   expect broken("lena", db => db.proposals.put(9, anns)) == rule
   expect broken("ann", day: 1, db => db.proposals.put(9, anns)) == rule
   expect broken("ann", db => db.proposals.put(9, hurried)) == rule
+
+  ending = rows.Ending { outcome: :withdrawn, by_id: "ann", at: on_day(0) }
+  expect broken("ann", db => db.proposals.put(9, Proposal { ..anns, ending })) == rule
 }
 
 test "a test has one open proposal at most" {
@@ -120,6 +123,7 @@ test "the history is never rewritten or forged" {
   expect broken("bo", db => db.history.put((1, "b"), event_by("bo"))) == ""
   expect broken("bo", db => db.history.put((1, "b"), event_by("ann"))) == rule
   expect broken("bo", db => db.history.put((1, "a"), event_by("bo"))) == rule
+  expect broken("bo", day: 1, db => db.history.put((1, "b"), event_by("bo"))) == rule
   expect broken("lena", db => db.history.remove((1, "a"))) == rule
 }
 
@@ -166,8 +170,15 @@ test "a block stands" {
   rule = "a block is never removed, shortened or handed on"
   user_id = each("lena", "mia")
   expect broken(user_id, db => remove_block(edit db, "a")) == rule
-  expect broken(user_id, db => put_block(edit db, "a", block_by("mia", 9))) == rule
-  expect broken(user_id, db => put_block(edit db, "a", block_by("max", 10))) == rule
+  for altered in [
+    block_by("mia", 9),
+    block_by("max", 10),
+    Block { ..block_by("mia", 10), promise: "Never." },
+    Block { ..block_by("mia", 10), quarter: Quarter { year: 1970, number: 2 } },
+    Block { ..block_by("mia", 10), period: Period { starts: on_day(-1), days: 10 } },
+  ] {
+    expect broken(user_id, db => put_block(edit db, "a", altered)) == rule
+  }
 }
 
 fn mias_extension(days: timing.Days) -> Block {
@@ -206,6 +217,7 @@ test "only a lead switches off or declines, and only the proposer withdraws" {
   expect closing_breaks(each(:switched_off, :declined), each("ann", "mia"), 10) == rule
   expect closing_breaks(:withdrawn, "lena", 1) == rule
   expect broken("lena", db => close(edit db, :declined, "mia", 0)) == rule
+  expect broken("lena", day: 10, db => close(edit db, :declined, "lena", 9)) == rule
 }
 
 test "a closed proposal isn't reopened or blocked" {
@@ -221,6 +233,11 @@ test "a test isn't switched off during its notice or a block" {
   rule = "a test is only switched off once its notice and every block have ended"
   expect closing_breaks(:switched_off, "lena", 9) == rule
   expect closing_breaks(:switched_off, "lena", 10) == ""
+
+  var extended = sample()
+  put_block(edit extended, "b", mias_extension(1))
+  expect broken("lena", day: 10, before: extended, db => close(edit db, :switched_off, "lena", 10))
+    .contains("only switched off")
 
   var unblocked = sample()
   remove_block(edit unblocked, "a")
@@ -246,6 +263,10 @@ test "only unused days come back, when someone else closes the proposal" {
   expect refund_breaks("mia", each(6, 8)) == rule
   expect refund_breaks("mia", 7, is_closing: false) == rule
   expect refund_breaks("lena", 7) == rule
+
+  var closed = sample()
+  close(edit closed, :declined, "lena", 0)
+  expect broken("lena", day: 3, before: closed, db => refund(edit db, 7)) == rule
 }
 
 const repair = Repair { at: Moment.epoch(), note: "Done.", link: none }
@@ -319,4 +340,5 @@ test "only a lead sets the allowance, and never below what's been spent" {
   expect broken("lena", db => { db.policy.allowance = 9 }) == rule
   expect broken("lena", day: 100, db => { db.policy.allowance = 9 }) == ""
   expect broken("mia", db => { db.policy.allowance = 30 }) == rule
+  expect broken("mia", db => { db.policy.notice_days = 1 }) == rule
 }
