@@ -1,11 +1,14 @@
 import calls { Edit }
 import test_tabs
 import server/scenarios { Checkpoint, checkpoint, last_as_reply, wait }
+import ../share/inputs { Evidence }
+import ../share/outcomes { Outcome }
 import ./account { joined, signed_in }
-import ./blocks { block, maintainer }
+import ./blocks { block, maintainer, skip_days }
+import ./closing { declining, switching_off, withdrawing }
 import ./main { play }
 import ./people { invited }
-import ./proposals { proposed }
+import ./proposals { proposed, shown_to }
 import ./repairs { reported }
 
 with scenarios
@@ -34,6 +37,49 @@ test "every maintainer hears of a proposal, and then only those involved hear ho
   })
 }
 
+test "those involved hear once of an extension, a repair sent back and a closing, but not an edit" {
+  play(() => {
+    (lead, ann, mia) = (signed_in("admin"), joined("ann"), maintainer("mia"))
+    block(mia, 1, number: proposed(ann))
+    wait(20s)
+    since = checkpoint()
+    block(mia, 2)
+    _ = ann.send(Server.proposals.edit_evidence(1, Edit.of(shown_to(ann).evidence, Evidence {
+      summary: "Hangs.",
+    })))
+
+    ann.send(Server.repairs.send_back(reported(mia), "No."))
+    wait(20s)
+    skip_days(8)
+    (closer, call, news) = match each(Outcome.switched_off, :declined, :withdrawn) {
+      :switched_off => (copy lead, switching_off(lead), "Project lead switched the test off.")
+      :declined => (copy lead, declining(lead), "Project lead declined the proposal.")
+      else => (copy ann, withdrawing(ann), "ann withdrew the proposal.")
+    }
+
+    closer.send(call)
+    var for_ann: List<Text> = ["mia extended their block by 2 days.", "mia reported a repair."]
+    if not news.starts_with("ann") { for_ann.push(news) }
+    expect news_for("ann", since) == for_ann.sorted()
+    expect news_for("mia", since) == [Text(news), "ann sent back mia's repair."].sorted()
+  })
+}
+
+test "a mail names its proposal and links to it, and isn't sent to someone who is only invited" {
+  play(() => {
+    (lead, ann) = (signed_in("admin"), joined("ann"))
+    lead.send(Server.people.invite("new", "new@example.com", :maintainer))
+    _ = proposed(lead, "test_first")
+    wait(20s)
+    since = checkpoint()
+    _ = proposed(ann, "test_second")
+    expect news_for("new", since).is_empty()
+    mail = last_as_reply(since.outgoing_calls("MAIL admin@example.com"))
+    expect mail.header("subject") == "Proposal #2: test_second"
+    expect mail.contains("https://app.example/proposals/2")
+  })
+}
+
 test "odd characters in a name don't keep the maintainers from hearing" {
   play(() => {
     (ann, since) = (joined("ann"), checkpoint())
@@ -52,5 +98,9 @@ test "nobody is mailed who has turned it off, or been disabled" with test_tabs {
     (ann, since) = (joined("ann"), checkpoint())
     _ = proposed(ann)
     expect news_for("mia", since).is_empty() and news_for("max", since).is_empty()
+
+    tab.click("Email me about proposals")
+    _ = proposed(ann, "test_other")
+    expect news_for("mia", since) == ["ann proposed switching the test off."]
   })
 }

@@ -1,0 +1,59 @@
+import calls { Edit, Seen }
+import server/scenarios { TestClient, wait }
+import ./account { joined, signed_in }
+import ./blocks { block, maintainer, skip_days }
+import ./closing { declining, switching_off, withdrawing }
+import ./main { play }
+import ./proposals { proposed, shown_to }
+import ./repairs
+
+with scenarios
+
+fn lines(reader: TestClient, number: Int) -> List<Text> {
+  shown_to(reader, number).history.map(it => {
+    parts: List<Text?> = ["{it.actor} {it.did}", it.note, it.link]
+    parts.filter_map(part => part).join(" | ")
+  })
+}
+
+test "a history tells an extension from a new block, and adds up the days given back" {
+  play(() => {
+    (ann, mia, max) = (joined("ann"), maintainer("mia"), maintainer("max"))
+    block(mia, 1, number: proposed(ann))
+    skip_days(2)
+    block(mia, 5)
+    mia.send(Server.blocks.pledge(1, Seen.of(shown_to(mia).held_until), 2, "It's the pool."))
+    block(max, 3)
+    max.send(Server.repairs.report(1, "Done.", "https://git.example/9"))
+    wait(1h)
+    ann.send(withdrawing(ann))
+    expect lines(ann, 1) == [
+      "ann proposed switching the test off",
+      "mia blocked the proposal for 1 day | I'll fake the clock.",
+      "mia blocked the proposal for 5 days | I'll fake the clock.",
+      "mia extended their block by 2 days | It's the pool.",
+      "max blocked the proposal for 3 days | I'll fake the clock.",
+      "max reported a repair | Done. | https://git.example/9",
+      "ann withdrew the proposal | It was my machine.",
+      "ann gave back 8 unused days",
+    ]
+  })
+}
+
+test "each proposal has its own history, which leaves out what changed nothing" {
+  play(() => {
+    (lead, ann) = (signed_in("admin"), joined("ann"))
+    (declined, removed) = (proposed(ann, "test_a"), proposed(ann, "test_b"))
+    evidence = shown_to(ann, declined).evidence
+    _ = ann.send(Server.proposals.edit_evidence(declined, Edit.of(evidence, evidence)))
+    skip_days(8)
+    lead.send(declining(lead, number: declined))
+    lead.send(switching_off(lead, number: removed))
+    expect lines(ann, declined) == [
+      "ann proposed switching the test off",
+      "Project lead declined the proposal | It's finding a real bug.",
+    ]
+    expect lines(ann, removed)
+      == ["ann proposed switching the test off", "Project lead switched the test off"]
+  })
+}
