@@ -152,3 +152,59 @@ test "a proposal shows who blocks it and until when, in words and to scale" with
     expect tab.texts(css(".scale span")) == ["Mar 1", "Now", "Mar 9", "Mar 13", "Mar 17"]
   })
 }
+
+test "the preview of an extension counts from the end of the block, and others' blocks"
+    with test_tabs {
+  play(() => {
+    (ann, mia, max) = (joined("ann"), maintainer("mia"), maintainer("max"))
+    _ = proposed(ann, "test_other")
+    block(mia, 8, number: proposed(ann))
+    block(max, 12, number: 2)
+    tab = mia.open_tab("/proposals/2")
+    expect tab.texts(css(".verdict"))
+      == ["Blocked by max until Mar 13, 9:00 AM and mia until Mar 9"]
+    tab.click("Extend my block")
+    preview = css(".preview p")
+    tab.type("Days to pledge", "3")
+    expect tab.texts(preview) == [
+      "Blocks until Mar 12, 9:00 AM, and leaves you 10 days.",
+      "That buys no time, since the test already stays on until Mar 13, 9:00 AM.",
+    ]
+    tab.type("Days to pledge", "14")
+    expect tab.texts(preview) == ["You can pledge up to 13 days."]
+    tab.type("Days to pledge", "13")
+    expect tab.texts(preview) == ["Blocks until Mar 22, 9:00 AM, and leaves you 0 days."]
+    tab.type("What you'll do to repair it", "Replace the pool.")
+    tab.click("Pledge")
+    expect tab.texts(css(".verdict"))
+      == ["Blocked by mia until Mar 22, 9:00 AM and max until Mar 13"]
+    expect tab.texts(css(".promise > .prose")) == ["Replace the pool.", "I'll fake the clock."]
+  })
+}
+
+test "a maintainer whose block has run out can pledge their last day, or cancel" with test_tabs {
+  play(() => {
+    mia = maintainer("mia")
+    block(mia, 20, number: proposed(joined("ann")))
+    skip_days(21)
+    tab = mia.open_tab("/proposals/1")
+    expect tab.texts(css(".countdown")) == [""]
+    tab.click("Block and promise a repair")
+    tab.type("Days to pledge", "1")
+    tab.type("What you'll do to repair it", "One more try.")
+    is_sure = each(true, false)
+    tab.click(if is_sure { "Pledge" } else { "Cancel" })
+    expect days_left(mia) == if is_sure { 0 } else { 1 }
+  })
+}
+
+test "a maintainer is warned before they block their own proposal" with test_tabs {
+  play(() => {
+    (mia, is_own) = (maintainer("mia"), each(true, false))
+    number = proposed(if is_own { copy mia } else { joined("ann") })
+    tab = mia.open_tab("/proposals/{number}")
+    tab.click("Block and promise a repair")
+    expect tab.is_visible("This is your own proposal, so nobody could confirm your repair.")
+      == is_own
+  })
+}

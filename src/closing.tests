@@ -162,7 +162,58 @@ test "a block overtakes the lead's slow request, and the lead is told" with test
     block(mia, 2)
     wait(10s)
     expect tab.is_visible("mia has blocked this proposal, so the test has to stay on.")
+    expect tab.texts(css("dialog .alert.danger")) == ["Blocked by mia until Mar 11, 9:00 AM"]
     expect shown_to(mia).closed is none
+  })
+}
+
+test "each person is offered just what they may do, and nothing once it's closed" with test_tabs {
+  play(() => {
+    (lead, ann, bo) = (signed_in("admin"), joined("ann"), joined("bo"))
+    (mia, max) = (maintainer("mia"), maintainer("max"))
+    block(mia, 10, number: proposed(ann))
+    block(max, 10)
+    _ = reported(max)
+    skip_days(8)
+    expect offered_to(lead) == ["Block and promise a repair", "Decline"]
+    expect offered_to(ann) == ["Withdraw", "Confirm repair", "Send back", "Edit"]
+    expect offered_to(mia) == ["Extend my block", "Report my repair"]
+    expect offered_to(max) == ["Extend my block"]
+    expect offered_to(bo).is_empty()
+
+    lead.send(declining(lead))
+    for reader in [lead, ann, mia, max] { expect offered_to(reader).is_empty() }
+  })
+}
+
+fn offered_to(reader: TestClient) -> List<Text> {
+  reader.open_tab("/proposals/1").texts(css("main button"))
+}
+
+test "the lead is warned of a repair that's waiting on this proposal" with test_tabs {
+  play(() => {
+    (ann, mia) = (joined("ann"), maintainer("mia"))
+    block(mia, 1, number: proposed(ann))
+    _ = (reported(mia), proposed(ann, "test_other"))
+    skip_days(8)
+    number = each(1, 2)
+    tab = signed_in("admin").open_tab("/proposals/{number}")
+    tab.click("Switch the test off")
+    expect tab.is_visible("A repair is waiting for ann to confirm it.") == (number == 1)
+  })
+}
+
+test "cancelling leaves a proposal open" with test_tabs {
+  play(() => {
+    lead = signed_in("admin")
+    _ = proposed(lead)
+    skip_days(8)
+    tab = lead.open_tab("/proposals/1")
+    button = each("Switch the test off", "Withdraw", "Decline")
+    tab.click(button)
+    if button != "Switch the test off" { tab.type("Why", "I'm not sure.") }
+    tab.click("Cancel")
+    expect shown_to(lead).closed is none and not tab.is_visible("Cancel")
   })
 }
 

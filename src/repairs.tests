@@ -62,6 +62,7 @@ test "a maintainer can't confirm their own repair, even as the proposer" with te
       and e.message == "You can't judge your own repair."
     tab = mia.open_tab("/proposals/1")
     expect tab.is_visible("The clock is faked.") and not tab.is_visible("Confirm repair by mia")
+    expect mia.open_tab("/").count(css(".errands")) == 0
   })
 }
 
@@ -140,5 +141,29 @@ test "a repair is reported, sent back, reported again and confirmed" with test_t
       "ann confirmed mia's repair",
       "ann gave back 8 unused days",
     ]
+  })
+}
+
+test "of two repairs, only the one that the proposer says yes to is confirmed" with test_tabs {
+  play(() => {
+    (ann, mia, max) = (joined("ann"), maintainer("mia"), maintainer("max"))
+    _ = proposed(ann, "test_other")
+    block(mia, 10, number: proposed(ann))
+    block(max, 10, number: 2)
+    _ = reported(mia, number: 2)
+    maxs = max.open_tab("/proposals/2")
+    maxs.click("Report my repair")
+    maxs.type("What you changed", "Port 0.")
+    maxs.type("Link to the change (optional)", "https://git.example/pull/4")
+    maxs.click("Ask the proposer to confirm")
+
+    (tab, titles) = (ann.open_tab("/proposals/2"), css(".report > strong"))
+    expect tab.texts(css(".report a")) == ["git.example/pull/4"]
+    tab.click("Confirm repair by mia")
+    tab.click("Cancel")
+    expect tab.texts(titles) == List.filled(2, Text("Repair waiting for ann to confirm"))
+    tab.click("Confirm repair by max")
+    tab.click("Yes, it's repaired")
+    expect tab.texts(titles) == ["Repair never confirmed", "Repair confirmed by ann"]
   })
 }

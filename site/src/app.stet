@@ -2,6 +2,8 @@
 // import that file here.
 import calls { CallError }
 import site
+import widgets/dialog
+import ../../src/repairs
 import ./layout { Layout }
 import ./account_screen
 import ./allowances_screen
@@ -13,6 +15,9 @@ import ./front_door { FrontDoor }
 import ./people_screen
 import ./reset_screens
 import ./settings_screen
+
+// A confirmation closes the proposal for good, so the page never sends one without asking.
+claim before Server.repairs.confirm(_) { dialog.confirm returned true }
 
 // The page's settings, which an ordinary app leaves as they are.
 const config = site.Config {}
