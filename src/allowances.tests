@@ -4,6 +4,7 @@ import ./account { joined, signed_in }
 import ./blocks { block, maintainer, skip_days }
 import ./main { play }
 import ./people { invited }
+import ./policy { setting }
 import ./proposals { proposed }
 import ./sample { busy_project }
 
@@ -46,5 +47,23 @@ test "a new quarter starts everyone afresh" {
     tab = joined("bo").open_tab("/allowances")
     expect tab.is_visible("Allowances for 2027 Q2")
     expect tab.texts(css(".balances b")) == ["21", "21", "21"]
+  })
+}
+
+test "the ledger charges an extension to the quarter in which it was pledged" {
+  play(() => {
+    skip_days(29)
+    (lead, mia) = (signed_in("admin"), maintainer("mia"))
+    _ = lead.send(setting(allowance: 30))
+    block(mia, 5, number: proposed(lead))
+    block(mia, 3)
+    tab = mia.open_tab("/allowances")
+    expect tab.is_visible("Each maintainer has 30 days to pledge by the end of Mar 31, in UTC.")
+    expect tab.texts(css(".balances p")) == ["30 of 30 days left", "22 of 30 days left"]
+    expect tab.count(css(".day-meter span")) == 60
+    expect tab.texts(css("tbody tr:first-child :is(td, th)"))
+      == ["test_retry", "mia", "2027 Q1", "Apr 4", "3", "0", "3"]
+    tab.click(css("tbody tr:first-child a"))
+    expect tab.address() == "/proposals/1"
   })
 }

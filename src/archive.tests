@@ -1,7 +1,7 @@
 import test_tabs { css }
 import server/scenarios
-import ./account { joined }
-import ./closing { switching_off }
+import ./account { joined, signed_in }
+import ./closing { declining, switching_off }
 import ./main { play }
 import ./proposals { proposed }
 import ./sample { busy_project }
@@ -21,6 +21,8 @@ test "closed proposals are counted, and listed with the newest first" {
       "net/dns_test.py::test_ipv6_fallback | Switched off | Ann Okafor |  | Mar 9, 2027",
       "store/lock_test.py::test_stale_lock | Repaired | Ann Okafor | Mia Tanaka | Mar 4, 2027",
     ]
+    tab.click("store/lock_test.py::test_stale_lock")
+    expect tab.address() == "/proposals/2"
   })
 }
 
@@ -31,6 +33,17 @@ test "a new proposal shows how earlier ones for its test ended" {
     expect tab.texts(css(".earlier a")) == ["#2, repaired on Mar 4, 2027"]
     tab.click("#2, repaired on Mar 4, 2027")
     expect tab.count(css(".earlier")) == 0
+  })
+}
+
+test "earlier proposals are found however the test was typed, and later ones aren't listed" {
+  play(() => {
+    lead = signed_in("admin")
+    for test_name in ["test_retry", "TEST_RETRY ", "Test_Retry"] {
+      lead.send(declining(lead, number: proposed(lead, test_name)))
+    }
+
+    expect lead.open_tab("/proposals/2").texts(css(".earlier a")) == ["#1, declined on Mar 1, 2027"]
   })
 }
 

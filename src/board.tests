@@ -1,8 +1,9 @@
 import test_tabs { css }
 import server/scenarios { becomes_true }
 import ./account { joined }
-import ./blocks { block, skip_days }
+import ./blocks { block, maintainer, skip_days }
 import ./main { play }
+import ./proposals { proposed }
 import ./sample { Team, busy_project }
 
 with scenarios, test_tabs
@@ -29,6 +30,29 @@ test "the board shows what's free, who blocks what until when, and what's on not
       "#4 by Ann Okafor · Clear in 8d · Repair reported",
       "#6 by Ann Okafor · Clear in 5d",
     ]
+  })
+}
+
+test "a card and an errand lead to their own proposal" {
+  play(() => {
+    tab = busy_project().ann.open_tab("/")
+    tab.click(each(css(".about a", text: "net/pool_test.py::test_reconnect"), css(".errands a")))
+    expect tab.address() == "/proposals/4"
+    expect tab.is_visible("#4 · proposed by Ann Okafor on Mar 9, 2027")
+    expect tab.has_text(css(".evidence"), "TimeoutError: no reply after 0.5s")
+  })
+}
+
+test "the timeline runs from a week ago to the end of the last block" {
+  play(() => {
+    (ann, mia) = (joined("ann"), maintainer("mia"))
+    block(mia, 11, number: proposed(ann))
+
+    // The 18 days and a day's margin at each end make 5% a day.
+    tab = ann.open_tab("/")
+    bar = tab.attribute(css(".lane.blocked .bar"), "style") else ""
+    expect bar.contains("left: 40%") and bar.contains("width: 55%")
+    expect (tab.attribute(css(".past"), "style") else "").contains("width: 40%")
   })
 }
 

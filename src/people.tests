@@ -1,5 +1,5 @@
 import test_tabs { open_tab }
-import server/scenarios { TestClient, anonymous, checkpoint }
+import server/scenarios { TestClient, anonymous, checkpoint, stored_rows }
 import ./account { mailed_code, signed_in }
 import ./main { play }
 import ./people
@@ -36,6 +36,22 @@ test "a lead invites a maintainer, demotes them, and disables them" with scenari
     office.click("Change ann@example.com")
     office.click("Disable")
     expect ann.send(Server.people.list()) fails e and e.kind is :signed_out
+    office.click("Change ann@example.com")
+    office.click("Enable")
+    expect signed_in("ann").send(Server.account.me()).name == "ann"
+    expect not office.is_visible("Change admin@example.com")
+  })
+}
+
+test "a withdrawn invitation can't be used, and leaves no name behind" with scenarios, test_tabs {
+  play(() => {
+    (admin, since) = (signed_in("admin"), checkpoint())
+    admin.send(Server.people.invite("ann", "ann@example.com", :lead))
+    (code, office) = (mailed_code("ann", since), admin.open_tab("/people"))
+    office.click("Change ann@example.com")
+    office.click("Withdraw invitation")
+    expect not office.is_visible("ann@example.com") and stored_rows("names").size == 1
+    expect anonymous().send(Server.reset.set_password(code, "a-password")) fails _
   })
 }
 

@@ -1,4 +1,4 @@
-import test_tabs
+import test_tabs { css }
 import server/scenarios { TestClient }
 import ./account { joined, signed_in }
 import ./blocks { block, days_left, maintainer, skip_days }
@@ -27,6 +27,24 @@ test "a maintainer can't raise the allowance" with test_tabs {
     mia = maintainer("mia")
     expect mia.send(setting(allowance: 90)) fails e and e.kind is :forbidden
     expect not mia.open_tab("/settings").is_visible("Save")
+    expect mia.open_tab("/").texts(css("nav a")) == ["Board", "Allowances", "Closed"]
+  })
+}
+
+test "the lead sets the notice period, and a proposer is told it and gets it" with test_tabs {
+  play(() => {
+    (office, ann) = (signed_in("admin").open_tab("/settings"), joined("ann"))
+    office.type("Notice period, in days", "3")
+    office.click("Save")
+    expect ann.send(Server.policy.current()) == Settings { notice_days: 3, allowance: 21 }
+
+    _ = proposed(ann, "test_other")
+    tab = ann.open_tab("/propose")
+    expect tab.has_text(css("hgroup"), "Maintainers get 3 days of notice.")
+    tab.type("Test", "test_retry")
+    tab.type("What goes wrong", "Times out.")
+    tab.click("Propose")
+    expect tab.address() == "/proposals/2" and tab.is_visible("Notice ends Mar 4, 9:00 AM")
   })
 }
 

@@ -1,5 +1,5 @@
 import test_tabs { css }
-import server/scenarios { TestClient, anonymous, wait }
+import server/scenarios { TestClient, anonymous, move_clock, wait }
 import ./account { joined }
 import ./blocks { skip_days }
 import ./detail { Detail }
@@ -39,14 +39,29 @@ test "a test has one open proposal, however its name is typed" with scenarios {
   })
 }
 
+test "the longest names are proposed and compared like any other" with scenarios {
+  play(() => {
+    // The first of these is the character that grows most when it's normalized.
+    (ann, test_name) = (joined("ann"), each("\u{fdfa}", "\u{1f600}").repeat(200))
+    expect proposed(ann, test_name) == 1
+    expect proposed(ann, test_name) fails e and e.message.contains("already open")
+  })
+}
+
 test "nobody makes more than 20 proposals in a day" with scenarios {
   play(() => {
     ann = joined("ann")
     for i in 0..20 { _ = proposed(ann, "test_{i}") }
     expect proposed(ann) fails e and e.message.contains("Try again tomorrow")
     expect proposed(joined("bo"), "test_other") == 21
-    skip_days(1)
+    move_clock(23h + 59m)
+    expect proposed(ann) fails e and e.message.contains("Try again tomorrow")
+    move_clock(1m)
     expect proposed(ann) == 22
+
+    // The limit holds on later days too.
+    for i in 20..39 { _ = proposed(ann, "test_{i}") }
+    expect proposed(ann, "test_39") fails e and e.message.contains("Try again tomorrow")
   })
 }
 
@@ -59,6 +74,7 @@ test "a visitor can't propose" with scenarios {
 test "only the proposer edits the evidence, and the history says so" with scenarios, test_tabs {
   play(() => {
     (ann, bo) = (joined("ann"), joined("bo"))
+    _ = proposed(ann, "test_other")
     tab = ann.open_tab("/proposals/{proposed(ann)}")
     tab.click("Edit")
     tab.type("What goes wrong", "Hangs on ARM.")
@@ -69,10 +85,11 @@ test "only the proposer edits the evidence, and the history says so" with scenar
     expect tab.texts(css(".deed"))
       == ["ann proposed switching the test off", "ann edited the evidence"]
 
-    expect not bo.open_tab("/proposals/1").is_visible("Edit")
-    change = Edit.of(shown_to(bo).evidence, Evidence { summary: "It's fine." })
-    expect bo.send(Server.proposals.edit_evidence(1, change)) fails e and e.kind is :forbidden
+    expect not bo.open_tab("/proposals/2").is_visible("Edit")
+    change = Edit.of(shown_to(bo, 2).evidence, Evidence { summary: "It's fine." })
+    expect bo.send(Server.proposals.edit_evidence(2, change)) fails e and e.kind is :forbidden
   })
 }
 
 expect inputs.Link.of("javascript:alert(1)") is none
+expect TestName.of("test_retry\r\nBcc: everyone") is none
