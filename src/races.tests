@@ -6,6 +6,7 @@ import ./account { joined, signed_in }
 import ./blocks { block, days_left, first_pledge, maintainer, skip_days }
 import ./closing { declining, switching_off }
 import ./main { play }
+import ./policy { setting }
 import ./proposals { proposed, shown_to }
 import ./repairs { reported }
 
@@ -33,6 +34,27 @@ test "three pledges at once can't overdraw an allowance" {
     simulate(only: [], () => {
       replies = tasks.map_index(3, i => mia.post_call(first_pledge(10, number: i + 1)))
       expect replies.count(it => it.status() == 200) == 2 and days_left(mia) == 1
+    })
+  })
+}
+
+test "of a pledge and a cut in the allowance that don't both fit, exactly one is saved" {
+  play(() => {
+    (lead, mia) = (signed_in("admin"), maintainer("mia"))
+    _ = proposed(lead)
+    simulate(only: [], () => {
+      statuses = tasks.map_index(2, i => {
+        reply = if i == 0 {
+          mia.post_call(first_pledge(15))
+        } else {
+          lead.post_call(setting(allowance: 10))
+        }
+
+        reply.status()
+      })
+
+      expect statuses.sorted() == [200, 400]
+      expect days_left(mia) == if statuses[0] == 200 { 6 } else { 10 }
     })
   })
 }
