@@ -24,18 +24,20 @@ What never happens:
 4. Only a maintainer blocks, and only with their own days.
 5. Nobody can delete a block, shorten it or hand it to someone else.
 6. Only the proposer confirms a repair, and never one of their own.
-7. Only whole unused days come back, once, when the proposal closes. Nobody gives days back to themselves.
+7. Only whole unused days come back, once, when the proposal closes. Nobody gives days back to themselves, and nobody else's are kept from them.
 8. A proposal's test, proposer and notice period never change, and a closed proposal stays as it was closed.
 9. A test has one open proposal at most, so that a second can't get round a block.
 10. A proposal's history is never rewritten.
+11. No block holds a proposal for time that wasn't paid for. It starts when it's saved, or when its owner's running block on that proposal ends.
 
 ## Other rules that a user would notice
 - A day is 24 hours, and one that has begun is spent. Quarters are calendar quarters in UTC, and days left over don't carry on.
-- A maintainer who blocks again while their block is running extends it. A block stands even if its owner is demoted or disabled.
+- A maintainer who blocks again while their block is running extends it. A block stands even if its owner is demoted or disabled, and someone who is demoted can still report their repair.
 - Test names are compared without regard to case, or to spaces at either end.
 - A test can be proposed again once its proposal has closed, with a new notice period and no blocks. Whoever withdrew it has to wait a week.
 - A repair has to be reported before it can be confirmed. Reporting one doesn't stop the clock or hold up a removal, but the lead is warned.
 - Confirming a repair closes the proposal, so the other maintainers who blocked it get their unused days back too.
+- Allowances lists only those who can block now, so nobody who is disabled or only invited. The ledger keeps everyone's pledges.
 - The notice period starts at 7 days and the allowance at 21, and a lead can set either from 1 to 90. A new notice period is only for new proposals. A new allowance applies to every maintainer at once, and can't be below what someone has spent this quarter.
 - Every maintainer is emailed about a new proposal. After that, its proposer and blockers hear of each block, repair and closing. Anyone can turn their own mail off.
 - Nobody can make more than 20 proposals in 24 hours.

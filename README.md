@@ -10,24 +10,32 @@ Open http://127.0.0.1:8081 and sign in as the lead. Anyone else can join as a co
 The server is in src/, the page in site/, and what both use in share/. Start reading at src/rows.stet, src/rules.stet and src/access.stet.
 
 ## What's proved, and what's only tested
-Proved for every mutation:
-- A test is only switched off by a lead, after its notice period and every block that has been saved for it have ended.
-- Only the proposer confirms a repair, and it has to be one that someone else reported.
-- A proposal starts with the full notice period. Its test, proposer and notice never change, it closes once, and its history is never rewritten.
-- Only a lead changes the allowance, and never to less than a total that's recorded for this quarter.
+Proved for every mutation, including any that's added later:
+- A test is only switched off by a lead, after its notice period and every block on it have ended.
+- A saved block is never removed, shortened or handed on, and none is added once its proposal has closed.
+- Only a maintainer blocks, with their own days from this quarter. A block starts at once, or just as its owner's running block on that proposal ends.
+- A maintainer's blocks for this quarter never come to cost more than the allowance, and no other quarter's cost goes up. The recorded totals stay equal to what the blocks cost. Only a lead changes the settings.
+- When a proposal closes, everyone but the closer gets their unused days back. No days come back at any other time.
+- Only someone who has blocked a proposal reports a repair. Only the proposer confirms it or sends it back, and never their own.
+- A proposal starts with the full notice period, and a test has one open proposal at most. Its test, proposer and notice never change, it closes once, and its history is never rewritten.
 
-Proved for the functions that decide:
-- A schedule is clear exactly when its notice and its blocks have ended. Gathering those for the board is only tested.
-- A block's unused days are the whole days that it has left.
-- The allowance check accepts a pledge exactly when the recorded total leaves room for it.
+Proved for one mutation or function, so that refusing everything or saving nothing wouldn't pass:
+- A pledge is accepted exactly when a maintainer has the days, the proposal is open, and their page shows their own latest block. It then saves one block of that many days.
+- A lead can switch a test off exactly when its proposal is open and clear, and their page is up to date. Withdrawing, declining, and reporting or judging a repair are likewise accepted exactly when they should be, and each has its effect.
+- An accepted proposal is saved. The check that a test may be proposed fails exactly when it has an open proposal, or the caller withdrew one less than a week ago.
+- A proposal's card says that it's free exactly when its notice and its blocks have ended.
+- A block's unused days are the whole days that it has left, and a quarter is the right three months.
+- The page asks before it confirms a repair. This rests on Stet's experimental model of a page.
 
-Checked on every change, which saves nothing if it fails, and tested:
-- Nobody spends more than their allowance, and the recorded totals are what the blocks cost.
-- Only a maintainer blocks, with their own days, and only while the proposal is open. A block is never removed, shortened or handed on.
-- Only unused days come back, when someone else closes the proposal.
-- A test has one open proposal at most.
+Where the proofs stop:
+- They trust Stet's store, its calendar, its comparison of names and its sign-in, and the server's clock. They say nothing of a call that panics, which saves nothing.
+- They're about this build's changes, and not rows from a backup or another release. The allowance's proof takes the totals to have been right to begin with. That's proved of a new server, and checked when a release starts on rows that it hasn't checked before.
+- Two things that they lean on are only tested: what has to be unchanged for a page to be up to date when it closes a proposal, and that proposing applies the check for a recent withdrawal.
+- Nothing stops one person from holding two accounts.
 
-The rest is only tested, including who may read what, which quarter a moment is in, the mail, crashes and lost replies, and all of the page. Nothing stops one person from holding two accounts.
+The rules in the first list are checked on every change as well, and src/state.tests breaks each on purpose.
+
+The rest is only tested. That includes who may read what, that email addresses stay secret, that a valid proposal, edit or setting is accepted, the daily limit, which rows each screen lists, what the history says, the mail, races, crashes and lost replies, and the rest of the page. src/model.tests compares the server with a plain model over random steps, so a change to a rule belongs there too.
 
 ## Stet's parts
 The page uses the starter's look, data_table, code_view, dialog, toasts, menus, tooltips, avatar, relative_time and icons. The board isn't a data_table, since it's a timeline in a fixed order, with no columns to sort. It has no tabs, so that all three stages show at once, and there are too few commands to need shortcuts.
