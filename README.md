@@ -35,7 +35,7 @@ Where the proofs stop:
 
 The rules in the first list are checked on every change as well, and src/state.tests breaks each on purpose.
 
-The rest is only tested. That includes who may read what, that email addresses stay secret, that a valid proposal, edit or setting is accepted, the daily limit, which rows each screen lists, what the history says, the mail, races, crashes and lost replies, and the rest of the page. src/model.tests compares the server with a plain model over random steps, so a change to a rule belongs there too.
+The rest is only tested. That includes who may read what, that email addresses stay secret, that a valid proposal, edit or setting is accepted, the daily limit, which rows each screen lists, what the history says, the mail, races, crashes and lost replies, and the rest of the page. src/model.tests compares the server with a plain model over random steps, so a change to a rule belongs there too. The gate tries about a dozen orders of each race, and `stet test --for 2m src/races.tests` tries thousands.
 
 ## Stet's parts
 The page uses the starter's look, data_table, code_view, dialog, toasts, menus, tooltips, avatar, relative_time and icons. The board isn't a data_table, since it's a timeline in a fixed order, with no columns to sort. It has no tabs, so that all three stages show at once, and there are too few commands to need shortcuts.
