@@ -4,7 +4,7 @@ import ./account { joined, signed_in }
 import ./blocks { block, maintainer, skip_days }
 import ./closing { declining, switching_off, withdrawing }
 import ./main { play }
-import ./proposals { proposed, shown_to }
+import ./proposals { proposed, rewording, shown_to }
 import ./repairs
 
 with scenarios
@@ -55,5 +55,23 @@ test "each proposal has its own history, which leaves out what changed nothing" 
     ]
     expect lines(ann, removed)
       == ["ann proposed switching the test off", "Project lead switched the test off"]
+  })
+}
+
+// The proposal's page draws every line, and holds the only buttons that block or close it.
+test "a proposer can't bury a proposal in edits, nor a maintainer in reports" {
+  play(() => {
+    (ann, mia) = (joined("ann"), maintainer("mia"))
+    block(mia, 1, number: proposed(ann))
+    is_editing = each(true, false)
+    for i in 0..150 {
+      _ = if is_editing {
+        ann.post_call(rewording(ann, "Try {i}."))
+      } else {
+        mia.post_call(Server.repairs.report(1, "Try {i}.", none))
+      }
+    }
+
+    expect shown_to(ann).history.size < 100
   })
 }

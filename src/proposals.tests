@@ -13,6 +13,16 @@ pub fn shown_to(reader: TestClient, number: Int = 1) -> Detail {
   reader.send(Server.detail.one(number))
 }
 
+// The call that edits a proposal's evidence, going by what the caller's page shows now.
+pub fn rewording(
+  proposer: TestClient,
+  summary: inputs.Note,
+  number: Int = 1,
+) -> calls.ExportCall<Evidence> {
+  saved = shown_to(proposer, number).evidence
+  Server.proposals.edit_evidence(number, Edit.of(saved, Evidence { ..saved, summary }))
+}
+
 test "a contributor proposes switching a test off, and it's clear a week later"
     with scenarios, test_tabs {
   play(() => {
