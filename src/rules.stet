@@ -206,3 +206,19 @@ fn history_only_grows(before: State, after: State, tx: Tx) -> Bool {
     earlier is none and later is some(event) and event.actor_id == tx.user_id and event.at == tx.now
   })
 }
+
+// A history is never trimmed, and a proposal's page draws all of it. So something has to limit each
+// kind of line, or one person could fill the server, or keep everyone from the page's buttons.
+fn history_is_limited(before: State, after: State, tx: Tx) -> Bool {
+  after.history.all_changes(before.history, (key, _, later) => {
+    event = later else return true
+    match event.deed {
+      // A proposal opens and closes once.
+      :proposed | :confirmed(_) | :switched_off | :withdrew | :declined | :returned(_) => true
+      // A pledge costs days, and it takes a new report to send one back.
+      :blocked(_) | :extended(_) | :sent_back(_) => true
+      :edited | :reported =>
+        before.times_today(key.0, event.actor_id, event.deed, tx.now) < daily_repeats
+    }
+  })
+}

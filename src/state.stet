@@ -9,7 +9,7 @@ import server/store
 import ../share/outcomes { Outcome }
 import ../share/roles { Role }
 import ../share/timing { Period, Quarter, Schedule }
-import ./rows { Block, Event, Policy, Proposal, ProposalIndexes, Repair }
+import ./rows { Block, Deed, Event, Policy, Proposal, ProposalIndexes, Repair }
 
 // A form shows the message that follows each `where`.
 pub type UserName = Text
@@ -63,6 +63,15 @@ pub fn State.spending_in(self, quarter: Quarter) -> List<Size> {
 
 pub fn State.days_left(self, quarter: Quarter, owner_id: Str) -> Int {
   @policy.allowance - @days_spent(quarter, owner_id)
+}
+
+// How often someone may edit a proposal's evidence in 24 hours, or report a repair of it.
+pub const daily_repeats = 20
+
+// How often someone has done this to a proposal in the last 24 hours.
+pub fn State.times_today(self, number: Int, actor_id: Str, deed: Deed, now: Moment) -> Size {
+  events = @history.all().under(number).values()
+  events.count(it => it.actor_id == actor_id and it.deed == deed and now < it.at + timing.day)
 }
 
 pub const database = saved_state.Database<State>.new()
@@ -183,6 +192,9 @@ pub State is saved_state.Stored {
     kept_history =
       tx.keeps_rule("the history is never rewritten", history_only_grows(before, after, tx))
     proved require kept_history
+
+    kept_pace = tx.keeps_rule("nobody can flood a history", history_is_limited(before, after, tx))
+    proved require kept_pace
 
     // Only state.tests skips these, since package.stet doesn't let the server.
     if not tx.skips_proof {

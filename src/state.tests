@@ -127,6 +127,23 @@ test "the history is never rewritten or forged" {
   expect broken("lena", db => db.history.remove((1, "a"))) == rule
 }
 
+test "nobody can flood a history with lines that cost nothing" {
+  line = Event { ..event_by("ann"), deed: each(Deed.edited, :reported) }
+  var before = sample()
+  for i in 0..19 { before.history.insert((1, "b{i}"), line) }
+  expect broken("ann", before: before, db => db.history.put((1, "c"), line)) == ""
+
+  before.history.insert((1, "c"), line)
+  expect broken("ann", before: before, db => db.history.put((1, "d"), line))
+    == "nobody can flood a history"
+
+  // The count is for one person, one proposal and one day.
+  (mias, later) = (Event { ..line, actor_id: "mia" }, Event { ..line, at: on_day(1) })
+  expect broken("mia", before: before, db => db.history.put((1, "d"), mias)) == ""
+  expect broken("ann", before: before, db => db.history.put((2, "d"), line)) == ""
+  expect broken("ann", day: 1, before: before, db => db.history.put((1, "d"), later)) == ""
+}
+
 test "only a maintainer blocks, with their own days from this quarter" {
   rule = "only a maintainer blocks, with their own days"
   expect broken("max", db => put_block(edit db, "b", block_by("max", 3))) == ""
