@@ -29,6 +29,7 @@ What never happens:
 9. A test has one open proposal at most, so that a second can't get round a block.
 10. A proposal's history is never rewritten.
 11. No block holds a proposal for time that wasn't paid for. It starts when it's saved, or when its owner's running block on that proposal ends.
+12. Nobody can flood a proposal's history. Each person may edit its evidence 20 times in 24 hours, and report a repair of it 20 times.
 
 ## Other rules that a user would notice
 - A day is 24 hours, and one that has begun is spent. Quarters are calendar quarters in UTC, and days left over don't carry on.

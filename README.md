@@ -18,6 +18,7 @@ Proved for every mutation, including any that's added later:
 - When a proposal closes, everyone but the closer gets their unused days back. No days come back at any other time.
 - Only someone who has blocked a proposal reports a repair. Only the proposer confirms it or sends it back, and never their own.
 - A proposal starts with the full notice period, and a test has one open proposal at most. Its test, proposer and notice never change, it closes once, and its history is never rewritten.
+- Nobody adds an edit or a report to a proposal's history once they've added 20 of those in 24 hours. Counting them is only tested.
 
 Proved for one mutation or function, so that refusing everything or saving nothing wouldn't pass:
 - A pledge is accepted exactly when a maintainer has the days, the proposal is open, and their page shows their own latest block. It then saves one block of that many days.

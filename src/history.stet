@@ -1,11 +1,12 @@
 // What has happened to each proposal, and who is told about it.
+import calls
 import server/backend { Tx }
 import ../share/inputs { Link, Note }
 import ../share/roles { Role }
 import ./account
 import ./letters
 import ./rows { Deed, Event }
-import ./state { State }
+import ./state { State, daily_repeats }
 
 pub fn record(
   edit db: State,
@@ -21,6 +22,15 @@ pub fn record(
   news: Text = "{account.name_of(db, tx.user_id)} {describe(db, deed)}."
   for recipient_id in Set.of(audience(db, tx, number, deed)) {
     if recipient_id != tx.user_id { letters.queue(edit tx, recipient_id, number, news) }
+  }
+}
+
+// For a deed that costs nothing, and so could otherwise be repeated without end.
+pub fn check_not_flooding(db: State, tx: Tx, number: Int, deed: Deed) {
+  if db.times_today(number, tx.user_id, deed, tx.now) >= daily_repeats {
+    fail calls.invalid(
+      "You've {describe(db, deed)} {daily_repeats} times in a day. Try again tomorrow."
+    )
   }
 }
 

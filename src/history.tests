@@ -1,11 +1,11 @@
 import calls { Edit, Seen }
-import server/scenarios { TestClient, wait }
+import server/scenarios { TestClient, move_clock, wait }
 import ./account { joined, signed_in }
 import ./blocks { block, maintainer, skip_days }
 import ./closing { declining, switching_off, withdrawing }
 import ./main { play }
 import ./proposals { proposed, rewording, shown_to }
-import ./repairs
+import ./repairs { reported }
 
 with scenarios
 
@@ -73,5 +73,32 @@ test "a proposer can't bury a proposal in edits, nor a maintainer in reports" {
     }
 
     expect shown_to(ann).history.size < 100
+  })
+}
+
+test "twenty edits and twenty reports are allowed in a day, and hold up nothing else" {
+  play(() => {
+    (ann, mia, max) = (joined("ann"), maintainer("mia"), maintainer("max"))
+    block(max, 1, number: proposed(ann))
+    for i in 0..20 {
+      _ = ann.send(rewording(ann, "Try {i}."))
+      block(mia, 1)
+      ann.send(Server.repairs.send_back(reported(mia), "No."))
+    }
+
+    move_clock(23h + 59m)
+    expect ann.send(rewording(ann, "Again.")) fails e
+      and e.message == "You've edited the evidence 20 times in a day. Try again tomorrow."
+    expect reported(mia) fails e
+      and e.message == "You've reported a repair 20 times in a day. Try again tomorrow."
+
+    expect ann.send(rewording(ann, "Try 19.")).summary == "Try 19."  // This changes nothing.
+    _ = ann.send(rewording(ann, "Hangs.", number: proposed(ann, "test_other")))
+    _ = reported(max)
+    block(mia, 1)
+
+    move_clock(1m)
+    _ = ann.send(rewording(ann, "Again."))
+    ann.send(Server.repairs.confirm(reported(mia)))
   })
 }

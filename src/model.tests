@@ -17,7 +17,7 @@ import ./closing { declining, switching_off, withdrawing }
 import ./main { play }
 import ./people { invited }
 import ./policy { Settings }
-import ./proposals { shown_to }
+import ./proposals { rewording, shown_to }
 import ./repairs { Report }
 
 // The admin leads, Ann contributes, and Max is a maintainer for some of the time.
@@ -30,6 +30,7 @@ table Person | shown_as: Str {
 
 type Step =
   | propose(test_name: Text)
+  | reword(number: Int)
   | pledge(number: Int, days: Days)
   | report(number: Int)
   | confirm(number: Int, repairer: Person)
@@ -68,6 +69,7 @@ type Model {
   is_max_demoted: Bool = false,
   proposals: Map<Int, PlainProposal> = Map(),
   blocks: List<PlainBlock> = [],
+  taken: List<(Person, Step, Moment)> = [],
 }
 
 fn Model.quarter(self) -> Int {
@@ -99,6 +101,10 @@ fn Model.proposal(self, number: Int) -> PlainProposal {
 
 fn Model.is_open(self, number: Int) -> Bool { @proposal(number).outcome is none }
 
+fn Model.may_repeat(self, actor: Person, step: Step) -> Bool {
+  @taken.count(((who, what, at)) => who == actor and what == step and @now - at < 24h) < 20
+}
+
 fn Model.accepts(self, actor: Person, step: Step) -> Bool {
   match step {
     :propose(test_name) => @proposals.all((_, it) => {
@@ -108,9 +114,12 @@ fn Model.accepts(self, actor: Person, step: Step) -> Bool {
         and @now < at + 168h
       it.test_name != test_name or (it.outcome is not none and not has_just_withdrawn)
     })
+    :reword(number) =>
+      @is_open(number) and actor == @proposal(number).proposer and @may_repeat(actor, step)
     :pledge(number, days) =>
       @is_open(number) and @maintainers().has(actor) and days <= @days_left(actor)
-    :report(number) => @is_open(number) and not @blocks_by(actor, number).is_empty()
+    :report(number) =>
+      @is_open(number) and not @blocks_by(actor, number).is_empty() and @may_repeat(actor, step)
     :confirm(number, repairer) | :send_back(number, repairer) => @is_open(number)
       and actor == @proposal(number).proposer
       and actor != repairer
@@ -126,6 +135,7 @@ fn Model.accepts(self, actor: Person, step: Step) -> Bool {
 }
 
 fn Model.apply(edit self, actor: Person, step: Step) {
+  @taken.push((actor, step, @now))
   match step {
     :propose(test_name) => {
       notice_ends = @now + 24h * @policy.notice_days
@@ -147,7 +157,7 @@ fn Model.apply(edit self, actor: Person, step: Step) {
     :set_policy(wanted) => @policy = wanted
     :change_role_of_max => @is_max_demoted = not @is_max_demoted
     :pause(length) => @now += length
-    :crash => {}
+    :reword(_) | :crash => {}
   }
 }
 
@@ -177,7 +187,7 @@ fn choose_step(edit rng: Rng, model: Model) -> (Person, Step) {
   blocker = rng.choice(model.blocks.filter(it => it.number == number))?.owner else anyone
   repairer = rng.choice(proposal.reporters) else blocker
   days: Days = pick(edit rng, [1, 2, 5, 8, 13])
-  (usual_actor, step): (Person, Step) = match rng.below(24) {
+  (usual_actor, step): (Person, Step) = match rng.below(25) {
     0..=6 => (anyone, :pledge(number, days))
     7..=9 => (blocker, :report(number))
     10..=11 => (proposal.proposer, :confirm(number, repairer))
@@ -188,6 +198,7 @@ fn choose_step(edit rng: Rng, model: Model) -> (Person, Step) {
     17 => (:admin, :set_policy(Settings { notice_days: days, allowance: rng.between(5, 30) }))
     18 => (:admin, :change_role_of_max)
     19 => (anyone, :crash)
+    20 => (proposal.proposer, :reword(number))
     else => (anyone, :pause(pick(edit rng, [12h, 24h, 48h, 168h, 480h])))
   }
 
@@ -207,6 +218,8 @@ fn send_step(edit accounts: Accounts, model: Model, actor: Person, step: Step) -
   reply = match step {
     :propose(test_name) =>
       client.post_call(Server.proposals.propose(test_name, Evidence { summary: "Times out." }))
+    :reword(number) =>
+      client.post_call(rewording(client, "Try {model.taken.size}.", number: number))
     :pledge(number, days) => {
       seen = Seen.of(shown_to(client, number).held_until)
       client.post_call(Server.blocks.pledge(number, seen, days, "Soon."))
@@ -300,13 +313,16 @@ test "the server agrees with a plain model" (seed: u32) with scenarios {
     var model = Model { now: Clock.now() }, rng = random.new(seed)
     for _ in 0..80 {
       (actor, step) = choose_step(edit rng, model)
+      is_flood = step is :reword(_) | :report(_) and rng.chance(0.2)
+      for _ in 0..(if is_flood { 21 } else { 1 }) {
+        // Pauses are whole hours, so the model's clock only has to put the steps in order.
+        model.now += 1ms
+        is_accepted = model.accepts(actor, step)
+        expect (actor, step, send_step(edit accounts, model, actor, step))
+          == (actor, step, is_accepted)
+        if is_accepted { model.apply(actor, step) }
+      }
 
-      // Pauses are whole hours, so the model's clock only has to put the steps in order.
-      model.now += 1ms
-      is_accepted = model.accepts(actor, step)
-      expect (actor, step, send_step(edit accounts, model, actor, step))
-        == (actor, step, is_accepted)
-      if is_accepted { model.apply(actor, step) }
       model.now += 1ms
       expect_same(accounts.clients[Int(actor)], model)
     }

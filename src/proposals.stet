@@ -82,6 +82,7 @@ export mutation edit_evidence(
   saved = access.proposal_to(:edit_evidence, db, tx, number)
   evidence = change.over(saved.evidence)
   if evidence != saved.evidence {
+    history.check_not_flooding(db, tx, number, :edited)
     db.proposals.put(number, Proposal { ..saved, evidence })
     history.record(edit db, edit tx, number, :edited)
   }

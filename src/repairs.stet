@@ -21,12 +21,14 @@ pub fn report_by(db: State, number: Int, owner_id: Str) -> Report? {
 export mutation report(edit db: State, edit tx: Tx, number: Int, note: Note, link: Link?) {
   // A promise can be kept whatever has become of its maker's role, and even if it's overdue.
   spec has_promised = any it in (old db).blocks_on(number) { it.owner_id == (old tx).user_id }
-  claim succeeds == ((old db).is_open(number) and has_promised)
+  spec reports_today = (old db).times_today(number, (old tx).user_id, :reported, (old tx).now)
+  claim succeeds == ((old db).is_open(number) and has_promised and reports_today < 20)
   claim if succeeds {
     db.repairs.row((number, tx.user_id)) == Repair { at: tx.now, note, link }
   }
 
   access.check_may_report(db, tx, number)
+  history.check_not_flooding(db, tx, number, :reported)
   db.repairs.put((number, tx.user_id), Repair { at: tx.now, note, link })
   history.record(edit db, edit tx, number, :reported, note: note, link: link)
 }
