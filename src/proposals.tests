@@ -1,7 +1,7 @@
 import test_tabs { css }
 import server/scenarios { TestClient, anonymous, move_clock, wait }
 import ./account { joined }
-import ./blocks { skip_days }
+import ./blocks { block, maintainer, skip_days }
 import ./detail { Detail }
 import ./main { play }
 
@@ -46,6 +46,21 @@ test "a test has one open proposal, however its name is typed" with scenarios {
     expect proposed(bo, " Test_Retry ") fails e
       and e.message == "Proposal #1 is already open for that test."
     expect proposed(bo, "test_retry_twice") == 2
+  })
+}
+
+test "a character that doesn't show can't get a second proposal round a block" with scenarios {
+  play(() => {
+    ann = joined("ann")
+    block(maintainer("mia"), 21, number: proposed(ann, "pool reconnects"))
+    twin: TestName = each(
+      "pool\u{200b} reconnects",
+      "pool\u{a0}reconnects",
+      "pool  reconnects",
+      "pool reconnects\u{2800}",
+      "\u{202e}stcennocer loop",  // This is drawn from right to left.
+    )
+    expect proposed(ann, twin) fails e and e.field == "test_name"
   })
 }
 
