@@ -64,6 +64,52 @@ test "a character that doesn't show can't get a second proposal round a block" w
   })
 }
 
+// The first and last character of each range that Unicode gives this property.
+fn samples_of(property: Str) -> List<Char> {
+  ranges = unicode.property_ranges(property) else panic("no such property")
+  ranges.filter_map(code => Char.of(u32(code)))
+}
+
+// Persian is here since its words can hold a joiner that changes nothing on the screen.
+test "no two open proposals differ only in spacing, or in what isn't drawn" with scenarios {
+  play(() => {
+    (ann, (left, right)) = (joined("ann"), each(("pool ", "test"), ("\u{62f}\u{631}", "\u{648}")))
+    _ = proposed(ann, "{left}{right}")
+    unseen = ["Default_Ignorable_Code_Point", "Control", "Format"].flat_map(samples_of)
+    spaces = if left.ends_with(" ") { samples_of("White_Space") } else { [] }
+    for char in unseen + spaces + ['\u{200c}', '\u{200d}'] {
+      twins: List<Text> = [
+        "{char}{left}{right}",
+        "{left}{char}{right}",
+        "{left.trim()}{char}{right}",
+        "{left}{right}{char}",
+      ]
+      for twin in twins.filter_map(it => TestName.of(it)) {
+        expect proposed(ann, twin) fails e and e.field == "test_name"
+      }
+    }
+  })
+}
+
+test "a name can be in any script, with any punctuation" with scenarios {
+  play(() => {
+    ann = joined("ann")
+    test_names: List<TestName> = [
+      "net/pool_test.py::test_retry[<a href='x'>-50%]",
+      "Pool \u{203a} reconnects after 5 \u{b5}s",
+      "test_re\u{301}sume\u{301}",
+      "test_\u{43f}\u{443}\u{43b}",
+      "\u{63a5}\u{7d9a}\u{30c6}\u{30b9}\u{30c8}",
+      "\u{92a}\u{930}\u{940}\u{915}\u{94d}\u{937}\u{923}",
+      "\u{622}\u{632}\u{645}\u{648}\u{646} 1",
+      "test_width[\u{1f600}]",
+    ]
+    for test_name in test_names {
+      expect shown_to(ann, proposed(ann, test_name)).card.test_name == test_name
+    }
+  })
+}
+
 test "the longest names are proposed and compared like any other" with scenarios {
   play(() => {
     // The first of these is the character that grows most when it's normalized.
