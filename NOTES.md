@@ -34,7 +34,7 @@ What never happens:
 ## Other rules that a user would notice
 - A day is 24 hours, and one that has begun is spent. Quarters are calendar quarters in UTC, and days left over don't carry on.
 - A maintainer who blocks again while their block is running extends it. A block stands even if its owner is demoted or disabled, and someone who is demoted can still report their repair.
-- Test names are compared without regard to case, or to spaces at either end.
+- Test names are compared without regard to case, or to spaces at either end. A name is refused if it has a double space, an unusual space or an invisible character, which includes the joiners in some emoji and Persian words.
 - A test can be proposed again once its proposal has closed, with a new notice period and no blocks. Whoever withdrew it has to wait a week.
 - A repair has to be reported before it can be confirmed. Reporting one doesn't stop the clock or hold up a removal, but the lead is warned.
 - Confirming a repair closes the proposal, so the other maintainers who blocked it get their unused days back too.

@@ -84,7 +84,7 @@ test "odd characters in a name don't keep the maintainers from hearing" {
   play(() => {
     (ann, since) = (joined("ann"), checkpoint())
     _ = ann.send(Server.account.rename(Edit.of("ann", "a\r\n.\r\n\u{0}")))
-    _ = proposed(ann, "tést\u{7f}\u{85}\u{2028}")
+    _ = proposed(ann, "tést\u{85}\u{2028}")
     expect news_for("admin", since).size == 1
   })
 }

@@ -1,6 +1,7 @@
 // Proposing that a test be switched off.
 import calls { Edit }
 import unicode
+import server/account as accounts
 import server/backend { Tx }
 import ../share/inputs { Evidence, TestName }
 import ../share/timing { Period }
@@ -22,6 +23,13 @@ export mutation propose(
       and (saved.test_name, saved.evidence) == (test_name, evidence)
   }
 
+  if not shows_as_typed(test_name) {
+    fail calls.invalid(
+      "That name has a double space or an invisible character. Type it again without.",
+      field: "test_name",
+    )
+  }
+
   check_test_is_free(db, tx, unicode.name_key(test_name))
   check_daily_limit(db, tx)
   number = db.proposals.size() + 1
@@ -29,6 +37,16 @@ export mutation propose(
   db.proposals.insert(number, Proposal { test_name, proposer_id: tx.user_id, evidence, notice })
   history.record(edit db, edit tx, number, :proposed)
   number
+}
+
+// Otherwise a name could look just like a blocked one, and count as another test. A page draws two
+// spaces as one, and `is_visible_name` allows some format characters, such as a joiner in Persian.
+// This isn't part of TestName, which also has to fit the names that are already saved.
+fn shows_as_typed(test_name: Str) -> Bool {
+  name = unicode.trim(test_name)
+  accounts.is_visible_name(name)
+    and not name.contains("  ")
+    and not name.chars.any(char => unicode.category(char) is :format)
 }
 
 // Anyone can join, and each proposal is mailed to every maintainer.
