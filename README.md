@@ -23,7 +23,7 @@ Proved for every mutation, including any that's added later:
 Proved for one mutation or function, so that refusing everything or saving nothing wouldn't pass:
 - A pledge is accepted exactly when a maintainer has the days, the proposal is open, and their page shows their own latest block. It then saves one block of that many days.
 - A lead can switch a test off exactly when its proposal is open and clear, and their page is up to date. Withdrawing, declining, and reporting or judging a repair are likewise accepted exactly when they should be, and each has its effect.
-- An accepted proposal is saved. The check that a test may be proposed fails exactly when it has an open proposal, or the caller withdrew one less than a week ago.
+- A proposal is accepted exactly when its name passes the check for invisible characters, the caller is within the daily limit, and the test has no open proposal and none that they withdrew less than a week ago. It's then saved. The first two checks are only tested.
 - A proposal's card says that it's free exactly when its notice and its blocks have ended.
 - A block's unused days are the whole days that it has left, and a quarter is the right three months.
 - The page asks before it confirms a repair. This rests on Stet's experimental model of a page.
@@ -31,12 +31,12 @@ Proved for one mutation or function, so that refusing everything or saving nothi
 Where the proofs stop:
 - They trust Stet's store, its calendar, its comparison of names and its sign-in, and the server's clock. They say nothing of a call that panics, which saves nothing.
 - They're about this build's changes, and not rows from a backup or another release. The allowance's proof takes the totals to have been right to begin with. That's proved of a new server, and checked when a release starts on rows that it hasn't checked before.
-- Two things that they lean on are only tested: what has to be unchanged for a page to be up to date when it closes a proposal, and that proposing applies the check for a recent withdrawal.
+- What has to be unchanged for a page to be up to date when it closes a proposal is only tested. It's the time that the proposal becomes clear, and the number of repairs that are waiting.
 - Nothing stops one person from holding two accounts.
 
 The rules in the first list are checked on every change as well, and src/state.tests breaks each on purpose.
 
-The rest is only tested. That includes who may read what, that email addresses stay secret, that a valid proposal, edit or setting is accepted, the daily limit, which rows each screen lists, what the history says, the mail, races, crashes and lost replies, and the rest of the page. src/model.tests compares the server with a plain model over random steps, so a change to a rule belongs there too. The gate tries about a dozen orders of each race, and `stet test --for 2m src/races.tests` tries thousands.
+The rest is only tested. That includes who may read what, that email addresses stay secret, that a valid edit or setting is accepted, the daily limit on proposals, which rows each screen lists, what the history says, the mail, races, crashes and lost replies, and the rest of the page. src/model.tests compares the server with a plain model over random steps, so a change to a rule belongs there too. The gate tries about a dozen orders of each race, and `stet test --for 2m src/races.tests` tries thousands.
 
 ## Stet's parts
 The page uses the starter's look, data_table, code_view, dialog, toasts, menus, tooltips, avatar, relative_time and icons. The board isn't a data_table, since it's a timeline in a fixed order, with no columns to sort. It has no tabs, so that all three stages show at once, and there are too few commands to need shortcuts.

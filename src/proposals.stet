@@ -17,6 +17,10 @@ export mutation propose(
   test_name: TestName,
   evidence: Evidence,
 ) -> Int {
+  claim succeeds
+    == (shows_as_typed(test_name)
+      and is_free_for(old db, tx.user_id, unicode.name_key(test_name), tx.now)
+      and not has_met_daily_limit(old db, tx.user_id, tx.now))
   claim if succeeds {
     (old db).proposals.row(result) is none
       and db.proposals.row(result) is some(saved)
@@ -31,7 +35,10 @@ export mutation propose(
   }
 
   check_test_is_free(db, tx, unicode.name_key(test_name))
-  check_daily_limit(db, tx)
+  if has_met_daily_limit(db, tx.user_id, tx.now) {
+    fail calls.invalid("You've made {daily_limit} proposals in a day. Try again tomorrow.")
+  }
+
   number = db.proposals.size() + 1
   notice = Period { starts: tx.now, days: db.policy.notice_days }
   db.proposals.insert(number, Proposal { test_name, proposer_id: tx.user_id, evidence, notice })
@@ -52,22 +59,25 @@ fn shows_as_typed(test_name: Str) -> Bool {
 // Anyone can join, and each proposal is mailed to every maintainer.
 const daily_limit = 20
 
-fn check_daily_limit(db: State, tx: Tx) {
-  latest = db.proposals.all_with_key(it => it.proposer, tx.user_id).reversed().limit(daily_limit)
-  if latest.values().count(it => tx.now < it.notice.starts + timing.day) == daily_limit {
-    fail calls.invalid("You've made {daily_limit} proposals in a day. Try again tomorrow.")
+fn has_met_daily_limit(db: State, proposer_id: Str, now: Moment) -> Bool {
+  latest = db.proposals.all_with_key(it => it.proposer, proposer_id).reversed().limit(daily_limit)
+  latest.values().count(it => now < it.notice.starts + timing.day) == daily_limit
+}
+
+// Whether the test has no open proposal, and none that this person withdrew in the last week.
+spec fn is_free_for(db: State, proposer_id: Str, test_key: Str, now: Moment) -> Bool {
+  every number: Int {
+    if db.proposals.row(number) is some(it) and unicode.name_key(it.test_name) == test_key {
+      it.ending is some(ending)
+        and not (ending.outcome is :withdrawn
+          and ending.by_id == proposer_id
+          and now < ending.at + 168h)
+    }
   }
 }
 
 fn check_test_is_free(db: State, tx: Tx, test_key: Text) {
-  claim succeeds == every number: Int {
-    if db.proposals.row(number) is some(it) and unicode.name_key(it.test_name) == test_key {
-      it.ending is some(ending)
-        and not (ending.outcome is :withdrawn
-          and ending.by_id == tx.user_id
-          and tx.now < ending.at + 168h)
-    }
-  }
+  claim succeeds == is_free_for(db, tx.user_id, test_key, tx.now)
 
   if db.proposals.find(it => it.open_test, test_key) is some((other, _)) {
     fail calls.invalid("Proposal #{other} is already open for that test.", field: "test_name")
