@@ -3,11 +3,15 @@
 ## Open questions
 The brief leaves these open. Each has the answer that the app gives today.
 
+- **May proposers keep a test on for nothing, by taking turns?** They can. Two accounts that each withdraw just as their notice ends, and let the other propose, never leave the test clear. A lead can end that by declining and proposing it themselves. The alternative is that a proposal which follows a withdrawal keeps the earlier notice.
+- **Does a block outlive its proposal?** No. If a blocked proposal is withdrawn or declined and the test is proposed again, the test can go off before the block would have ended. Its owner is mailed and can block again, but not if their days went back to last quarter and this quarter's are spent. The alternative is to carry running blocks over.
+- **When are two names the same test?** Only when they're spelled alike. Another way to write its path, or a Cyrillic о for a Latin o, makes a second proposal that the first's blocks don't hold, so the lead has to notice. The alternative is to choose from a list of the project's tests.
+- **Is an account a person?** The app assumes so, though anyone can join again and take any name, even "Project lead". So a maintainer can propose from a second account and confirm their own repair, and many accounts can crowd the board. The alternative is to join by invitation, with unique names.
 - **When do a block's days begin?** When it's saved, even during the notice period. Different maintainers' blocks run side by side, and don't add up.
 - **Which quarter pays for a block that runs into the next?** The one in which it was pledged. Unused days go back to that quarter, so they're no use once it's over.
 - **Who confirms the repair if a maintainer blocks their own proposal?** Nobody. They may block it, and are warned first.
 - **What if the proposer never answers?** The block runs out as pledged. Nobody can confirm in their place, but the lead sees the waiting repair and can decline the proposal.
-- **Do days come back if a proposal is withdrawn or declined?** Yes, or a contributor could drain an allowance by proposing and withdrawing. Whoever closes it gets none of their own back.
+- **Do days come back if a proposal is withdrawn or declined?** Yes, or a contributor could drain an allowance by proposing and withdrawing. Whoever closes it gets none of their own back, even by confirming someone else's repair.
 
 ## Rules that always hold
 Who may do what:
@@ -26,7 +30,7 @@ What never happens:
 6. Only the proposer confirms a repair, and never one of their own.
 7. Only whole unused days come back, once, when the proposal closes. Nobody gives days back to themselves, and nobody else's are kept from them.
 8. A proposal's test, proposer and notice period never change, and a closed proposal stays as it was closed.
-9. A test has one open proposal at most, so that a second can't get round a block.
+9. A test's name has one open proposal at most, so that a second can't get round a block.
 10. A proposal's history is never rewritten.
 11. No block holds a proposal for time that wasn't paid for. It starts when it's saved, or when its owner's running block on that proposal ends.
 12. Nobody can flood a proposal's history. Each person may edit its evidence 20 times in 24 hours, and report a repair of it 20 times.

@@ -17,7 +17,7 @@ Proved for every mutation, including any that's added later:
 - A maintainer's blocks for this quarter never come to cost more than the allowance, and no other quarter's cost goes up. The recorded totals stay equal to what the blocks cost. Only a lead changes the settings.
 - When a proposal closes, everyone but the closer gets their unused days back. No days come back at any other time.
 - Only someone who has blocked a proposal reports a repair. Only the proposer confirms it or sends it back, and never their own.
-- A proposal starts with the full notice period, and a test has one open proposal at most. Its test, proposer and notice never change, it closes once, and its history is never rewritten.
+- A proposal starts with the full notice period, and a test's name has one open proposal at most. Its test, proposer and notice never change, it closes once, and its history is never rewritten.
 - Nobody adds an edit or a report to a proposal's history once they've added 20 of those in 24 hours. Counting them is only tested.
 
 Proved for one mutation or function, so that refusing everything or saving nothing wouldn't pass:
@@ -29,10 +29,10 @@ Proved for one mutation or function, so that refusing everything or saving nothi
 - The page asks before it confirms a repair. This rests on Stet's experimental model of a page.
 
 Where the proofs stop:
-- They trust Stet's store, its calendar, its comparison of names and its sign-in, and the server's clock. They say nothing of a call that panics, which saves nothing.
+- They trust Stet's store, its calendar, its comparison of names and its sign-in, and the server's clock. They say nothing of a call that panics, or that a full server refuses. Neither saves anything.
 - They're about this build's changes, and not rows from a backup or another release. The allowance's proof takes the totals to have been right to begin with. That's proved of a new server, and checked when a release starts on rows that it hasn't checked before.
 - What has to be unchanged for a page to be up to date when it closes a proposal is only tested. It's the time that the proposal becomes clear, and the number of repairs that are waiting.
-- Nothing stops one person from holding two accounts.
+- They're about one proposal, one name and one account at a time. Nothing stops a test from being proposed under a second name, a new proposal from starting without a closed one's blocks, or one person from holding two accounts. NOTES.md puts these to the owner.
 
 The rules in the first list are checked on every change as well, and src/state.tests breaks each on purpose.
 
