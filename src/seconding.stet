@@ -1,0 +1,1 @@
+// Seconding a proposal, which keeps its proposer from withdrawing it.
