@@ -19,6 +19,7 @@ pub data Proposal {
   evidence: Evidence,
   notice: Period,
   ending: Ending? = none,
+  seconder_id: Text? = none,
 }
 
 pub data ProposalIndexes {

@@ -61,6 +61,28 @@ fn closings_are_allowed(before: State, after: State, tx: Tx) -> Bool {
   })
 }
 
+fn seconds_stand(before: State, after: State, tx: Tx) -> Bool {
+  after.proposals.all_changes(before.proposals, (_, earlier, later) => {
+    if later?.seconder_id == earlier?.seconder_id { return true }
+    now = later else return false
+    earlier?.seconder_id is none
+      and now.seconder_id == tx.user_id
+      and now.proposer_id != tx.user_id
+      and now.ending is none
+  })
+}
+
+// This lists the endings that are allowed, so that any new way to close a proposal is ruled out
+// too.
+fn seconded_proposals_run_their_course(before: State, after: State, tx: Tx) -> Bool {
+  after.proposals.all_changes(before.proposals, (_, earlier, later) => {
+    if earlier?.seconder_id is none { return true }
+    ending = later?.ending else return true
+    ending.outcome is :repaired
+      or (ending.outcome is :switched_off | :declined and tx.role >= Role.lead.rank)
+  })
+}
+
 fn removals_are_clear(before: State, after: State, tx: Tx) -> Bool {
   after.proposals.all_changes(before.proposals, (number, _, later) => {
     proposal = later else return true

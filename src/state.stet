@@ -159,6 +159,18 @@ pub State is saved_state.Stored {
     )
     proved require kept_closing
 
+    kept_seconds = tx.keeps_rule(
+      "an open proposal is seconded once and for good, by someone other than its proposer",
+      seconds_stand(before, after, tx),
+    )
+    proved require kept_seconds
+
+    kept_course = tx.keeps_rule(
+      "only a lead's decision or a confirmed repair closes a seconded proposal",
+      seconded_proposals_run_their_course(before, after, tx),
+    )
+    proved require kept_course
+
     kept_clear = tx.keeps_rule(
       "a test is only switched off once its notice and every block have ended",
       removals_are_clear(before, after, tx),

@@ -213,7 +213,7 @@ test "blocks never cost more than the allowance" {
 // Closes proposal 1, and leaves its blocks as they are.
 fn close(edit db: State, outcome: Outcome, by_id: Str, day: Int, repairer_id: Text? = none) {
   ending = rows.Ending { outcome, by_id, at: on_day(day), repairer_id }
-  db.proposals.put(1, Proposal { ..proposal_by("ann"), ending })
+  _ = db.proposals.update(1, proposal => { proposal.ending = ending })
 }
 
 // Gives days back from Mia's block in the sample.
@@ -306,6 +306,48 @@ test "the proposer confirms a repair that someone else has reported" {
   expect confirming_breaks("ann", "mia") == ""
   expect confirming_breaks("ann", each("ann", "max")).contains("by someone who may")
   expect confirming_breaks(each("mia", "lena"), "mia").contains("by someone who may")
+}
+
+fn set_seconder(edit db: State, seconder_id: Text?) {
+  _ = db.proposals.update(1, proposal => { proposal.seconder_id = seconder_id })
+}
+
+fn seconded_by_bo() -> State {
+  var db = with_repairs()
+  set_seconder(edit db, "bo")
+  db
+}
+
+test "an open proposal is seconded once and for good, by someone other than its proposer" {
+  rule = "an open proposal is seconded once and for good, by someone other than its proposer"
+  expect broken("bo", db => set_seconder(edit db, "bo")) == ""
+  expect broken("ann", db => set_seconder(edit db, "ann")) == rule
+  expect broken("lena", db => set_seconder(edit db, "bo")) == rule
+  for user_id in ["ann", "bo", "lena"] {
+    expect broken(user_id, before: seconded_by_bo(), db => set_seconder(edit db, none)) == rule
+  }
+
+  expect broken("lena", before: seconded_by_bo(), db => set_seconder(edit db, "lena")) == rule
+  expect broken("lena", day: 10, db => {
+    close(edit db, :declined, "lena", 10)
+    set_seconder(edit db, "lena")
+  }) == rule
+
+  ready_made = Proposal { ..proposal_by("ann"), test_name: "test_other", seconder_id: "bo" }
+  expect broken("ann", db => db.proposals.put(9, ready_made)) == rule
+}
+
+test "only a lead's decision or a confirmed repair closes a seconded proposal" {
+  before = seconded_by_bo()
+  expect broken("ann", day: 10, before: before, db => close(edit db, :withdrawn, "ann", 10))
+    == "only a lead's decision or a confirmed repair closes a seconded proposal"
+  for outcome in [Outcome.switched_off, :declined] {
+    expect broken("lena", day: 10, before: before, db => close(edit db, outcome, "lena", 10)) == ""
+  }
+
+  expect broken("ann", day: 10, before: before, db => {
+    close(edit db, :repaired, "ann", 10, repairer_id: "mia")
+  }) == ""
 }
 
 test "closing a proposal gives everyone else their unused days back" {
