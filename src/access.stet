@@ -20,6 +20,7 @@ fn Actor.changing(tx: Tx) -> Actor { Actor { id: tx.user_id, role: roles.with_ra
 pub type Action =
   | edit_evidence
   | withdraw
+  | second
   | block
   | report_repair
   | judge_repair
@@ -27,20 +28,27 @@ pub type Action =
   | decline
 
 // Gives the reason why not, or none if it's allowed. The first row that matches wins.
-table refusal(action: Action, role: Role, is_proposer: Bool) -> Str? {
-  :edit_evidence | _                           | false => "Only the proposer can edit the evidence."
-  :withdraw      | _                           | false => "Only the proposer can withdraw a proposal."
-  :switch_off    | :contributor or :maintainer | _     => "Only a project lead can switch a test off."
-  :decline       | :contributor or :maintainer | _     => "Only a project lead can decline a proposal."
-  :judge_repair  | _                           | false => "Only the proposer can say whether a repair works."
-  :block         | :contributor                | _     => "Only a maintainer can block a proposal."
-  _              | _                           | _     => none
+table refusal(action: Action, role: Role, is_proposer: Bool, is_seconded: Bool) -> Str? {
+  :edit_evidence | _                           | false | _    => "Only the proposer can edit the evidence."
+  :withdraw      | _                           | false | _    => "Only the proposer can withdraw a proposal."
+  :withdraw      | _                           | _     | true => "This proposal has been seconded, so it can't be withdrawn."
+  :second        | _                           | true  | _    => "You can't second your own proposal."
+  :second        | _                           | _     | true => "This proposal has already been seconded."
+  :switch_off    | :contributor or :maintainer | _     | _    => "Only a project lead can switch a test off."
+  :decline       | :contributor or :maintainer | _     | _    => "Only a project lead can decline a proposal."
+  :judge_repair  | _                           | false | _    => "Only the proposer can say whether a repair works."
+  :block         | :contributor                | _     | _    => "Only a maintainer can block a proposal."
+  _              | _                           | _     | _    => none
+}
+
+fn refusal_for(actor: Actor, action: Action, saved: Proposal) -> Text? {
+  refusal(action, actor.role, saved.proposer_id == actor.id, saved.seconder_id is not none)
 }
 
 // The page offers just these.
 pub fn allowed(actor: Actor, saved: Proposal) -> List<Action> {
   if saved.ending is not none { return [] }
-  Action.all.filter(action => refusal(action, actor.role, saved.proposer_id == actor.id) is none)
+  Action.all.filter(action => refusal_for(actor, action, saved) is none)
 }
 
 // Everyone who is signed in may read every proposal.
@@ -64,9 +72,7 @@ pub fn closed_proposals_for(db: State, _actor: Actor, test_name: Str) -> Map<Int
 pub fn proposal_to(action: Action, db: State, tx: Tx, number: Int) -> Proposal {
   actor = Actor.changing(tx)
   saved = proposal(db, actor, number)
-  if refusal(action, actor.role, saved.proposer_id == actor.id) is some(reason) {
-    fail calls.forbidden(reason)
-  }
+  if refusal_for(actor, action, saved) is some(reason) { fail calls.forbidden(reason) }
 
   if saved.ending is some(ending) {
     fail calls.invalid("It's too late: {too_late(ending.outcome)}.")

@@ -10,7 +10,7 @@ import ./rows { Block, Ending, Proposal }
 import ./state { Payer, State }
 
 // What a decision to close a proposal depends on. If it has changed since the person saw it, they
-// have to look again.
+// have to look again. It leaves out the seconder, since a second mustn't hold up a lead.
 pub data Situation { number: Int, clear_at: Moment, waiting_repairs: Int }
 
 pub fn situation(db: State, number: Int, proposal: Proposal) -> Situation {
@@ -61,8 +61,11 @@ fn check_clear(db: State, number: Int, proposal: Proposal, now: Moment) {
 }
 
 export mutation withdraw(edit db: State, edit tx: Tx, seen: Seen<Situation>, reason: Note) {
-  spec proposer_id = (old db).proposals.row(seen.value.number)?.proposer_id
-  claim succeeds == (proposer_id == tx.user_id and is_as_seen(old db, seen.value))
+  spec saved = (old db).proposals.row(seen.value.number)
+  claim succeeds
+    == (saved?.proposer_id == tx.user_id
+      and saved?.seconder_id is none
+      and is_as_seen(old db, seen.value))
   claim if succeeds { db.outcome_of(seen.value.number) == :withdrawn }
 
   number = seen.value.number

@@ -6,6 +6,7 @@ import ./blocks { block, days_left, first_pledge, maintainer, skip_days }
 import ./main { play }
 import ./proposals { proposed, shown_to }
 import ./repairs { reported }
+import ./seconding { second_by }
 
 with scenarios
 
@@ -141,7 +142,7 @@ test "the lead is offered a removal once the proposal is clear, and carries it o
     expect not tab.is_visible("Switch the test off")
     skip_days(8)
     expect mia.open_tab("/proposals/1").texts(css(".actions button"))
-      == ["Block and promise a repair"]
+      == ["Block and promise a repair", "Second this proposal"]
     tab.click("Switch the test off")
     tab.type("Link to the change (optional)", "https://git.example/pull/9")
     tab.click("Switch it off")
@@ -175,14 +176,19 @@ test "each person is offered just what they may do, and nothing once it's closed
     block(max, 10)
     _ = reported(max)
     skip_days(8)
-    expect offered_to(lead) == ["Block and promise a repair", "Decline"]
+    expect offered_to(lead) == ["Block and promise a repair", "Second this proposal", "Decline"]
     expect offered_to(ann) == ["Withdraw", "Confirm repair", "Send back", "Edit"]
-    expect offered_to(mia) == ["Extend my block", "Report my repair"]
-    expect offered_to(max) == ["Extend my block"]
+    expect offered_to(mia) == ["Extend my block", "Second this proposal", "Report my repair"]
+    expect offered_to(max) == ["Extend my block", "Second this proposal"]
+    expect offered_to(bo) == ["Second this proposal"]
+
+    second_by(bo)
+    expect offered_to(lead) == ["Block and promise a repair", "Decline"]
+    expect offered_to(ann) == ["Confirm repair", "Send back", "Edit"]
     expect offered_to(bo).is_empty()
 
     lead.send(declining(lead))
-    for reader in [lead, ann, mia, max] { expect offered_to(reader).is_empty() }
+    for reader in [lead, ann, bo, mia, max] { expect offered_to(reader).is_empty() }
   })
 }
 

@@ -70,6 +70,7 @@ fn describe(db: State, deed: Deed) -> Text {
   match deed {
     :proposed => "proposed switching the test off"
     :edited => "edited the evidence"
+    :seconded => "seconded the proposal"
     :blocked(days) => "blocked the proposal for {days.with_noun("day", "days")}"
     :extended(days) => "extended their block by {days.with_noun("day", "days")}"
     :reported => "reported a repair"

@@ -66,6 +66,7 @@ pub type Deed =
   | withdrew
   | declined
   | returned(days: Int)
+  | seconded
 
 // A line of a proposal's history.
 pub data Event { at: Moment, actor_id: Text, deed: Deed, note: Note?, link: Link? }

@@ -235,8 +235,9 @@ fn history_is_limited(before: State, after: State, tx: Tx) -> Bool {
   after.history.all_changes(before.history, (key, _, later) => {
     event = later else return true
     match event.deed {
-      // A proposal opens and closes once.
-      :proposed | :confirmed(_) | :switched_off | :withdrew | :declined | :returned(_) => true
+      // A proposal opens once, is seconded once and closes once.
+      :proposed | :seconded => true
+      :confirmed(_) | :switched_off | :withdrew | :declined | :returned(_) => true
       // A pledge costs days, and it takes a new report to send one back.
       :blocked(_) | :extended(_) | :sent_back(_) => true
       :edited | :reported =>

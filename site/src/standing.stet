@@ -5,6 +5,7 @@ import ../../src/detail { Closed, Detail }
 import ./block_dialog { BlockButton }
 import ./closing_buttons { ClosingButtons }
 import ./parts { OutcomeBadge, StageBadge, time_left, verdict }
+import ./second_button { SecondButton }
 import ./timeline { Axis, Lanes, Scale }
 
 pub view Standing(shown: Detail) {
@@ -28,6 +29,7 @@ view OpenPanel(shown: Detail) {
     <div><Scale axis={@axis}/><Lanes axis={@axis} card={@card}/></div>
     <div class="row actions">
       if shown.allowed.has(:block) { <BlockButton shown={shown}/> }
+      if shown.allowed.has(:second) { <SecondButton card={@card}/> }
       <ClosingButtons shown={shown}/>
     </div>
   </div>
