@@ -17,6 +17,7 @@ pub data Closed { outcome: Outcome, by: Text, at: Moment, repairer_id: Text? }
 pub data Detail {
   now: Moment,
   card: Card,
+  seconder: Text?,
   situation: Situation,
   closed: Closed?,
   evidence: Evidence,
@@ -36,6 +37,7 @@ export query one(user: User, db: State, now: Now, number: Int) -> Detail {
   Detail {
     now: board.page_clock(now),
     card: board.card(db, actor, number, proposal, now),
+    seconder: proposal.seconder_id.map(id => Text(account.name_of(db, id))),
     situation: closing.situation(db, number, proposal),
     closed: proposal.ending.map(it => Closed {
       outcome: it.outcome,

@@ -1,7 +1,7 @@
-import test_tabs
-import server/scenarios { TestClient, anonymous, kill, move_clock, start }
+import test_tabs { css }
+import server/scenarios { TestClient, anonymous, kill, move_clock, start, wait }
 import ./account { joined, signed_in }
-import ./blocks { days_left, maintainer }
+import ./blocks { block, days_left, maintainer, skip_days }
 import ./closing { declining, switching_off, withdrawing }
 import ./main { play }
 import ./people { invited }
@@ -70,6 +70,95 @@ test "a second outlasts its maker's account and a restart, but not its proposal"
     expect mia.send(withdrawing(mia)) fails e
       and e.message == "This proposal has been seconded, so it can't be withdrawn."
     lead.send(declining(lead))
-    expect omar.send(withdrawing(omar, number: proposed(omar))) succeeds
+    expect shown_to(mia).seconder == "ann" and shown_to(omar, proposed(omar)).seconder is none
+    expect omar.send(withdrawing(omar, number: 2)) succeeds
+  })
+}
+
+// ## Through the page
+
+test "a proposal's page names its seconder, and tells the proposer why they can't withdraw"
+    with test_tabs {
+  play(() => {
+    (mia, ann) = (maintainer("mia"), joined("ann"))
+    _ = proposed(mia, "test_other")
+    (mias, anns) = (mia.open_tab("/proposals/{proposed(mia)}"), ann.open_tab("/proposals/2"))
+    expect mias.is_visible("Withdraw") and mias.count(css(".seconder")) == 0
+    anns.click("Second this proposal")
+    expect shown_to(mia, 2).seconder is none
+    anns.click("Yes, second it")
+    wait(2s)
+    expect not anns.is_visible("Yes, second it")
+    for tab in [mias, anns] {
+      expect tab.texts(css(".seconder")) == ["Seconded by ann"]
+      expect tab.texts(css(".deed"))
+        == ["mia proposed switching the test off", "ann seconded the proposal"]
+    }
+
+    expect not mias.is_visible("Withdraw")
+    expect mias.texts(css(".actions p"))
+      == ["You can't withdraw this proposal, since ann has seconded it."]
+    expect anns.count(css(".actions *")) == 0 and shown_to(mia, 1).seconder is none
+  })
+}
+
+test "a withdrawal that a second has overtaken is refused, and no days go back" with test_tabs {
+  play(() => {
+    (mia, omar, ann) = (maintainer("mia"), maintainer("omar"), joined("ann"))
+    block(omar, 10, number: proposed(mia))
+    tab = mia.open_tab("/proposals/1")
+    tab.click("Withdraw")
+    tab.type("Why", "It was my machine.")
+    second_by(ann)
+    wait(each(0s, 5s))  // The page may or may not have heard.
+    tab.click("Withdraw this proposal")
+    expect tab.is_visible("This proposal has been seconded, so it can't be withdrawn.")
+    expect shown_to(mia).closed is none and days_left(omar) == 11
+  })
+}
+
+test "a second that a withdrawal has overtaken is refused, and the test can be proposed at once"
+    with test_tabs {
+  play(() => {
+    (mia, ann) = (maintainer("mia"), joined("ann"))
+    _ = proposed(mia)
+    skip_days(3)
+    tab = ann.open_tab("/proposals/1")
+    tab.click("Second this proposal")
+    mia.send(withdrawing(mia))
+    wait(each(0s, 5s))
+    tab.click("Yes, second it")
+    expect tab.is_visible("It's too late: this proposal has already been withdrawn.")
+    expect shown_to(ann).seconder is none
+    tab.click("Cancel")
+    tab.visit("/proposals/{proposed(ann)}")
+    expect tab.texts(css(".verdict")) == ["Notice ends Mar 11, 9:00 AM"]
+  })
+}
+
+test "the question about seconding doesn't follow the reader to another proposal" with test_tabs {
+  play(() => {
+    (mia, ann) = (maintainer("mia"), joined("ann"))
+    mia.send(withdrawing(mia, number: proposed(mia)))
+    tab = ann.open_tab("/proposals/{proposed(joined("bo"))}")
+    tab.click(css(".earlier a"))
+    tab.back()
+    tab.click("Second this proposal")
+    tab.forward()
+    expect tab.address() == "/proposals/1" and not tab.is_visible("Yes, second it")
+  })
+}
+
+test "a second doesn't hold up a lead who has begun to switch the test off" with test_tabs {
+  play(() => {
+    omar = maintainer("omar")
+    _ = proposed(joined("ann"))
+    skip_days(7)
+    tab = signed_in("admin").open_tab("/proposals/1")
+    tab.click("Switch the test off")
+    second_by(omar)
+    wait(each(0s, 5s))
+    tab.click("Switch it off")
+    expect shown_to(omar).closed?.outcome == :switched_off
   })
 }

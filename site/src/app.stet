@@ -4,7 +4,6 @@ import calls { CallError }
 import site
 import widgets/dialog
 import ../../src/repairs
-import ../../src/seconding
 import ./layout { Layout }
 import ./account_screen
 import ./allowances_screen
@@ -19,9 +18,6 @@ import ./settings_screen
 
 // A confirmation closes the proposal for good, so the page never sends one without asking.
 claim before Server.repairs.confirm(_) { dialog.confirm returned true }
-
-// Nor can a second be taken back.
-claim before Server.seconding.second(_) { dialog.confirm returned true }
 
 // The page's settings, which an ordinary app leaves as they are.
 const config = site.Config {}

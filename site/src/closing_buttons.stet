@@ -21,6 +21,8 @@ pub view ClosingButtons(shown: Detail) {
   }
   if shown.allowed.has(:withdraw) {
     <button on.click={@asking = :withdraw}>"Withdraw"</button>
+  } else if shown.card.is_mine and shown.seconder is some(seconder) {
+    <p class="muted">"You can't withdraw this proposal, since {seconder} has seconded it."</p>
   }
   if shown.allowed.has(:decline) {
     <button on.click={@asking = :decline}>"Decline"</button>

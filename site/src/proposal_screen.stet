@@ -19,6 +19,7 @@ view ProposalScreen(number: Int) at "/proposals/{number}" in Shell {
     <hgroup>
       <h1 class="code">{@card.test_name}</h1>
       <p>"#{number} · proposed by {@card.proposer} on {locale.moment_date(@card.notice.starts)}"</p>
+      if @shown.seconder is some(seconder) { <p class="seconder">"Seconded by {seconder}"</p> }
       for past in @shown.earlier {
         <p class="earlier">
           "Proposed before as "

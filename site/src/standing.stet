@@ -1,22 +1,28 @@
 // The panel at the top of a proposal, which says where it stands and offers what the reader may do.
+import icons { Icon }
 import locale
 import ../../src/board { Card }
 import ../../src/detail { Closed, Detail }
 import ./block_dialog { BlockButton }
 import ./closing_buttons { ClosingButtons }
 import ./parts { OutcomeBadge, StageBadge, time_left, verdict }
-import ./second_button { SecondButton }
+import ./second_dialog { SecondDialog }
 import ./timeline { Axis, Lanes, Scale }
 
 pub view Standing(shown: Detail) {
+  var is_seconding = false
+
   if shown.closed is some(closed) {
     <ClosedPanel card={shown.card} closed={closed}/>
   } else {
-    <OpenPanel shown={shown}/>
+    <OpenPanel shown={shown} on.second={@is_seconding = true}/>
   }
+
+  // This outlasts its button, so that someone who is overtaken is told that it's too late.
+  if @is_seconding { <SecondDialog card={shown.card} on.close={@is_seconding = false}/> }
 }
 
-view OpenPanel(shown: Detail) {
+view OpenPanel(shown: Detail, on.second) {
   live card = shown.card
   live axis = Axis(@card.notice.starts, @card.clear_at, shown.now)
 
@@ -29,7 +35,9 @@ view OpenPanel(shown: Detail) {
     <div><Scale axis={@axis}/><Lanes axis={@axis} card={@card}/></div>
     <div class="row actions">
       if shown.allowed.has(:block) { <BlockButton shown={shown}/> }
-      if shown.allowed.has(:second) { <SecondButton card={@card}/> }
+      if shown.allowed.has(:second) {
+        <button on.click={on.second()}><Icon name={icons.thumbs_up}/>"Second this proposal"</button>
+      }
       <ClosingButtons shown={shown}/>
     </div>
   </div>
