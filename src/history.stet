@@ -42,7 +42,9 @@ fn audience(db: State, tx: Tx, number: Int, deed: Deed) -> List<Text> {
     :edited | :returned(_) => []
     else => {
       proposal = db.proposals.get(number) else panic("the caller has found it")
-      db.blocks_on(number).map(it => it.owner_id) + [proposal.proposer_id]
+      var involved = db.blocks_on(number).map(it => it.owner_id) + [proposal.proposer_id]
+      if proposal.seconder_id is some(seconder_id) { involved.push(seconder_id) }
+      involved
     }
   }
 }

@@ -8,8 +8,9 @@ import ./blocks { block, maintainer, skip_days }
 import ./closing { declining, switching_off, withdrawing }
 import ./main { play }
 import ./people { invited }
-import ./proposals { proposed, shown_to }
+import ./proposals { proposed, rewording, shown_to }
 import ./repairs { reported }
+import ./seconding { second_by }
 
 with scenarios
 
@@ -62,6 +63,34 @@ test "those involved hear once of an extension, a repair sent back and a closing
     if not news.starts_with("ann") { for_ann.push(news) }
     expect news_for("ann", since) == for_ann.sorted()
     expect news_for("mia", since) == [Text(news), "ann sent back mia's repair."].sorted()
+  })
+}
+
+test "the proposer and blockers hear of a second, and its maker then hears what they do, once" {
+  play(() => {
+    (ann, bo, mia, max) = (joined("ann"), joined("bo"), maintainer("mia"), maintainer("max"))
+    block(mia, 1, number: proposed(ann))
+    block(max, 1)
+    (seconder, name) = if each(true, false) { (bo, "bo") } else { (max, "max") }
+    wait(20s)
+    since = checkpoint()
+    second_by(seconder)
+    for involved in ["ann", "mia"] {
+      expect news_for(involved, since) == ["{name} seconded the proposal."]
+    }
+
+    expect news_for(name, since).is_empty() and news_for("admin", since).is_empty()
+    block(mia, 2)
+    _ = ann.send(rewording(ann, "Hangs."))
+    ann.send(Server.repairs.send_back(reported(mia), "No."))
+    ann.send(Server.repairs.confirm(reported(mia)))
+    expect news_for(name, since) == [
+      "ann confirmed mia's repair.",
+      "ann sent back mia's repair.",
+      "mia extended their block by 2 days.",
+      "mia reported a repair.",
+      "mia reported a repair.",
+    ]
   })
 }
 

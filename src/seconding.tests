@@ -1,11 +1,13 @@
 import test_tabs { css }
-import server/scenarios { TestClient, anonymous, kill, move_clock, start, wait }
+import server/scenarios { TestClient, anonymous, checkpoint, kill, move_clock, start, wait }
 import ./account { joined, signed_in }
 import ./blocks { block, days_left, maintainer, skip_days }
 import ./closing { declining, switching_off, withdrawing }
+import ./letters { news_for }
 import ./main { play }
 import ./people { invited }
-import ./proposals { proposed, shown_to }
+import ./proposals { proposed, rewording, shown_to }
+import ./repairs { reported }
 
 with scenarios
 
@@ -56,6 +58,36 @@ test "a proposal is seconded once, while it's open, and not by its proposer or a
     lead.send(declining(lead, number: proposed(mia, "test_other")))
     expect second_by(ann, number: 2) fails e
       and e.message == "It's too late: this proposal has already been declined."
+  })
+}
+
+test "a second moves no date, costs no days, and gives none of the proposer's powers" {
+  play(() => {
+    (ann, mia, omar) = (joined("ann"), maintainer("mia"), maintainer("omar"))
+    _ = proposed(ann)
+    move_clock(1h)
+    block(mia, 10)
+    clear_at = shown_to(ann).card.clear_at
+    second_by(omar)
+    expect shown_to(ann).card.clear_at == clear_at
+    expect "{clear_at}".starts_with("2027-03-11T10:00:")
+    expect (days_left(mia), days_left(omar)) == (11, 21)
+
+    since = checkpoint()
+    seen = reported(mia)
+    expect news_for("omar", since).has("mia reported a repair.")
+    for call in [
+      Server.repairs.confirm(seen),
+      Server.repairs.send_back(seen, "No."),
+      withdrawing(omar),
+    ] {
+      expect omar.send(call) fails e and e.message.starts_with("Only the proposer")
+    }
+
+    expect omar.send(rewording(omar, "It's fine.")) fails e and e.kind is :forbidden
+    move_clock(74h)  // to March 4 at 12:00
+    ann.send(Server.repairs.confirm(seen))
+    expect shown_to(ann).card.holds.map(it => it.returned) == [6] and days_left(mia) == 17
   })
 }
 

@@ -22,7 +22,7 @@ view AccountScreen() at "/account" in Shell {
         "Email me about proposals"
       </label>
       <p class="muted">
-        "You hear about those that you've made or blocked. Maintainers also hear of each new one."
+        "You hear about those that you've made, seconded or blocked. Maintainers also hear of each new one."
       </p>
     </div>
     <PasswordForm/>
