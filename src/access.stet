@@ -51,6 +51,10 @@ pub fn allowed(actor: Actor, saved: Proposal) -> List<Action> {
   Action.all.filter(action => refusal_for(actor, action, saved) is none)
 }
 
+pub fn may_second(tx: Tx, saved: Proposal) -> Bool {
+  allowed(Actor.changing(tx), saved).has(:second)
+}
+
 // Everyone who is signed in may read every proposal.
 pub fn proposal(db: State, _actor: Actor, number: Int) -> Proposal {
   db.proposals.get(number) else fail calls.not_found("There's no proposal #{number}.")

@@ -3,6 +3,7 @@ import calls { Edit }
 import unicode
 import server/account as accounts
 import server/backend { Tx }
+import ../share/already_open
 import ../share/inputs { Evidence, TestName }
 import ../share/timing { Period }
 import ./access
@@ -79,8 +80,10 @@ spec fn is_free_for(db: State, proposer_id: Str, test_key: Str, now: Moment) -> 
 fn check_test_is_free(db: State, tx: Tx, test_key: Text) {
   claim succeeds == is_free_for(db, tx.user_id, test_key, tx.now)
 
-  if db.proposals.find(it => it.open_test, test_key) is some((other, _)) {
-    fail calls.invalid("Proposal #{other} is already open for that test.", field: "test_name")
+  if db.proposals.find(it => it.open_test, test_key) is some((number, open)) {
+    var message: Text = "Proposal #{number} is already open for that test."
+    if access.may_second(tx, open) { message += " You can second it, so that it runs its course." }
+    fail calls.invalid(message, field: "test_name").with_code(already_open.code_for(number))
   }
 
   // Otherwise someone could protect a test for nothing, by holding its one open proposal and

@@ -44,7 +44,8 @@ test "a test has one open proposal, however its name is typed" with scenarios {
     (ann, bo) = (joined("ann"), joined("bo"))
     expect proposed(ann, "test_retry") == 1
     expect proposed(bo, " Test_Retry ") fails e
-      and e.message == "Proposal #1 is already open for that test."
+      and e.message
+        == "Proposal #1 is already open for that test. You can second it, so that it runs its course."
     expect proposed(bo, "test_retry_twice") == 2
   })
 }

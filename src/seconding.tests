@@ -1,4 +1,4 @@
-import test_tabs { css }
+import test_tabs { BrowserTab, css }
 import server/scenarios { TestClient, anonymous, checkpoint, kill, move_clock, start, wait }
 import ./account { joined, signed_in }
 import ./blocks { block, days_left, maintainer, skip_days }
@@ -108,6 +108,66 @@ test "a second outlasts its maker's account and a restart, but not its proposal"
 }
 
 // ## Through the page
+
+fn propose_by_form(tab: BrowserTab, test_name: Str) {
+  tab.type("Test", test_name)
+  tab.type("What goes wrong", "Times out.")
+  tab.click("Propose")
+}
+
+test "someone who finds their test already proposed seconds it, and it runs its course"
+    with test_tabs {
+  play(() => {
+    (lead, mia, ann) = (signed_in("admin"), maintainer("mia"), joined("ann"))
+    _ = proposed(mia, "test_pool")
+    at_nine = Clock.now() + 168h
+    skip_days(1)
+    (tab, since) = (ann.open_tab("/propose"), checkpoint())
+    propose_by_form(tab, "TEST_POOL")
+    tab.click("Go to proposal #1")
+    tab.click("Second this proposal")
+    tab.click("Yes, second it")
+    expect news_for("mia", since) == ["ann seconded the proposal."]
+
+    move_clock(at_nine - 1h - Clock.now())
+    mias = mia.open_tab("/proposals/1")
+    expect not mias.is_visible("Withdraw")
+    expect mias.is_visible("You can't withdraw this proposal, since ann has seconded it.")
+    expect mia.send(withdrawing(mia)) fails e and e.message.contains("has been seconded")
+
+    move_clock(at_nine - 1m - Clock.now())
+    expect lead.send(switching_off(lead)) fails e and e.message.contains("notice period")
+    move_clock(1m)
+    lead.send(switching_off(lead))
+    expect news_for("ann", since) == ["Project lead switched the test off."]
+  })
+}
+
+test "everyone gets a link to the open proposal, but only those who can second it are told to"
+    with test_tabs {
+  play(() => {
+    (mia, ann) = (maintainer("mia"), joined("ann"))
+    _ = (proposed(mia, "test_a"), proposed(mia, "test_b"))
+    second_by(joined("bo"), number: 1)
+    (reader, test_name, number, advice) = each(
+      (copy ann, "test_b", 2, " You can second it, so that it runs its course."),
+      (copy ann, "test_a", 1, ""),
+      (copy mia, "test_b", 2, ""),
+    )
+
+    tab = reader.open_tab("/propose")
+    propose_by_form(tab, test_name)
+    expect tab.texts(css(".field-error"))
+      == ["Proposal #{number} is already open for that test.{advice}"]
+    expect tab.attribute("Go to proposal #{number}", "href") == "/proposals/{number}"
+
+    // The link goes when the name changes, and another kind of refusal has none.
+    tab.type("Test", "two  spaces")
+    expect tab.count(css("form a")) == 0
+    tab.click("Propose")
+    expect tab.has_text(css(".field-error"), "double space") and tab.count(css("form a")) == 0
+  })
+}
 
 test "a proposal's page names its seconder, and tells the proposer why they can't withdraw"
     with test_tabs {

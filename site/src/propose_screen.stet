@@ -1,5 +1,7 @@
 // The form for a new proposal.
+import calls { CallError }
 import router
+import ../../share/already_open
 import ../../src/policy
 import ../../src/proposals
 import ./layout { Field, Shell }
@@ -7,6 +9,7 @@ import ./parts { TextField, days }
 
 view ProposeScreen() at "/propose" in Shell {
   live settings = await Server.policy.current()
+  var open_number: Int? = none
 
   <title>"New proposal · Reprieve"</title>
   <main class="flow narrow">
@@ -19,7 +22,12 @@ view ProposeScreen() at "/propose" in Shell {
     <form
       class="card"
       on.submit={
-        number = await Server.proposals.propose(form)
+        @open_number = none
+        number = await Server.proposals.propose(form) catch CallError(refusal) {
+          @open_number = already_open.number_in(refusal.code else "")
+          fail refusal
+        }
+
         router.push("/proposals/{number}")
       }
     >
@@ -32,7 +40,11 @@ view ProposeScreen() at "/propose" in Shell {
         autofocus
         autocomplete="off"
         spellcheck="false"
+        on.input={@open_number = none}
       />
+      if @open_number is some(number) {
+        <div><a href="/proposals/{number}">"Go to proposal #{number}"</a></div>
+      }
       <TextField
         label="What goes wrong"
         name="summary"
