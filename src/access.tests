@@ -11,6 +11,7 @@ import ./people { invited }
 import ./proposals { proposed, shown_to }
 import ./repairs { reported }
 import ./reset
+import ./seconding { second_by }
 
 // Everyone who is signed in works on the same proposals. So this fails only if a visitor or someone
 // who has left gets in, or a role uses what's above it. It finds each export by itself.
@@ -63,6 +64,7 @@ test "a maintainer can't tell the email address of someone whom they work with" 
       _ = mia.post_call(Server.account.sign_in("ann@example.com", "a-wrong-one"))
       ann.send(declining(ann, number: proposed(ann)))
       repaired = proposed(mia)
+      second_by(ann, number: repaired)
       block(ann, 1, number: repaired)
       mia.send(Server.repairs.send_back(reported(ann, number: repaired), "No."))
       mia.send(Server.repairs.confirm(reported(ann, number: repaired)))

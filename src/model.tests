@@ -19,6 +19,7 @@ import ./people { invited }
 import ./policy { Settings }
 import ./proposals { rewording, shown_to }
 import ./repairs { Report }
+import ./seconding
 
 // The admin leads, Ann contributes, and Max is a maintainer for some of the time.
 table Person | shown_as: Str {
@@ -31,6 +32,7 @@ table Person | shown_as: Str {
 type Step =
   | propose(test_name: Text)
   | reword(number: Int)
+  | second(number: Int)
   | pledge(number: Int, days: Days)
   | report(number: Int)
   | confirm(number: Int, repairer: Person)
@@ -58,6 +60,7 @@ data PlainProposal {
   test_name: Text,
   proposer: Person,
   notice_ends: Moment,
+  seconder: Person? = none,
   reporters: List<Person> = [],
   outcome: Outcome? = none,
   closed_at: Moment? = none,
@@ -116,6 +119,9 @@ fn Model.accepts(self, actor: Person, step: Step) -> Bool {
     })
     :reword(number) =>
       @is_open(number) and actor == @proposal(number).proposer and @may_repeat(actor, step)
+    :second(number) => @is_open(number)
+      and actor != @proposal(number).proposer
+      and @proposal(number).seconder is none
     :pledge(number, days) =>
       @is_open(number) and @maintainers().has(actor) and days <= @days_left(actor)
     :report(number) =>
@@ -125,7 +131,9 @@ fn Model.accepts(self, actor: Person, step: Step) -> Bool {
       and actor != repairer
       and @proposal(number).reporters.has(repairer)
     :switch_off(number) => @is_open(number) and actor == :admin and @stage(number) is :clear
-    :withdraw(number) => @is_open(number) and actor == @proposal(number).proposer
+    :withdraw(number) => @is_open(number)
+      and actor == @proposal(number).proposer
+      and @proposal(number).seconder is none
     :decline(number) => @is_open(number) and actor == :admin
     :set_policy(wanted) => actor == :admin
       and Person.all.all(it => @policy.allowance - @days_left(it) <= wanted.allowance)
@@ -146,6 +154,7 @@ fn Model.apply(edit self, actor: Person, step: Step) {
       ends = starts + 24h * days
       @blocks.push(PlainBlock { number, owner: actor, quarter: @quarter(), days, ends })
     }
+    :second(number) => if edit @proposals.get(number) is some(it) { it.seconder = actor }
     :report(number) => if edit @proposals.get(number) is some(it) { it.reporters.push(actor) }
     :send_back(number, repairer) => if edit @proposals.get(number) is some(it) {
       it.reporters.retain(reporter => reporter != repairer)
@@ -187,18 +196,19 @@ fn choose_step(edit rng: Rng, model: Model) -> (Person, Step) {
   blocker = rng.choice(model.blocks.filter(it => it.number == number))?.owner else anyone
   repairer = rng.choice(proposal.reporters) else blocker
   days: Days = pick(edit rng, [1, 2, 5, 8, 13])
-  (usual_actor, step): (Person, Step) = match rng.below(25) {
+  (usual_actor, step): (Person, Step) = match rng.below(28) {
     0..=6 => (anyone, :pledge(number, days))
     7..=9 => (blocker, :report(number))
     10..=11 => (proposal.proposer, :confirm(number, repairer))
     12 => (proposal.proposer, :send_back(number, repairer))
     13..=14 => (:admin, :switch_off(number))
-    15 => (proposal.proposer, :withdraw(number))
+    15 | 21 => (proposal.proposer, :withdraw(number))
     16 => (:admin, :decline(number))
     17 => (:admin, :set_policy(Settings { notice_days: days, allowance: rng.between(5, 30) }))
     18 => (:admin, :change_role_of_max)
     19 => (anyone, :crash)
     20 => (proposal.proposer, :reword(number))
+    22..=23 => (anyone, :second(number))
     else => (anyone, :pause(pick(edit rng, [12h, 24h, 48h, 168h, 480h])))
   }
 
@@ -220,6 +230,7 @@ fn send_step(edit accounts: Accounts, model: Model, actor: Person, step: Step) -
       client.post_call(Server.proposals.propose(test_name, Evidence { summary: "Times out." }))
     :reword(number) =>
       client.post_call(rewording(client, "Try {model.taken.size}.", number: number))
+    :second(number) => client.post_call(Server.seconding.second(number))
     :pledge(number, days) => {
       seen = Seen.of(shown_to(client, number).held_until)
       client.post_call(Server.blocks.pledge(number, seen, days, "Soon."))
@@ -285,6 +296,8 @@ fn expect_same(reader: TestClient, model: Model) {
   expect cards.size + closed.size == model.proposals.size
   for card in cards {
     expect model.is_open(card.number) and card.stage == model.stage(card.number)
+    expect shown_to(reader, card.number).seconder
+      == model.proposal(card.number).seconder.map(it => Text(it.shown_as))
     expect card.holds.size
       == Person.all.count(it => not model.blocks_by(it, card.number).is_empty())
     for hold in card.holds {

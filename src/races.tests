@@ -4,11 +4,12 @@ import test_tabs
 import server/scenarios { kill, start, wait }
 import ./account { joined, signed_in }
 import ./blocks { block, days_left, first_pledge, maintainer, skip_days }
-import ./closing { declining, switching_off }
+import ./closing { declining, switching_off, withdrawing }
 import ./main { play }
 import ./policy { setting }
 import ./proposals { proposed, shown_to }
 import ./repairs { reported }
+import ./seconding
 
 with scenarios
 
@@ -23,6 +24,27 @@ test "of a block and a removal that arrive together, exactly one is saved" {
       expect saved[0] != saved[1]
       expect (shown_to(mia).closed is none) == saved[0]
       expect days_left(mia) == if saved[0] { 18 } else { 21 }
+    })
+  })
+}
+
+test "of two seconds and a withdrawal that arrive together, exactly one is saved" {
+  play(() => {
+    (mia, omar, ann) = (maintainer("mia"), maintainer("omar"), joined("ann"))
+    block(omar, 10, number: proposed(mia))
+    wait(1s)
+    second = Server.seconding.second(1)
+    racers = [(copy mia, withdrawing(mia)), (ann, copy second), (copy omar, second)]
+    simulate(only: [], () => {
+      statuses = tasks.map_index(3, i => racers[i].0.post_call(racers[i].1).status())
+      shown = shown_to(mia)
+      if shown.closed is none {
+        expect (statuses, shown.seconder) == ([403, 200, 403], "ann")
+          or (statuses, shown.seconder) == ([403, 403, 200], "omar")
+        expect days_left(omar) == 11
+      } else {
+        expect statuses == [200, 400, 400] and shown.seconder is none and days_left(omar) == 20
+      }
     })
   })
 }
@@ -99,5 +121,18 @@ test "a pledge is charged once, whatever the network does" with test_tabs {
     tab.click("Pledge")
     wait(45s)
     expect days_left(mia) == 12 and not tab.is_visible("Pledge")
+  })
+}
+
+test "a second is saved once and isn't refused as its own repeat, whatever the network does"
+    with test_tabs {
+  play(() => {
+    ann = joined("ann")
+    tab = ann.open_tab("/proposals/{proposed(joined("bo"))}")
+    tab.click("Second this proposal")
+    tab.set_network(each(:lost_request(1), :lost_reply(1), :repeat(5s)))
+    tab.click("Yes, second it")
+    wait(45s)
+    expect shown_to(ann).history.size == 2 and not tab.is_visible("Yes, second it")
   })
 }
