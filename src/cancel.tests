@@ -1,0 +1,65 @@
+// A button in a form submits it unless it says otherwise, so every Cancel needs a row here.
+import test_tabs
+import server/scenarios { StoredRow, checkpoint, stored_rows, wait }
+import ./account { signed_in }
+import ./blocks { block, maintainer, skip_days }
+import ./main { play }
+import ./proposals { proposed }
+import ./repairs { reported }
+
+// The lead made proposal 1, which has a repair waiting. Proposal 2 is Mia's, and the lead's block
+// on it has run out.
+table Question  | address: Str   | opener: Str                  | submitter: Str {
+  propose       | "/"            | "New proposal"               | "Propose"
+  edit_evidence | "/proposals/1" | "Edit"                       | "Save"
+  withdraw      | "/proposals/1" | "Withdraw"                   | "Withdraw this proposal"
+  send_back     | "/proposals/1" | "Send back repair by mia"    | "Send this repair back"
+  confirm       | "/proposals/1" | "Confirm repair by mia"      | "Yes, it's repaired"
+  second        | "/proposals/2" | "Second this proposal"       | "Yes, second it"
+  pledge        | "/proposals/2" | "Block and promise a repair" | "Pledge"
+  report        | "/proposals/2" | "Report my repair"           | "Ask the proposer to confirm"
+  decline       | "/proposals/2" | "Decline"                    | "Decline this proposal"
+  switch_off    | "/proposals/2" | "Switch the test off"        | "Switch it off"
+}
+
+const answers: List<(Text, Text)> = [
+  ("Test", "test_pool"),
+  ("What goes wrong", "Hangs on ARM."),
+  ("Link to a failed run (optional)", "https://ci.example/7"),
+  ("Output (optional)", "Timed out."),
+  ("Why", "I'm not sure."),
+  ("Days to pledge", "3"),
+  ("What you'll do to repair it", "Fake the clock."),
+  ("What you changed", "A longer timeout."),
+  ("Link to the change (optional)", "https://git.example/pull/4"),
+]
+
+// The tables that begin with kit_ are Stet's own, and hold such things as sessions.
+fn saved_rows() -> List<StoredRow> { stored_rows().filter(it => not it.table.starts_with("kit_")) }
+
+// Each form is also submitted, to show that what was typed in it would have been saved.
+test "Cancel closes a form that's filled in, saves nothing and mails nobody"
+    with scenarios, test_tabs {
+  play(() => {
+    (lead, mia) = (signed_in("admin"), maintainer("mia"))
+    block(mia, 1, number: proposed(lead))
+    _ = reported(mia)
+    block(lead, 1, number: proposed(mia, "test_other"))
+    wait(20s)
+    skip_days(8)
+
+    (question, before, since) = (each(Question.all), saved_rows(), checkpoint())
+    tab = lead.open_tab(question.address)
+    tab.click(question.opener)
+    for (label, text) in answers {
+      if tab.is_visible(label) { tab.type(label, text) }
+    }
+
+    is_cancelled = each(true, false)
+    tab.click(if is_cancelled { "Cancel" } else { question.submitter })
+    wait(20s)
+    expect not tab.is_visible("Cancel")
+    expect (saved_rows() == before) == is_cancelled
+    if is_cancelled { expect since.outgoing_calls("MAIL").is_empty() }
+  })
+}
