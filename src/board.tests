@@ -1,5 +1,5 @@
 import test_tabs { css }
-import server/scenarios { becomes_true }
+import server/scenarios { becomes_true, move_clock }
 import ./account { joined }
 import ./blocks { block, maintainer, skip_days }
 import ./main { play }
@@ -30,6 +30,18 @@ test "the board shows what's free, who blocks what until when, and what's on not
       "#4 by Ann Okafor · Clear in 8d · Repair reported",
       "#6 by Ann Okafor · Clear in 5d",
     ]
+  })
+}
+
+test "the board gives the time of day at which each of two blocks ends" {
+  play(() => {
+    (ann, mia, omar) = (joined("ann"), maintainer("mia"), maintainer("omar"))
+    move_clock(1h)
+    block(mia, 19, number: proposed(ann))
+    move_clock(5h + 30m)
+    block(omar, 17)
+    expect ann.open_tab("/").texts(css(".state"))
+      == ["Blocked by mia until Mar 20, 10:00 AM and omar until Mar 18, 3:30 PM"]
   })
 }
 
