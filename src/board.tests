@@ -45,6 +45,29 @@ test "the board gives the time of day at which each of two blocks ends" {
   })
 }
 
+type Affordable = Int where 1 <= it <= 21
+type Pledges = List<Affordable> where 1 <= it.size <= 4
+
+test "every running block's end is given to the minute, on the board and its proposal's page" (
+  pledges: Pledges,
+) {
+  play(() => {
+    ann = joined("ann")
+    _ = proposed(ann)
+    var ends = List<Text>()
+    for i, days in pledges {
+      move_clock(61m)
+      block(maintainer("m{i}"), days)
+      ends.push("m{i} until Mar {1 + days}, {["10:01 AM", "11:02 AM", "12:03 PM", "1:04 PM"][i]}")
+    }
+
+    for (address, verdict) in [("/", ".state"), ("/proposals/1", ".verdict")] {
+      tab = ann.open_tab(address)
+      expect ends.filter(end => not tab.has_text(css(verdict), end)) == []
+    }
+  })
+}
+
 test "a card and an errand lead to their own proposal" {
   play(() => {
     tab = busy_project().ann.open_tab("/")
