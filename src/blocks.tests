@@ -135,7 +135,7 @@ test "a proposal shows who blocks it and until when, in words and to scale" with
     block(max, 5)
     tab = ann.open_tab("/proposals/1")
     expect tab.texts(css(".verdict"))
-      == ["Blocked by mia until Mar 19, 9:00 AM and max until Mar 10"]
+      == ["Blocked by mia until Mar 19, 9:00 AM and max until Mar 10, 9:00 AM"]
     expect tab.texts(css(".countdown")) == ["Clear in 14d"]
     expect tab.texts(css(".terms")) == [
       "2 days pledged, ran out Mar 3, 9:00 AM",
@@ -162,7 +162,7 @@ test "the preview of an extension counts from the end of the block, and others' 
     block(max, 12, number: 2)
     tab = mia.open_tab("/proposals/2")
     expect tab.texts(css(".verdict"))
-      == ["Blocked by max until Mar 13, 9:00 AM and mia until Mar 9"]
+      == ["Blocked by max until Mar 13, 9:00 AM and mia until Mar 9, 9:00 AM"]
     tab.click("Extend my block")
     preview = css(".preview p")
     tab.type("Days to pledge", "3")
@@ -177,7 +177,7 @@ test "the preview of an extension counts from the end of the block, and others' 
     tab.type("What you'll do to repair it", "Replace the pool.")
     tab.click("Pledge")
     expect tab.texts(css(".verdict"))
-      == ["Blocked by mia until Mar 22, 9:00 AM and max until Mar 13"]
+      == ["Blocked by mia until Mar 22, 9:00 AM and max until Mar 13, 9:00 AM"]
     expect tab.texts(css(".promise > .prose")) == ["Replace the pool.", "I'll fake the clock."]
   })
 }

@@ -21,7 +21,7 @@ test "the board shows what's free, who blocks what until when, and what's on not
     expect tab.texts(css(".state")) == [
       "Clear since Mar 13, 9:00 AM",
       "Blocked by Omar Haddad until Mar 21, 9:00 AM",
-      "Blocked by Mia Tanaka until Mar 23, 9:00 AM and Omar Haddad until Mar 18",
+      "Blocked by Mia Tanaka until Mar 23, 9:00 AM and Omar Haddad until Mar 18, 9:00 AM",
       "Notice ends Mar 20, 9:00 AM",
     ]
     expect tab.texts(css(".about small")) == [

@@ -21,13 +21,8 @@ pub table stage_title(stage: Stage) -> Str {
 // Says what holds up an open proposal, and until when.
 pub fn verdict(card: Card) -> Text {
   running = card.holds.filter(it => it.is_running).sorted_by(it => it.until).reversed()
-  if running.first() is some(longest) {
-    // Only the block that ends last needs its time of day.
-    var blockers: List<Text> = ["{longest.owner} until {deadline(longest.until)}"]
-    for hold in running[1..] {
-      blockers.push("{hold.owner} until {locale.moment_date(hold.until, :month_and_day)}")
-    }
-
+  if not running.is_empty() {
+    blockers = running.map(it => Text("{it.owner} until {deadline(it.until)}"))
     return "Blocked by {locale.list(blockers)}"
   }
 
