@@ -1,4 +1,4 @@
-import test_tabs { css }
+import test_tabs { BrowserTab, css }
 import server/scenarios { becomes_true, move_clock }
 import ./account { joined }
 import ./blocks { block, maintainer, skip_days }
@@ -134,5 +134,22 @@ test "a search finds a test, a proposer or a blocker" {
 test "an empty board says so" {
   play(() => {
     expect joined("ann").open_tab("/").is_visible("No proposals are open")
+  })
+}
+
+// ## The bars' labels, which are measured in Chromium
+
+// How many pixels of a label show on its bar. This finds the first bar that has that label.
+fn label_width(tab: BrowserTab, label: Str) -> F64 {
+  bar: Text = ".bar[aria-label^='{label}:']"
+  text = tab.bounding_boxes(css("{bar} span"))[0]
+  if text.overlaps(tab.bounding_boxes(css(bar))[0]) { text.width } else { 0.0 }
+}
+
+test "a bar that's cut off at the left edge isn't labelled with one letter" {
+  play(() => {
+    ann = busy_project().ann
+    whole = label_width(ann.open_tab("/proposals/3"), "Notice")
+    expect whole > 0.0 and [0.0, whole].has(label_width(ann.open_tab("/"), "Notice"))
   })
 }
