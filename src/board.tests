@@ -139,11 +139,13 @@ test "an empty board says so" {
 
 // ## The bars' labels, which are measured in Chromium
 
-// How many pixels of a label show on its bar. This finds the first bar that has that label.
+// The first bar that has this label.
+fn bar_for(label: Str) -> Text { ".bar[aria-label^='{label}:']" }
+
+// How many pixels of a label show on its bar.
 fn label_width(tab: BrowserTab, label: Str) -> F64 {
-  bar: Text = ".bar[aria-label^='{label}:']"
-  text = tab.bounding_boxes(css("{bar} span"))[0]
-  if text.overlaps(tab.bounding_boxes(css(bar))[0]) { text.width } else { 0.0 }
+  text = tab.bounding_boxes(css("{bar_for(label)} span"))[0]
+  if text.overlaps(tab.bounding_boxes(css(bar_for(label)))[0]) { text.width } else { 0.0 }
 }
 
 test "a bar that's cut off at the left edge isn't labelled with one letter" {
@@ -151,5 +153,32 @@ test "a bar that's cut off at the left edge isn't labelled with one letter" {
     ann = busy_project().ann
     whole = label_width(ann.open_tab("/proposals/3"), "Notice")
     expect whole > 0.0 and [0.0, whole].has(label_width(ann.open_tab("/"), "Notice"))
+  })
+}
+
+test "a bar of any width shows its whole label, some ten letters of it, or none" {
+  set_time_limit(2m)
+  play(() => {
+    (ann, names) = (joined("ann"), ["al", "christabel", "maximiliana.featherstonehaugh"])
+    _ = proposed(ann)
+    for name in names { block(maintainer(name), 7) }
+    tab = ann.open_tab("/proposals/1")
+    labels = (names[..] + ["Notice"]).map(it => (it, label_width(tab, it)))
+
+    // The bars shrink as they slide off the board's left edge.
+    tab.visit("/")
+    for days in [0, 9, 1, 1, 1, 1, 1] {
+      skip_days(days)
+      tab.reload()
+      for window_width in [320, 600, 1280] {
+        tab.resize(window_width, 800)
+        for (label, whole) in labels {
+          room = tab.bounding_box(css(bar_for(label))).width - 4.0  // less its end mark
+          (shown, readable) = (label_width(tab, label), min(whole, 80.0))
+          expect shown == 0.0 or readable <= shown <= room + 1.0
+          expect shown > 0.0 or room < min(whole, 90.0)
+        }
+      }
+    }
   })
 }
