@@ -10,6 +10,7 @@
   position: absolute;
   inset-block: 0;
   display: flex;
+  flex-wrap: wrap;
   align-items: center;
   overflow: hidden;
   border-right: 3px solid var(--tone-mark);
@@ -19,5 +20,7 @@
   font-size: 0.75rem;
   font-weight: 500;
 }
-.bar span { padding-inline: 0.4rem; overflow: hidden; text-overflow: ellipsis; white-space: nowrap }
+/* A label needs its whole width, or 7em of it. With less, it wraps below this strut, out of sight. */
+.bar::before { content: ""; height: 100% }
+.bar span { flex: 1 1 7em; max-width: max-content; padding-inline: 0.4rem; overflow: hidden; text-overflow: ellipsis; white-space: nowrap }
 .bar.ended { --tone-mark: var(--input); color: var(--muted-foreground) }
