@@ -4,7 +4,7 @@ import ./account { joined, signed_in }
 import ./blocks { block, days_left, maintainer, skip_days }
 import ./closing { declining, switching_off, withdrawing }
 import ./letters { news_for }
-import ./main { play }
+import ./main { play, play_from }
 import ./people { invited }
 import ./proposals { proposed, rewording, shown_to }
 import ./repairs { reported }
@@ -104,6 +104,20 @@ test "a second outlasts its maker's account and a restart, but not its proposal"
     lead.send(declining(lead))
     expect shown_to(mia).seconder == "ann" and shown_to(omar, proposed(omar)).seconder is none
     expect omar.send(withdrawing(omar, number: 2)) succeeds
+  })
+}
+
+// The last build without seconding saved these, once its lead had made two proposals.
+const earlier_data = embed "../support/before_seconding/"
+
+test "a proposal that was saved before there was seconding has no seconder" {
+  paths = earlier_data.map(((name, _)) => Text("data/{name}"))
+  play_from(List.filled_by(paths.size, i => (paths[i][..], earlier_data[i].1)), () => {
+    ann = joined("ann")
+    shown = shown_to(ann)
+    expect (shown.card.test_name, shown.seconder, shown.history.size) == ("test_a", none, 1)
+    second_by(ann)
+    expect shown_to(ann).seconder == "ann" and shown_to(ann, 2).seconder is none
   })
 }
 
