@@ -2,10 +2,12 @@
 
 A veto with a deadline. Contributors propose switching off tests that fail at random. A maintainer can block a proposal only by promising a repair and pledging days from their allowance for the quarter, and gets the unused days back if the proposer confirms the repair early. The board shows who is blocking what and until when, and what the project lead is free to switch off. The app records that decision, and doesn't touch your repository. NOTES.md has the rules.
 
+Anyone but its proposer can second a proposal, which then can't be withdrawn. So people can't keep a test on for nothing by taking turns to propose it and withdraw. Two people can still close a proposal by confirming a false repair. The remedy is for a lead to propose the test, since only the proposer can confirm a repair.
+
     ADMIN_EMAIL=you@example.com ADMIN_PASSWORD=… stet run --watch
     stet test
 
-Open http://127.0.0.1:8081 and sign in as the lead. Anyone else can join as a contributor, with a code that's mailed to them, which `stet run` prints. A lead gives roles on the People screen, and can demote or disable any other lead. Both commands need Node 22.15 or later.
+Open http://127.0.0.1:8081 and sign in as the lead. Anyone else can join as a contributor, with a code that's mailed to them, which `stet run` prints. A lead gives roles on the People screen, and can demote or disable any other lead. Both commands need Node 22.15 or later, and the tests of the timeline's labels need Chromium.
 
 The server is in src/, the page in site/, and what both use in share/. Start reading at src/rows.stet, src/rules.stet and src/access.stet.
 
@@ -18,11 +20,14 @@ Proved for every mutation, including any that's added later:
 - When a proposal closes, everyone but the closer gets their unused days back. No days come back at any other time.
 - Only someone who has blocked a proposal reports a repair. Only the proposer confirms it or sends it back, and never their own.
 - A proposal starts with the full notice period, and a test's name has one open proposal at most. Its test, proposer and notice never change, it closes once, and its history is never rewritten.
+- Once a proposal is seconded, only a lead's decision or a confirmed repair closes it.
+- A proposal is seconded once at most, while it's open, by someone other than its proposer and in their own name. The second is never removed or handed on.
 - Nobody adds an edit or a report to a proposal's history once they've added 20 of those in 24 hours. Counting them is only tested.
 
 Proved for one mutation or function, so that refusing everything or saving nothing wouldn't pass:
 - A pledge is accepted exactly when a maintainer has the days, the proposal is open, and their page shows their own latest block. It then saves one block of that many days.
 - A lead can switch a test off exactly when its proposal is open and clear, and their page is up to date. Withdrawing, declining, and reporting or judging a repair are likewise accepted exactly when they should be, and each has its effect.
+- A second is accepted exactly when the proposal is open, has no seconder and isn't the caller's own. It then changes nothing but that proposal's seconder and the history, so no date moves and nobody's days change.
 - A proposal is accepted exactly when its name passes the check for invisible characters, the caller is within the daily limit, and the test has no open proposal and none that they withdrew less than a week ago. It's then saved. The first two checks are only tested.
 - A proposal's card says that it's free exactly when its notice and its blocks have ended.
 - A block's unused days are the whole days that it has left, and a quarter is the right three months.
@@ -31,15 +36,15 @@ Proved for one mutation or function, so that refusing everything or saving nothi
 Where the proofs stop:
 - They trust Stet's store, its calendar, its comparison of names and its sign-in, and the server's clock. They say nothing of a call that panics, or that a full server refuses. Neither saves anything.
 - They're about this build's changes, and not rows from a backup or another release. The allowance's proof takes the totals to have been right to begin with. That's proved of a new server, and checked when a release starts on rows that it hasn't checked before.
-- What has to be unchanged for a page to be up to date when it closes a proposal is only tested. It's the time that the proposal becomes clear, and the number of repairs that are waiting.
-- They're about one proposal, one name and one account at a time. Nothing stops a test from being proposed under a second name, a new proposal from starting without a closed one's blocks, or one person from holding two accounts. NOTES.md puts these to the owner.
+- What has to be unchanged for a page to be up to date when it closes a proposal is only tested. It's the time that the proposal becomes clear, and the number of repairs that are waiting. So it's also only tested that a second doesn't put a lead's page out of date.
+- They're about one proposal, one name and one account at a time. Nothing stops a test from being proposed under another name, a new proposal from starting without a closed one's blocks, or one person from holding two accounts. NOTES.md lists these as limits.
 
 The rules in the first list are checked on every change as well, and src/state.tests breaks each on purpose.
 
-The rest is only tested. That includes who may read what, that email addresses stay secret, that a valid edit or setting is accepted, the daily limit on proposals, which rows each screen lists, what the history says, the mail, races, crashes and lost replies, and the rest of the page. src/model.tests compares the server with a plain model over random steps, so a change to a rule belongs there too. The gate tries about a dozen orders of each race, and `stet test --for 2m src/races.tests` tries thousands.
+The rest is only tested. That includes who may read what, that email addresses stay secret, that a valid edit or setting is accepted, the daily limit on proposals, which rows each screen lists, what the history says, the mail, races, crashes and lost replies, that the page asks before it seconds, that Cancel saves nothing, and the rest of the page. src/model.tests compares the server with a plain model over random steps, so a change to a rule belongs there too. The gate tries about a dozen orders of each race, and `stet test --for 2m src/races.tests` tries thousands.
 
 ## Stet's parts
-The page uses the starter's look, data_table, code_view, dialog, toasts, menus, tooltips, avatar, relative_time and icons. The board isn't a data_table, since it's a timeline in a fixed order, with no columns to sort. It has no tabs, so that all three stages show at once, and there are too few commands to need shortcuts.
+The page uses the starter's look, data_table, code_view, dialog, toasts, menus, tooltips, avatar, relative_time and icons. The board isn't a data_table, since it's a timeline in a fixed order, with no columns to sort. It has no tabs, so that all three stages show at once, and there are too few commands to need shortcuts. The question about seconding is a dialog with a form, and not `dialog.confirm`, which would be dismissed when a withdrawal overtook it, without saying why.
 
 ## Putting it online
 Stet's pages are experimental. Run `stet accept` after any change to the saved types.
