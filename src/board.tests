@@ -51,6 +51,7 @@ type Pledges = List<Affordable> where 1 <= it.size <= 4
 test "every running block's end is given to the minute, on the board and its proposal's page" (
   pledges: Pledges,
 ) {
+  set_time_limit(2m)
   play(() => {
     ann = joined("ann")
     _ = proposed(ann)

@@ -19,7 +19,9 @@ pub view Standing(shown: Detail) {
   }
 
   // This outlasts its button, so that someone who is overtaken is told that it's too late.
-  if @is_seconding { <SecondDialog card={shown.card} on.close={@is_seconding = false}/> }
+  if @is_seconding {
+    <SecondDialog card={shown.card} on.close={@is_seconding = false}/>
+  }
 }
 
 view OpenPanel(shown: Detail, on.second) {
