@@ -6,10 +6,11 @@ There are none.
 ## Rules that always hold
 Who may do what:
 - A visitor sees nothing until they sign in. Anyone may join, as a contributor.
-- A contributor sees every proposal, block and allowance, and may propose switching a test off, or second someone else's open proposal.
-- A proposer may edit their evidence, withdraw their proposal until it's seconded, and confirm a repair or send it back. A seconder gets none of these powers.
+- A contributor sees every proposal, block and allowance, and may propose switching a test off, or second someone else's open proposal. They also see which tests are off, may report a repair of one, and make and revoke their own keys.
+- A proposer may edit their evidence, withdraw their proposal until it's seconded, and confirm a repair or send it back while the proposal is open. A seconder gets none of these powers.
 - A maintainer may also block a proposal, and report the repair that they promised.
-- A project lead is a maintainer who may also switch a test off, decline a proposal, change the settings and manage people. Only a lead sees email addresses.
+- A project lead is a maintainer who may also switch a test off, decline a proposal, judge a repair of a test that's off, switch a test back on, change the settings and manage people. Only a lead sees email addresses.
+- A script that has a key may read the list of the tests that are off, and nothing else.
 
 What never happens:
 1. No test is switched off before its notice period and every block have ended, or by anyone but a lead.
@@ -17,9 +18,9 @@ What never happens:
 3. Nobody's blocks cost more days in a quarter than their allowance.
 4. Only a maintainer blocks, and only with their own days.
 5. Nobody can delete a block, shorten it or hand it to someone else.
-6. Only the proposer confirms a repair, and never one of their own.
+6. Only the proposer judges a repair while the proposal is open, and only a lead once the test is off. Nobody judges their own.
 7. Only whole unused days come back, once, when the proposal closes. Nobody gives days back to themselves, and nobody else's are kept from them.
-8. A proposal's test, proposer and notice period never change, and a closed proposal stays as it was closed.
+8. A proposal's test, proposer and notice period never change, and a closed proposal stays as it was closed, even when its test is back on.
 9. A test's name has one open proposal at most, so that another can't get round a block.
 10. A proposal's history is never rewritten.
 11. No block holds a proposal for time that wasn't paid for. It starts when it's saved, or when its owner's running block on that proposal ends.
@@ -28,6 +29,10 @@ What never happens:
 14. A proposal has one seconder at most, who isn't its proposer. A second is never taken back or handed on, even if its maker is disabled.
 15. A second never changes when a proposal is clear, or anybody's days. It holds up no pledge, confirmation or decision of a lead.
 16. Cancel saves nothing.
+17. The list for CI names exactly the tests that are off, each once, and never one with an open proposal. It's never out of date.
+18. Only a lead switches a test back on, and it goes off again only by a new proposal that's clear. A test that's off can't be proposed.
+19. Nothing that follows a switch-off changes anybody's days.
+20. A key is shown once, and only its owner can list or revoke it. Without a session or a working key, nobody gets a name from the list.
 
 ## Other rules that a user would notice
 - A day is 24 hours, and one that has begun is spent. Quarters are calendar quarters in UTC, and days left over don't carry on.
@@ -38,16 +43,25 @@ What never happens:
 - Test names are compared without regard to case, or to spaces at either end. A name is refused if it has a double space, an unusual space or an invisible character, which includes the joiners in some emoji and Persian words.
 - Someone who proposes a test that's already open gets a link to that proposal, and is told that they can second it, if they can.
 - The page asks before it saves a second. A proposal's page names its seconder, its history records the second, and its proposer is told why they can't withdraw it.
-- A test can be proposed again once its proposal has closed, with a new notice period, no blocks and no seconder. Whoever withdrew it has to wait a week.
+- A test can be proposed again once its proposal has closed, unless it's off. It gets a new notice period, no blocks and no seconder. Whoever withdrew it has to wait a week. Someone who proposes a test that's off gets a link to the proposal that switched it off.
 - A repair has to be reported before it can be confirmed. Reporting one doesn't stop the clock or hold up a removal, but the lead is warned.
-- If the proposer never answers, the block runs out as pledged. Nobody can confirm in their place, but the lead sees the waiting repair and can decline the proposal.
-- Confirming a repair closes the proposal, so the other maintainers who blocked it get their unused days back too.
+- If the proposer never answers, the block runs out as pledged. Nobody can confirm in their place while the proposal is open, but the lead sees the waiting repair and can decline the proposal.
+- Confirming a repair of an open proposal closes it, so the other maintainers who blocked it get their unused days back too.
 - Unused days also come back when a proposal is withdrawn or declined, or a contributor could drain an allowance by proposing and withdrawing. Whoever closes it gets none of their own back, even by confirming someone else's repair.
 - Allowances lists only those who can block now, so nobody who is disabled or only invited. The ledger keeps everyone's pledges.
 - The notice period starts at 7 days and the allowance at 21, and a lead can set either from 1 to 90. A new notice period is only for new proposals. A new allowance applies to every maintainer at once, and can't be below what someone has spent this quarter.
 - Every maintainer is emailed about a new proposal. After that, its proposer, blockers and seconder hear of each block, second, repair and closing. Anyone can turn their own mail off.
 - Nobody can make more than 20 proposals in 24 hours.
 - The board gives the date and time of day at which each running block ends. A bar with no room for a label that can be read has none.
+- A test is off just when its latest proposal ended in a switch-off, and no lead has switched it back on since. So in older data, a later proposal overrides a switch-off, and the earlier proposal takes no more repairs.
+- The Off screen lists the tests that are off, longest off first, with the whole days that each has been off and its waiting repairs. /off.txt is in order of proposal number, with each name as its proposal spells it, less any spaces at either end.
+- A key ends for good when it's revoked, when its owner is disabled, and when they change or reset their password. Each person can hold 100.
+- The question before a switch-off says that the test will join the list.
+- While a test is off, anyone may report a repair of it, which replaces their waiting one. A repair that was waiting at the switch-off still is. Reports from before and after it count towards the same daily limit.
+- A lead's board shows other people's waiting repairs of tests that are off. A lead sends one back with a reason, or confirms it, which switches the test back on and credits the repairer. The page asks first, and a report that has been replaced meanwhile has to be seen first.
+- A lead can also switch a test back on with just a reason, which credits nobody. They have to have seen how many repairs are waiting, and afterwards none is.
+- A proposal whose test is back on still counts as switched off. Its page and the Closed screen add when the test came back on, and whose repair it was.
+- Each step after a switch-off is mailed to the proposer, the seconder, the blockers and those whose repair was waiting. A report is mailed to the leads too.
 
 ## Limits that the owner has accepted
 - A block ends with its proposal. If a blocked proposal is withdrawn or declined and the test is proposed again, the test can go off before the block would have ended. The block's owner is mailed and can block again, but not if their days went back to last quarter and this quarter's are spent.
