@@ -6,8 +6,10 @@ import ./sample { busy_project }  // and this
 // Starts the server and runs a scene. Put any settings that the server needs here, as in "LIMIT=5".
 pub fn play(scene: fn()) { play_from([], scene) }
 
-// The same, on a disk that starts with these files.
-pub fn play_from(files: [(Str, [u8])], scene: fn()) {
+// The same, with these files in the data folder.
+pub fn play_from(saved: [(Str, [u8])], scene: fn()) {
+  paths = saved.map(((name, _)) => Text("data/{name}"))
+  files = List.filled_by(paths.size, i => (paths[i][..], saved[i].1))
   settings: [Str] = [
     "ADMIN_EMAIL=admin@example.com",
     "ADMIN_PASSWORD=a-password",

@@ -104,18 +104,21 @@ fn Model.proposal(self, number: Int) -> PlainProposal {
 
 fn Model.is_open(self, number: Int) -> Bool { @proposal(number).outcome is none }
 
+fn Model.is_off(self, number: Int) -> Bool { @proposal(number).outcome == :switched_off }
+
 fn Model.may_repeat(self, actor: Person, step: Step) -> Bool {
   @taken.count(((who, what, at)) => who == actor and what == step and @now - at < 24h) < 20
 }
 
 fn Model.accepts(self, actor: Person, step: Step) -> Bool {
   match step {
-    :propose(test_name) => @proposals.all((_, it) => {
+    :propose(test_name) => @proposals.all((number, it) => {
       has_just_withdrawn = it.outcome == :withdrawn
         and it.proposer == actor
         and it.closed_at is some(at)
         and @now < at + 168h
-      it.test_name != test_name or (it.outcome is not none and not has_just_withdrawn)
+      it.test_name != test_name
+        or (it.outcome is not none and not @is_off(number) and not has_just_withdrawn)
     })
     :reword(number) =>
       @is_open(number) and actor == @proposal(number).proposer and @may_repeat(actor, step)

@@ -3,7 +3,7 @@ import calls { Edit }
 import unicode
 import server/account as accounts
 import server/backend { Tx }
-import ../share/already_open
+import ../share/in_the_way
 import ../share/inputs { Evidence, TestName }
 import ../share/timing { Period }
 import ./access
@@ -65,11 +65,13 @@ fn has_met_daily_limit(db: State, proposer_id: Str, now: Moment) -> Bool {
   latest.values().count(it => now < it.notice.starts + timing.day) == daily_limit
 }
 
-// Whether the test has no open proposal, and none that this person withdrew in the last week.
+// Whether the test is on, and has no open proposal, and none that this person withdrew in the last
+// week.
 spec fn is_free_for(db: State, proposer_id: Str, test_key: Str, now: Moment) -> Bool {
   every number: Int {
     if db.proposals.row(number) is some(it) and unicode.name_key(it.test_name) == test_key {
       it.ending is some(ending)
+        and not db.is_off(number)
         and not (ending.outcome is :withdrawn
           and ending.by_id == proposer_id
           and now < ending.at + 168h)
@@ -83,7 +85,12 @@ fn check_test_is_free(db: State, tx: Tx, test_key: Text) {
   if db.proposals.find(it => it.open_test, test_key) is some((number, open)) {
     var message: Text = "Proposal #{number} is already open for that test."
     if access.may_second(tx, open) { message += " You can second it, so that it runs its course." }
-    fail calls.invalid(message, field: "test_name").with_code(already_open.code_for(number))
+    fail calls.invalid(message, field: "test_name").with_code(in_the_way.already_open(number))
+  }
+
+  if db.latest_for(test_key) is some(number) and db.is_off(number) {
+    fail calls.invalid("That test is already off, by proposal #{number}.", field: "test_name")
+      .with_code(in_the_way.already_off(number))
   }
 
   // Otherwise someone could protect a test for nothing, by holding its one open proposal and

@@ -23,6 +23,7 @@ pub data Proposal {
 }
 
 pub data ProposalIndexes {
+  any_test: store.Index<Text>,
   open_test: store.Index<Text>,
   closed_test: store.Index<Text>,
   proposer: store.Index<Text>,
@@ -32,6 +33,7 @@ pub ProposalIndexes is store.Indexes<Int, Proposal> {
   fn add_keys(edit self, _number: Int, proposal: Proposal) {
     @proposer.add(proposal.proposer_id)
     test_key = unicode.name_key(proposal.test_name)
+    @any_test.add(test_key)
     if proposal.ending is none {
       @open_test.add_unique(test_key)
     } else {

@@ -28,6 +28,15 @@ fn tests_have_one_open_proposal(before: State, after: State) -> Bool {
   })
 }
 
+fn off_tests_are_not_proposed(before: State, after: State) -> Bool {
+  after.proposals.all_changes(before.proposals, (_, earlier, later) => {
+    if earlier is not none { return true }
+    added = later else return true
+    latest = before.latest_for(unicode.name_key(added.test_name)) else return true
+    not before.is_off(latest)
+  })
+}
+
 fn proposals_keep_their_terms(before: State, after: State, tx: Tx) -> Bool {
   after.proposals.all_changes(before.proposals, (_, earlier, later) => {
     was = earlier else return true

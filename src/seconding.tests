@@ -111,8 +111,7 @@ test "a second outlasts its maker's account and a restart, but not its proposal"
 const earlier_data = embed "../support/before_seconding/"
 
 test "a proposal that was saved before there was seconding has no seconder" {
-  paths = earlier_data.map(((name, _)) => Text("data/{name}"))
-  play_from(List.filled_by(paths.size, i => (paths[i][..], earlier_data[i].1)), () => {
+  play_from(earlier_data, () => {
     ann = joined("ann")
     shown = shown_to(ann)
     expect (shown.card.test_name, shown.seconder, shown.history.size) == ("test_a", none, 1)
@@ -123,7 +122,7 @@ test "a proposal that was saved before there was seconding has no seconder" {
 
 // ## Through the page
 
-fn propose_by_form(tab: BrowserTab, test_name: Str) {
+pub fn propose_by_form(tab: BrowserTab, test_name: Str) {
   tab.type("Test", test_name)
   tab.type("What goes wrong", "Times out.")
   tab.click("Propose")

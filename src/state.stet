@@ -52,6 +52,18 @@ pub spec fn State.is_clear(self, number: Int, now: Moment) -> Bool {
     and not @is_blocked(number, now)
 }
 
+// Whether this proposal has switched its test off, and the test is still off. In older data a test
+// could be proposed while it was off, and then only the latest proposal counts.
+pub fn State.is_off(self, number: Int) -> Bool {
+  proposal = @proposals.get(number) else return false
+  proposal.ending?.outcome == :switched_off
+    and @latest_for(unicode.name_key(proposal.test_name)) == number
+}
+
+pub fn State.latest_for(self, test_key: Str) -> Int? {
+  @proposals.all_with_key(it => it.any_test, test_key).keys().max()
+}
+
 pub fn State.days_spent(self, quarter: Quarter, owner_id: Str) -> Size {
   @spent.get((quarter, owner_id)) else 0
 }
@@ -126,6 +138,10 @@ pub State is saved_state.Stored {
       tests_have_one_open_proposal(before, after),
     )
     proved require kept_one_open
+
+    kept_off =
+      tx.keeps_rule("a test that's off isn't proposed", off_tests_are_not_proposed(before, after))
+    proved require kept_off
 
     kept_terms = tx.keeps_rule(
       "only a proposal's evidence is edited, by its proposer",

@@ -102,6 +102,15 @@ test "a test has one open proposal at most" {
   expect broken("bo", before: closed, db => db.proposals.put(9, second)) == ""
 }
 
+test "a test that's off isn't proposed" {
+  again = Proposal { ..proposal_by("bo"), test_name: each("test_retry", " TEST_RETRY") }
+  expect broken("bo", before: switched_off(), db => db.proposals.put(9, again))
+    == "a test that's off isn't proposed"
+
+  other = Proposal { ..again, test_name: "test_other" }
+  expect broken("bo", before: switched_off(), db => db.proposals.put(9, other)) == ""
+}
+
 test "only a proposal's evidence is edited, and only by its proposer" {
   rule = "only a proposal's evidence is edited, by its proposer"
   saved = proposal_by("ann")
@@ -292,6 +301,12 @@ const repair = Repair { at: Moment.epoch(), note: "Done.", link: none }
 fn with_repairs() -> State {
   var db = sample()
   for owner_id in ["ann", "mia"] { db.repairs.put((1, owner_id), repair) }
+  db
+}
+
+fn switched_off() -> State {
+  var db = with_repairs()
+  close(edit db, :switched_off, "lena", 10)
   db
 }
 

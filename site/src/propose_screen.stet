@@ -1,7 +1,7 @@
 // The form for a new proposal.
 import calls { CallError }
 import router
-import ../../share/already_open
+import ../../share/in_the_way
 import ../../src/policy
 import ../../src/proposals
 import ./layout { Field, Shell }
@@ -9,7 +9,7 @@ import ./parts { TextField, days }
 
 view ProposeScreen() at "/propose" in Shell {
   live settings = await Server.policy.current()
-  var open_number: Int? = none
+  var other_number: Int? = none
 
   <title>"New proposal · Reprieve"</title>
   <main class="flow narrow">
@@ -22,9 +22,9 @@ view ProposeScreen() at "/propose" in Shell {
     <form
       class="card"
       on.submit={
-        @open_number = none
+        @other_number = none
         number = await Server.proposals.propose(form) catch CallError(refusal) {
-          @open_number = already_open.number_in(refusal.code else "")
+          @other_number = in_the_way.number_in(refusal.code else "")
           fail refusal
         }
 
@@ -40,9 +40,9 @@ view ProposeScreen() at "/propose" in Shell {
         autofocus
         autocomplete="off"
         spellcheck="false"
-        on.input={@open_number = none}
+        on.input={@other_number = none}
       />
-      if @open_number is some(number) {
+      if @other_number is some(number) {
         <div><a href="/proposals/{number}">"Go to proposal #{number}"</a></div>
       }
       <TextField
