@@ -72,6 +72,13 @@ pub fn closed_proposals_for(db: State, _actor: Actor, test_name: Str) -> Map<Int
   db.proposals.all_with_key(it => it.closed_test, unicode.name_key(test_name)).to_map()
 }
 
+// The proposals whose tests are off, in order of number. A script that has a key may read their
+// names too, so this takes no Actor.
+pub fn off_proposals(db: State) -> List<(Int, Proposal)> {
+  switched_off = db.proposals.all_with_key(it => it.outcome, Outcome.switched_off.name).to_list()
+  switched_off.filter(((number, _)) => db.is_off(number))
+}
+
 // Returns the proposal if it's open, and the caller may do `action` to it.
 pub fn proposal_to(action: Action, db: State, tx: Tx, number: Int) -> Proposal {
   actor = Actor.changing(tx)

@@ -136,7 +136,7 @@ fn set_up_users(name: Str) -> Customer {
 }
 
 const for_members = """
-  /_calls/* except /_calls/account/join /_calls/account/sign_in /_calls/reset/*
+  /off.txt /_calls/* except /_calls/account/join /_calls/account/sign_in /_calls/reset/*
   /_calls/session /_calls/sign_out
   """
 

@@ -1,9 +1,9 @@
 import test_tabs { css }
-import server/scenarios { TestClient }
+import server/scenarios { TestClient, anonymous, kill, move_clock, start }
 import ../share/inputs { TestName }
 import ./account { joined, signed_in }
 import ./blocks { block, maintainer, skip_days }
-import ./closing { switching_off }
+import ./closing { declining, switching_off }
 import ./main { play, play_from }
 import ./proposals { proposed, shown_to }
 import ./seconding { propose_by_form }
@@ -17,6 +17,12 @@ pub fn switched_off(proposer: TestClient, test_name: TestName = "test_a") -> Int
   lead = signed_in("admin")
   lead.send(switching_off(lead, number: number))
   number
+}
+
+pub fn list_for(reader: TestClient) -> Text {
+  reply = reader.get("/off.txt")
+  expect reply.status() == 200
+  reply.body
 }
 
 // The last build in which a switch-off was final saved these, by March 15. #1 and #4 both switched
@@ -46,9 +52,48 @@ test "a test that's off can't be proposed, and the refusal links to its proposal
 test "in older data, a test is off just when its latest proposal switched it off" {
   play_on_earlier_data(() => {
     (ann, mia) = (joined("ann"), maintainer("mia"))
+    expect list_for(ann) == "test_a\n"
     expect proposed(ann, "test_a") fails e and e.message.ends_with("off, by proposal #4.")
     expect proposed(ann, "test_b") fails e and e.message.starts_with("Proposal #5 is already open")
     block(mia, 3, number: 5)
     expect shown_to(ann, 5).card.stage is :blocked and proposed(ann, "test_c") == 7
+  })
+}
+
+test "the list has the tests that are off, as their proposals spell them, in order of number" {
+  play(() => {
+    (lead, ann) = (signed_in("admin"), joined("ann"))
+    for test_name in [" Net/Pool::test_b ", "test_a", "test_c"] { _ = proposed(ann, test_name) }
+    move_clock(169h)  // to March 8 at 10:00
+    expect shown_to(ann, 3).card.stage is :clear and list_for(ann) == ""
+    lead.send(switching_off(lead, number: 2))
+    expect list_for(ann) == "test_a\n"
+    skip_days(2)
+    lead.send(switching_off(lead, number: 1))
+    expect list_for(ann) == "Net/Pool::test_b\ntest_a\n"
+    kill()
+    start([])
+    expect list_for(ann) == "Net/Pool::test_b\ntest_a\n"
+    lead.send(declining(lead, number: 3))
+    expect list_for(ann) == "Net/Pool::test_b\ntest_a\n"
+  })
+}
+
+test "the list is plain text that's never cached, with one line for a name however odd" {
+  play(() => {
+    ann = joined("ann")
+    _ = switched_off(ann, "\u{a0}tést <b> \"a b\"\u{85}\u{2028}")
+    reply = ann.get("/off.txt")
+    expect reply.body == "tést <b> \"a b\"\n"
+    expect reply.header("content-type") == "text/plain; charset=utf-8"
+    expect reply.header("cache-control") == "no-store"
+  })
+}
+
+test "a visitor gets no names" {
+  play(() => {
+    _ = switched_off(joined("ann"))
+    reply = anonymous().get("/off.txt")
+    expect reply.status() == 401 and not reply.contains("test_a")
   })
 }

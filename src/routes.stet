@@ -12,6 +12,7 @@ import ./detail
 import ./policy
 import ./proposals
 import ./letters
+import ./off
 import ./people
 import ./repairs
 import ./reset
@@ -40,6 +41,7 @@ pub fn add(edit router: backend.Router) {
   repairs.add_routes(edit router)
   reset.add_routes(edit router)
   seconding.add_routes(edit router)
+  off.add_list_route(edit router)
   backend.add_sign_out(edit router, database)
   router.background(() => account_mail.send_codes(database))
   router.background(() => account_mail.send_links(database))

@@ -27,6 +27,7 @@ pub data ProposalIndexes {
   open_test: store.Index<Text>,
   closed_test: store.Index<Text>,
   proposer: store.Index<Text>,
+  outcome: store.Index<Text>,
 }
 
 pub ProposalIndexes is store.Indexes<Int, Proposal> {
@@ -34,10 +35,11 @@ pub ProposalIndexes is store.Indexes<Int, Proposal> {
     @proposer.add(proposal.proposer_id)
     test_key = unicode.name_key(proposal.test_name)
     @any_test.add(test_key)
-    if proposal.ending is none {
-      @open_test.add_unique(test_key)
-    } else {
+    if proposal.ending is some(ending) {
       @closed_test.add(test_key)
+      @outcome.add(ending.outcome.name)
+    } else {
+      @open_test.add_unique(test_key)
     }
   }
 }
