@@ -6,6 +6,7 @@ import ../share/inputs { Evidence }
 import ./account { joined, mailed_code, signed_in }
 import ./blocks { block, maintainer, skip_days }
 import ./closing { declining, switching_off, withdrawing }
+import ./keys { script_of }
 import ./main { play }
 import ./people { invited }
 import ./proposals { proposed, shown_to }
@@ -107,6 +108,7 @@ fn set_up_users(name: Str) -> Customer {
   expect signed_out.post("/_calls/sign_out", "").status() == 204
   blocker = maintainer("maintainer-{name}")
   (leaver, leaver_id) = invited("left-{name}", :lead)
+  (script, leavers_script) = (script_of(user), script_of(leaver))
   admin.send(Server.people.set_disabled(leaver_id, true))
 
   // The test needs a proposal in each state that a route acts on.
@@ -127,8 +129,10 @@ fn set_up_users(name: Str) -> Customer {
       "/_calls/closing/decline",
     ],
     refused: [
-      (signed_out, for_members),
-      (leaver, for_members),
+      (signed_out, "/off.txt {for_members}"),
+      (leaver, "/off.txt {for_members}"),
+      (leavers_script, "/off.txt {for_members}"),
+      (script, for_members),
       (user, "/_calls/blocks/* {for_leads}"),
       (blocker, for_leads),
     ],
@@ -136,7 +140,7 @@ fn set_up_users(name: Str) -> Customer {
 }
 
 const for_members = """
-  /off.txt /_calls/* except /_calls/account/join /_calls/account/sign_in /_calls/reset/*
+  /_calls/* except /_calls/account/join /_calls/account/sign_in /_calls/reset/*
   /_calls/session /_calls/sign_out
   """
 

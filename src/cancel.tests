@@ -3,6 +3,7 @@ import test_tabs
 import server/scenarios { StoredRow, checkpoint, stored_rows, wait }
 import ./account { signed_in }
 import ./blocks { block, maintainer, skip_days }
+import ./keys { script_of }
 import ./main { play }
 import ./proposals { proposed }
 import ./repairs { reported }
@@ -20,6 +21,7 @@ table Question  | address: Str   | opener: Str                  | submitter: Str
   report        | "/proposals/2" | "Report my repair"           | "Ask the proposer to confirm"
   decline       | "/proposals/2" | "Decline"                    | "Decline this proposal"
   switch_off    | "/proposals/2" | "Switch the test off"        | "Switch it off"
+  revoke_key    | "/account"     | "Revoke CI"                  | "Revoke this key"
 }
 
 const answers: List<(Text, Text)> = [
@@ -35,7 +37,10 @@ const answers: List<(Text, Text)> = [
 ]
 
 // The tables that begin with kit_ are Stet's own, and hold such things as sessions.
-fn saved_rows() -> List<StoredRow> { stored_rows().filter(it => not it.table.starts_with("kit_")) }
+fn saved_rows() -> List<StoredRow> {
+  stored_rows()
+    .filter(it => not it.table.starts_with("kit_") or it.table.starts_with("kit_api_keys"))
+}
 
 // Each form is also submitted, to show that what was typed in it would have been saved.
 test "Cancel closes a form that's filled in, saves nothing and mails nobody"
@@ -45,6 +50,7 @@ test "Cancel closes a form that's filled in, saves nothing and mails nobody"
     block(mia, 1, number: proposed(lead))
     _ = reported(mia)
     block(lead, 1, number: proposed(mia, "test_other"))
+    _ = script_of(lead)
     wait(20s)
     skip_days(8)
 

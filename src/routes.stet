@@ -11,6 +11,7 @@ import ./closing
 import ./detail
 import ./policy
 import ./proposals
+import ./keys
 import ./letters
 import ./off
 import ./people
@@ -35,13 +36,17 @@ pub fn add(edit router: backend.Router) {
   board.add_routes(edit router)
   closing.add_routes(edit router)
   detail.add_routes(edit router)
+  keys.add_routes(edit router)
   policy.add_routes(edit router)
   proposals.add_routes(edit router)
   people.add_routes(edit router)
   repairs.add_routes(edit router)
   reset.add_routes(edit router)
   seconding.add_routes(edit router)
-  off.add_list_route(edit router)
+
+  // This is the only route that a key opens. The _ stands for a session.
+  router.with(http.Options { caller_kinds: ["_", "key"] }, group => off.add_list_route(edit group))
+
   backend.add_sign_out(edit router, database)
   router.background(() => account_mail.send_codes(database))
   router.background(() => account_mail.send_links(database))

@@ -2,10 +2,13 @@
 import editing { Draft }
 import widgets/toasts
 import ../../src/account { UserName }
+import ../../src/keys
+import ./keys_card { KeysCard }
 import ./layout { Field, Shell }
 
 view AccountScreen() at "/account" in Shell {
   live me = await Server.account.me()
+  live own_keys = await Server.keys.mine()
 
   <title>"Your account · Reprieve"</title>
   <main class="flow narrow">
@@ -26,6 +29,7 @@ view AccountScreen() at "/account" in Shell {
       </p>
     </div>
     <PasswordForm/>
+    <KeysCard own={@own_keys}/>
   </main>
 }
 

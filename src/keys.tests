@@ -1,0 +1,129 @@
+import test_tabs { css }
+import server/scenarios { TestClient, anonymous, checkpoint, kill, start, wait }
+import ./account { joined, signed_in }
+import ./blocks { skip_days }
+import ./board
+import ./main { play }
+import ./off { list_for, switched_off }
+import ./people { invited }
+import ./proposals { proposed }
+
+with scenarios
+
+fn script_with(secret: Str) -> TestClient {
+  anonymous().with_header("authorization", "Bearer {secret}")
+}
+
+// Makes a key, and returns a client that has nothing else.
+pub fn script_of(owner: TestClient) -> TestClient {
+  script_with(owner.send(Server.keys.make("CI")))
+}
+
+fn is_turned_away(script: TestClient) -> Bool {
+  reply = script.get("/off.txt")
+  reply.status() == 401 and not reply.contains("test_a")
+}
+
+test "a key opens the list, and nothing else" {
+  play(() => {
+    _ = switched_off(joined("ann"))
+    owner = if each(true, false) { joined("bo") } else { signed_in("admin") }
+    script = script_of(owner)
+    expect list_for(script) == "test_a\n"
+    id = owner.send(Server.keys.mine())[0].id
+    expect script.send(Server.board.open()) fails e and e.kind is :signed_out
+    expect proposed(script, "test_b") fails e and e.kind is :signed_out
+    expect script.send(Server.keys.make("Another")) fails e and e.kind is :signed_out
+    expect script.send(Server.keys.mine()) fails e and e.kind is :signed_out
+    expect script.send(Server.keys.revoke(id)) fails e and e.kind is :signed_out
+  })
+}
+
+test "a key is its owner's alone, and its secret isn't kept" {
+  play(() => {
+    (ann, bo, since) = (joined("ann"), joined("bo"), checkpoint())
+    secret = bo.send(Server.keys.make("CI"))
+    own = bo.send(Server.keys.mine())
+    expect own.map(it => it.name) == ["CI"]
+    for other in [ann, signed_in("admin")] {
+      expect other.send(Server.keys.mine()).is_empty()
+      expect other.send(Server.keys.revoke(own[0].id)) fails e and e.kind is :not_found
+    }
+
+    expect list_for(script_with(secret)) == ""
+    expect not bo.post_call(Server.keys.mine()).contains(secret)
+    expect scenarios.count_files_containing(secret) == 0 and not since.was_logged(secret)
+  })
+}
+
+test "no key, a made-up key, a revoked key and a disabled person's key get 401 and no names" {
+  play(() => {
+    _ = switched_off(joined("ann"))
+    (bo, bo_id) = invited("bo")
+    (revoked, kept) = (script_of(bo), script_of(bo))
+    bo.send(Server.keys.revoke(bo.send(Server.keys.mine())[0].id))
+    for script in [anonymous(), script_with(""), script_with("reprieve_made_up"), revoked] {
+      expect is_turned_away(script)
+    }
+
+    expect list_for(kept) == "test_a\n"
+    for is_disabled in [true, false] {
+      signed_in("admin").send(Server.people.set_disabled(bo_id, is_disabled))
+      expect is_turned_away(kept)
+    }
+  })
+}
+
+test "a key outlasts a sign-out, a new role, a restart and a year, but not a new password" {
+  play(() => {
+    _ = switched_off(joined("ann"))
+    (bo, bo_id) = invited("bo", :maintainer)
+    script = script_of(bo)
+    expect bo.post("/_calls/sign_out", "").status() == 204
+    signed_in("admin").send(Server.people.set_role(bo_id, :contributor))
+    kill()
+    start([])
+    skip_days(366)
+    expect list_for(script) == "test_a\n"
+    signed_in("bo").send(Server.account.change_password("a-password", "another-password"))
+    expect is_turned_away(script)
+  })
+}
+
+test "someone who holds 100 keys has to revoke one before they make another" {
+  play(() => {
+    bo = joined("bo")
+    for _ in 0..100 { _ = script_of(bo) }
+    expect script_of(bo) fails e and e.kind is :invalid and e.message.contains("Revoke one first")
+  })
+}
+
+test "a key is made, shown once and revoked on the account's screen" with test_tabs {
+  play(() => {
+    tab = joined("bo").open_tab("/account")
+    tab.type("What a new key is for", "Nightly")
+    tab.click("Make a key")
+    secret = tab.texts(css(".keys code"))[0]
+    expect list_for(script_with(secret)) == ""
+    tab.reload()
+    expect tab.texts(css(".keys li small")) == ["Made on Mar 1, 2027"]
+    expect not tab.screen().contains(secret)
+
+    tab.click("Revoke Nightly")
+    tab.click("Revoke this key")
+    expect tab.count(css(".keys li")) == 0 and is_turned_away(script_with(secret))
+  })
+}
+
+test "a key whose reply is lost is made once, and is still shown" with test_tabs {
+  play(() => {
+    bo = joined("bo")
+    tab = bo.open_tab("/account")
+    tab.type("What a new key is for", "Nightly")
+    tab.set_network(:lost_reply(1))
+    tab.click("Make a key")
+    wait(45s)
+    expect bo.send(Server.keys.mine()).size == 1
+    expect list_for(script_with(tab.texts(css(".keys code"))[0])) == ""
+  })
+}
