@@ -1,4 +1,4 @@
-import test_tabs { css }
+import test_tabs { BrowserTab, css, open_tab }
 import server/scenarios { TestClient, anonymous, kill, move_clock, start }
 import ../share/inputs { TestName }
 import ./account { joined, signed_in }
@@ -6,6 +6,7 @@ import ./blocks { block, maintainer, skip_days }
 import ./closing { declining, switching_off }
 import ./main { play, play_from }
 import ./proposals { proposed, shown_to }
+import ./repairs { reported }
 import ./seconding { propose_by_form }
 
 with scenarios
@@ -32,7 +33,7 @@ const earlier_data = embed "../support/before_the_way_back/"
 
 pub fn play_on_earlier_data(scene: fn()) {
   play_from(earlier_data, () => {
-    skip_days(16)
+    move_clock(361h)  // to March 16 at 10:00
     scene()
   })
 }
@@ -90,10 +91,81 @@ test "the list is plain text that's never cached, with one line for a name howev
   })
 }
 
-test "a visitor gets no names" {
+test "a visitor gets no names, from the list or the screen" with test_tabs {
   play(() => {
     _ = switched_off(joined("ann"))
     reply = anonymous().get("/off.txt")
     expect reply.status() == 401 and not reply.contains("test_a")
+    tab = open_tab("/off")
+    expect tab.is_visible("Password") and not tab.screen().contains("test_a")
+  })
+}
+
+// ## The screen
+
+pub fn off_rows(tab: BrowserTab) -> List<Text> {
+  tab.texts(css("tbody :is(td, th)")).chunks(4).map(row => row.join(" | "))
+}
+
+test "the screen lists the longest off first, with whole days and a link to each proposal"
+    with test_tabs {
+  play(() => {
+    (lead, ann) = (signed_in("admin"), joined("ann"))
+    for test_name in [" Net/Pool::test_b ", "test_a", "test_c"] { _ = proposed(ann, test_name) }
+    move_clock(169h)  // to March 8 at 10:00
+    lead.send(switching_off(lead, number: 2))
+    skip_days(2)
+    lead.send(switching_off(lead, number: 1))
+    move_clock(71h)  // to March 13 at 09:00
+    tab = ann.open_tab("/")
+    tab.click("Off")
+    expect off_rows(tab)
+      == ["test_a | Mar 8, 2027 | 4 days | ", "Net/Pool::test_b | Mar 10, 2027 | 2 days | "]
+    tab.click("test_a")
+    expect tab.address() == "/proposals/2"
+  })
+}
+
+test "the screen shows the repairs that were waiting at a switch-off" with test_tabs {
+  play(() => {
+    (lead, ann, mia) = (signed_in("admin"), joined("ann"), maintainer("mia"))
+    for test_name in ["test_a", "test_b"] { block(mia, 1, number: proposed(ann, test_name)) }
+    _ = reported(mia, number: 2)
+    skip_days(8)
+    for number in [1, 2] { lead.send(switching_off(lead, number: number)) }
+    expect off_rows(ann.open_tab("/off")) == [
+      "test_a | Mar 9, 2027 | 0 days | ",
+      "test_b | Mar 9, 2027 | 0 days | mia: The clock is faked.",
+    ]
+  })
+}
+
+test "in older data, the screen links a test to the latest proposal that switched it off"
+    with test_tabs {
+  play_on_earlier_data(() => {
+    tab = joined("ann").open_tab("/off")
+    expect off_rows(tab) == ["test_a | Mar 15, 2027 | 1 day | Project lead: The clock is faked."]
+    expect tab.attribute("test_a", "href") == "/proposals/4"
+  })
+}
+
+test "with no test off, the screen says so, and still shows how to fetch the list" with test_tabs {
+  play(() => {
+    tab = joined("ann").open_tab("/off")
+    expect tab.is_visible("No test is off.")
+    expect tab.texts(css("pre code"))
+      == [`curl -fsS -H "Authorization: Bearer $REPRIEVE_KEY" https://page.test/off.txt`]
+    tab.click("make a key")
+    expect tab.is_visible("Make a key")
+  })
+}
+
+test "the question before a switch-off says that the test will join the list" with test_tabs {
+  play(() => {
+    _ = proposed(joined("ann"))
+    skip_days(8)
+    tab = signed_in("admin").open_tab("/proposals/1")
+    tab.click("Switch the test off")
+    expect tab.has_text(css("dialog"), "The test will join the list that CI reads")
   })
 }

@@ -27,7 +27,7 @@ test "a maintainer can't raise the allowance" with test_tabs {
     mia = maintainer("mia")
     expect mia.send(setting(allowance: 90)) fails e and e.kind is :forbidden
     expect not mia.open_tab("/settings").is_visible("Save")
-    expect mia.open_tab("/").texts(css("nav a")) == ["Board", "Allowances", "Closed"]
+    expect mia.open_tab("/").texts(css("nav a")) == ["Board", "Off", "Allowances", "Closed"]
   })
 }
 

@@ -37,6 +37,7 @@ pub fn add(edit router: backend.Router) {
   closing.add_routes(edit router)
   detail.add_routes(edit router)
   keys.add_routes(edit router)
+  off.add_routes(edit router)
   policy.add_routes(edit router)
   proposals.add_routes(edit router)
   people.add_routes(edit router)

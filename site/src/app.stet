@@ -9,6 +9,7 @@ import ./account_screen
 import ./allowances_screen
 import ./archive_screen
 import ./board_screen
+import ./off_screen
 import ./proposal_screen
 import ./propose_screen
 import ./front_door { FrontDoor }

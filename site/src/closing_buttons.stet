@@ -63,6 +63,7 @@ view SwitchOffDialog(shown: Detail, on.accept: Removal, on.close) {
     <p><code>{shown.card.test_name}</code></p>
     if shown.card.stage is :clear {
       <p>"Do this before you merge the change. Until then, a maintainer can still block it."</p>
+      <p>"The test will join the list that CI reads, until a lead switches it back on."</p>
     } else {
       <p class="alert danger">{verdict(shown.card)}</p>
     }

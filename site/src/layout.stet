@@ -31,6 +31,7 @@ pub view Shell(children: view()) in Layout {
       <a class="brand" href="/"><Icon name={icons.hourglass}/>"Reprieve"</a>
       <nav>
         <NavLink section=""><Icon name={icons.chart_no_axes_gantt}/>"Board"</NavLink>
+        <NavLink section="off"><Icon name={icons.power_off}/>"Off"</NavLink>
         <NavLink section="allowances"><Icon name={icons.calendar_days}/>"Allowances"</NavLink>
         <NavLink section="closed"><Icon name={icons.archive}/>"Closed"</NavLink>
         if @me.role is :lead {
