@@ -26,6 +26,7 @@ pub type Action =
   | judge_repair
   | switch_off
   | decline
+  | switch_on
 
 // Gives the reason why not, or none if it's allowed. The first row that matches wins.
 table refusal(action: Action, role: Role, is_proposer: Bool, is_seconded: Bool) -> Str? {
@@ -36,6 +37,7 @@ table refusal(action: Action, role: Role, is_proposer: Bool, is_seconded: Bool) 
   :second        | _                           | _     | true => "This proposal has already been seconded."
   :switch_off    | :contributor or :maintainer | _     | _    => "Only a project lead can switch a test off."
   :decline       | :contributor or :maintainer | _     | _    => "Only a project lead can decline a proposal."
+  :switch_on     | :contributor or :maintainer | _     | _    => "Only a project lead can switch a test back on."
   :judge_repair  | _                           | false | _    => "Only the proposer can say whether a repair works."
   :block         | :contributor                | _     | _    => "Only a maintainer can block a proposal."
   _              | _                           | _     | _    => none
@@ -45,14 +47,21 @@ fn refusal_for(actor: Actor, action: Action, saved: Proposal) -> Text? {
   refusal(action, actor.role, saved.proposer_id == actor.id, saved.seconder_id is not none)
 }
 
-// The page offers just these.
-pub fn allowed(actor: Actor, saved: Proposal) -> List<Action> {
-  if saved.ending is not none { return [] }
-  Action.all.filter(action => refusal_for(actor, action, saved) is none)
+// Whether it's neither too soon nor too late to do this to a proposal.
+fn is_timely(action: Action, db: State, number: Int) -> Bool {
+  match action {
+    :switch_on => db.is_off(number)
+    else => db.is_open(number)
+  }
 }
 
-pub fn may_second(tx: Tx, saved: Proposal) -> Bool {
-  allowed(Actor.changing(tx), saved).has(:second)
+// The page offers just these.
+pub fn allowed(db: State, actor: Actor, number: Int, saved: Proposal) -> List<Action> {
+  Action.all.filter(it => is_timely(it, db, number) and refusal_for(actor, it, saved) is none)
+}
+
+pub fn may_second(db: State, tx: Tx, number: Int, saved: Proposal) -> Bool {
+  allowed(db, Actor.changing(tx), number, saved).has(:second)
 }
 
 // Everyone who is signed in may read every proposal.
@@ -79,17 +88,27 @@ pub fn off_proposals(db: State) -> List<(Int, Proposal)> {
   switched_off.filter(((number, _)) => db.is_off(number))
 }
 
-// Returns the proposal if it's open, and the caller may do `action` to it.
+// Returns the proposal if the caller may do `action` to it now.
 pub fn proposal_to(action: Action, db: State, tx: Tx, number: Int) -> Proposal {
   actor = Actor.changing(tx)
   saved = proposal(db, actor, number)
   if refusal_for(actor, action, saved) is some(reason) { fail calls.forbidden(reason) }
+  if not is_timely(action, db, number) { fail calls.invalid(why_untimely(db, number, saved)) }
+  saved
+}
 
-  if saved.ending is some(ending) {
-    fail calls.invalid("It's too late: {too_late(ending.outcome)}.")
+fn why_untimely(db: State, number: Int, saved: Proposal) -> Text {
+  ending = saved.ending else return "This test hasn't been switched off."
+  if ending.outcome is not :switched_off or db.is_off(number) {
+    return "It's too late: {too_late(ending.outcome)}."
   }
 
-  saved
+  latest = db.latest_for(unicode.name_key(saved.test_name)) else panic("it has this proposal")
+  if latest == number {
+    return "It's too late: this test has already been switched back on."
+  }
+
+  "It's too late: this test has been proposed again since, as #{latest}."
 }
 
 // This goes by who has pledged, and not by role, so a demoted maintainer can still keep a promise.

@@ -6,6 +6,7 @@ import ../share/inputs { Evidence }
 import ./account { joined, mailed_code, signed_in }
 import ./blocks { block, maintainer, skip_days }
 import ./closing { declining, switching_off, withdrawing }
+import ./comebacks { switching_on }
 import ./keys { script_of }
 import ./main { play }
 import ./people { invited }
@@ -114,19 +115,22 @@ fn set_up_users(name: Str) -> Customer {
   // The test needs a proposal in each state that a route acts on.
   _ = proposed(user, "test_clear_{name}")
   removed = proposed(user, "test_removed_{name}")
+  restored = proposed(user, "test_restored_{name}")
   skip_days(8)
   blocked = proposed(user, "test_blocked_{name}")
   _ = user.send(rewording(user, blocked))
   block(blocker, 10, number: blocked)
   _ = reported(blocker, number: blocked)
   admin.send(switching_off(admin, number: removed))
+  admin.send(switching_off(admin, number: restored))
+  admin.send(switching_on(admin, number: restored))
   admin.send(declining(admin, number: proposed(user, "test_declined_{name}")))
   Customer {
     people: [copy user, copy blocker],
     staff: [admin],
     staff_only: [
       "/_calls/people/*", "/_calls/policy/update", "/_calls/closing/switch_off",
-      "/_calls/closing/decline",
+      "/_calls/closing/decline", "/_calls/comebacks/*",
     ],
     refused: [
       (signed_out, "/off.txt {for_members}"),
@@ -144,4 +148,4 @@ const for_members = """
   /_calls/session /_calls/sign_out
   """
 
-const for_leads = "/_calls/closing/* except /_calls/closing/withdraw"
+const for_leads = "/_calls/comebacks/* /_calls/closing/* except /_calls/closing/withdraw"

@@ -16,10 +16,10 @@ test "closed proposals are counted, and listed with the newest first" {
     tab.click("Closed")
     expect tab.texts(css(".stats dt")) == ["Switched off", "Repaired", "Withdrawn", "Declined"]
     expect tab.texts(css(".stats dd")) == ["2", "1", "0", "0"]
-    expect tab.texts(css("tbody :is(td, th)")).chunks(5).map(row => row.join(" | ")) == [
-      "cli/watch_test.py::test_debounce | Switched off | Omar Haddad |  | Mar 15, 2027",
-      "net/dns_test.py::test_ipv6_fallback | Switched off | Ann Okafor |  | Mar 9, 2027",
-      "store/lock_test.py::test_stale_lock | Repaired | Ann Okafor | Mia Tanaka | Mar 4, 2027",
+    expect tab.texts(css("tbody :is(td, th)")).chunks(6).map(row => row.join(" | ")) == [
+      "cli/watch_test.py::test_debounce | Switched off | Omar Haddad |  | Mar 15, 2027 | ",
+      "net/dns_test.py::test_ipv6_fallback | Switched off | Ann Okafor |  | Mar 9, 2027 | ",
+      "store/lock_test.py::test_stale_lock | Repaired | Ann Okafor | Mia Tanaka | Mar 4, 2027 | ",
     ]
     tab.click("store/lock_test.py::test_stale_lock")
     expect tab.address() == "/proposals/2"

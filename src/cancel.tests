@@ -2,14 +2,15 @@
 import test_tabs
 import server/scenarios { StoredRow, checkpoint, stored_rows, wait }
 import ./account { signed_in }
-import ./blocks { block, maintainer, skip_days }
+import ./blocks { block, maintainer }
 import ./keys { script_of }
 import ./main { play }
+import ./off { switched_off }
 import ./proposals { proposed }
 import ./repairs { reported }
 
 // The lead made proposal 1, which has a repair waiting. Proposal 2 is Mia's, and the lead's block
-// on it has run out.
+// on it has run out. Proposal 3 has switched its test off.
 table Question  | address: Str   | opener: Str                  | submitter: Str {
   propose       | "/"            | "New proposal"               | "Propose"
   edit_evidence | "/proposals/1" | "Edit"                       | "Save"
@@ -21,6 +22,7 @@ table Question  | address: Str   | opener: Str                  | submitter: Str
   report        | "/proposals/2" | "Report my repair"           | "Ask the proposer to confirm"
   decline       | "/proposals/2" | "Decline"                    | "Decline this proposal"
   switch_off    | "/proposals/2" | "Switch the test off"        | "Switch it off"
+  switch_on     | "/proposals/3" | "Switch back on"             | "Switch this test back on"
   revoke_key    | "/account"     | "Revoke CI"                  | "Revoke this key"
 }
 
@@ -51,8 +53,8 @@ test "Cancel closes a form that's filled in, saves nothing and mails nobody"
     _ = reported(mia)
     block(lead, 1, number: proposed(mia, "test_other"))
     _ = script_of(lead)
+    _ = switched_off(mia)
     wait(20s)
-    skip_days(8)
 
     (question, before, since) = (each(Question.all), saved_rows(), checkpoint())
     tab = lead.open_tab(question.address)

@@ -9,6 +9,7 @@ import ./archive { PastProposal }
 import ./blocks
 import ./board { Card }
 import ./closing { Situation }
+import ./comebacks { BackOn }
 import ./history
 import ./state { State }
 
@@ -20,6 +21,8 @@ pub data Detail {
   seconder: Text?,
   situation: Situation,
   closed: Closed?,
+  is_off: Bool,
+  back_on: BackOn?,
   evidence: Evidence,
   history: List<history.Entry>,
   earlier: List<PastProposal>,  // for the same test
@@ -45,12 +48,14 @@ export query one(user: User, db: State, now: Now, number: Int) -> Detail {
       at: it.at,
       repairer_id: it.repairer_id,
     }),
+    is_off: db.is_off(number),
+    back_on: comebacks.back_on(db, number),
     evidence: proposal.evidence,
     history: history.entries(db, number),
     earlier: same_test
       .map((other, it) => archive.past(db, other, it))
       .filter(it => it.number < number),
-    allowed: access.allowed(actor, proposal),
+    allowed: access.allowed(db, actor, number, proposal),
     held_until: blocks.held_until(db, number, actor.id),
     days_left: db.days_left(Quarter.at(now), actor.id),
   }

@@ -79,6 +79,9 @@ fn describe(db: State, deed: Deed) -> Text {
     :sent_back(owner_id) => "sent back {account.name_of(db, owner_id)}'s repair"
     :confirmed(owner_id) => "confirmed {account.name_of(db, owner_id)}'s repair"
     :switched_off => "switched the test off"
+    :switched_on(none) => "switched the test back on"
+    :switched_on(some(owner_id)) =>
+      "confirmed {account.name_of(db, owner_id)}'s repair, and switched the test back on"
     :withdrew => "withdrew the proposal"
     :declined => "declined the proposal"
     :returned(days) => "gave back {days.with_noun("unused day", "unused days")}"

@@ -84,7 +84,10 @@ fn check_test_is_free(db: State, tx: Tx, test_key: Text) {
 
   if db.proposals.find(it => it.open_test, test_key) is some((number, open)) {
     var message: Text = "Proposal #{number} is already open for that test."
-    if access.may_second(tx, open) { message += " You can second it, so that it runs its course." }
+    if access.may_second(db, tx, number, open) {
+      message += " You can second it, so that it runs its course."
+    }
+
     fail calls.invalid(message, field: "test_name").with_code(in_the_way.already_open(number))
   }
 

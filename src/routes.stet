@@ -8,6 +8,7 @@ import ./archive
 import ./blocks
 import ./board
 import ./closing
+import ./comebacks
 import ./detail
 import ./policy
 import ./proposals
@@ -35,6 +36,7 @@ pub fn add(edit router: backend.Router) {
   blocks.add_routes(edit router)
   board.add_routes(edit router)
   closing.add_routes(edit router)
+  comebacks.add_routes(edit router)
   detail.add_routes(edit router)
   keys.add_routes(edit router)
   off.add_routes(edit router)

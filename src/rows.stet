@@ -58,6 +58,9 @@ pub fn Block.cost(self) -> Int { @period.days - @returned }
 // A repair that has been reported, and hasn't been sent back.
 pub data Repair { at: Moment, note: Note, link: Link? }
 
+// How a test that a proposal switched off came back on. `repairer_id` is whoever is credited.
+pub data Comeback { by_id: Text, at: Moment, repairer_id: Text? }
+
 pub type Deed =
   | proposed
   | edited
@@ -71,6 +74,7 @@ pub type Deed =
   | declined
   | returned(days: Int)
   | seconded
+  | switched_on(repairer_id: Text?)
 
 // A line of a proposal's history.
 pub data Event { at: Moment, actor_id: Text, deed: Deed, note: Note?, link: Link? }

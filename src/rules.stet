@@ -232,6 +232,23 @@ fn repairs_are_own(before: State, after: State, tx: Tx) -> Bool {
   })
 }
 
+fn comebacks_are_allowed(before: State, after: State, tx: Tx) -> Bool {
+  after.comebacks.all_changes(before.comebacks, (number, _, later) => {
+    comeback = later else return false
+    is_credit_due = if comeback.repairer_id is some(repairer_id) {
+      repairer_id != tx.user_id and before.repairs.has((number, repairer_id))
+    } else {
+      true
+    }
+
+    tx.role >= Role.lead.rank
+      and before.is_off(number)
+      and is_credit_due
+      and comeback.by_id == tx.user_id
+      and comeback.at == tx.now
+  })
+}
+
 fn history_only_grows(before: State, after: State, tx: Tx) -> Bool {
   after.history.all_changes(before.history, (_, earlier, later) => {
     earlier is none and later is some(event) and event.actor_id == tx.user_id and event.at == tx.now
@@ -244,8 +261,8 @@ fn history_is_limited(before: State, after: State, tx: Tx) -> Bool {
   after.history.all_changes(before.history, (key, _, later) => {
     event = later else return true
     match event.deed {
-      // A proposal opens once, is seconded once and closes once.
-      :proposed | :seconded => true
+      // A proposal opens once, is seconded once and closes once, and its test comes back on once.
+      :proposed | :seconded | :switched_on(_) => true
       :confirmed(_) | :switched_off | :withdrew | :declined | :returned(_) => true
       // A pledge costs days, and it takes a new report to send one back.
       :blocked(_) | :extended(_) | :sent_back(_) => true

@@ -9,7 +9,7 @@ import server/store
 import ../share/outcomes { Outcome }
 import ../share/roles { Role }
 import ../share/timing { Period, Quarter, Schedule }
-import ./rows { Block, Deed, Event, Policy, Proposal, ProposalIndexes, Repair }
+import ./rows { Block, Comeback, Deed, Event, Policy, Proposal, ProposalIndexes, Repair }
 
 // A form shows the message that follows each `where`.
 pub type UserName = Text
@@ -25,6 +25,7 @@ pub type State {
   pub spent: store.Table<(Quarter, Text), Size> = store.Table(),  // days, by quarter and maintainer
   pub repairs: store.Table<(Int, Text), Repair> = store.Table(),  // by proposal and maintainer
   pub history: store.Table<(Int, Text), Event> = store.Table(),   // by proposal and id
+  pub comebacks: store.Table<Int, Comeback> = store.Table(),      // by proposal
 }
 
 pub State is store.Tables
@@ -57,6 +58,7 @@ pub spec fn State.is_clear(self, number: Int, now: Moment) -> Bool {
 pub fn State.is_off(self, number: Int) -> Bool {
   proposal = @proposals.get(number) else return false
   proposal.ending?.outcome == :switched_off
+    and not @comebacks.has(number)
     and @latest_for(unicode.name_key(proposal.test_name)) == number
 }
 
@@ -117,6 +119,7 @@ pub State is saved_state.Stored {
       spent: _,
       repairs: _,
       history: _,
+      comebacks: _,
     } = after
 
     kept_names =
@@ -210,6 +213,12 @@ pub State is saved_state.Stored {
       repairs_are_own(before, after, tx),
     )
     proved require kept_repairs
+
+    kept_comebacks = tx.keeps_rule(
+      "only a lead switches a test back on, once, and never credits their own repair",
+      comebacks_are_allowed(before, after, tx),
+    )
+    proved require kept_comebacks
 
     kept_policy = tx.keeps_rule(
       "only a lead sets the allowance, and never below what's been spent",

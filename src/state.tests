@@ -416,3 +416,40 @@ test "only a lead sets the allowance, and never below what's been spent" {
   expect broken("mia", db => { db.policy.allowance = 30 }) == rule
   expect broken("mia", db => { db.policy.notice_days = 1 }) == rule
 }
+
+const comeback = Comeback { by_id: "lena", at: on_day(10), repairer_id: none }
+
+fn back_on() -> State {
+  var db = switched_off()
+  db.comebacks.put(1, comeback)
+  db
+}
+
+fn comeback_breaks(user_id: Str, saved: Comeback, before: State = switched_off()) -> Text {
+  broken(user_id, day: 10, before: before, db => db.comebacks.put(1, saved))
+}
+
+test "only a lead switches a test back on, once, and never credits their own repair" {
+  rule = "only a lead switches a test back on, once, and never credits their own repair"
+  expect comeback_breaks("lena", comeback) == ""
+  expect comeback_breaks("lena", Comeback { ..comeback, repairer_id: "mia" }) == ""
+  for user_id in ["ann", "mia"] {
+    expect comeback_breaks(user_id, Comeback { ..comeback, by_id: user_id }) == rule
+  }
+
+  var with_own = switched_off()
+  with_own.repairs.put((1, "lena"), repair)
+  for unfair in [
+    Comeback { ..comeback, repairer_id: "lena" },
+    Comeback { ..comeback, repairer_id: "max" },
+    Comeback { ..comeback, by_id: "mia" },
+    Comeback { ..comeback, at: on_day(9) },
+  ] {
+    expect comeback_breaks("lena", unfair, before: with_own) == rule
+  }
+
+  expect comeback_breaks("lena", comeback, before: sample()) == rule
+  expect comeback_breaks("lena", Comeback { ..comeback, repairer_id: "mia" }, before: back_on())
+    == rule
+  expect broken("lena", before: back_on(), db => db.comebacks.remove(1)) == rule
+}

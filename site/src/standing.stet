@@ -1,19 +1,19 @@
 // The panel at the top of a proposal, which says where it stands and offers what the reader may do.
 import icons { Icon }
 import locale
-import ../../src/board { Card }
 import ../../src/detail { Closed, Detail }
 import ./block_dialog { BlockButton }
 import ./closing_buttons { ClosingButtons }
 import ./parts { OutcomeBadge, StageBadge, time_left, verdict }
 import ./second_dialog { SecondDialog }
 import ./timeline { Axis, Lanes, Scale }
+import ./way_back { WayBack }
 
 pub view Standing(shown: Detail) {
   var is_seconding = false
 
   if shown.closed is some(closed) {
-    <ClosedPanel card={shown.card} closed={closed}/>
+    <ClosedPanel shown={shown} closed={closed}/>
   } else {
     <OpenPanel shown={shown} on.second={@is_seconding = true}/>
   }
@@ -45,8 +45,8 @@ view OpenPanel(shown: Detail, on.second) {
   </div>
 }
 
-view ClosedPanel(card: Card, closed: Closed) {
-  live axis = Axis(card.notice.starts, card.clear_at, closed.at)
+view ClosedPanel(shown: Detail, closed: Closed) {
+  live axis = Axis(shown.card.notice.starts, shown.card.clear_at, closed.at)
 
   <div class="card stack standing closed {closed.outcome.name}">
     <div class="row">
@@ -54,7 +54,8 @@ view ClosedPanel(card: Card, closed: Closed) {
       <p class="verdict">"Closed by {closed.by} on {locale.moment_date(closed.at)}"</p>
     </div>
     <div class="cut-short">
-      <Scale axis={@axis} now_label="Closed"/><Lanes axis={@axis} card={card}/>
+      <Scale axis={@axis} now_label="Closed"/><Lanes axis={@axis} card={shown.card}/>
     </div>
+    if closed.outcome is :switched_off { <WayBack shown={shown}/> }
   </div>
 }

@@ -1,0 +1,42 @@
+// What has become of a test that was switched off, and the buttons that bring it back.
+import calls
+import icons { Icon }
+import locale
+import ../../src/comebacks
+import ../../src/detail { Detail }
+import ./dialogs { ReasonDialog }
+
+pub view WayBack(shown: Detail) {
+  live decision = calls.deciding_on(shown.situation)
+  live waiting = if shown.is_off { shown.situation.waiting_repairs } else { 0 }
+  var is_asking = false
+
+  <p class="alert since" class.success={shown.back_on is not none}>{since_then(shown)}</p>
+  <div class="row actions">
+    if shown.allowed.has(:switch_on) {
+      <button on.click={@is_asking = true}><Icon name={icons.power}/>"Switch back on"</button>
+    }
+  </div>
+
+  // This outlasts its button, so that a lead who is overtaken is told that it's too late.
+  if @is_asking {
+    <ReasonDialog
+      title="Switch this test back on"
+      on.accept={await Server.comebacks.switch_on(@decision.seen, value.reason)}
+      on.close={@is_asking = false}
+    >
+      "The test leaves the list that CI reads, and nobody is credited with a repair."
+      if @waiting > 0 {
+        " {@waiting.with_noun("waiting repair", "waiting repairs")} can then never be confirmed."
+      }
+    </ReasonDialog>
+  }
+}
+
+fn since_then(shown: Detail) -> Text {
+  if shown.is_off { return "The test is off, and on the list that CI reads." }
+  back = shown.back_on else return "A later proposal for this test has taken this one's place."
+  date = locale.moment_date(back.at)
+  repairer = back.repairer else return "On {date}, {back.by} switched the test back on."
+  "On {date}, the test came back on by {repairer}'s repair."
+}

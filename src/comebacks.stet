@@ -1,0 +1,37 @@
+// Switching a test back on. Its proposal stays as it was closed, and nobody's days change.
+import calls { Seen }
+import server/backend { Tx }
+import ../share/inputs { Note }
+import ./access
+import ./account
+import ./closing { Situation }
+import ./history
+import ./rows { Comeback }
+import ./state { State }
+
+// This credits nobody, so the lead has to have seen that any repairs are waiting.
+export mutation switch_on(edit db: State, edit tx: Tx, seen: Seen<Situation>, reason: Note) {
+  number = seen.value.number
+  proposal = access.proposal_to(:switch_on, db, tx, number)
+  seen.check_unchanged(closing.situation(db, number, proposal))
+  bring_back(edit db, edit tx, number, none, reason: reason)
+}
+
+pub fn bring_back(
+  edit db: State,
+  edit tx: Tx,
+  number: Int,
+  repairer_id: Text?,
+  reason: Note? = none,
+) {
+  history.record(edit db, edit tx, number, :switched_on(repairer_id), note: reason)
+  db.comebacks.insert(number, Comeback { by_id: tx.user_id, at: tx.now, repairer_id })
+}
+
+pub data BackOn { by: Text, at: Moment, repairer_id: Text?, repairer: Text? }
+
+pub fn back_on(db: State, number: Int) -> BackOn? {
+  Comeback { by_id, at, repairer_id } = try db.comebacks.get(number)
+  repairer = repairer_id.map(id => Text(account.name_of(db, id)))
+  BackOn { by: account.name_of(db, by_id), at, repairer_id, repairer }
+}
