@@ -33,7 +33,7 @@ h1.code { font-size: clamp(1.1rem, 3vw, 1.5rem) }
 
 /* One proposal. */
 .actions:not(:has(*)) { display: none }
-.seconder, .since, .actions p, .deed { overflow-wrap: anywhere }
+.seconder, .since, .report, .actions p, .deed { overflow-wrap: anywhere }
 .preview, .promise { gap: 0.6rem }
 .standing { border-top: 3px solid var(--tone-mark) }
 .report { gap: 0.6rem; padding: 0.9rem 1rem; border-radius: var(--radius); border: 1px dashed var(--success-mark) }

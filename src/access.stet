@@ -51,6 +51,7 @@ fn refusal_for(actor: Actor, action: Action, saved: Proposal) -> Text? {
 fn is_timely(action: Action, db: State, number: Int) -> Bool {
   match action {
     :switch_on => db.is_off(number)
+    :report_repair => db.is_open(number) or db.is_off(number)
     else => db.is_open(number)
   }
 }
@@ -112,9 +113,10 @@ fn why_untimely(db: State, number: Int, saved: Proposal) -> Text {
 }
 
 // This goes by who has pledged, and not by role, so a demoted maintainer can still keep a promise.
+// A test that's off is anyone's to repair.
 pub fn check_may_report(db: State, tx: Tx, number: Int) {
   _ = proposal_to(:report_repair, db, tx, number)
-  if not db.blocks_on(number).any(block => block.owner_id == tx.user_id) {
+  if db.is_open(number) and not db.blocks_on(number).any(block => block.owner_id == tx.user_id) {
     fail calls.forbidden("You haven't promised a repair for this proposal.")
   }
 }

@@ -23,6 +23,7 @@ table Question  | address: Str   | opener: Str                  | submitter: Str
   decline       | "/proposals/2" | "Decline"                    | "Decline this proposal"
   switch_off    | "/proposals/2" | "Switch the test off"        | "Switch it off"
   switch_on     | "/proposals/3" | "Switch back on"             | "Switch this test back on"
+  offer         | "/proposals/3" | "Report a repair"            | "Ask a lead to confirm"
   revoke_key    | "/account"     | "Revoke CI"                  | "Revoke this key"
 }
 

@@ -11,6 +11,7 @@ import ./board { Card }
 import ./closing { Situation }
 import ./comebacks { BackOn }
 import ./history
+import ./repairs { ListedRepair }
 import ./state { State }
 
 pub data Closed { outcome: Outcome, by: Text, at: Moment, repairer_id: Text? }
@@ -23,6 +24,7 @@ pub data Detail {
   closed: Closed?,
   is_off: Bool,
   back_on: BackOn?,
+  repairs: List<ListedRepair>?,  // once it has been switched off, when they needn't be blockers'
   evidence: Evidence,
   history: List<history.Entry>,
   earlier: List<PastProposal>,  // for the same test
@@ -37,6 +39,7 @@ export query one(user: User, db: State, now: Now, number: Int) -> Detail {
   actor = Actor.reading(user)
   proposal = access.proposal(db, actor, number)
   same_test = access.closed_proposals_for(db, actor, proposal.test_name)
+  was_switched_off = proposal.ending?.outcome == :switched_off
   Detail {
     now: board.page_clock(now),
     card: board.card(db, actor, number, proposal, now),
@@ -50,6 +53,7 @@ export query one(user: User, db: State, now: Now, number: Int) -> Detail {
     }),
     is_off: db.is_off(number),
     back_on: comebacks.back_on(db, number),
+    repairs: if was_switched_off { repairs.listed(db, actor, number) } else { none },
     evidence: proposal.evidence,
     history: history.entries(db, number),
     earlier: same_test

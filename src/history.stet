@@ -37,16 +37,21 @@ pub fn check_not_flooding(db: State, tx: Tx, number: Int, deed: Deed) {
 // Notice only means something if it's given, so every maintainer hears of a new proposal.
 fn audience(db: State, tx: Tx, number: Int, deed: Deed) -> List<Text> {
   match deed {
-    :proposed =>
-      tx.members.list().items.filter(it => it.role >= Role.maintainer.rank).map(it => it.id)
+    :proposed => everyone_from(:maintainer, tx)
     :edited | :returned(_) => []
     else => {
       proposal = db.proposals.get(number) else panic("the caller has found it")
       var involved = db.blocks_on(number).map(it => it.owner_id) + [proposal.proposer_id]
       if proposal.seconder_id is some(seconder_id) { involved.push(seconder_id) }
+      involved.append(db.repairers_of(number))
+      if deed is :reported and db.is_off(number) { involved.append(everyone_from(:lead, tx)) }
       involved
     }
   }
+}
+
+fn everyone_from(lowest: Role, tx: Tx) -> List<Text> {
+  tx.members.list().items.filter(it => it.role >= lowest.rank).map(it => it.id)
 }
 
 // `actor` and `did` make a sentence.

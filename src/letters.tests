@@ -6,6 +6,7 @@ import ../share/outcomes { Outcome }
 import ./account { joined, signed_in }
 import ./blocks { block, maintainer, skip_days }
 import ./closing { declining, switching_off, withdrawing }
+import ./comebacks { switching_on }
 import ./main { play }
 import ./people { invited }
 import ./proposals { proposed, rewording, shown_to }
@@ -131,5 +132,46 @@ test "nobody is mailed who has turned it off, or been disabled" with test_tabs {
     tab.click("Email me about proposals")
     _ = proposed(ann, "test_other")
     expect news_for("mia", since) == ["ann proposed switching the test off."]
+  })
+}
+
+test "after a switch-off, those involved hear of each step once, and the leads of each report" {
+  play(() => {
+    (lead, omar, mia, _) =
+      (signed_in("admin"), invited("omar", :lead).0, maintainer("mia"), maintainer("max"))
+    (ann, bo, cy, di) = (joined("ann"), joined("bo"), joined("cy"), joined("di"))
+    block(mia, 1, number: proposed(ann))
+    block(omar, 1)
+    second_by(cy)
+    skip_days(8)
+    lead.send(switching_off(lead))
+    wait(20s)
+    since = checkpoint()
+    _ = reported(bo)
+    _ = reported(di)
+    omar.send(switching_on(omar))
+
+    (bos, dis, back_on) =
+      ("bo reported a repair.", "di reported a repair.", "omar switched the test back on.")
+    for name in ["ann", "cy", "mia"] { expect news_for(name, since) == [bos, dis, back_on] }
+    for name in ["admin", "omar"] { expect news_for(name, since) == [bos, dis] }
+    expect news_for("bo", since) == [dis, back_on] and news_for("di", since) == [back_on]
+    expect news_for("max", since).is_empty()
+  })
+}
+
+test "a lead isn't mailed a report on an open proposal, nor any with their mail turned off" {
+  play(() => {
+    (lead, mia) = (signed_in("admin"), maintainer("mia"))
+    block(mia, 1, number: proposed(joined("ann")))
+    wait(20s)
+    since = checkpoint()
+    _ = reported(mia)
+    expect news_for("admin", since).is_empty()
+    skip_days(8)
+    lead.send(switching_off(lead))
+    lead.send(Server.account.choose_mail(false))
+    _ = reported(mia)
+    expect news_for("admin", since).is_empty()
   })
 }

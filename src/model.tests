@@ -127,8 +127,8 @@ fn Model.accepts(self, actor: Person, step: Step) -> Bool {
       and @proposal(number).seconder is none
     :pledge(number, days) =>
       @is_open(number) and @maintainers().has(actor) and days <= @days_left(actor)
-    :report(number) =>
-      @is_open(number) and not @blocks_by(actor, number).is_empty() and @may_repeat(actor, step)
+    :report(number) => @may_repeat(actor, step)
+      and (@is_off(number) or (@is_open(number) and not @blocks_by(actor, number).is_empty()))
     :confirm(number, repairer) | :send_back(number, repairer) => @is_open(number)
       and actor == @proposal(number).proposer
       and actor != repairer

@@ -1,9 +1,12 @@
 // A maintainer reports the repair that they promised, and the proposer confirms it or sends it
-// back. A report doesn't stop the clock, or it would be a block that cost nothing.
+// back. A report doesn't stop the clock, or it would be a block that cost nothing. Once the test is
+// off, anyone may report a repair.
 import calls { Seen }
+import fields
 import server/backend { Tx }
 import ../share/inputs { Link, Note }
-import ./access
+import ./access { Actor }
+import ./account
 import ./closing
 import ./history
 import ./rows { Ending, Repair }
@@ -12,17 +15,36 @@ import ./state { State }
 // A repair as the proposer saw it when they judged it.
 pub data Report { number: Int, owner_id: Text, at: Moment, note: Text, link: Text? }
 
+pub Report is fields.Fields
+
 pub fn report_by(db: State, number: Int, owner_id: Str) -> Report? {
   repair = try db.repairs.get((number, owner_id))
   Report { number, owner_id, at: repair.at, note: repair.note, link: repair.link }
+}
+
+pub data ListedRepair { key owner_id: Text, owner: Text, is_mine: Bool, report: Report }
+
+pub ListedRepair is fields.Fields
+
+// A proposal's repairs, with the oldest first.
+pub fn listed(db: State, reader: Actor, number: Int) -> List<ListedRepair> {
+  found = db.repairers_of(number).map(owner_id => ListedRepair {
+    owner_id,
+    owner: account.name_of(db, owner_id),
+    is_mine: owner_id == reader.id,
+    report: report_by(db, number, owner_id) else panic("they have reported one"),
+  })
+
+  found.sorted_by(it => it.report.at)
 }
 
 // This replaces any earlier report of the caller's.
 export mutation report(edit db: State, edit tx: Tx, number: Int, note: Note, link: Link?) {
   // A promise can be kept whatever has become of its maker's role, and even if it's overdue.
   spec has_promised = any it in (old db).blocks_on(number) { it.owner_id == (old tx).user_id }
+  spec may_report = ((old db).is_open(number) and has_promised) or (old db).is_off(number)
   spec reports_today = (old db).times_today(number, (old tx).user_id, :reported, (old tx).now)
-  claim succeeds == ((old db).is_open(number) and has_promised and reports_today < 20)
+  claim succeeds == (may_report and reports_today < 20)
   claim if succeeds {
     db.repairs.row((number, tx.user_id)) == Repair { at: tx.now, note, link }
   }

@@ -12,8 +12,10 @@ with scenarios
 // Reports a repair, and returns it as a page would now show it.
 pub fn reported(owner: TestClient, number: Int = 1) -> Seen<Report> {
   owner.send(Server.repairs.report(number, "The clock is faked.", none))
-  own = shown_to(owner, number).card.holds.first_where(it => it.is_mine)
-  Seen.of(own?.report else panic("it has just been reported"))
+  shown = shown_to(owner, number)
+  promised = shown.card.holds.first_where(it => it.is_mine)?.report
+  offered = (shown.repairs else []).first_where(it => it.is_mine)?.report
+  Seen.of(offered else promised else panic("it has just been reported"))
 }
 
 test "an early repair gives each maintainer their unused days back, once" {

@@ -221,13 +221,12 @@ fn policy_is_fair(before: State, after: State, tx: Tx) -> Bool {
 fn repairs_are_own(before: State, after: State, tx: Tx) -> Bool {
   after.repairs.all_changes(before.repairs, (key, _, later) => {
     (number, owner_id) = key
-    if not before.is_open(number) { return false }
+    (is_open, is_off) = (before.is_open(number), before.is_off(number))
     if later is some(repair) {
-      owner_id == tx.user_id
-        and repair.at == tx.now
-        and before.blocks.all().under(number).values().any(it => it.owner_id == owner_id)
+      has_blocked = before.blocks.all().under(number).values().any(it => it.owner_id == owner_id)
+      owner_id == tx.user_id and repair.at == tx.now and (is_off or (is_open and has_blocked))
     } else {
-      before.proposals.get(number)?.proposer_id == tx.user_id and owner_id != tx.user_id
+      is_open and before.proposals.get(number)?.proposer_id == tx.user_id and owner_id != tx.user_id
     }
   })
 }

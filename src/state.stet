@@ -34,6 +34,10 @@ pub fn State.wants_mail(self, user_id: Str) -> Bool { @mail_choices.get(user_id)
 
 pub fn State.blocks_on(self, number: Int) -> List<Block> { @blocks.all().under(number).values() }
 
+pub fn State.repairers_of(self, number: Int) -> List<Text> {
+  @repairs.all().under(number).keys().map(((_, owner_id)) => owner_id)
+}
+
 pub fn State.schedule(self, number: Int, proposal: Proposal) -> Schedule {
   Schedule { notice: proposal.notice, blocks: @blocks_on(number).map(block => block.period) }
 }

@@ -453,3 +453,12 @@ test "only a lead switches a test back on, once, and never credits their own rep
     == rule
   expect broken("lena", before: back_on(), db => db.comebacks.remove(1)) == rule
 }
+
+test "anyone reports a repair of a test that's off, in their own name, until it's back on" {
+  rule = "a repair is reported by its maker, and sent back by the proposer"
+  late = Repair { ..repair, at: on_day(11) }
+  expect broken("bo", day: 11, before: switched_off(), db => db.repairs.put((1, "bo"), late)) == ""
+  expect broken("lena", day: 11, before: switched_off(), db => db.repairs.put((1, "bo"), late))
+    == rule
+  expect broken("mia", day: 11, before: back_on(), db => db.repairs.put((1, "mia"), late)) == rule
+}

@@ -3,7 +3,8 @@ import browser { window }
 import locale
 import extra/code_view
 import extra/data_table { DataTable, column }
-import ../../src/off { WaitingRepair }
+import ../../src/off
+import ../../src/repairs { ListedRepair }
 import ./layout { Shell }
 import ./parts { days }
 
@@ -22,7 +23,9 @@ view OffScreen() at "/off" in Shell {
     <header>
       <hgroup>
         <h1>"Tests that are off"</h1>
-        <p>"Each stays off until a project lead switches it back on."</p>
+        <p>
+          "Each stays off until a project lead switches it back on. Anyone can report a repair on its page."
+        </p>
       </hgroup>
     </header>
     <DataTable table={@table} label="Tests that are off" empty="No test is off.">
@@ -41,9 +44,9 @@ view OffScreen() at "/off" in Shell {
   </main>
 }
 
-view Waiting(repairs: List<WaitingRepair>) {
+view Waiting(repairs: List<ListedRepair>) {
   for repair in repairs {
-    <p class="waiting"><strong>"{repair.owner}: "</strong>{repair.note}</p>
+    <p class="waiting"><strong>"{repair.owner}: "</strong>{repair.report.note}</p>
   }
 }
 

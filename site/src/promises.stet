@@ -2,8 +2,8 @@
 import avatar { Avatar }
 import ../../src/board { Hold }
 import ../../src/detail { Detail }
-import ./parts { OutsideLink, days, deadline }
-import ./repair { JudgeButtons, ReportButton }
+import ./parts { days, deadline }
+import ./repair { JudgeButtons, ReportBox, ReportButton }
 
 pub view Promises(shown: Detail) {
   <section class="stack">
@@ -20,17 +20,18 @@ view Promise(shown: Detail, hold: Hold) {
       <small class="muted end terms">{terms(hold, is_open: shown.closed is none)}</small>
     </div>
     <p class="prose">{hold.promise}</p>
+
+    // After a switch-off, the repairs have a list of their own.
+    if shown.repairs is not none { return }
+
     if hold.report is some(report) {
-      <div class="stack report">
-        <strong>{report_title(shown, hold)}</strong>
-        <p class="prose">{report.note}</p>
-        if report.link is some(link) { <OutsideLink address={link}/> }
+      <ReportBox title={report_title(shown, hold)} report={report}>
         if shown.allowed.has(:judge_repair) and not hold.is_mine {
           <div class="row"><JudgeButtons report={report} owner={hold.owner}/></div>
         }
-      </div>
+      </ReportBox>
     } else if hold.is_mine and shown.allowed.has(:report_repair) {
-      <div class="row"><ReportButton number={shown.card.number}/></div>
+      <div class="row"><ReportButton number={shown.card.number} kind={:promised}/></div>
     }
   </article>
 }

@@ -9,6 +9,7 @@ import ./layout { Shell }
 import ./parts { OutsideLink }
 import ./promises { Promises }
 import ./standing { Standing }
+import ./way_back { Repairs }
 
 view ProposalScreen(number: Int) at "/proposals/{number}" in Shell {
   live shown = await Server.detail.one(number)
@@ -32,6 +33,7 @@ view ProposalScreen(number: Int) at "/proposals/{number}" in Shell {
     <Standing shown={@shown}/>
     <div class="proposal">
       <div class="stack">
+        if @shown.repairs is some(listed) { <Repairs shown={@shown} listed={listed}/> }
         <Promises shown={@shown}/>
         <EvidenceSection
           number={number}

@@ -5,17 +5,24 @@ import widgets/dialog
 import ../../src/repairs { Report }
 import ./dialogs { FormDialog, ReasonDialog }
 import ./layout { Field }
-import ./parts { TextField }
+import ./parts { OutsideLink, TextField }
 
-pub view ReportButton(number: Int) {
+// What's being reported: the repair that a block promised, or one of a test that's off.
+pub table Reporting | opener: Str         | hint: Str                                      | submitter: Str {
+  promised          | "Report my repair"  | "Your days keep running until the proposer confirms that it works." | "Ask the proposer to confirm"
+  offered           | "Report a repair"   | "The test stays off until a lead confirms that it works." | "Ask a lead to confirm"
+  replacement       | "Replace my report" | "This takes the place of your waiting report." | "Ask a lead to confirm"
+}
+
+pub view ReportButton(number: Int, kind: Reporting) {
   var is_open = false
 
   <button class="primary" on.click={@is_open = true}>
-    <Icon name={icons.wrench}/>"Report my repair"
+    <Icon name={icons.wrench}/>{kind.opener}
   </button>
   if @is_open {
     <FormDialog title="Report your repair" on.close={@is_open = false}>
-      <p>"Your days keep running until the proposer confirms that it works."</p>
+      <p>{kind.hint}</p>
       <form
         on.submit={
           await Server.repairs.report(number, form)
@@ -25,7 +32,7 @@ pub view ReportButton(number: Int) {
         <TextField label="What you changed" name="note" required autofocus/>
         <Field label="Link to the change (optional)" name="link" type="url"/>
         <footer>
-          <button class="primary">"Ask the proposer to confirm"</button>
+          <button class="primary">{kind.submitter}</button>
           <button type="button" on.click={@is_open = false}>"Cancel"</button>
         </footer>
       </form>
@@ -66,4 +73,13 @@ pub view JudgeButtons(report: Report, owner: Str) {
       "The proposal stays open, and {owner} can try again."
     </ReasonDialog>
   }
+}
+
+pub view ReportBox(title: Str, report: Report, children: view()) {
+  <div class="stack report">
+    <strong>{title}</strong>
+    <p class="prose">{report.note}</p>
+    if report.link is some(link) { <OutsideLink address={link}/> }
+    children()
+  </div>
 }

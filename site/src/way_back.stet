@@ -4,15 +4,24 @@ import icons { Icon }
 import locale
 import ../../src/comebacks
 import ../../src/detail { Detail }
+import ../../src/repairs { ListedRepair }
 import ./dialogs { ReasonDialog }
+import ./repair { ReportBox, ReportButton }
 
 pub view WayBack(shown: Detail) {
   live decision = calls.deciding_on(shown.situation)
   live waiting = if shown.is_off { shown.situation.waiting_repairs } else { 0 }
+  live has_reported = (shown.repairs else []).any(it => it.is_mine)
   var is_asking = false
 
   <p class="alert since" class.success={shown.back_on is not none}>{since_then(shown)}</p>
   <div class="row actions">
+    if shown.allowed.has(:report_repair) {
+      <ReportButton
+        number={shown.card.number}
+        kind={if @has_reported { :replacement } else { :offered }}
+      />
+    }
     if shown.allowed.has(:switch_on) {
       <button on.click={@is_asking = true}><Icon name={icons.power}/>"Switch back on"</button>
     }
@@ -39,4 +48,26 @@ fn since_then(shown: Detail) -> Text {
   date = locale.moment_date(back.at)
   repairer = back.repairer else return "On {date}, {back.by} switched the test back on."
   "On {date}, the test came back on by {repairer}'s repair."
+}
+
+pub view Repairs(shown: Detail, listed: List<ListedRepair>) {
+  <section class="stack">
+    <h2>"Reported repairs"</h2>
+    if listed.is_empty() { <p class="muted">"Nobody has reported a repair."</p> }
+    for repair in listed {
+      <ReportBox
+        title="{repair.owner}'s repair {fate(shown, repair)}"
+        report={repair.report}
+      ></ReportBox>
+    }
+  </section>
+}
+
+fn fate(shown: Detail, repair: ListedRepair) -> Text {
+  if shown.is_off { return "is waiting for a lead to confirm it" }
+  if shown.back_on is some(back) and back.repairer_id == repair.owner_id {
+    "was confirmed by {back.by}"
+  } else {
+    "was never confirmed"
+  }
 }
