@@ -29,29 +29,37 @@ pub type Action =
   | switch_on
 
 // Gives the reason why not, or none if it's allowed. The first row that matches wins.
-table refusal(action: Action, role: Role, is_proposer: Bool, is_seconded: Bool) -> Str? {
-  :edit_evidence | _                           | false | _    => "Only the proposer can edit the evidence."
-  :withdraw      | _                           | false | _    => "Only the proposer can withdraw a proposal."
-  :withdraw      | _                           | _     | true => "This proposal has been seconded, so it can't be withdrawn."
-  :second        | _                           | true  | _    => "You can't second your own proposal."
-  :second        | _                           | _     | true => "This proposal has already been seconded."
-  :switch_off    | :contributor or :maintainer | _     | _    => "Only a project lead can switch a test off."
-  :decline       | :contributor or :maintainer | _     | _    => "Only a project lead can decline a proposal."
-  :switch_on     | :contributor or :maintainer | _     | _    => "Only a project lead can switch a test back on."
-  :judge_repair  | _                           | false | _    => "Only the proposer can say whether a repair works."
-  :block         | :contributor                | _     | _    => "Only a maintainer can block a proposal."
-  _              | _                           | _     | _    => none
+table refusal(
+  action: Action,
+  role: Role,
+  is_proposer: Bool,
+  is_seconded: Bool,
+  was_switched_off: Bool,
+) -> Str? {
+  :edit_evidence | _                           | false | _    | _     => "Only the proposer can edit the evidence."
+  :withdraw      | _                           | false | _    | _     => "Only the proposer can withdraw a proposal."
+  :withdraw      | _                           | _     | true | _     => "This proposal has been seconded, so it can't be withdrawn."
+  :second        | _                           | true  | _    | _     => "You can't second your own proposal."
+  :second        | _                           | _     | true | _     => "This proposal has already been seconded."
+  :switch_off    | :contributor or :maintainer | _     | _    | _     => "Only a project lead can switch a test off."
+  :decline       | :contributor or :maintainer | _     | _    | _     => "Only a project lead can decline a proposal."
+  :switch_on     | :contributor or :maintainer | _     | _    | _     => "Only a project lead can switch a test back on."
+  :judge_repair  | :contributor or :maintainer | _     | _    | true  => "Only a project lead can judge a repair after a switch-off."
+  :judge_repair  | _                           | false | _    | false => "Only the proposer can say whether a repair works."
+  :block         | :contributor                | _     | _    | _     => "Only a maintainer can block a proposal."
+  _              | _                           | _     | _    | _     => none
 }
 
 fn refusal_for(actor: Actor, action: Action, saved: Proposal) -> Text? {
-  refusal(action, actor.role, saved.proposer_id == actor.id, saved.seconder_id is not none)
+  (is_proposer, is_seconded) = (saved.proposer_id == actor.id, saved.seconder_id is not none)
+  refusal(action, actor.role, is_proposer, is_seconded, saved.ending?.outcome == :switched_off)
 }
 
 // Whether it's neither too soon nor too late to do this to a proposal.
 fn is_timely(action: Action, db: State, number: Int) -> Bool {
   match action {
     :switch_on => db.is_off(number)
-    :report_repair => db.is_open(number) or db.is_off(number)
+    :report_repair | :judge_repair => db.is_open(number) or db.is_off(number)
     else => db.is_open(number)
   }
 }
@@ -87,6 +95,11 @@ pub fn closed_proposals_for(db: State, _actor: Actor, test_name: Str) -> Map<Int
 pub fn off_proposals(db: State) -> List<(Int, Proposal)> {
   switched_off = db.proposals.all_with_key(it => it.outcome, Outcome.switched_off.name).to_list()
   switched_off.filter(((number, _)) => db.is_off(number))
+}
+
+// Those of them whose repairs the reader judges.
+pub fn off_proposals_judged_by(db: State, actor: Actor) -> List<(Int, Proposal)> {
+  if actor.role is :lead { off_proposals(db) } else { [] }
 }
 
 // Returns the proposal if the caller may do `action` to it now.

@@ -77,12 +77,26 @@ pub fn card(db: State, reader: Actor, number: Int, proposal: Proposal, now: Mome
 // minute, so that a result doesn't change each time that it's asked for.
 pub fn page_clock(now: Moment) -> Moment { now.round_down(1m) }
 
+// A repair of a test that's off, which is waiting for the reader to judge it.
+pub data RepairToJudge { number: Int, test_name: Text, owner: Text }
+
+fn repairs_to_judge(db: State, reader: Actor) -> List<RepairToJudge> {
+  access.off_proposals_judged_by(db, reader).flat_map(((number, proposal)) => {
+    others = repairs.listed(db, reader, number).filter(it => not it.is_mine)
+    others.map(it => RepairToJudge { number, test_name: proposal.test_name, owner: it.owner })
+  })
+}
+
 // The cards are in the order that they become clear.
-pub data Board { now: Moment, cards: List<Card> }
+pub data Board { now: Moment, cards: List<Card>, to_judge: List<RepairToJudge> }
 
 export query open(user: User, db: State, now: Now) -> Board {
   reader = Actor.reading(user)
   proposals = access.open_proposals(db, reader)
   cards = proposals.map((number, proposal) => card(db, reader, number, proposal, now))
-  Board { now: page_clock(now), cards: cards.sorted_by(it => (it.clear_at, it.number)) }
+  Board {
+    now: page_clock(now),
+    cards: cards.sorted_by(it => (it.clear_at, it.number)),
+    to_judge: repairs_to_judge(db, reader),
+  }
 }

@@ -10,7 +10,7 @@ import ./proposals { proposed }
 import ./repairs { reported }
 
 // The lead made proposal 1, which has a repair waiting. Proposal 2 is Mia's, and the lead's block
-// on it has run out. Proposal 3 has switched its test off.
+// on it has run out. Proposal 3 has switched its test off, and Mia has reported a repair.
 table Question  | address: Str   | opener: Str                  | submitter: Str {
   propose       | "/"            | "New proposal"               | "Propose"
   edit_evidence | "/proposals/1" | "Edit"                       | "Save"
@@ -24,6 +24,8 @@ table Question  | address: Str   | opener: Str                  | submitter: Str
   switch_off    | "/proposals/2" | "Switch the test off"        | "Switch it off"
   switch_on     | "/proposals/3" | "Switch back on"             | "Switch this test back on"
   offer         | "/proposals/3" | "Report a repair"            | "Ask a lead to confirm"
+  send_back_off | "/proposals/3" | "Send back repair by mia"    | "Send this repair back"
+  confirm_off   | "/proposals/3" | "Confirm repair by mia"      | "Yes, it's repaired"
   revoke_key    | "/account"     | "Revoke CI"                  | "Revoke this key"
 }
 
@@ -54,7 +56,7 @@ test "Cancel closes a form that's filled in, saves nothing and mails nobody"
     _ = reported(mia)
     block(lead, 1, number: proposed(mia, "test_other"))
     _ = script_of(lead)
-    _ = switched_off(mia)
+    _ = reported(mia, number: switched_off(mia))
     wait(20s)
 
     (question, before, since) = (each(Question.all), saved_rows(), checkpoint())

@@ -2,7 +2,7 @@ import calls { ExportCall }
 import test_tabs { css }
 import server/scenarios { TestClient, checkpoint, kill, move_clock, start, wait }
 import ./account { joined, signed_in }
-import ./blocks { block, maintainer, skip_days }
+import ./blocks { block, days_left, maintainer, skip_days }
 import ./closing { declining, switching_off, withdrawing }
 import ./letters { news_for }
 import ./main { play }
@@ -10,6 +10,7 @@ import ./off { list_for, off_rows, play_on_earlier_data, switched_off }
 import ./people { invited }
 import ./proposals { proposed, shown_to }
 import ./repairs { reported }
+import ./board
 
 with scenarios
 
@@ -215,5 +216,171 @@ test "a switch-on with a reason credits nobody, and the lead has to have seen wh
     expect shown_to(bo).back_on is some(back) and back.repairer is none
     expect news_for("bo", since) == ["Project lead switched the test back on."]
     expect off_rows(bo.open_tab("/off")) == []
+  })
+}
+
+// ## Judging a repair
+
+test "a lead sends a repair back, and then confirms it, which switches the test back on"
+    with test_tabs {
+  play(() => {
+    (lead, ann, mia) = (signed_in("admin"), joined("ann"), maintainer("mia"))
+    (omar, bo) = (maintainer("omar"), joined("bo"))
+    _ = switched_off(ann)
+    expect proposed(omar, "TEST_A") fails e and e.message.contains("#1")
+    wait(20s)
+    since = checkpoint()
+    seen = reported(bo)
+    for name in ["admin", "ann"] { expect news_for(name, since) == ["bo reported a repair."] }
+    for other in [copy ann, mia] {
+      expect other.open_tab("/proposals/1").texts(css("main button")) == ["Report a repair"]
+      for call in [
+        Server.repairs.confirm(seen),
+        Server.repairs.send_back(seen, "No."),
+        switching_on(other),
+      ] {
+        expect other.send(call) fails e and e.message.starts_with("Only a project lead")
+      }
+    }
+
+    tab = lead.open_tab("/")
+    tab.click(css(".errands a", showing: "Check bo's repair of a test that's off"))
+    tab.click("Send back repair by bo")
+    tab.type("Why", "It failed again.")
+    tab.click("Send this repair back")
+    expect news_for("bo", since) == ["Project lead sent back bo's repair."]
+    expect list_for(ann) == "test_a\n" and tab.count(titles) == 0
+
+    skip_days(1)
+    _ = reported(bo)
+    wait(5s)
+    tab.click("Confirm repair by bo")
+    expect list_for(ann) == "test_a\n" and tab.has_text(css("dialog"), "The test comes back on")
+    tab.click("Yes, it's repaired")
+    expect list_for(ann) == ""
+      and tab.texts(titles) == ["bo's repair was confirmed by Project lead"]
+    expect tab.texts(css(".since")) == ["On Mar 10, 2027, the test came back on by bo's repair."]
+    expect tab.texts(css(".deed")) == [
+      "ann proposed switching the test off",
+      "Project lead switched the test off",
+      "bo reported a repair",
+      "Project lead sent back bo's repair",
+      "bo reported a repair",
+      "Project lead confirmed bo's repair, and switched the test back on",
+    ]
+    expect news_for("bo", since) == [
+      "Project lead confirmed bo's repair, and switched the test back on.",
+      "Project lead sent back bo's repair.",
+    ]
+
+    tab.click("Closed")
+    expect tab.texts(css(".stats dd")) == ["1", "0", "0", "0"]
+    expect tab.texts(css("tbody :is(td, th)"))
+      == ["test_a", "Switched off", "ann", "bo", "Mar 9, 2027", "Mar 10, 2027"]
+
+    card = shown_to(omar, proposed(omar, "TEST_A")).card
+    expect card.number == 2 and card.holds.is_empty() and card.clear_at == card.notice.starts + 168h
+  })
+}
+
+test "a repair that was waiting at the switch-off is the lead's to confirm, and no days come back" {
+  play(() => {
+    (lead, ann, mia) = (signed_in("admin"), joined("ann"), maintainer("mia"))
+    _ = proposed(ann)
+    move_clock(1h)
+    block(mia, 10)
+    skip_days(4)
+    before_switch_off = reported(mia)
+    move_clock(145h)  // to March 11 at 11:00
+    lead.send(switching_off(lead))
+    waiting = ann.send(Server.off.list())[0].waiting
+    expect waiting.map(it => it.owner) == ["mia"] and days_left(mia) == 11
+
+    confirming = Server.repairs.confirm(Seen.of(waiting[0].report))
+    for call in [Server.repairs.confirm(before_switch_off), copy confirming] {
+      expect ann.send(call) fails e and e.kind is :forbidden
+    }
+
+    skip_days(1)
+    lead.send(confirming)
+    expect list_for(ann) == "" and shown_to(ann).back_on?.repairer == "mia" and days_left(mia) == 11
+  })
+}
+
+test "a lead who was asked as the proposer doesn't switch a test back on unawares" {
+  play(() => {
+    (lead, mia) = (signed_in("admin"), maintainer("mia"))
+    block(mia, 1, number: proposed(lead))
+    seen = reported(mia)
+    skip_days(8)
+    lead.send(switching_off(lead))
+    expect lead.send(Server.repairs.confirm(seen)) fails e and e.code == "changed_elsewhere"
+  })
+}
+
+test "a lead doesn't judge their own repair, and none is judged once the test is back on"
+    with test_tabs {
+  play(() => {
+    (lead, bo, (omar, _)) = (signed_in("admin"), joined("bo"), invited("omar", :lead))
+    _ = switched_off(joined("ann"))
+    (leads, bos) = (reported(lead), reported(bo))
+    for call in [Server.repairs.confirm(leads), Server.repairs.send_back(leads, "No.")] {
+      expect lead.send(call) fails e and e.message == "You can't judge your own repair."
+    }
+
+    tab = lead.open_tab("/proposals/1")
+    expect tab.is_visible("Confirm repair by bo")
+    expect not tab.is_visible("Confirm repair by Project lead")
+
+    is_confirmed = each(true, false)
+    if is_confirmed {
+      omar.send(Server.repairs.confirm(leads))
+    } else {
+      lead.send(switching_on(lead))
+    }
+
+    expect shown_to(bo).back_on?.repairer
+      == if is_confirmed { some(Text("Project lead")) } else { none }
+    for call in [Server.repairs.confirm(bos), Server.repairs.send_back(bos, "No.")] {
+      expect lead.send(call) fails e and e.message.contains("already been switched back on")
+    }
+
+    expect lead.send(Server.board.open()).to_judge.is_empty()
+  })
+}
+
+test "a report that's replaced while the lead is being asked has to be seen first" with test_tabs {
+  play(() => {
+    (lead, ann, bo) = (signed_in("admin"), joined("ann"), joined("bo"))
+    lead.send(switching_on(lead, number: switched_off(ann)))
+    _ = reported(bo, number: switched_off(ann))
+    tab = lead.open_tab("/proposals/2")
+    tab.click("Confirm repair by bo")
+    bo.send(Server.repairs.report(2, "Something else.", none))
+    wait(each(0s, 5s))  // The page may or may not have heard.
+    tab.click("Yes, it's repaired")
+    wait(5s)
+    expect tab.screen().contains("has changed") and list_for(ann) == "test_a\n"
+    expect tab.texts(css(".report p")) == ["Something else."]
+    tab.click("Confirm repair by bo")
+    tab.click("Yes, it's repaired")
+    expect list_for(ann) == ""
+  })
+}
+
+test "a lead's board shows others' repairs of tests that are off, and nobody else's does"
+    with test_tabs {
+  play(() => {
+    (lead, ann, mia, bo) = (signed_in("admin"), joined("ann"), maintainer("mia"), joined("bo"))
+    _ = (switched_off(ann), switched_off(ann, "test_b"))
+    _ = (reported(lead), reported(bo), reported(mia, number: 2))
+    if each(true, false) { _ = proposed(ann, "test_open") }
+    for other in [ann, mia, bo] { expect other.open_tab("/").count(css(".errands")) == 0 }
+
+    tab = lead.open_tab("/")
+    expect tab.texts(css(".errands strong"))
+      == ["Check bo's repair of a test that's off", "Check mia's repair of a test that's off"]
+    tab.type("Search", each("test_b", "MIA"))
+    expect tab.texts(css(".errands small")) == ["test_b"]
   })
 }

@@ -273,7 +273,15 @@ fn send_step(edit accounts: Accounts, model: Model, actor: Person, step: Step) -
 fn report_of(accounts: Accounts, repairer: Person, number: Int) -> Seen<Report> {
   owner_id = accounts.ids[Int(repairer)]
   hold = shown_to(accounts.clients[0], number).card.holds.first_where(it => it.owner_id == owner_id)
-  made_up = Report { number, owner_id, at: Moment.epoch(), note: "Done.", link: none }
+  made_up = Report {
+    number,
+    owner_id,
+    at: Moment.epoch(),
+    note: "Done.",
+    link: none,
+    is_off: false,
+  }
+
   Seen.of(hold?.report else made_up)
 }
 

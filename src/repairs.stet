@@ -1,25 +1,34 @@
 // A maintainer reports the repair that they promised, and the proposer confirms it or sends it
 // back. A report doesn't stop the clock, or it would be a block that cost nothing. Once the test is
-// off, anyone may report a repair.
+// off, anyone may report a repair, and a lead judges it.
 import calls { Seen }
 import fields
 import server/backend { Tx }
 import ../share/inputs { Link, Note }
+import ../share/roles { Role }
 import ./access { Actor }
 import ./account
 import ./closing
+import ./comebacks
 import ./history
 import ./rows { Ending, Repair }
 import ./state { State }
 
-// A repair as the proposer saw it when they judged it.
-pub data Report { number: Int, owner_id: Text, at: Moment, note: Text, link: Text? }
+// A repair as its judge saw it. `is_off` decides what confirming it does.
+pub data Report { number: Int, owner_id: Text, at: Moment, note: Text, link: Text?, is_off: Bool }
 
 pub Report is fields.Fields
 
 pub fn report_by(db: State, number: Int, owner_id: Str) -> Report? {
   repair = try db.repairs.get((number, owner_id))
-  Report { number, owner_id, at: repair.at, note: repair.note, link: repair.link }
+  Report {
+    number,
+    owner_id,
+    at: repair.at,
+    note: repair.note,
+    link: repair.link,
+    is_off: db.is_off(number),
+  }
 }
 
 pub data ListedRepair { key owner_id: Text, owner: Text, is_mine: Bool, report: Report }
@@ -55,11 +64,16 @@ export mutation report(edit db: State, edit tx: Tx, number: Int, note: Note, lin
   history.record(edit db, edit tx, number, :reported, note: note, link: link)
 }
 
-// Whether this is someone else's report on an open proposal of the judge's, and is unchanged.
-spec fn is_waiting_for(db: State, judge_id: Str, seen: Report) -> Bool {
-  db.proposals.row(seen.number) is some(proposal)
-    and proposal.ending is none
-    and proposal.proposer_id == judge_id
+// Whether this is someone else's report, and is unchanged, and the caller judges it. That's the
+// proposer while its proposal is open, and a lead while its test is off.
+spec fn is_waiting_for(db: State, judge_id: Str, rank: Int, seen: Report) -> Bool {
+  is_judge = if seen.is_off {
+    db.is_off(seen.number) and rank >= Role.lead.rank
+  } else {
+    db.is_open(seen.number) and db.proposals.row(seen.number)?.proposer_id == judge_id
+  }
+
+  is_judge
     and seen.owner_id != judge_id
     and db.repairs.row((seen.number, seen.owner_id)) is some(repair)
     and repair.at == seen.at
@@ -68,8 +82,8 @@ spec fn is_waiting_for(db: State, judge_id: Str, seen: Report) -> Bool {
 }
 
 export mutation confirm(edit db: State, edit tx: Tx, seen: Seen<Report>) {
-  claim succeeds == is_waiting_for(old db, tx.user_id, seen.value)
-  claim if succeeds {
+  claim succeeds == is_waiting_for(old db, tx.user_id, tx.role, seen.value)
+  claim if succeeds and not seen.value.is_off {
     db.proposals.row(seen.value.number)?.ending is some(saved)
       and saved.outcome is :repaired
       and saved.repairer_id == seen.value.owner_id
@@ -77,22 +91,32 @@ export mutation confirm(edit db: State, edit tx: Tx, seen: Seen<Report>) {
 
   Report { number, owner_id, .. } = seen.value
   check_can_judge(db, tx, seen)
+  if db.is_off(number) {
+    return comebacks.bring_back(edit db, edit tx, number, owner_id)
+  }
+
   history.record(edit db, edit tx, number, :confirmed(owner_id))
   ending = Ending { outcome: :repaired, by_id: tx.user_id, at: tx.now, repairer_id: owner_id }
   closing.close(edit db, edit tx, number, ending)
 }
 
 export mutation send_back(edit db: State, edit tx: Tx, seen: Seen<Report>, reason: Note) {
-  claim succeeds == is_waiting_for(old db, tx.user_id, seen.value)
+  claim succeeds == is_waiting_for(old db, tx.user_id, tx.role, seen.value)
   claim if succeeds {
     db.repairs.row((seen.value.number, seen.value.owner_id)) is none
-      and db.is_open(seen.value.number)
+      and if seen.value.is_off {
+        db.is_off(seen.value.number)
+      } else {
+        db.is_open(seen.value.number)
+      }
   }
 
   Report { number, owner_id, .. } = seen.value
   check_can_judge(db, tx, seen)
-  db.repairs.remove((number, owner_id))
+
+  // This comes first, since it mails those whose repairs are waiting.
   history.record(edit db, edit tx, number, :sent_back(owner_id), note: reason)
+  db.repairs.remove((number, owner_id))
 }
 
 fn check_can_judge(db: State, tx: Tx, seen: Seen<Report>) {

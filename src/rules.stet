@@ -226,7 +226,9 @@ fn repairs_are_own(before: State, after: State, tx: Tx) -> Bool {
       has_blocked = before.blocks.all().under(number).values().any(it => it.owner_id == owner_id)
       owner_id == tx.user_id and repair.at == tx.now and (is_off or (is_open and has_blocked))
     } else {
-      is_open and before.proposals.get(number)?.proposer_id == tx.user_id and owner_id != tx.user_id
+      is_proposer = before.proposals.get(number)?.proposer_id == tx.user_id
+      is_judge = (is_open and is_proposer) or (is_off and tx.role >= Role.lead.rank)
+      is_judge and owner_id != tx.user_id
     }
   })
 }

@@ -213,7 +213,7 @@ pub State is saved_state.Stored {
     proved require kept_refunds
 
     kept_repairs = tx.keeps_rule(
-      "a repair is reported by its maker, and sent back by the proposer",
+      "a repair is reported by its maker, and sent back by its judge",
       repairs_are_own(before, after, tx),
     )
     proved require kept_repairs

@@ -384,7 +384,7 @@ test "closing a proposal gives everyone else their unused days back" {
   }) == rule
 }
 
-test "a repair is reported by its maker, and sent back by the proposer" {
+test "a repair is reported by its maker, and sent back by its judge" {
   expect broken("mia", db => db.repairs.put((1, "mia"), repair)) == ""
   expect broken("ann", db => db.repairs.put((1, "mia"), repair)).contains("its maker")
   expect broken("ann", before: with_repairs(), db => db.repairs.remove((1, "mia"))) == ""
@@ -393,7 +393,7 @@ test "a repair is reported by its maker, and sent back by the proposer" {
 }
 
 test "a report takes a block and today's date, and nobody sends back their own" {
-  rule = "a repair is reported by its maker, and sent back by the proposer"
+  rule = "a repair is reported by its maker, and sent back by its judge"
   expect broken("max", db => db.repairs.put((1, "max"), repair)) == rule
   expect broken("mia", day: 1, db => db.repairs.put((1, "mia"), repair)) == rule
   expect broken("ann", before: with_repairs(), db => db.repairs.remove((1, "ann"))) == rule
@@ -455,10 +455,20 @@ test "only a lead switches a test back on, once, and never credits their own rep
 }
 
 test "anyone reports a repair of a test that's off, in their own name, until it's back on" {
-  rule = "a repair is reported by its maker, and sent back by the proposer"
+  rule = "a repair is reported by its maker, and sent back by its judge"
   late = Repair { ..repair, at: on_day(11) }
   expect broken("bo", day: 11, before: switched_off(), db => db.repairs.put((1, "bo"), late)) == ""
   expect broken("lena", day: 11, before: switched_off(), db => db.repairs.put((1, "bo"), late))
     == rule
   expect broken("mia", day: 11, before: back_on(), db => db.repairs.put((1, "mia"), late)) == rule
+}
+
+test "once a test is off, only a lead sends a repair back, and never their own" {
+  rule = "a repair is reported by its maker, and sent back by its judge"
+  var off = switched_off()
+  off.repairs.put((1, "lena"), repair)
+  expect broken("lena", before: off, db => db.repairs.remove((1, "mia"))) == ""
+  expect broken("lena", before: off, db => db.repairs.remove((1, "lena"))) == rule
+  expect broken(each("ann", "max"), before: off, db => db.repairs.remove((1, "mia"))) == rule
+  expect broken("lena", before: back_on(), db => db.repairs.remove((1, "mia"))) == rule
 }

@@ -25,7 +25,7 @@ view AccountScreen() at "/account" in Shell {
         "Email me about proposals"
       </label>
       <p class="muted">
-        "You hear about those that you've made, seconded or blocked. Maintainers also hear of each new one."
+        "You hear about those that you've made, seconded, blocked or repaired. Maintainers also hear of each new one, and leads of each repair of a test that's off."
       </p>
     </div>
     <PasswordForm/>

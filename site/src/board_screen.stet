@@ -11,6 +11,11 @@ import ./timeline { Axis, Lanes, Scale }
 view BoardScreen(edit search: Text = "") at "/" in Shell {
   live open = await Server.board.open()
   live found = @open.cards.filter(card => matches(card, @search.trim()))
+  live to_judge = @open.to_judge.filter(it => {
+    text_search.contains(it.test_name, @search.trim())
+      or text_search.contains(it.owner, @search.trim())
+  })
+
   live last_end = @open.cards.map(it => it.clear_at).max() else @open.now
   live axis = Axis(@open.now - day * 7, max(@last_end, @open.now + day * 7), @open.now)
 
@@ -24,7 +29,7 @@ view BoardScreen(edit search: Text = "") at "/" in Shell {
         </p>
       </hgroup>
       <div class="row tools">
-        if not @open.cards.is_empty() {
+        if not @open.cards.is_empty() or not @open.to_judge.is_empty() {
           <input
             type="search"
             aria-label="Search"
@@ -35,12 +40,12 @@ view BoardScreen(edit search: Text = "") at "/" in Shell {
         <a class="button primary" href="/propose"><Icon name={icons.plus}/>"New proposal"</a>
       </div>
     </header>
+    <Errands cards={@found} to_judge={@to_judge}/>
     if @open.cards.is_empty() {
       <Welcome/>
     } else if @found.is_empty() {
       <p class="empty">"No open proposal matches that."</p>
     } else {
-      <Errands cards={@found}/>
       for stage in Stage.all {
         <Group
           stage={stage}

@@ -1,6 +1,6 @@
-// What the open proposals need from the reader: repairs to confirm, and repairs that they owe.
+// What's waiting for the reader: repairs to confirm, and repairs that they owe.
 import icons { Icon }
-import ../../src/board { Card, Hold }
+import ../../src/board { Card, Hold, RepairToJudge }
 import ./parts { deadline }
 
 data Errand { number: Int, test_name: Text, what: Text }
@@ -17,8 +17,14 @@ fn errand(card: Card, hold: Hold) -> Errand? {
   Errand { number: card.number, test_name: card.test_name, what }
 }
 
-pub view Errands(cards: List<Card>) {
+fn judging(repair: RepairToJudge) -> Errand {
+  what: Text = "Check {repair.owner}'s repair of a test that's off"
+  Errand { number: repair.number, test_name: repair.test_name, what }
+}
+
+pub view Errands(cards: List<Card>, to_judge: List<RepairToJudge>) {
   live errands = cards.flat_map(card => card.holds.filter_map(hold => errand(card, hold)))
+    + to_judge.map(judging)
 
   if not @errands.is_empty() {
     <ul class="errands" aria-label="Waiting for you">

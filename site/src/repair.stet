@@ -1,4 +1,4 @@
-// Reporting a repair, and the proposer's answer to it.
+// Reporting a repair, and its judge's answer.
 import calls
 import icons { Icon }
 import widgets/dialog
@@ -48,7 +48,12 @@ pub view JudgeButtons(report: Report, owner: Str) {
     class="primary"
     aria-label="Confirm repair by {owner}"
     on.click={
-      detail = "The test stays on, the proposal closes, and the unused days go back."
+      detail: Text = if report.is_off {
+        "The test comes back on and leaves the list that CI reads, and {owner} is credited."
+      } else {
+        "The test stays on, the proposal closes, and the unused days go back."
+      }
+
       if await dialog.confirm(
         "Is the test reliable now?",
         detail: detail,
@@ -70,7 +75,7 @@ pub view JudgeButtons(report: Report, owner: Str) {
       on.accept={await Server.repairs.send_back(@decision.seen, value.reason)}
       on.close={@is_sending_back = false}
     >
-      "The proposal stays open, and {owner} can try again."
+      "{if report.is_off { "The test stays off" } else { "The proposal stays open" }}, and {owner} can try again."
     </ReasonDialog>
   }
 }

@@ -6,7 +6,7 @@ import ../../src/comebacks
 import ../../src/detail { Detail }
 import ../../src/repairs { ListedRepair }
 import ./dialogs { ReasonDialog }
-import ./repair { ReportBox, ReportButton }
+import ./repair { JudgeButtons, ReportBox, ReportButton }
 
 pub view WayBack(shown: Detail) {
   live decision = calls.deciding_on(shown.situation)
@@ -55,10 +55,11 @@ pub view Repairs(shown: Detail, listed: List<ListedRepair>) {
     <h2>"Reported repairs"</h2>
     if listed.is_empty() { <p class="muted">"Nobody has reported a repair."</p> }
     for repair in listed {
-      <ReportBox
-        title="{repair.owner}'s repair {fate(shown, repair)}"
-        report={repair.report}
-      ></ReportBox>
+      <ReportBox title="{repair.owner}'s repair {fate(shown, repair)}" report={repair.report}>
+        if shown.allowed.has(:judge_repair) and not repair.is_mine {
+          <div class="row"><JudgeButtons report={repair.report} owner={repair.owner}/></div>
+        }
+      </ReportBox>
     }
   </section>
 }
