@@ -51,7 +51,9 @@ view Waiting(repairs: List<ListedRepair>) {
 }
 
 view ListForCi() {
-  var origin = window.origin
+  var origin = ""
+
+  task find_origin { @origin = window.origin }
 
   <section class="stack">
     <h2>"The list for CI"</h2>
