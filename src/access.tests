@@ -9,6 +9,7 @@ import ./closing { declining, switching_off, withdrawing }
 import ./comebacks { switching_on }
 import ./keys { script_of }
 import ./main { play }
+import ./off { switched_off }
 import ./people { invited }
 import ./proposals { proposed, shown_to }
 import ./repairs { reported }
@@ -42,6 +43,7 @@ test "only a lead can tell what a member's email address is" with scenarios {
     bo.send(Server.repairs.confirm(reported(mia)))
     bo.send(withdrawing(bo, number: proposed(bo)))
     _ = proposed(bo, "test_other")
+    _ = reported(bo, number: switched_off(bo))
   })
 }
 
@@ -71,6 +73,9 @@ test "a maintainer can't tell the email address of someone whom they work with" 
       mia.send(Server.repairs.send_back(reported(ann, number: repaired), "No."))
       mia.send(Server.repairs.confirm(reported(ann, number: repaired)))
       mia.send(withdrawing(mia, number: proposed(mia, "test_withdrawn")))
+      ann.send(Server.repairs.confirm(reported(mia, number: switched_off(mia, "test_back"))))
+      _ = reported(ann, number: switched_off(mia, "test_off"))
+      _ = script_of(ann)
       for open in [proposed(ann), proposed(mia, "test_other")] {
         block(ann, 1, number: open)
         block(mia, 1, number: open)
@@ -122,6 +127,7 @@ fn set_up_users(name: Str) -> Customer {
   block(blocker, 10, number: blocked)
   _ = reported(blocker, number: blocked)
   admin.send(switching_off(admin, number: removed))
+  _ = reported(user, number: removed)
   admin.send(switching_off(admin, number: restored))
   admin.send(switching_on(admin, number: restored))
   admin.send(declining(admin, number: proposed(user, "test_declined_{name}")))

@@ -14,7 +14,9 @@ import ./archive
 import ./blocks
 import ./board
 import ./closing { declining, switching_off, withdrawing }
+import ./comebacks { switching_on }
 import ./main { play }
+import ./off { list_for }
 import ./people { invited }
 import ./policy { Settings }
 import ./proposals { rewording, shown_to }
@@ -38,6 +40,7 @@ type Step =
   | confirm(number: Int, repairer: Person)
   | send_back(number: Int, repairer: Person)
   | switch_off(number: Int)
+  | switch_on(number: Int)
   | withdraw(number: Int)
   | decline(number: Int)
   | set_policy(Settings)
@@ -64,6 +67,8 @@ data PlainProposal {
   reporters: List<Person> = [],
   outcome: Outcome? = none,
   closed_at: Moment? = none,
+  is_back_on: Bool = false,
+  repairer: Person? = none,
 }
 
 type Model {
@@ -104,7 +109,14 @@ fn Model.proposal(self, number: Int) -> PlainProposal {
 
 fn Model.is_open(self, number: Int) -> Bool { @proposal(number).outcome is none }
 
-fn Model.is_off(self, number: Int) -> Bool { @proposal(number).outcome == :switched_off }
+fn Model.is_off(self, number: Int) -> Bool {
+  @proposal(number).outcome == :switched_off and not @proposal(number).is_back_on
+}
+
+fn Model.judge(self, number: Int) -> Person? {
+  if @is_off(number) { return :admin }
+  if @is_open(number) { @proposal(number).proposer } else { none }
+}
 
 fn Model.may_repeat(self, actor: Person, step: Step) -> Bool {
   @taken.count(((who, what, at)) => who == actor and what == step and @now - at < 24h) < 20
@@ -129,11 +141,10 @@ fn Model.accepts(self, actor: Person, step: Step) -> Bool {
       @is_open(number) and @maintainers().has(actor) and days <= @days_left(actor)
     :report(number) => @may_repeat(actor, step)
       and (@is_off(number) or (@is_open(number) and not @blocks_by(actor, number).is_empty()))
-    :confirm(number, repairer) | :send_back(number, repairer) => @is_open(number)
-      and actor == @proposal(number).proposer
-      and actor != repairer
-      and @proposal(number).reporters.has(repairer)
+    :confirm(number, repairer) | :send_back(number, repairer) =>
+      @judge(number) == actor and actor != repairer and @proposal(number).reporters.has(repairer)
     :switch_off(number) => @is_open(number) and actor == :admin and @stage(number) is :clear
+    :switch_on(number) => @is_off(number) and actor == :admin
     :withdraw(number) => @is_open(number)
       and actor == @proposal(number).proposer
       and @proposal(number).seconder is none
@@ -162,7 +173,12 @@ fn Model.apply(edit self, actor: Person, step: Step) {
     :send_back(number, repairer) => if edit @proposals.get(number) is some(it) {
       it.reporters.retain(reporter => reporter != repairer)
     }
-    :confirm(number, _) => @close(actor, number, :repaired)
+    :confirm(number, repairer) => {
+      is_back_on = @is_off(number)
+      @proposals[number] = PlainProposal { ..@proposal(number), is_back_on, repairer }
+      if not is_back_on { @close(actor, number, :repaired) }
+    }
+    :switch_on(number) => if edit @proposals.get(number) is some(it) { it.is_back_on = true }
     :switch_off(number) => @close(actor, number, :switched_off)
     :withdraw(number) => @close(actor, number, :withdrawn)
     :decline(number) => @close(actor, number, :declined)
@@ -189,6 +205,11 @@ fn Model.close(edit self, closer: Person, number: Int, outcome: Outcome) {
 // Most steps are by someone who may take them, on a proposal that's open, or few would be accepted.
 fn choose_step(edit rng: Rng, model: Model) -> (Person, Step) {
   anyone = pick(edit rng, Person.all)
+  if rng.chance(0.3)
+      and step_towards_comeback(edit rng, model, anyone) is some((usual_actor, step)) {
+    return (if rng.chance(0.8) { usual_actor } else { anyone }, step)
+  }
+
   open = model.proposals.keys().filter(it => model.is_open(it))
   if open.is_empty() or rng.chance(0.1) {
     return (anyone, :propose(pick(edit rng, ["red", "green", "blue"])))
@@ -218,6 +239,25 @@ fn choose_step(edit rng: Rng, model: Model) -> (Person, Step) {
   (if rng.chance(0.8) { usual_actor } else { anyone }, step)
 }
 
+// Takes a proposal on its way to a switch-off and back, which few would reach by chance.
+fn step_towards_comeback(edit rng: Rng, model: Model, anyone: Person) -> (Person, Step)? {
+  numbers = model.proposals.keys()
+  if not numbers.any(it => model.is_off(it)) {
+    number = try numbers.first_where(it => model.is_open(it))
+    return (:admin, if model.stage(number) is :clear { :switch_off(number) } else { :pause(168h) })
+  }
+
+  number =
+    pick(edit rng, if rng.chance(0.8) { numbers.filter(it => model.is_off(it)) } else { numbers })
+  repairer = rng.choice(model.proposal(number).reporters) else anyone
+  match rng.below(9) {
+    0..=3 => (anyone, :report(number))
+    4..=5 => (:admin, :confirm(number, repairer))
+    6..=7 => (:admin, :send_back(number, repairer))
+    else => (:admin, :switch_on(number))
+  }
+}
+
 fn pick<T: Copy>(edit rng: Rng, choices: [T]) -> T { rng.choice(choices) else panic("no choices") }
 
 // ## The server
@@ -244,6 +284,7 @@ fn send_step(edit accounts: Accounts, model: Model, actor: Person, step: Step) -
     :send_back(number, repairer) =>
       client.post_call(Server.repairs.send_back(report_of(accounts, repairer, number), "No."))
     :switch_off(number) => client.post_call(switching_off(client, number: number))
+    :switch_on(number) => client.post_call(switching_on(client, number: number))
     :withdraw(number) => client.post_call(withdrawing(client, number: number))
     :decline(number) => client.post_call(declining(client, number: number))
     :set_policy(wanted) => client.post_call(Server.policy.update(Edit.of(model.policy, wanted)))
@@ -272,17 +313,19 @@ fn send_step(edit accounts: Accounts, model: Model, actor: Person, step: Step) -
 // Makes one up if there's none, as someone who was cheating would.
 fn report_of(accounts: Accounts, repairer: Person, number: Int) -> Seen<Report> {
   owner_id = accounts.ids[Int(repairer)]
-  hold = shown_to(accounts.clients[0], number).card.holds.first_where(it => it.owner_id == owner_id)
+  shown = shown_to(accounts.clients[0], number)
+  promised = shown.card.holds.first_where(it => it.owner_id == owner_id)?.report
+  offered = (shown.repairs else []).first_where(it => it.owner_id == owner_id)?.report
   made_up = Report {
     number,
     owner_id,
     at: Moment.epoch(),
     note: "Done.",
     link: none,
-    is_off: false,
+    is_off: shown.is_off,
   }
 
-  Seen.of(hold?.report else made_up)
+  Seen.of(offered else promised else made_up)
 }
 
 fn expect_same(reader: TestClient, model: Model) {
@@ -302,6 +345,23 @@ fn expect_same(reader: TestClient, model: Model) {
     == model.proposals.keys()
       .filter(it => not model.is_open(it))
       .map(it => (it, model.proposal(it).outcome))
+
+  for past in closed {
+    plain = model.proposal(past.number)
+    expect (past.back_on_at is not none) == plain.is_back_on
+    expect past.repairer == (plain.repairer?.shown_as else "")
+  }
+
+  off = model.proposals.keys().filter(it => model.is_off(it))
+  expect list_for(reader) == off.map(it => Text("{model.proposal(it).test_name}\n")).join("")
+  off_tests = reader.send(Server.off.list())
+  expect off_tests.map(it => it.number)
+    == off.sorted_by(it => model.proposal(it).closed_at else model.now)
+  for shown in off_tests {
+    waiting = Person.all.filter(it => model.proposal(shown.number).reporters.has(it))
+    expect shown.waiting.map(it => it.owner).sorted()
+      == waiting.map(it => Text(it.shown_as)).sorted()
+  }
 
   cards = reader.send(Server.board.open()).cards
   expect cards.size + closed.size == model.proposals.size
@@ -335,7 +395,7 @@ test "the server agrees with a plain model" (seed: u32) with scenarios {
     }
 
     var model = Model { now: Clock.now() }, rng = random.new(seed)
-    for _ in 0..80 {
+    for _ in 0..120 {
       (actor, step) = choose_step(edit rng, model)
       is_flood = step is :reword(_) | :report(_) and rng.chance(0.2)
       for _ in 0..(if is_flood { 21 } else { 1 }) {

@@ -5,7 +5,10 @@ import server/scenarios { kill, start, wait }
 import ./account { joined, signed_in }
 import ./blocks { block, days_left, first_pledge, maintainer, skip_days }
 import ./closing { declining, switching_off, withdrawing }
+import ./comebacks { switching_on }
 import ./main { play }
+import ./off { list_for, switched_off }
+import ./people { invited }
 import ./policy { setting }
 import ./proposals { proposed, shown_to }
 import ./repairs { reported }
@@ -90,6 +93,38 @@ test "a confirmation and a refusal at once give the days back once" {
     simulate(only: [], () => {
       saved = tasks.map_index(2, i => racers[i].0.post_call(racers[i].1).status() == 200)
       expect saved[0] != saved[1] and days_left(mia) == 20
+    })
+  })
+}
+
+test "of two leads' confirmations and a switch-on that arrive together, exactly one is saved" {
+  play(() => {
+    (lead, (omar, _), ann, bo) =
+      (signed_in("admin"), invited("omar", :lead), joined("ann"), joined("bo"))
+    _ = switched_off(ann)
+    racers = [
+      (copy lead, Server.repairs.confirm(reported(ann))),
+      (copy omar, Server.repairs.confirm(reported(bo))),
+      (copy lead, switching_on(lead)),
+    ]
+
+    simulate(only: [], () => {
+      statuses = tasks.map_index(3, i => racers[i].0.post_call(racers[i].1).status())
+      expect statuses.sorted() == [200, 400, 400] and list_for(ann) == ""
+      credited = shown_to(ann).back_on?.repairer else "nobody"
+      expect ["ann", "bo", "nobody"].find(credited) == statuses.find(200)
+    })
+  })
+}
+
+test "of a confirmation and a new report that arrive together, exactly one is saved" {
+  play(() => {
+    (lead, bo) = (signed_in("admin"), joined("bo"))
+    confirming = Server.repairs.confirm(reported(bo, number: switched_off(lead)))
+    racers = [(lead, confirming), (copy bo, Server.repairs.report(1, "Something else.", none))]
+    simulate(only: [], () => {
+      saved = tasks.map_index(2, i => racers[i].0.post_call(racers[i].1).status() == 200)
+      expect saved[0] != saved[1] and list_for(bo) == if saved[0] { "" } else { "test_a\n" }
     })
   })
 }
