@@ -37,6 +37,7 @@ h1.code { font-size: clamp(1.1rem, 3vw, 1.5rem) }
 .preview, .promise { gap: 0.6rem }
 .standing { border-top: 3px solid var(--tone-mark) }
 .report { gap: 0.6rem; padding: 0.9rem 1rem; border-radius: var(--radius); border: 1px dashed var(--success-mark) }
+.since { max-width: none }
 .cut-short { filter: grayscale(1) }
 .verdict { font-size: 1.1rem; font-weight: 600 }
 .proposal { display: grid; margin-top: 2rem; gap: 2rem 3.5rem; align-items: start; grid-template-columns: minmax(0, 1fr); --code-max-height: 24rem }

@@ -11,4 +11,5 @@ a {
   text-decoration: none;
 }
 a:hover { background: var(--selected) }
+strong { overflow-wrap: anywhere }
 small { grid-column: 2 }
