@@ -90,16 +90,42 @@ pub fn closed_proposals_for(db: State, _actor: Actor, test_name: Str) -> Map<Int
   db.proposals.all_with_key(it => it.closed_test, unicode.name_key(test_name)).to_map()
 }
 
-// The proposals whose tests are off, in order of number. A script that has a key may read their
-// names too, so this takes no Actor.
-pub fn off_proposals(db: State) -> List<(Int, Proposal)> {
-  switched_off = db.proposals.all_with_key(it => it.outcome, Outcome.switched_off.name).to_list()
-  switched_off.filter(((number, _)) => db.is_off(number))
+// The numbers of the proposals whose tests are off, in order. A script that has a key may read
+// their names too, so this takes no Actor.
+pub fn off_numbers(db: State) -> List<Int> {
+  claim every number: Int { result.has(number) == db.keeps_test_off(number) }
+  claim every i in 0..result.size {
+    every j in 0..i { result[j] < result[i] }
+  }
+
+  // No test is named twice, and none has an open proposal.
+  claim every a in result {
+    every b in result { a == b or db.test_of(a) != db.test_of(b) }
+  }
+
+  claim if db.is_in_order() {
+    every number in result {
+      every other: Int {
+        if db.is_open(other) { db.test_of(other) != db.test_of(number) }
+      }
+    }
+  }
+
+  switched_off = db.proposals.all_with_key(it => it.outcome, Outcome.switched_off.name).keys()
+  prove every number: Int {
+    if db.outcome_of(number) == :switched_off { switched_off.has(number) }
+  }
+
+  prove every i in 0..switched_off.size {
+    every j in 0..i { switched_off[j] < switched_off[i] }
+  }
+
+  switched_off.filter(number => db.is_off(number))
 }
 
 // Those of them whose repairs the reader judges.
-pub fn off_proposals_judged_by(db: State, actor: Actor) -> List<(Int, Proposal)> {
-  if actor.role is :lead { off_proposals(db) } else { [] }
+pub fn off_numbers_judged_by(db: State, actor: Actor) -> List<Int> {
+  if actor.role is :lead { off_numbers(db) } else { [] }
 }
 
 // Returns the proposal if the caller may do `action` to it now.

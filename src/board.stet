@@ -81,9 +81,13 @@ pub fn page_clock(now: Moment) -> Moment { now.round_down(1m) }
 pub data RepairToJudge { number: Int, test_name: Text, owner: Text }
 
 fn repairs_to_judge(db: State, reader: Actor) -> List<RepairToJudge> {
-  access.off_proposals_judged_by(db, reader).flat_map(((number, proposal)) => {
+  access.off_numbers_judged_by(db, reader).flat_map(number => {
     others = repairs.listed(db, reader, number).filter(it => not it.is_mine)
-    others.map(it => RepairToJudge { number, test_name: proposal.test_name, owner: it.owner })
+    others.map(it => RepairToJudge {
+      number,
+      test_name: access.proposal(db, reader, number).test_name,
+      owner: it.owner,
+    })
   })
 }
 

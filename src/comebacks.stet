@@ -2,6 +2,7 @@
 import calls { Seen }
 import server/backend { Tx }
 import ../share/inputs { Note }
+import ../share/roles { Role }
 import ./access
 import ./account
 import ./closing { Situation }
@@ -11,10 +12,25 @@ import ./state { State }
 
 // This credits nobody, so the lead has to have seen that any repairs are waiting.
 export mutation switch_on(edit db: State, edit tx: Tx, seen: Seen<Situation>, reason: Note) {
+  claim succeeds
+    == (tx.role >= Role.lead.rank
+      and (old db).is_off(seen.value.number)
+      and (old db).proposals.row(seen.value.number) is some(saved)
+      and seen.value == closing.situation(old db, seen.value.number, saved))
+  claim if succeeds { has_come_back(old db, db, seen.value.number, none) }
+
   number = seen.value.number
   proposal = access.proposal_to(:switch_on, db, tx, number)
   seen.check_unchanged(closing.situation(db, number, proposal))
   bring_back(edit db, edit tx, number, none, reason: reason)
+}
+
+// Whether this test has come back on, and nothing else has changed but the history.
+pub spec fn has_come_back(before: State, after: State, number: Int, repairer_id: Text?) -> Bool {
+  after.comebacks.row(number) is some(comeback)
+    and comeback.repairer_id == repairer_id
+    and after.comebacks.differs_only_at(before.comebacks, number)
+    and identical(after, State { ..before, comebacks: after.comebacks, history: after.history })
 }
 
 pub fn bring_back(

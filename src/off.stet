@@ -21,10 +21,12 @@ pub OffTest is fields.Fields
 
 // The one that has been off for longest is first.
 export query list(user: User, db: State, now: Now) -> List<OffTest> {
-  tests = access.off_proposals(db).map(((number, proposal)) => {
+  reader = Actor.reading(user)
+  tests = access.off_numbers(db).map(number => {
+    proposal = access.proposal(db, reader, number)
     since = proposal.ending?.at else panic("it has been switched off")
     days_off = (now - since) / timing.day
-    waiting = repairs.listed(db, Actor.reading(user), number)
+    waiting = repairs.listed(db, reader, number)
     OffTest { number, test_name: proposal.test_name, since, days_off, waiting }
   })
 
@@ -40,7 +42,8 @@ pub fn add_list_route(edit router: backend.Router) {
 
 fn list_for_ci(db: State) -> Text {
   var names: Text = ""
-  for (_, proposal) in access.off_proposals(db) {
+  for number in access.off_numbers(db) {
+    proposal = db.proposals.get(number) else panic("it has just been found")
     names.add("{unicode.trim(proposal.test_name)}\n")
   }
 

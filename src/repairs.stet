@@ -47,6 +47,11 @@ pub fn listed(db: State, reader: Actor, number: Int) -> List<ListedRepair> {
   found.sorted_by(it => it.report.at)
 }
 
+// So no test is switched, and nobody's days change.
+spec fn changes_only_repairs(before: State, after: State) -> Bool {
+  identical(after, State { ..before, repairs: after.repairs, history: after.history })
+}
+
 // This replaces any earlier report of the caller's.
 export mutation report(edit db: State, edit tx: Tx, number: Int, note: Note, link: Link?) {
   // A promise can be kept whatever has become of its maker's role, and even if it's overdue.
@@ -57,6 +62,8 @@ export mutation report(edit db: State, edit tx: Tx, number: Int, note: Note, lin
   claim if succeeds {
     db.repairs.row((number, tx.user_id)) == Repair { at: tx.now, note, link }
   }
+
+  claim if succeeds { changes_only_repairs(old db, db) }
 
   access.check_may_report(db, tx, number)
   history.check_not_flooding(db, tx, number, :reported)
@@ -89,6 +96,10 @@ export mutation confirm(edit db: State, edit tx: Tx, seen: Seen<Report>) {
       and saved.repairer_id == seen.value.owner_id
   }
 
+  claim if succeeds and seen.value.is_off {
+    comebacks.has_come_back(old db, db, seen.value.number, seen.value.owner_id)
+  }
+
   Report { number, owner_id, .. } = seen.value
   check_can_judge(db, tx, seen)
   if db.is_off(number) {
@@ -104,11 +115,7 @@ export mutation send_back(edit db: State, edit tx: Tx, seen: Seen<Report>, reaso
   claim succeeds == is_waiting_for(old db, tx.user_id, tx.role, seen.value)
   claim if succeeds {
     db.repairs.row((seen.value.number, seen.value.owner_id)) is none
-      and if seen.value.is_off {
-        db.is_off(seen.value.number)
-      } else {
-        db.is_open(seen.value.number)
-      }
+      and changes_only_repairs(old db, db)
   }
 
   Report { number, owner_id, .. } = seen.value

@@ -1,5 +1,6 @@
 // What the server saves, and the rules that it follows. Rows are held in memory, and each change is
 // synced to a log on disk before the reply is sent.
+part list_proofs
 part rules
 
 import unicode
@@ -57,9 +58,27 @@ pub spec fn State.is_clear(self, number: Int, now: Moment) -> Bool {
     and not @is_blocked(number, now)
 }
 
+// The key by which a proposal's test is compared with others.
+pub spec fn State.test_of(self, number: Int) -> Text? {
+  if @proposals.row(number) is some(it) { unicode.name_key(it.test_name) } else { none }
+}
+
+pub spec fn State.is_latest(self, number: Int) -> Bool {
+  every other: Int {
+    if @test_of(other) == @test_of(number) { other <= number }
+  }
+}
+
+// What `is_off` means, said without its index.
+pub spec fn State.keeps_test_off(self, number: Int) -> Bool {
+  @outcome_of(number) == :switched_off and @comebacks.row(number) is none and @is_latest(number)
+}
+
 // Whether this proposal has switched its test off, and the test is still off. In older data a test
 // could be proposed while it was off, and then only the latest proposal counts.
 pub fn State.is_off(self, number: Int) -> Bool {
+  claim result == @keeps_test_off(number)
+
   proposal = @proposals.get(number) else return false
   proposal.ending?.outcome == :switched_off
     and not @comebacks.has(number)
@@ -67,6 +86,11 @@ pub fn State.is_off(self, number: Int) -> Bool {
 }
 
 pub fn State.latest_for(self, test_key: Str) -> Int? {
+  claim if result is some(latest) { @test_of(latest) == test_key }
+  claim every number: Int {
+    if @test_of(number) == test_key { result is some(latest) and number <= latest }
+  }
+
   @proposals.all_with_key(it => it.any_test, test_key).keys().max()
 }
 
@@ -241,6 +265,8 @@ pub State is saved_state.Stored {
     if not tx.skips_proof {
       proved require if before.has_true_totals() { after.has_true_totals() }
       proved require if before.has_true_totals() { blocks_fit_allowance(before, after, tx.now) }
+      proved require changes_rows_fairly(before, after, tx.role, tx.now)
+      proof list_is_guarded(before, after, tx.role, tx.now)
     }
   }
 
