@@ -1,7 +1,7 @@
 # Notes
 
 ## Open questions
-There are none.
+- Should a key outlast its owner's password? The ticket ends a key only when it's revoked or its owner is disabled. Stet's keys also end with a new password, since a stolen session may have made one. That's kept as the safer choice, but it stops a CI job until someone gives it a new key.
 
 ## Rules that always hold
 Who may do what:
