@@ -87,6 +87,8 @@ export mutation decline(edit db: State, edit tx: Tx, seen: Seen<Situation>, reas
 }
 
 pub fn close(edit db: State, edit tx: Tx, number: Int, ending: Ending) {
+  proved require db.is_open(number)
+
   proposal = db.proposals.get(number) else panic("the caller has found it")
   db.proposals.put(number, Proposal { ..proposal, ending })
   returned = return_unused_days(edit db, number, tx.user_id, tx.now)
@@ -97,6 +99,22 @@ pub fn close(edit db: State, edit tx: Tx, number: Int, ending: Ending) {
 
 // Returns how many days went back in all.
 fn return_unused_days(edit db: State, number: Int, closer_id: Str, now: Moment) -> Int {
+  // The rules say this too, and their proofs are slow to find it unless it's spelled out.
+  claim every key: (Int, Text) {
+    match ((old db).blocks.row(key), db.blocks.row(key)) {
+      (some(was), some(it)) => it.returned == was.returned
+        or (key.0 == number
+          and was.owner_id != closer_id
+          and it.returned == was.period.unused_days(now))
+      (was, it) => was is none and it is none
+    }
+  }
+
+  claim db.blocks.all()
+    .under(number)
+    .values()
+    .all(it => it.owner_id == closer_id or it.returned >= it.period.unused_days(now))
+
   var total = 0
   keys = db.blocks.all().under(number).keys()
   for done, key in keys {

@@ -71,6 +71,7 @@ pub spec fn State.is_latest(self, number: Int) -> Bool {
 
 // What `is_off` means, said without its index.
 pub spec fn State.keeps_test_off(self, number: Int) -> Bool {
+  opaque  // or it slows the proofs of the rules about blocks
   @outcome_of(number) == :switched_off and @comebacks.row(number) is none and @is_latest(number)
 }
 
