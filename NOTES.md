@@ -1,7 +1,7 @@
 # Notes
 
 ## Open questions
-- Should a key outlast its owner's password? The ticket ends a key only when it's revoked or its owner is disabled. Stet's keys also end with a new password, since a stolen session may have made one. That's kept as the safer choice, but it stops a CI job until someone gives it a new key.
+- Should a lead be able to cut someone's allowance below what they've spent this quarter? The ticket allows any number from 1 to 90, and any removal, but rule 3 says that blocks never cost more than the allowance. The rule wins: such a cut is refused, and so is a removal while they've spent more than the standard allowance. The lead can cut it to what's been spent, and make the rest of the change next quarter.
 
 ## Rules that always hold
 Who may do what:
@@ -9,13 +9,13 @@ Who may do what:
 - A contributor sees every proposal, block and allowance, and may propose switching a test off, or second someone else's open proposal. They also see which tests are off, may report a repair of one, and make and revoke their own keys.
 - A proposer may edit their evidence, withdraw their proposal until it's seconded, and confirm a repair or send it back while the proposal is open. A seconder gets none of these powers.
 - A maintainer may also block a proposal, and report the repair that they promised.
-- A project lead is a maintainer who may also switch a test off, decline a proposal, judge a repair of a test that's off, switch a test back on, change the settings and manage people. Only a lead sees email addresses.
+- A project lead is a maintainer who may also switch a test off, decline a proposal, judge a repair of a test that's off, switch a test back on, change the settings, give, change or remove someone's own allowance, and manage people. Only a lead sees email addresses.
 - A script that has a key may read the list of the tests that are off, and nothing else.
 
 What never happens:
 1. No test is switched off before its notice period and every block have ended, or by anyone but a lead.
 2. A block that's saved before the lead acts always stops the removal. One that comes after is refused, and costs nothing.
-3. Nobody's blocks cost more days in a quarter than their allowance.
+3. Nobody's blocks cost more days in a quarter than their allowance, which is their own if they have one, and otherwise the standard one.
 4. Only a maintainer blocks, and only with their own days.
 5. Nobody can delete a block, shorten it or hand it to someone else.
 6. Only the proposer judges a repair while the proposal is open, and only a lead once the test is off. Nobody judges their own.
@@ -33,6 +33,8 @@ What never happens:
 18. Only a lead switches a test back on, and it goes off again only by a new proposal that's clear. A test that's off can't be proposed.
 19. Nothing that follows a switch-off changes anybody's days.
 20. A key is shown once, and only its owner can list or revoke it. Without a session or a working key, nobody gets a name from the list.
+21. Only a lead gives, changes or removes an allowance.
+22. Changing one person's allowance changes nobody else's days, and never changes when a proposal is clear.
 
 ## Other rules that a user would notice
 - A day is 24 hours, and one that has begun is spent. Quarters are calendar quarters in UTC, and days left over don't carry on.
@@ -49,7 +51,10 @@ What never happens:
 - Confirming a repair of an open proposal closes it, so the other maintainers who blocked it get their unused days back too.
 - Unused days also come back when a proposal is withdrawn or declined, or a contributor could drain an allowance by proposing and withdrawing. Whoever closes it gets none of their own back, even by confirming someone else's repair.
 - Allowances lists only those who can block now, so nobody who is disabled or only invited. The ledger keeps everyone's pledges.
-- The notice period starts at 7 days and the allowance at 21, and a lead can set either from 1 to 90. A new notice period is only for new proposals. A new allowance applies to every maintainer at once, and can't be below what someone has spent this quarter.
+- The notice period starts at 7 days and the standard allowance at 21, and a lead can set either from 1 to 90. A new notice period is only for new proposals. A new standard allowance applies at once to everyone who has none of their own, and can't be below what one of them has spent this quarter, even one who can no longer block.
+- On Allowances, a lead can give anyone who is listed, themselves included, their own allowance of 1 to 90 days, change it, or remove it, which puts them back on the standard one. Each takes effect at once and mails nobody, and is refused if it would leave them less than they've spent this quarter.
+- An own allowance lasts from quarter to quarter, and through a change of role or being disabled, though it can't be changed or removed while its owner isn't listed. It's marked as their own even if it equals the standard one. In older data nobody has one.
+- If another lead has changed someone's own allowance since a lead opened it, even by changing it back, the save is refused once and shows what it is now. A pledge or a new standard allowance doesn't put the form out of date.
 - Every maintainer is emailed about a new proposal. After that, its proposer, blockers and seconder hear of each block, second, repair and closing. Anyone can turn their own mail off.
 - Nobody can make more than 20 proposals in 24 hours.
 - The board gives the date and time of day at which each running block ends. A bar with no room for a label that can be read has none.
