@@ -1,8 +1,8 @@
 import test_tabs { css }
-import server/scenarios
+import server/scenarios { move_clock }
 import ./account { joined, signed_in }
 import ./blocks { block, maintainer, skip_days }
-import ./main { play }
+import ./main { play, play_from }
 import ./people { invited }
 import ./policy { setting }
 import ./proposals { proposed }
@@ -65,5 +65,18 @@ test "the ledger charges an extension to the quarter in which it was pledged" {
       == ["test_retry", "mia", "2027 Q1", "Apr 4", "3", "0", "3"]
     tab.click(css("tbody tr:first-child a"))
     expect tab.address() == "/proposals/1"
+  })
+}
+
+// The last build in which everyone got the same saved these: `busy_project()`, and then an
+// allowance of 25.
+const earlier_data = embed "../support/before_own_allowances/"
+
+test "in older data, everyone has the days that they had, out of the standard allowance" {
+  play_from(earlier_data, () => {
+    move_clock(361h)  // to March 16 at 10:00
+    tab = joined("bo").open_tab("/allowances")
+    expect tab.texts(css(".balances p"))
+      == ["13 of 25 days left", "7 of 25 days left", "12 of 25 days left"]
   })
 }

@@ -39,7 +39,8 @@ export mutation pledge(
     == (tx.role >= Role.maintainer.rank
       and (old db).is_open(number)
       and seen.value == held_until(old db, number, tx.user_id)
-      and (old db).total_for((Quarter.at(tx.now), tx.user_id)) + days <= (old db).policy.allowance)
+      and (old db).total_for((Quarter.at(tx.now), tx.user_id)) + days
+        <= (old db).limit_for(tx.user_id))
 
   // Or if it were dropped. It saves one block, which lasts at least as long as was asked for.
   claim if succeeds {
@@ -69,7 +70,7 @@ export mutation pledge(
 }
 
 fn spend(edit db: State, quarter: Quarter, owner_id: Str, days: Days) {
-  claim succeeds == ((old db).days_spent(quarter, owner_id) + days <= (old db).policy.allowance)
+  claim succeeds == ((old db).days_spent(quarter, owner_id) + days <= (old db).limit_for(owner_id))
 
   left = db.days_left(quarter, owner_id)
   if days > left {

@@ -1,4 +1,4 @@
-// The notice period and the allowance, which everyone can read and a lead can change.
+// The notice period and the standard allowance, which everyone can read and a lead can change.
 import calls { Edit }
 import server/backend { Staff, Tx, User }
 import ../share/timing { Days, Quarter }
@@ -20,7 +20,7 @@ export mutation update(
   change: Edit<Settings>,
 ) -> Settings {
   Settings { notice_days, allowance } = change.over(Settings.of(db.policy))
-  most_spent = db.spending_in(Quarter.at(tx.now)).max() else 0
+  most_spent = db.standard_spending_in(Quarter.at(tx.now)).max() else 0
   if allowance < most_spent {
     fail calls.invalid(
       "A maintainer has already spent {most_spent} days this quarter.",

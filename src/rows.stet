@@ -5,8 +5,13 @@ import ../share/inputs { Evidence, Link, Note, TestName }
 import ../share/outcomes { Outcome }
 import ../share/timing { Days, Period, Quarter }
 
-// The lead's settings. `allowance` is the days that each maintainer gets in a quarter.
+// The lead's settings. `allowance` is the standard one: the days that a maintainer gets in a
+// quarter, unless they have their own.
 pub data Policy { notice_days: Days = 7, allowance: Days = 21 }
+
+// `days` is none once a lead has removed it. The row stays, and each change gives it a new
+// `revision`, so that a page which is behind is noticed even if the days were changed back.
+pub data OwnAllowance { days: Days?, revision: Text }
 
 // `repairer_id` is the maintainer whose repair was confirmed.
 pub data Ending { outcome: Outcome, by_id: Text, at: Moment, repairer_id: Text? = none }

@@ -161,8 +161,8 @@ fn refunds_are_made(before: State, after: State, tx: Tx) -> Bool {
 
 // The allowance takes two rules. This one limits each total, and the next keeps the totals right.
 fn is_within_allowance(before: State, after: State) -> Bool {
-  after.spent.all_changes(before.spent, (_, earlier, later) => {
-    (later else 0) <= max(earlier else 0, after.policy.allowance)
+  after.spent.all_changes(before.spent, (payer, earlier, later) => {
+    (later else 0) <= max(earlier else 0, after.allowance_of(payer.1))
   })
 }
 
@@ -191,6 +191,11 @@ pub spec fn State.cost_of_blocks(self, payer: Payer) -> Int {
 
 pub spec fn State.total_for(self, payer: Payer) -> Int { @spent.row(payer) else 0 }
 
+// This doesn't use `allowance_of`, so that a mistake there can't be in the claims too.
+pub spec fn State.limit_for(self, owner_id: Text) -> Int {
+  if @own_allowances.row(owner_id)?.days is some(own) { own } else { @policy.allowance }
+}
+
 spec fn State.has_true_totals(self) -> Bool {
   every payer: Payer { @total_for(payer) == @cost_of_blocks(payer) }
 }
@@ -198,13 +203,13 @@ spec fn State.has_true_totals(self) -> Bool {
 pub proof fn new_state_has_true_totals() { claim State {}.has_true_totals() }
 
 // What the totals are for, said without them. A quarter's blocks cost nothing until it begins, and
-// then never more than the allowance, even if the lead changes that.
+// then never more than their owner's allowance, even if a lead changes that.
 spec fn blocks_fit_allowance(before: State, after: State, now: Moment) -> Bool {
   every payer: Payer {
     if payer.0 != Quarter.at(now) {
       after.cost_of_blocks(payer) <= before.cost_of_blocks(payer)
-    } else if before.cost_of_blocks(payer) <= before.policy.allowance {
-      after.cost_of_blocks(payer) <= after.policy.allowance
+    } else if before.cost_of_blocks(payer) <= before.limit_for(payer.1) {
+      after.cost_of_blocks(payer) <= after.limit_for(payer.1)
     }
   }
 }
@@ -214,8 +219,14 @@ fn policy_is_fair(before: State, after: State, tx: Tx) -> Bool {
   tx.role >= Role.lead.rank
     and after.spent.all()
       .under(Quarter.at(tx.now))
-      .values()
-      .all(days => days <= after.policy.allowance)
+      .keys()
+      .all(it => after.own_days(it.1) is not none or after.days_left(it.0, it.1) >= 0)
+}
+
+fn own_allowances_are_fair(before: State, after: State, tx: Tx) -> Bool {
+  after.own_allowances.all_changes(before.own_allowances, (owner_id, _, _) => {
+    tx.role >= Role.lead.rank and after.days_left(Quarter.at(tx.now), owner_id) >= 0
+  })
 }
 
 fn repairs_are_own(before: State, after: State, tx: Tx) -> Bool {

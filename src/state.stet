@@ -9,8 +9,10 @@ import server/saved_state { Tx }
 import server/store
 import ../share/outcomes { Outcome }
 import ../share/roles { Role }
-import ../share/timing { Period, Quarter, Schedule }
-import ./rows { Block, Comeback, Deed, Event, Policy, Proposal, ProposalIndexes, Repair }
+import ../share/timing { Days, Period, Quarter, Schedule }
+import ./rows {
+  Block, Comeback, Deed, Event, OwnAllowance, Policy, Proposal, ProposalIndexes, Repair,
+}
 
 // A form shows the message that follows each `where`.
 pub type UserName = Text
@@ -22,11 +24,12 @@ pub type State {
   pub names: store.Table<Text, UserName> = store.Table(),     // by user id
   pub mail_choices: store.Table<Text, Bool> = store.Table(),  // by user id
   pub proposals: store.Table<Int, Proposal, store.InMemory, ProposalIndexes> = store.Table(),
-  pub blocks: store.Table<(Int, Text), Block> = store.Table(),    // by proposal and id
+  pub blocks: store.Table<(Int, Text), Block> = store.Table(),  // by proposal and id
   pub spent: store.Table<(Quarter, Text), Size> = store.Table(),  // days, by quarter and maintainer
   pub repairs: store.Table<(Int, Text), Repair> = store.Table(),  // by proposal and maintainer
-  pub history: store.Table<(Int, Text), Event> = store.Table(),   // by proposal and id
-  pub comebacks: store.Table<Int, Comeback> = store.Table(),      // by proposal
+  pub history: store.Table<(Int, Text), Event> = store.Table(),  // by proposal and id
+  pub comebacks: store.Table<Int, Comeback> = store.Table(),  // by proposal
+  pub own_allowances: store.Table<Text, OwnAllowance> = store.Table(),  // by user id
 }
 
 pub State is store.Tables
@@ -99,13 +102,20 @@ pub fn State.days_spent(self, quarter: Quarter, owner_id: Str) -> Size {
   @spent.get((quarter, owner_id)) else 0
 }
 
-// Each maintainer's total.
-pub fn State.spending_in(self, quarter: Quarter) -> List<Size> {
-  @spent.all().under(quarter).values()
+// The total of each person who is on the standard allowance, whether or not they can still block.
+pub fn State.standard_spending_in(self, quarter: Quarter) -> List<Size> {
+  payers = @spent.all().under(quarter).keys()
+  payers.filter(it => @own_days(it.1) is none).map(it => @days_spent(quarter, it.1))
+}
+
+pub fn State.own_days(self, owner_id: Str) -> Days? { @own_allowances.get(owner_id)?.days }
+
+pub fn State.allowance_of(self, owner_id: Str) -> Days {
+  @own_days(owner_id) else @policy.allowance
 }
 
 pub fn State.days_left(self, quarter: Quarter, owner_id: Str) -> Int {
-  @policy.allowance - @days_spent(quarter, owner_id)
+  @allowance_of(owner_id) - @days_spent(quarter, owner_id)
 }
 
 // How often someone may edit a proposal's evidence in 24 hours, or report a repair of it.
@@ -149,6 +159,7 @@ pub State is saved_state.Stored {
       repairs: _,
       history: _,
       comebacks: _,
+      own_allowances: _,
     } = after
 
     kept_names =
@@ -254,6 +265,12 @@ pub State is saved_state.Stored {
       policy_is_fair(before, after, tx),
     )
     proved require kept_policy
+
+    kept_own_allowances = tx.keeps_rule(
+      "only a lead changes someone's own allowance, and never to less than they've spent",
+      own_allowances_are_fair(before, after, tx),
+    )
+    proved require kept_own_allowances
 
     kept_history =
       tx.keeps_rule("the history is never rewritten", history_only_grows(before, after, tx))

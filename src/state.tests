@@ -417,6 +417,58 @@ test "only a lead sets the allowance, and never below what's been spent" {
   expect broken("mia", db => { db.policy.notice_days = 1 }) == rule
 }
 
+fn set_own(edit db: State, owner_id: Str, days: Days?) {
+  db.own_allowances.put(owner_id, OwnAllowance { days, revision: "a" })
+}
+
+// Mia has her own 40 days, and has spent 30 of them.
+fn with_mias_own() -> State {
+  var db = sample()
+  set_own(edit db, "mia", 40)
+  put_block(edit db, "b", mias_extension(20))
+  db
+}
+
+test "only a lead changes someone's own allowance, and never to less than they've spent" {
+  rule = "only a lead changes someone's own allowance, and never to less than they've spent"
+  expect broken("lena", db => set_own(edit db, "mia", 10)) == ""
+  expect broken("lena", db => set_own(edit db, "mia", 9)) == rule
+  expect broken("lena", db => set_own(edit db, "max", 1)) == ""
+  expect broken("lena", day: 100, db => set_own(edit db, "mia", 9)) == ""
+
+  before = with_mias_own()
+  expect broken("lena", before: before, db => set_own(edit db, "mia", none)) == rule
+  expect broken("lena", before: before, db => db.own_allowances.remove("mia")) == rule
+  expect broken("lena", day: 100, before: before, db => set_own(edit db, "mia", none)) == ""
+  for user_id in ["mia", "max", "ann"] {
+    expect broken(user_id, db => set_own(edit db, "mia", 40)) == rule
+    expect broken(user_id, before: before, db => set_own(edit db, "mia", 50)) == rule
+    expect broken(user_id, day: 100, before: before, db => set_own(edit db, "mia", none)) == rule
+  }
+}
+
+test "blocks never cost more than their owner's own allowance, whatever the standard one is" {
+  var before = sample()
+  own: Days = each(12, 40)
+  set_own(edit before, "mia", own)
+  expect broken("mia", before: before, db => put_block(edit db, "b", mias_extension(own - 10)))
+    == ""
+  expect broken("mia", before: before, db => put_block(edit db, "b", mias_extension(own - 9)))
+    == "nobody spends more than their allowance"
+  expect broken("max", before: before, db => put_block(edit db, "b", block_by("max", 21))) == ""
+  expect broken("max", before: before, db => put_block(edit db, "b", block_by("max", 22)))
+    == "nobody spends more than their allowance"
+}
+
+test "only what's been spent of the standard allowance holds that up" {
+  var before = with_mias_own()
+  put_block(edit before, "c", block_by("max", 5))
+  set_own(edit before, "max", none)
+  expect broken("lena", before: before, db => { db.policy.allowance = 5 }) == ""
+  expect broken("lena", before: before, db => { db.policy.allowance = 4 })
+    == "only a lead sets the allowance, and never below what's been spent"
+}
+
 const comeback = Comeback { by_id: "lena", at: on_day(10), repairer_id: none }
 
 fn back_on() -> State {
