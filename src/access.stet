@@ -3,6 +3,7 @@
 import calls
 import unicode
 import server/backend { Tx, User }
+import server/members { Member }
 import ../share/outcomes { Outcome }
 import ../share/roles { Role }
 import ./rows { Proposal }
@@ -71,6 +72,11 @@ pub fn allowed(db: State, actor: Actor, number: Int, saved: Proposal) -> List<Ac
 
 pub fn may_second(db: State, tx: Tx, number: Int, saved: Proposal) -> Bool {
   allowed(db, Actor.changing(tx), number, saved).has(:second)
+}
+
+// These are the people whom Allowances lists, and whose allowance a lead can change.
+pub fn can_block(member: Member) -> Bool {
+  member.role >= Role.maintainer.rank and not member.disabled and not member.invited
 }
 
 // Everyone who is signed in may read every proposal.

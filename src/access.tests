@@ -10,6 +10,7 @@ import ./comebacks { switching_on }
 import ./keys { script_of }
 import ./main { play }
 import ./off { switched_off }
+import ./own_allowances { giving, removing }
 import ./people { invited }
 import ./proposals { proposed, shown_to }
 import ./repairs { reported }
@@ -76,6 +77,7 @@ test "a maintainer can't tell the email address of someone whom they work with" 
       ann.send(Server.repairs.confirm(reported(mia, number: switched_off(mia, "test_back"))))
       _ = reported(ann, number: switched_off(mia, "test_off"))
       _ = script_of(ann)
+      ann.send(giving(ann, "Ann", 30))
       for open in [proposed(ann), proposed(mia, "test_other")] {
         block(ann, 1, number: open)
         block(mia, 1, number: open)
@@ -127,16 +129,18 @@ fn set_up_users(name: Str) -> Customer {
   block(blocker, 10, number: blocked)
   _ = reported(blocker, number: blocked)
   admin.send(switching_off(admin, number: removed))
-  _ = reported(user, number: removed)
+  _ = (reported(user, number: removed), reported(blocker, number: removed))
   admin.send(switching_off(admin, number: restored))
   admin.send(switching_on(admin, number: restored))
   admin.send(declining(admin, number: proposed(user, "test_declined_{name}")))
+  admin.send(giving(admin, "maintainer-{name}", 30))
+  admin.send(removing(admin, "maintainer-{name}"))
   Customer {
     people: [copy user, copy blocker],
     staff: [admin],
     staff_only: [
       "/_calls/people/*", "/_calls/policy/update", "/_calls/closing/switch_off",
-      "/_calls/closing/decline", "/_calls/comebacks/*",
+      "/_calls/closing/decline", "/_calls/comebacks/*", "/_calls/own_allowances/*",
     ],
     refused: [
       (signed_out, "/off.txt {for_members}"),
@@ -154,4 +158,6 @@ const for_members = """
   /_calls/session /_calls/sign_out
   """
 
-const for_leads = "/_calls/comebacks/* /_calls/closing/* except /_calls/closing/withdraw"
+const for_leads = """
+  /_calls/comebacks/* /_calls/own_allowances/* /_calls/closing/* except /_calls/closing/withdraw
+  """

@@ -2,30 +2,30 @@
 import fields
 import time
 import server/backend { Now, User }
-import ../share/roles { Role }
 import ../share/timing { Quarter }
 import ./access { Actor }
 import ./account
+import ./own_allowances { Grant }
 import ./state { State, database }
 
-pub data Balance { key id: Text, name: Text, left: Int }
-pub data Balances { quarter: Text, last_day: time.Date, allowance: Int, maintainers: List<Balance> }
+pub data Balance { key id: Text, name: Text, left: Int, allowance: Int, grant: Grant }
+pub data Balances { quarter: Text, last_day: time.Date, standard: Int, maintainers: List<Balance> }
 
 export query this_quarter(_user: User, now: Now) -> Balances {
   (db, quarter) = (database.state(), Quarter.at(now))
-  can_block = database.members()
-    .list().items
-    .filter(it => it.role >= Role.maintainer.rank and not it.disabled and not it.invited)
+  can_block = database.members().list().items.filter(access.can_block)
   maintainers = can_block.map(it => Balance {
     id: it.id,
     name: account.name_of(db, it.id),
     left: db.days_left(quarter, it.id),
+    allowance: db.allowance_of(it.id),
+    grant: own_allowances.grant_to(db, it.id),
   })
 
   Balances {
     quarter: quarter.label(),
     last_day: quarter.last_day(),
-    allowance: db.policy.allowance,
+    standard: db.policy.allowance,
     maintainers,
   }
 }

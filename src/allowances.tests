@@ -58,7 +58,9 @@ test "the ledger charges an extension to the quarter in which it was pledged" {
     block(mia, 5, number: proposed(lead))
     block(mia, 3)
     tab = mia.open_tab("/allowances")
-    expect tab.is_visible("Each maintainer has 30 days to pledge by the end of Mar 31, in UTC.")
+    expect tab.is_visible(
+      "Days can be pledged until the end of Mar 31, in UTC. The standard allowance is 30 days."
+    )
     expect tab.texts(css(".balances p")) == ["30 of 30 days left", "22 of 30 days left"]
     expect tab.count(css(".day-meter span")) == 60
     expect tab.texts(css("tbody tr:first-child :is(td, th)"))

@@ -330,7 +330,7 @@ fn report_of(accounts: Accounts, repairer: Person, number: Int) -> Seen<Report> 
 
 fn expect_same(reader: TestClient, model: Model) {
   balances = reader.send(Server.allowances.this_quarter())
-  expect balances.allowance == model.policy.allowance
+  expect balances.standard == model.policy.allowance
   expect balances.maintainers.map(it => (it.name, it.left))
     == model.maintainers().map(it => (Text(it.shown_as), model.days_left(it)))
 

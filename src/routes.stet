@@ -15,6 +15,7 @@ import ./proposals
 import ./keys
 import ./letters
 import ./off
+import ./own_allowances
 import ./people
 import ./repairs
 import ./reset
@@ -40,6 +41,7 @@ pub fn add(edit router: backend.Router) {
   detail.add_routes(edit router)
   keys.add_routes(edit router)
   off.add_routes(edit router)
+  own_allowances.add_routes(edit router)
   policy.add_routes(edit router)
   proposals.add_routes(edit router)
   people.add_routes(edit router)

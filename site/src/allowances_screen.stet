@@ -16,7 +16,7 @@ view AllowancesScreen() at "/allowances" in Shell {
       <hgroup>
         <h1>"Allowances for {@balances.quarter}"</h1>
         <p>
-          "Each maintainer has {days(@balances.allowance)} to pledge by the end of {locale.date(@balances.last_day, :month_and_day)}, in UTC."
+          "Days can be pledged until the end of {locale.date(@balances.last_day, :month_and_day)}, in UTC. The standard allowance is {days(@balances.standard)}."
         </p>
       </hgroup>
     </header>
@@ -24,8 +24,8 @@ view AllowancesScreen() at "/allowances" in Shell {
       for balance in @balances.maintainers {
         <div class="card stack">
           <span class="person"><Avatar name={balance.name}/><strong>{balance.name}</strong></span>
-          <p class="muted"><b>"{balance.left}"</b>" of {days(@balances.allowance)} left"</p>
-          <DayMeter total={@balances.allowance} left={balance.left}/>
+          <p class="muted"><b>"{balance.left}"</b>" of {days(balance.allowance)} left"</p>
+          <DayMeter total={balance.allowance} left={balance.left}/>
         </div>
       }
     </div>

@@ -1,0 +1,159 @@
+import calls { ExportCall }
+import server/scenarios { TestClient, move_clock }
+import ./account { joined, signed_in }
+import ./allowances { Balance }
+import ./blocks { block, days_left, maintainer, skip_days }
+import ./closing { withdrawing }
+import ./main { play }
+import ./people { invited }
+import ./policy { setting }
+import ./proposals { proposed, shown_to }
+
+with scenarios
+
+pub fn balance_of(reader: TestClient, name: Str) -> Balance {
+  listed = reader.send(Server.allowances.this_quarter()).maintainers
+  copy (listed.first_where(it => it.name == name) else panic("not listed"))
+}
+
+// These two calls go by what the caller's page shows now.
+pub fn giving(lead: TestClient, name: Str, days: Days) -> ExportCall<()> {
+  Server.own_allowances.give(Seen.of(balance_of(lead, name).grant), days)
+}
+
+pub fn removing(lead: TestClient, name: Str) -> ExportCall<()> {
+  Server.own_allowances.remove(Seen.of(balance_of(lead, name).grant))
+}
+
+// As in "10 of 40, own".
+pub fn standing(reader: TestClient, name: Str) -> Text {
+  balance = balance_of(reader, name)
+  "{balance.left} of {balance.allowance}{if balance.grant.days is none { "" } else { ", own" }}"
+}
+
+test "a lead gives themselves an allowance, changes it and removes it" {
+  play(() => {
+    (lead, _) = (signed_in("admin"), maintainer("mia"))
+    for days in [90, 1, 21] {
+      lead.send(giving(lead, "Project lead", days))
+      expect standing(lead, "Project lead") == "{days} of {days}, own"
+      expect standing(lead, "mia") == "21 of 21"
+    }
+
+    lead.send(removing(lead, "Project lead"))
+    expect standing(lead, "Project lead") == "21 of 21"
+  })
+}
+
+test "the standard allowance leaves an own one alone, which lasts into the next quarter" {
+  play(() => {
+    (lena, mia, _) = (signed_in("admin"), maintainer("mia"), maintainer("omar"))
+    lena.send(giving(lena, "mia", 40))
+    block(mia, 30, number: proposed(joined("ann")))
+    _ = lena.send(setting(allowance: 14))
+    expect (standing(mia, "mia"), standing(mia, "omar")) == ("10 of 40, own", "14 of 14")
+    skip_days(31)
+    expect standing(signed_in("ann"), "mia") == "40 of 40, own"
+  })
+}
+
+test "an own allowance that equals the standard one lasts through a demotion, or being disabled" {
+  play(() => {
+    (lena, _, (omar, id)) = (signed_in("admin"), maintainer("mia"), invited("omar", :maintainer))
+    lena.send(giving(lena, "omar", 21))
+    _ = lena.send(setting(allowance: 30))
+    expect (standing(lena, "omar"), standing(lena, "mia")) == ("21 of 21, own", "30 of 30")
+    lena.send(Server.people.set_role(id, :contributor))
+    expect block(omar, 1, number: proposed(joined("ann"))) fails e and e.kind is :forbidden
+    lena.send(Server.people.set_role(id, :maintainer))
+    expect standing(lena, "omar") == "21 of 21, own"
+    for is_disabled in [true, false] { lena.send(Server.people.set_disabled(id, is_disabled)) }
+    expect standing(lena, "omar") == "21 of 21, own"
+  })
+}
+
+test "an allowance isn't cut or removed if that would leave less than has been spent" {
+  play(() => {
+    (lena, mia) = (signed_in("admin"), maintainer("mia"))
+    lena.send(giving(lena, "mia", 40))
+    block(mia, 30, number: proposed(joined("ann")))
+    refusal = "mia has already spent 30 days this quarter, so their allowance can't go down to"
+    expect lena.send(giving(lena, "mia", 29)) fails e and e.message == "{refusal} 29."
+    expect lena.send(removing(lena, "mia")) fails e and e.message == "{refusal} 21."
+    lena.send(giving(lena, "mia", 30))
+    expect standing(lena, "mia") == "0 of 30, own"
+
+    skip_days(31)
+    in_april = signed_in("admin")
+    in_april.send(removing(in_april, "mia"))
+    expect standing(in_april, "mia") == "21 of 21"
+  })
+}
+
+test "days go back to last quarter, though it cost more than the allowance is now" {
+  play(() => {
+    (lena, mia, ann) = (signed_in("admin"), maintainer("mia"), joined("ann"))
+    lena.send(giving(lena, "mia", 90))
+    block(mia, 90, number: proposed(ann))
+    skip_days(31)
+    (lena_in_april, ann_in_april) = (signed_in("admin"), signed_in("ann"))
+    lena_in_april.send(giving(lena_in_april, "mia", 1))
+    ann_in_april.send(withdrawing(ann_in_april))
+    expect ann_in_april.send(Server.allowances.ledger()).map(it => it.cost) == [32]
+    expect standing(ann_in_april, "mia") == "1 of 1, own"
+  })
+}
+
+test "what someone has spent holds up the standard allowance again once they're back on it" {
+  play(() => {
+    (lena, (mia, id)) = (signed_in("admin"), invited("mia", :maintainer))
+    lena.send(giving(lena, "mia", 40))
+    block(mia, 21, number: proposed(joined("ann")))
+    lena.send(removing(lena, "mia"))
+    lena.send(Server.people.set_role(id, each(:maintainer, :contributor)))
+    expect lena.send(setting(allowance: 20)) fails e and e.message.contains("spent 21 days")
+  })
+}
+
+test "a lead can't change the allowance of anyone who isn't listed" {
+  play(() => {
+    (lena, _, (_, max_id)) = (signed_in("admin"), joined("ann"), invited("max", :maintainer))
+    lena.send(Server.people.set_disabled(max_id, true))
+    lena.send(Server.people.invite("new", "new@example.com", :maintainer))
+    ids = lena.send(Server.people.list()).filter(it => it.may_change).map(it => it.id)
+    expect ids.size == 3
+    for owner_id in ids + ["nobody", ""] {
+      seen = Seen.of(Grant { owner_id, days: none, revision: none })
+      for call in [Server.own_allowances.give(seen, 40), Server.own_allowances.remove(seen)] {
+        expect lena.send(call) fails e and e.message.starts_with("Only someone who can block")
+      }
+    }
+  })
+}
+
+test "a change from an old starting point is refused, even if the days are as they were" {
+  play(() => {
+    (lena, (omar, _), _) = (signed_in("admin"), invited("omar", :lead), maintainer("mia"))
+    late = giving(lena, "mia", each(12, 30))
+    omar.send(giving(omar, "mia", 30))
+    expect lena.send(late) fails e and e.message.contains("is now 30 days")
+    late_removal = removing(lena, "mia")
+    omar.send(removing(omar, "mia"))
+    expect lena.send(late) fails e and e.message.contains("is now 21 days")
+    omar.send(giving(omar, "mia", 30))
+    expect lena.send(late_removal) fails e and e.message.contains("is now 30 days")
+    expect standing(lena, "mia") == "30 of 30, own"
+  })
+}
+
+test "a pledge, a new standard or a change to someone else's doesn't put a lead's page out of date" {
+  play(() => {
+    (lena, mia, _) = (signed_in("admin"), maintainer("mia"), maintainer("omar"))
+    change = giving(lena, "mia", 12)
+    block(mia, 5, number: proposed(joined("ann")))
+    _ = lena.send(setting(allowance: 30))
+    lena.send(giving(lena, "omar", 10))
+    lena.send(change)
+    expect standing(lena, "mia") == "7 of 12, own"
+  })
+}
