@@ -80,5 +80,6 @@ test "in older data, everyone has the days that they had, out of the standard al
     tab = joined("bo").open_tab("/allowances")
     expect tab.texts(css(".balances p"))
       == ["13 of 25 days left", "7 of 25 days left", "12 of 25 days left"]
+    expect not tab.is_visible("Own allowance")
   })
 }

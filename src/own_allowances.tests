@@ -1,4 +1,5 @@
 import calls { ExportCall }
+import test_tabs { BrowserTab, css }
 import server/scenarios { TestClient, move_clock }
 import ./account { joined, signed_in }
 import ./allowances { Balance }
@@ -8,6 +9,7 @@ import ./main { play }
 import ./people { invited }
 import ./policy { setting }
 import ./proposals { proposed, shown_to }
+import ./repairs { reported }
 
 with scenarios
 
@@ -155,5 +157,38 @@ test "a pledge, a new standard or a change to someone else's doesn't put a lead'
     lena.send(giving(lena, "omar", 10))
     lena.send(change)
     expect standing(lena, "mia") == "7 of 12, own"
+  })
+}
+
+// ## Through the page
+
+// Each card's days and its mark, in the order that their owners joined.
+fn cards(tab: BrowserTab) -> List<Text> {
+  List.filled_by(tab.count(css(".balances .card")), i => {
+    tab.texts(css(".balances .card:nth-child({i + 1}) :is(p, .badge)")).join(", ")
+  })
+}
+
+test "the form for a pledge goes by the maintainer's own allowance" with test_tabs {
+  play(() => {
+    (lena, mia, omar, ann) =
+      (signed_in("admin"), maintainer("mia"), maintainer("omar"), joined("ann"))
+    lena.send(giving(lena, "mia", 40))
+    block(mia, 30, number: proposed(ann))
+    tab = mia.open_tab("/proposals/{proposed(ann, "test_other")}")
+    tab.click("Block and promise a repair")
+    expect tab.texts(css(".preview p")) == ["You can pledge up to 10 days."]
+    tab.type("What you'll do to repair it", "Fake the clock.")
+    tab.type("Days to pledge", "11")
+    tab.click("Pledge")
+    expect tab.is_visible("You have 10 days left this quarter.") and days_left(mia) == 10
+    tab.type("Days to pledge", "10")
+    tab.click("Pledge")
+    expect tab.texts(css(".verdict")) == ["Blocked by mia until Mar 11, 9:00 AM"]
+
+    listed = omar.open_tab("/allowances")
+    expect cards(listed)
+      == ["21 of 21 days left", "0 of 40 days left, Own allowance", "21 of 21 days left"]
+    expect listed.count(css(".day-meter span")) == 82 and listed.count(css(".unspent")) == 42
   })
 }

@@ -54,10 +54,10 @@ test "the lead can lower the allowance, but not below what someone has spent" wi
     block(mia, 12, number: proposed(joined("ann")))
     tab = signed_in("admin").open_tab("/")
     tab.click("Settings")
-    tab.type("Allowance, in days", "11")
+    tab.type("Standard allowance, in days", "11")
     tab.click("Save")
     expect tab.is_visible("A maintainer has already spent 12 days this quarter.")
-    tab.type("Allowance, in days", "12")
+    tab.type("Standard allowance, in days", "12")
     tab.click("Save")
     expect days_left(mia) == 0
     expect mia.open_tab("/proposals/1")

@@ -24,7 +24,10 @@ view AllowancesScreen() at "/allowances" in Shell {
       for balance in @balances.maintainers {
         <div class="card stack">
           <span class="person"><Avatar name={balance.name}/><strong>{balance.name}</strong></span>
-          <p class="muted"><b>"{balance.left}"</b>" of {days(balance.allowance)} left"</p>
+          <div class="row">
+            <p class="muted"><b>"{balance.left}"</b>" of {days(balance.allowance)} left"</p>
+            if balance.grant.days is not none { <span class="badge">"Own allowance"</span> }
+          </div>
           <DayMeter total={balance.allowance} left={balance.left}/>
         </div>
       }

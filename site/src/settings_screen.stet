@@ -29,8 +29,8 @@ view SettingsScreen() at "/settings" in Shell {
       >
         "How long maintainers have to react. Open proposals keep the notice that they began with."
       </DaysField>
-      <DaysField label="Allowance" value={edit @draft.allowance} readonly={@me.role is not :lead}>
-        "What each maintainer can pledge in a quarter. A change applies to this quarter too."
+      <DaysField label="Standard allowance" value={edit @draft.allowance} readonly={@me.role is not :lead}>
+        "What a maintainer can pledge in a quarter, unless they have an allowance of their own. A change applies to this quarter too."
       </DaysField>
       if @me.role is :lead { <footer><button class="primary">"Save"</button></footer> }
     </form>
