@@ -1,5 +1,5 @@
 // A button in a form submits it unless it says otherwise, so every Cancel needs a row here.
-import test_tabs
+import test_tabs { role }
 import server/scenarios { StoredRow, checkpoint, stored_rows, wait }
 import ./account { signed_in }
 import ./blocks { block, maintainer }
@@ -27,6 +27,7 @@ table Question  | address: Str   | opener: Str                  | submitter: Str
   send_back_off | "/proposals/3" | "Send back repair by mia"    | "Send this repair back"
   confirm_off   | "/proposals/3" | "Confirm repair by mia"      | "Yes, it's repaired"
   revoke_key    | "/account"     | "Revoke CI"                  | "Revoke this key"
+  own_allowance | "/allowances"  | "Change mia's allowance"     | "Save"
 }
 
 const answers: List<(Text, Text)> = [
@@ -39,6 +40,7 @@ const answers: List<(Text, Text)> = [
   ("What you'll do to repair it", "Fake the clock."),
   ("What you changed", "A longer timeout."),
   ("Link to the change (optional)", "https://git.example/pull/4"),
+  ("Own allowance, in days", "40"),
 ]
 
 // The tables that begin with kit_ are Stet's own, and hold such things as sessions.
@@ -63,7 +65,10 @@ test "Cancel closes a form that's filled in, saves nothing and mails nobody"
     tab = lead.open_tab(question.address)
     tab.click(question.opener)
     for (label, text) in answers {
-      if tab.is_visible(label) { tab.type(label, text) }
+      // The ledger's heading "Test" is a button, and not a field.
+      if tab.is_visible(label) and not tab.is_visible(role(:button, label)) {
+        tab.type(label, text)
+      }
     }
 
     is_cancelled = each(true, false)

@@ -1,6 +1,6 @@
 import calls { ExportCall }
 import test_tabs { BrowserTab, css }
-import server/scenarios { TestClient, move_clock }
+import server/scenarios { TestClient, checkpoint, kill, move_clock, start, wait }
 import ./account { joined, signed_in }
 import ./allowances { Balance }
 import ./blocks { block, days_left, maintainer, skip_days }
@@ -166,6 +166,151 @@ test "a pledge, a new standard or a change to someone else's doesn't put a lead'
 fn cards(tab: BrowserTab) -> List<Text> {
   List.filled_by(tab.count(css(".balances .card")), i => {
     tab.texts(css(".balances .card:nth-child({i + 1}) :is(p, .badge)")).join(", ")
+  })
+}
+
+fn fill_in(tab: BrowserTab, name: Str, days: Str) {
+  tab.click("Change {name}'s allowance")
+  tab.type("Own allowance, in days", days)
+}
+
+test "a lead gives two allowances, which everyone sees, even after a restart, and nobody is mailed"
+    with test_tabs {
+  play(() => {
+    (lena, _, _, ann) = (signed_in("admin"), maintainer("mia"), maintainer("omar"), joined("ann"))
+    (office, since) = (lena.open_tab("/allowances"), checkpoint())
+    for (name, days) in [("mia", "40"), ("omar", "10")] {
+      fill_in(office, name, days)
+      office.click("Save")
+    }
+
+    expected: List<Text> = [
+      "21 of 21 days left",
+      "40 of 40 days left, Own allowance",
+      "10 of 10 days left, Own allowance",
+    ]
+    expect cards(ann.open_tab("/allowances")) == expected
+    kill()
+    start([])
+    expect cards(ann.open_tab("/allowances")) == expected
+    wait(20s)
+    expect since.outgoing_calls("MAIL").is_empty()
+  })
+}
+
+test "an allowance is given and removed around a block, which doesn't move" with test_tabs {
+  play(() => {
+    (lena, omar, ann) = (signed_in("admin"), maintainer("omar"), joined("ann"))
+    move_clock(1h)  // to March 1 at 10:00
+    block(omar, 8, number: proposed(ann))
+    (office, clear_at) = (lena.open_tab("/allowances"), shown_to(ann).card.clear_at)
+    expect cards(office)[1] == "13 of 21 days left"
+    fill_in(office, "omar", "10")
+    expect office.is_visible(
+      "They have the standard allowance of 21 days, and have spent 8 this quarter."
+    )
+    expect not office.is_visible("Remove it")
+    office.click("Save")
+    expect cards(office)[1] == "2 of 10 days left, Own allowance"
+    expect shown_to(ann).card.clear_at == clear_at
+    expect ann.open_tab("/proposals/1").is_visible("Blocked by omar until Mar 9, 10:00 AM")
+
+    confirming = Server.repairs.confirm(reported(omar))
+    move_clock(71h)  // to March 4 at 09:00
+    ann.send(confirming)
+    office.reload()
+    expect cards(office)[1] == "7 of 10 days left, Own allowance"
+    office.click("Change omar's allowance")
+    expect office.value("Own allowance, in days") == "10"
+    office.click("Remove it")
+    expect cards(office) == ["21 of 21 days left", "18 of 21 days left"]
+    expect not office.is_visible("Cancel")
+  })
+}
+
+test "only a lead is offered a way to change an allowance, or let do it" with test_tabs {
+  play(() => {
+    (lena, mia, ann) = (signed_in("admin"), maintainer("mia"), joined("ann"))
+    lena.send(giving(lena, "mia", 40))
+    expect lena.open_tab("/allowances").count(css(".balances button")) == 2
+    for other in [mia, ann] {
+      expect other.open_tab("/allowances").count(css(".balances button")) == 0
+      for call in [
+        giving(other, "Project lead", 5),
+        giving(other, "mia", 90),
+        removing(other, "mia"),
+      ] {
+        expect other.send(call) fails e and e.kind is :forbidden
+      }
+    }
+
+    expect (standing(lena, "Project lead"), standing(lena, "mia")) == ("21 of 21", "40 of 40, own")
+  })
+}
+
+test "the form says why it refuses some days, and a blank doesn't remove an allowance"
+    with test_tabs {
+  play(() => {
+    (lena, mia) = (signed_in("admin"), maintainer("mia"))
+    lena.send(giving(lena, "mia", 40))
+    block(mia, 30, number: proposed(lena))
+    (typed, why) = each(
+      ("0", "Choose from 1 to 90 days."),
+      ("91", "Choose from 1 to 90 days."),
+      ("", "This is required."),
+      ("35.5", "Enter a whole number."),
+      ("29", "mia has already spent 30 days this quarter, so their allowance can't go down to 29."),
+    )
+    office = lena.open_tab("/allowances")
+    fill_in(office, "mia", typed)
+    office.click("Save")
+    expect office.is_visible(why)
+    office.click("Remove it")
+    expect office.has_text(css("dialog"), "so their allowance can't go down to 21.")
+    expect standing(lena, "mia") == "10 of 40, own"
+  })
+}
+
+test "what was typed for one person and cancelled doesn't turn up in another's form"
+    with test_tabs {
+  play(() => {
+    (lena, _, _) = (signed_in("admin"), maintainer("mia"), maintainer("omar"))
+    office = lena.open_tab("/allowances")
+    fill_in(office, "mia", "40")
+    if each(true, false) { office.click("Cancel") } else { office.reload() }
+    office.click("Change omar's allowance")
+    expect office.value("Own allowance, in days") == "" and standing(lena, "mia") == "21 of 21"
+  })
+}
+
+test "the second of two leads is refused, sees the first one's change, and can then save"
+    with test_tabs {
+  play(() => {
+    (lena, (omar, _), _) = (signed_in("admin"), invited("omar", :lead), maintainer("mia"))
+    (lenas, omars) = (lena.open_tab("/allowances"), omar.open_tab("/allowances"))
+    fill_in(lenas, "mia", "12")
+    fill_in(omars, "mia", "30")
+
+    // Her page stops the save if it has heard of his by then, and otherwise the server does.
+    if each(true, false) {
+      omars.click("Save")
+      lenas.click("Save")
+    } else {
+      lenas.set_network(:late_request(5s))
+      lenas.click("Save")
+      omars.click("Save")
+      wait(10s)
+      lenas.set_network(:ok)
+      expect lenas.has_text(
+        css("dialog"),
+        "mia's allowance has just been changed, and is now 30 days.",
+      )
+    }
+
+    expect lenas.has_text(css("dialog"), "They have their own allowance of 30 days")
+    expect standing(lena, "mia") == "30 of 30, own"
+    lenas.click("Save")
+    expect cards(lenas)[2] == "12 of 12 days left, Own allowance"
   })
 }
 

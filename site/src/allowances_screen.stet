@@ -2,11 +2,14 @@
 import avatar { Avatar }
 import locale
 import extra/data_table { DataTable, column }
+import ../../src/account
 import ../../src/allowances { Pledge }
+import ./allowance_dialog { AllowanceButton }
 import ./layout { Shell }
 import ./parts { DayMeter, days }
 
 view AllowancesScreen() at "/allowances" in Shell {
+  live me = await Server.account.me()
   live balances = await Server.allowances.this_quarter()
   live pledges = await Server.allowances.ledger()
 
@@ -27,6 +30,9 @@ view AllowancesScreen() at "/allowances" in Shell {
           <div class="row">
             <p class="muted"><b>"{balance.left}"</b>" of {days(balance.allowance)} left"</p>
             if balance.grant.days is not none { <span class="badge">"Own allowance"</span> }
+            if @me.role is :lead {
+              <AllowanceButton balance={balance} standard={@balances.standard}/>
+            }
           </div>
           <DayMeter total={balance.allowance} left={balance.left}/>
         </div>

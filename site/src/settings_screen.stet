@@ -29,7 +29,11 @@ view SettingsScreen() at "/settings" in Shell {
       >
         "How long maintainers have to react. Open proposals keep the notice that they began with."
       </DaysField>
-      <DaysField label="Standard allowance" value={edit @draft.allowance} readonly={@me.role is not :lead}>
+      <DaysField
+        label="Standard allowance"
+        value={edit @draft.allowance}
+        readonly={@me.role is not :lead}
+      >
         "What a maintainer can pledge in a quarter, unless they have an allowance of their own. A change applies to this quarter too."
       </DaysField>
       if @me.role is :lead { <footer><button class="primary">"Save"</button></footer> }
