@@ -17,6 +17,7 @@ import ./closing { declining, switching_off, withdrawing }
 import ./comebacks { switching_on }
 import ./main { play }
 import ./off { list_for }
+import ./own_allowances { Grant }
 import ./people { invited }
 import ./policy { Settings }
 import ./proposals { rewording, shown_to }
@@ -44,6 +45,7 @@ type Step =
   | withdraw(number: Int)
   | decline(number: Int)
   | set_policy(Settings)
+  | set_own(owner: Person, days: Days?)
   | change_role_of_max
   | pause(Duration)
   | crash
@@ -74,6 +76,7 @@ data PlainProposal {
 type Model {
   now: Moment,
   policy: Settings = Settings { notice_days: 7, allowance: 21 },
+  own: Map<Person, Days> = Map(),
   is_max_demoted: Bool = false,
   proposals: Map<Int, PlainProposal> = Map(),
   blocks: List<PlainBlock> = [],
@@ -89,10 +92,14 @@ fn Model.maintainers(self) -> List<Person> {
   if @is_max_demoted { [:admin, :mia] } else { [:admin, :mia, :max] }
 }
 
-fn Model.days_left(self, owner: Person) -> Int {
-  own = @blocks.filter(it => it.owner == owner and it.quarter == @quarter())
-  @policy.allowance - own.sum(it => it.days - it.returned)
+fn Model.spent(self, owner: Person) -> Int {
+  theirs = @blocks.filter(it => it.owner == owner and it.quarter == @quarter())
+  theirs.sum(it => it.days - it.returned)
 }
+
+fn Model.allowance(self, owner: Person) -> Int { @own.get(owner) else @policy.allowance }
+
+fn Model.days_left(self, owner: Person) -> Int { @allowance(owner) - @spent(owner) }
 
 fn Model.blocks_by(self, owner: Person, number: Int) -> List<PlainBlock> {
   @blocks.filter(it => it.number == number and it.owner == owner)
@@ -149,8 +156,11 @@ fn Model.accepts(self, actor: Person, step: Step) -> Bool {
       and actor == @proposal(number).proposer
       and @proposal(number).seconder is none
     :decline(number) => @is_open(number) and actor == :admin
-    :set_policy(wanted) => actor == :admin
-      and Person.all.all(it => @policy.allowance - @days_left(it) <= wanted.allowance)
+    :set_policy(wanted) =>
+      actor == :admin and Person.all.all(it => @own.has(it) or @spent(it) <= wanted.allowance)
+    :set_own(owner, days) => actor == :admin
+      and @maintainers().has(owner)
+      and @spent(owner) <= (days else @policy.allowance)
     :change_role_of_max => actor == :admin
     :pause(_) | :crash => true
   }
@@ -183,6 +193,8 @@ fn Model.apply(edit self, actor: Person, step: Step) {
     :withdraw(number) => @close(actor, number, :withdrawn)
     :decline(number) => @close(actor, number, :declined)
     :set_policy(wanted) => @policy = wanted
+    :set_own(owner, some(days)) => @own[owner] = days
+    :set_own(owner, none) => @own.retain((it, _) => it != owner)
     :change_role_of_max => @is_max_demoted = not @is_max_demoted
     :pause(length) => @now += length
     :reword(_) | :crash => {}
@@ -220,7 +232,7 @@ fn choose_step(edit rng: Rng, model: Model) -> (Person, Step) {
   blocker = rng.choice(model.blocks.filter(it => it.number == number))?.owner else anyone
   repairer = rng.choice(proposal.reporters) else blocker
   days: Days = pick(edit rng, [1, 2, 5, 8, 13])
-  (usual_actor, step): (Person, Step) = match rng.below(28) {
+  (usual_actor, step): (Person, Step) = match rng.below(32) {
     0..=6 => (anyone, :pledge(number, days))
     7..=9 => (blocker, :report(number))
     10..=11 => (proposal.proposer, :confirm(number, repairer))
@@ -233,6 +245,8 @@ fn choose_step(edit rng: Rng, model: Model) -> (Person, Step) {
     19 => (anyone, :crash)
     20 => (proposal.proposer, :reword(number))
     22..=23 => (anyone, :second(number))
+    24..=26 => (:admin, :set_own(blocker, pick(edit rng, [1, 5, 13, 21, 40, 90])))
+    27 => (:admin, :set_own(blocker, none))
     else => (anyone, :pause(pick(edit rng, [12h, 24h, 48h, 168h, 480h])))
   }
 
@@ -288,6 +302,10 @@ fn send_step(edit accounts: Accounts, model: Model, actor: Person, step: Step) -
     :withdraw(number) => client.post_call(withdrawing(client, number: number))
     :decline(number) => client.post_call(declining(client, number: number))
     :set_policy(wanted) => client.post_call(Server.policy.update(Edit.of(model.policy, wanted)))
+    :set_own(owner, some(days)) =>
+      client.post_call(Server.own_allowances.give(grant_of(accounts, owner), days))
+    :set_own(owner, none) =>
+      client.post_call(Server.own_allowances.remove(grant_of(accounts, owner)))
     :change_role_of_max => client.post_call(
       Server.people.set_role(
         accounts.ids[Int(Person.max)],
@@ -328,11 +346,20 @@ fn report_of(accounts: Accounts, repairer: Person, number: Int) -> Seen<Report> 
   Seen.of(offered else promised else made_up)
 }
 
+// This too makes one up, for someone who isn't listed.
+fn grant_of(accounts: Accounts, owner: Person) -> Seen<Grant> {
+  owner_id = accounts.ids[Int(owner)]
+  listed = accounts.clients[0].send(Server.allowances.this_quarter()).maintainers
+  Seen.of(listed.first_where(it => it.id == owner_id)?.grant
+    else Grant { owner_id, days: none, revision: none })
+}
+
 fn expect_same(reader: TestClient, model: Model) {
   balances = reader.send(Server.allowances.this_quarter())
   expect balances.standard == model.policy.allowance
-  expect balances.maintainers.map(it => (it.name, it.left))
-    == model.maintainers().map(it => (Text(it.shown_as), model.days_left(it)))
+  expect balances.maintainers.map(it => (it.name, it.left, it.allowance, it.grant.days is not none))
+    == model.maintainers()
+      .map(it => (Text(it.shown_as), model.days_left(it), model.allowance(it), model.own.has(it)))
 
   ledger = reader.send(Server.allowances.ledger())
   expect ledger.map(it => (it.number, it.maintainer, it.pledged, it.returned))

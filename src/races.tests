@@ -8,6 +8,7 @@ import ./closing { declining, switching_off, withdrawing }
 import ./comebacks { switching_on }
 import ./main { play }
 import ./off { list_for, switched_off }
+import ./own_allowances { giving, removing, standing }
 import ./people { invited }
 import ./policy { setting }
 import ./proposals { proposed, shown_to }
@@ -80,6 +81,57 @@ test "of a pledge and a cut in the allowance that don't both fit, exactly one is
 
       expect statuses.sorted() == [200, 400]
       expect days_left(mia) == if statuses[0] == 200 { 6 } else { 10 }
+    })
+  })
+}
+
+test "of a pledge and a change to an own allowance that don't both fit, exactly one is saved" {
+  play(() => {
+    (lead, mia, is_removal) = (signed_in("admin"), maintainer("mia"), each(true, false))
+    _ = proposed(lead)
+    lead.send(giving(lead, "mia", 40))
+    change = if is_removal { removing(lead, "mia") } else { giving(lead, "mia", 10) }
+    racers = [(copy mia, first_pledge(30)), (lead, change)]
+    simulate(only: [], () => {
+      statuses = tasks.map_index(2, i => racers[i].0.post_call(racers[i].1).status())
+      expect statuses.sorted() == [200, 400]
+      changed = if is_removal { "21 of 21" } else { "10 of 10, own" }
+      expect standing(mia, "mia") == if statuses[0] == 200 { "10 of 40, own" } else { changed }
+    })
+  })
+}
+
+test "of a removal and a cut in the standard allowance that don't both fit, exactly one is saved" {
+  play(() => {
+    (lead, mia) = (signed_in("admin"), maintainer("mia"))
+    lead.send(giving(lead, "mia", 40))
+    block(mia, 20, number: proposed(lead))
+    removal = removing(lead, "mia")
+    simulate(only: [], () => {
+      statuses = tasks.map_index(2, i => {
+        reply = if i == 0 {
+          lead.post_call(removal)
+        } else {
+          lead.post_call(setting(allowance: 14))
+        }
+
+        reply.status()
+      })
+
+      expect statuses.sorted() == [200, 400]
+      expect standing(mia, "mia") == if statuses[0] == 200 { "1 of 21" } else { "20 of 40, own" }
+    })
+  })
+}
+
+test "of two leads' changes to one allowance that arrive together, exactly one is saved" {
+  play(() => {
+    (lena, (omar, _), mia) = (signed_in("admin"), invited("omar", :lead), maintainer("mia"))
+    racers = [(copy lena, giving(lena, "mia", 12)), (copy omar, giving(omar, "mia", 30))]
+    simulate(only: [], () => {
+      saved = tasks.map_index(2, i => racers[i].0.post_call(racers[i].1).status() == 200)
+      expect saved[0] != saved[1]
+      expect standing(mia, "mia") == if saved[0] { "12 of 12, own" } else { "30 of 30, own" }
     })
   })
 }
@@ -169,5 +221,19 @@ test "a second is saved once and isn't refused as its own repeat, whatever the n
     tab.click("Yes, second it")
     wait(45s)
     expect shown_to(ann).history.size == 2 and not tab.is_visible("Yes, second it")
+  })
+}
+
+test "an allowance is saved and isn't refused as its own repeat, whatever the network does"
+    with test_tabs {
+  play(() => {
+    (lead, mia) = (signed_in("admin"), maintainer("mia"))
+    tab = lead.open_tab("/allowances")
+    tab.click("Change mia's allowance")
+    tab.type("Own allowance, in days", "40")
+    tab.set_network(each(:lost_request(1), :lost_reply(1), :repeat(5s)))
+    tab.click("Save")
+    wait(45s)
+    expect standing(mia, "mia") == "40 of 40, own" and not tab.is_visible("Save")
   })
 }
