@@ -19,8 +19,13 @@ export mutation update(
   edit tx: Tx,
   change: Edit<Settings>,
 ) -> Settings {
+  // The standard allowance is only for those who have none of their own.
+  claim every id: Text {
+    if (old db).own_days(id) is some(own) { db.limit_for(id) == own }
+  }
+
   Settings { notice_days, allowance } = change.over(Settings.of(db.policy))
-  most_spent = db.standard_spending_in(Quarter.at(tx.now)).max() else 0
+  most_spent = db.most_spent_of_standard(Quarter.at(tx.now))
   if allowance < most_spent {
     fail calls.invalid(
       "A maintainer has already spent {most_spent} days this quarter.",

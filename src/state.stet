@@ -102,10 +102,18 @@ pub fn State.days_spent(self, quarter: Quarter, owner_id: Str) -> Size {
   @spent.get((quarter, owner_id)) else 0
 }
 
-// The total of each person who is on the standard allowance, whether or not they can still block.
-pub fn State.standard_spending_in(self, quarter: Quarter) -> List<Size> {
-  payers = @spent.all().under(quarter).keys()
-  payers.filter(it => @own_days(it.1) is none).map(it => @days_spent(quarter, it.1))
+// The most that anyone on the standard allowance has spent, whether or not they can still block.
+pub fn State.most_spent_of_standard(self, quarter: Quarter) -> Size {
+  claim every payer in @spent.all().under(quarter).keys() {
+    if @own_days(payer.1) is none { @total_for(payer) <= result }
+  }
+
+  var most: Size = 0
+  for payer in @spent.all().under(quarter).keys() {
+    if @own_days(payer.1) is none { most = max(most, @days_spent(payer.0, payer.1)) }
+  }
+
+  most
 }
 
 pub fn State.own_days(self, owner_id: Str) -> Days? { @own_allowances.get(owner_id)?.days }
@@ -115,6 +123,8 @@ pub fn State.allowance_of(self, owner_id: Str) -> Days {
 }
 
 pub fn State.days_left(self, quarter: Quarter, owner_id: Str) -> Int {
+  claim result == @limit_for(owner_id) - @total_for((quarter, owner_id))
+
   @allowance_of(owner_id) - @days_spent(quarter, owner_id)
 }
 
