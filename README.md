@@ -2,6 +2,8 @@
 
 A veto with a deadline. Contributors propose switching off tests that fail at random. A maintainer can block a proposal only by promising a repair and pledging days from their allowance for the quarter, and gets the unused days back if the proposer confirms the repair early. The board shows who is blocking what and until when, and what the project lead is free to switch off. The app keeps a list of the tests that are off for your CI to read, and doesn't touch your repository. Anyone can report a repair of a test that's off, and a lead can switch it back on. NOTES.md has the rules.
 
+Maintainers get the standard allowance, which is in the settings, unless a lead has given them their own on the Allowances screen. Neither kind can be cut below what's been spent of it this quarter.
+
 Anyone but its proposer can second a proposal, which then can't be withdrawn. So people can't keep a test on for nothing by taking turns to propose it and withdraw. Two people can still close a proposal by confirming a false repair. The remedy is for a lead to propose the test, since only the proposer can confirm a repair while a proposal is open.
 
     ADMIN_EMAIL=you@example.com ADMIN_PASSWORD=… stet run --watch
@@ -23,7 +25,7 @@ Proved for every mutation, including any that's added later:
 - A test is only switched off by a lead, after its notice period and every block on it have ended.
 - A saved block is never removed, shortened or handed on, and none is added once its proposal has closed.
 - Only a maintainer blocks, with their own days from this quarter. A block starts at once, or just as its owner's running block on that proposal ends.
-- A maintainer's blocks for this quarter never come to cost more than the allowance, and no other quarter's cost goes up. The recorded totals stay equal to what the blocks cost. Only a lead changes the settings.
+- A maintainer's blocks for this quarter never come to cost more than their allowance, whether that's their own or the standard one, and no other quarter's cost goes up. The recorded totals stay equal to what the blocks cost. Only a lead changes the settings, or gives, changes or removes someone's own allowance.
 - When a proposal closes, everyone but the closer gets their unused days back. No days come back at any other time.
 - While a proposal is open, only someone who has blocked it reports a repair, and only the proposer confirms that or sends it back. While its test is off, only a lead judges a repair. Nobody judges their own repair, and at any other time no repair is reported or judged.
 - A test that's off isn't proposed. It stops being off only when a lead switches it back on, and becomes off only when a lead closes an open proposal that's clear.
@@ -34,6 +36,8 @@ Proved for every mutation, including any that's added later:
 
 Proved for one mutation or function, so that refusing everything or saving nothing wouldn't pass:
 - A pledge is accepted exactly when a maintainer has the days, the proposal is open, and their page shows their own latest block. It then saves one block of that many days.
+- A lead can give, change or remove someone's own allowance exactly when that person can block, the lead's page is up to date, and what they've spent this quarter still fits. It's then saved, and nothing else changes, so nobody else's days do, and no proposal is clear any sooner or later. That each change puts other leads' pages out of date is only tested.
+- Someone's days left are their own allowance, or else the standard one, less what they've spent. Saving the settings leaves every own allowance as it is. Showing these figures is only tested.
 - A lead can switch a test off exactly when its proposal is open and clear, and their page is up to date. Withdrawing, declining, and reporting or judging a repair are likewise accepted exactly when they should be, and each has its effect.
 - A lead can switch a test back on exactly when it's off and their page is up to date. That credits nobody, and confirming a repair credits its maker. Neither changes anything else but the history, and a report or a sending back changes only the repairs and the history. So nothing that follows a switch-off changes anybody's days.
 - The proposals that the list for CI is made from are exactly those whose tests are off, in order of number. No test is there twice, and none has an open proposal. Writing out their names and serving them is only tested.
@@ -51,7 +55,7 @@ Where the proofs stop:
 
 The rules behind the first list are checked on every change as well, and src/state.tests breaks each on purpose.
 
-The rest is only tested. That includes who may read what, all that keys do, that email addresses stay secret, that a valid edit or setting is accepted, the daily limit on proposals, which rows each screen lists, what the history says, the mail, races, crashes and lost replies, that the page asks before it seconds or switches a test on with a reason, that Cancel saves nothing, and the rest of the page. src/model.tests compares the server with a plain model over random steps, so a change to a rule belongs there too. The gate tries about a dozen orders of each race, and `stet test --for 2m src/races.tests` tries thousands.
+The rest is only tested. That includes who may read what, all that keys do, that email addresses stay secret, that a valid edit or setting is accepted, that an own allowance lasts through a change of role or being disabled, the daily limit on proposals, which rows each screen lists, what the history says, the mail, races, crashes and lost replies, that the page asks before it seconds or switches a test on with a reason, that Cancel saves nothing, and the rest of the page. src/model.tests compares the server with a plain model over random steps, so a change to a rule belongs there too. The gate tries about a dozen orders of each race, and `stet test --for 2m src/races.tests` tries thousands.
 
 ## Stet's parts
 The page uses the starter's look, data_table, code_view, dialog, toasts, menus, tooltips, avatar, relative_time and icons. The board isn't a data_table, since it's a timeline in a fixed order, with no columns to sort. It has no tabs, so that all three stages show at once, and there are too few commands to need shortcuts. A person's keys are a short list with no columns, and not a data_table. The question about seconding is a dialog with a form, and not `dialog.confirm`, which would be dismissed when a withdrawal overtook it, without saying why.
