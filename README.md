@@ -21,41 +21,52 @@ Make a key on your account's screen, and put it in REPRIEVE_KEY. This then print
 A key opens that list and nothing else. It ends when it's revoked, or when its owner is disabled or gets a new password, and the command then fails with 401. Anyone who can join can propose a name, so have your script treat each line as plain text, and not as a pattern or part of a command.
 
 ## What's proved, and what's only tested
-Proved for every mutation, including any that's added later:
-- A test is only switched off by a lead, after its notice period and every block on it have ended.
+Here a maintainer includes a lead, and a proposal is *clear* once its notice period and every block on it have ended.
+
+Proved of every change that the server can save, including any kind that's added later:
+- Only a lead switches a test off, and only by an open proposal that's clear. It then can't be proposed, and stays off until a lead switches it back on.
 - A saved block is never removed, shortened or handed on, and none is added once its proposal has closed.
 - Only a maintainer blocks, with their own days from this quarter. A block starts at once, or just as its owner's running block on that proposal ends.
-- A maintainer's blocks for this quarter never come to cost more than their allowance, whether that's their own or the standard one, and no other quarter's cost goes up. The recorded totals stay equal to what the blocks cost. Only a lead changes the settings, or gives, changes or removes someone's own allowance.
-- When a proposal closes, everyone but the closer gets their unused days back. No days come back at any other time.
-- While a proposal is open, only someone who has blocked it reports a repair, and only the proposer confirms that or sends it back. While its test is off, only a lead judges a repair. Nobody judges their own repair, and at any other time no repair is reported or judged.
-- A test that's off isn't proposed. It stops being off only when a lead switches it back on, and becomes off only when a lead closes an open proposal that's clear.
+- A maintainer's blocks never cost more this quarter than their allowance, whether that's their own or the standard one. No other quarter's cost goes up, and the days recorded as spent are what the blocks cost.
+- Only a lead changes the settings, or gives, changes or removes someone's own allowance.
+- When a proposal closes, everyone but the person who closed it gets their unused days back, and no days come back at any other time. They go to the quarter that paid for them, even if that's over.
+- While a proposal is open, only someone who has blocked it reports a repair, and only the proposer confirms that or sends it back. While its test is off, only a lead does those last two. Nobody judges their own repair, and at any other time no repair is reported or judged.
 - A proposal starts with the full notice period, and a test's name has one open proposal at most. Its test, proposer and notice never change, it closes once, and its history is never rewritten.
-- Once a proposal is seconded, only a lead's decision or a confirmed repair closes it.
-- A proposal is seconded once at most, while it's open, by someone other than its proposer and in their own name. The second is never removed or handed on.
-- Nobody adds an edit or a report to a proposal's history once they've added 20 of those in 24 hours. Counting them is only tested.
+- A proposal is seconded once at most, while it's open, by someone other than its proposer and in their own name. The second is never removed or handed on, and after it only a lead's decision or a confirmed repair closes the proposal.
+- In 24 hours, nobody adds more than 20 edits or 20 reports to one proposal's history. Counting them is only tested.
 
-Proved for one mutation or function, so that refusing everything or saving nothing wouldn't pass:
-- A pledge is accepted exactly when a maintainer has the days, the proposal is open, and their page shows their own latest block. It then saves one block of that many days.
-- A lead can give, change or remove someone's own allowance exactly when that person can block, the lead's page is up to date, and what they've spent this quarter still fits. It's then saved, and nothing else changes, so nobody else's days do, and no proposal is clear any sooner or later. That each change puts other leads' pages out of date is only tested.
-- Someone's days left are their own allowance, or else the standard one, less what they've spent. Saving the settings leaves every own allowance as it is. Showing these figures is only tested.
-- A lead can switch a test off exactly when its proposal is open and clear, and their page is up to date. Withdrawing, declining, and reporting or judging a repair are likewise accepted exactly when they should be, and each has its effect.
-- A lead can switch a test back on exactly when it's off and their page is up to date. That credits nobody, and confirming a repair credits its maker. Neither changes anything else but the history, and a report or a sending back changes only the repairs and the history. So nothing that follows a switch-off changes anybody's days.
-- The proposals that the list for CI is made from are exactly those whose tests are off, in order of number. No test is there twice, and none has an open proposal. Writing out their names and serving them is only tested.
-- A second is accepted exactly when the proposal is open, has no seconder and isn't the caller's own. It then changes nothing but that proposal's seconder and the history, so no date moves and nobody's days change.
-- A proposal is accepted exactly when its name passes the check for invisible characters, the caller is within the daily limit, and the test isn't off, and has no open proposal and none that they withdrew less than a week ago. It's then saved. The first two checks are only tested.
-- A proposal's card says that it's free exactly when its notice and its blocks have ended.
+Those rules are also checked as each change is saved, and src/state.tests breaks each on purpose. A server that refused everything would keep them all, so it's also proved that each of these is accepted exactly when it should be, and then has its effect:
+- A maintainer can pledge if they have the days, the proposal is open, and their page shows their own latest block. That saves one block of that many days.
+- Anyone can propose a test that isn't off, has no open proposal, and has none that they withdrew in the last week. Its name also has to pass the check for invisible characters, and they have to be within the daily limit. Those two checks are only tested.
+- Anyone but its proposer can second an open proposal that has no seconder. No date moves, and nobody's days change.
+- If their page is up to date, a lead can switch off an open proposal that's clear, or decline any open one. Its proposer can likewise withdraw it, until it's seconded.
+- Within the daily limit, a repair can be reported by someone who has blocked an open proposal, or by anyone while the test is off. Its judge can confirm it or send it back, if it's still the report that they saw. Confirming it credits its maker.
+- If their page is up to date, a lead can switch a test that's off back on, which credits nobody. Nothing that follows a switch-off changes anybody's days.
+- If their page is up to date, a lead can give, change or remove the own allowance of anyone who can block, so long as what that person has spent this quarter still fits. Nobody else's days change, and no proposal is clear any sooner or later.
+
+Proved of what the server works out:
+- Someone's days left are their own allowance, or else the standard one, less what they've spent.
+- Saving the settings doesn't change how many days someone with their own allowance gets. That it never gives or removes an own allowance, even one that equals the standard, is only tested.
+- A proposal is called free exactly when it's clear. Listing who blocks it, and until when, is only tested.
+- The list for CI is made from exactly the proposals whose tests are off, in order of number. No test is there twice, and none has an open proposal. Writing out their names and serving them is only tested.
 - A block's unused days are the whole days that it has left, and a quarter is the right three months.
-- The page asks before it confirms a repair. This rests on Stet's experimental model of a page.
+
+One thing is proved of the page: it asks before it confirms a repair. That rests on Stet's experimental model of a page.
 
 Where the proofs stop:
+- They take each person's role as given. That only a lead can give roles, invite people or disable them is only tested.
+- They're about one proposal, one name and one account at a time. A test can be proposed under another name, even one that looks the same. A new proposal starts without a closed one's blocks, and one person can hold two accounts. NOTES.md lists these as limits.
+- What puts a page out of date is only tested. For closing a proposal or switching a test back on, it's a change in when the proposal becomes clear, or in how many repairs are waiting, and a second isn't one. For an own allowance, it's any change to that allowance.
 - They trust Stet's store, its calendar, its comparison of names and its sign-in, and the server's clock. They say nothing of a call that panics, or that a full server refuses. Neither saves anything.
-- They're about this build's changes, and not rows from a backup or another release. The allowance's proof takes the totals to have been right to begin with. That's proved of a new server, and checked when a release starts on rows that it hasn't checked before. That no test on the list has an open proposal likewise takes each open proposal to have been its test's latest to begin with. That's proved of a new server, and only tested on a sample of the last build's data.
-- What has to be unchanged for a page to be up to date when it closes a proposal, or switches a test back on with a reason, is only tested. It's the time that the proposal becomes clear, and the number of repairs that are waiting. So it's also only tested that a second doesn't put a lead's page out of date.
-- They're about one proposal, one name and one account at a time. Nothing stops a test from being proposed under another name, a new proposal from starting without a closed one's blocks, or one person from holding two accounts. NOTES.md lists these as limits.
+- They cover this build's changes, and so take data from a backup or an older release to be sound. A new server's is proved to be. In other data, a release checks at its start that the days spent add up. That a test with an open proposal has no later one, which the list for CI relies on, is only tested on a sample of older data.
 
-The rules behind the first list are checked on every change as well, and src/state.tests breaks each on purpose.
+The rest is only tested:
+- Who may read what, all that keys do, and that email addresses stay secret.
+- That valid evidence and settings can be saved, and that an own allowance lasts through a change of role or being disabled.
+- The mail, what the history says, races, crashes and lost replies.
+- All that the screens show and do, including that they ask before seconding or switching a test on with a reason, and that Cancel saves nothing.
 
-The rest is only tested. That includes who may read what, all that keys do, that email addresses stay secret, that a valid edit or setting is accepted, that an own allowance lasts through a change of role or being disabled, the daily limit on proposals, which rows each screen lists, what the history says, the mail, races, crashes and lost replies, that the page asks before it seconds or switches a test on with a reason, that Cancel saves nothing, and the rest of the page. src/model.tests compares the server with a plain model over random steps, so a change to a rule belongs there too. The gate tries about a dozen orders of each race, and `stet test --for 2m src/races.tests` tries thousands.
+src/model.tests compares the server with a plain model over random steps, so a change to a rule belongs there too. The gate tries about a dozen orders of each race, and `stet test --for 2m src/races.tests` tries thousands.
 
 ## Stet's parts
 The page uses the starter's look, data_table, code_view, dialog, toasts, menus, tooltips, avatar, relative_time and icons. The board isn't a data_table, since it's a timeline in a fixed order, with no columns to sort. It has no tabs, so that all three stages show at once, and there are too few commands to need shortcuts. A person's keys are a short list with no columns, and not a data_table. The question about seconding is a dialog with a form, and not `dialog.confirm`, which would be dismissed when a withdrawal overtook it, without saying why.
