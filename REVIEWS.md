@@ -31,3 +31,38 @@ The question at the top of NOTES.md still stands: Mia, with 30 of 40 days spent,
 - **Own allowances in the page:** another lead's change, removal or demotion while the form was open, offline or hidden, odd numbers, Escape and Enter, and a new quarter beginning under an open screen.
 - **Pledges, switch-offs and confirmations** that were overtaken, lost, repeated or reloaded, and each way of saying no to a confirmation.
 - **Other things:** the largest evidence, odd text in names and mail, joining with an invited address, demoting or disabling someone whose screen is open, two time zones, a clock set back, searching and sorting the tables, random steps as each role, and pictures at a desk's and a phone's width.
+
+## 2027-01-09, a second review, at eafcd7a
+Three minor bugs, none of which touches the days, the dates or who may do what. The code is the same as in the review above, so its two bugs are still there.
+
+### Bugs
+1. **Under README.md's `stet run --watch`, a mailed link opens a blank page.** The built server and plain `stet run` are fine.
+   - Input: start the app by README.md's first command, with no mail settings. Invite a maintainer, and open the link that's printed.
+   - Right answer: the form "Choose a password". README.md gives this as the way to try the app, and the link is how an invitation is accepted.
+   - What happened: the link was `http://127.0.0.1:8080/reset#…`, while the app is on 8081. Chromium showed a blank page, with no message, on both of two runs. With the port changed to 8081 by hand, the same link worked.
+2. **Revoking one key wipes another key's secret from the screen.**
+   - Input: Ann has a key "old". To replace it, she makes "new", and revokes "old" before she has copied the new secret.
+   - Right answer: the secret of "new" stays. It's shown only once, and the question that she answered was only about "old".
+   - What happened: it vanished. "new" is still listed and works, but she can't get its secret, and her CI has no key until she makes a third.
+3. **The page tells someone to copy a key that has ended.**
+   - Input: Ann makes a key, and then changes her password on the same screen.
+   - Right answer: the secret goes, or is marked as ended, since a new password ends her keys.
+   - What happened: the key left the list, but its secret stayed under "Copy this key now. It won't be shown again." With it, /off.txt gave 401.
+
+### For the owner to decide
+Each of these was seen, and none clearly breaks a rule.
+- **A lead's invitations outlast the lead.** One invited a spare address of theirs as a lead, and was then disabled. The link still worked, and the new account enabled the old one again. So whoever removes a lead also has to look through People for invitations.
+- **A test can be switched off inside something larger.** With `net/pool_test.py::test_reconnect` blocked for 21 days, `net/pool_test.py` was proposed, and was on /off.txt eight days later. A CI that takes a file's name would skip the blocked test. The accepted limit speaks only of other spellings.
+- **Reports of repairs can flood the mail.** Each goes to the leads and to everyone else whose repair is waiting, so it grows with the square of the accounts. 100 new accounts made their 20 reports on one test that's off. The relay had 40,000 mails in about three minutes, 600 of them for the lead, and more were coming. The limit is for each proposal, so one account can also mail each lead 20 times a day for every test that's off.
+- **A new name changes what the history says.** Mia blocked #1 and renamed herself Omar, and its history then read "Omar blocked the proposal". Nothing shows the earlier name. Rule 10 says that a history is never rewritten, though anyone may take any name.
+- **Three blemishes in wording.** Once a lead has sent back the only repair of a test that's off, its page says "Nobody has reported a repair", beside a history that shows one. A deadline has no year, so after 13 months the board still says "Clear since Mar 11". And a link of 269 characters, most of them Cyrillic, was refused as being over 500.
+
+For whoever fixes the first review's bug 1: a test's name may also end in U+1D159, U+16FE4, U+13441 or U+13442, which Unicode means as blanks or fillers. This machine has no font for them and drew boxes, so I didn't see them hide.
+
+### What was tried
+- **Mail, through a real SMTP relay:** busy, unknown and slow addresses among good ones, a kill with mail queued, odd and long subjects, missing settings, and a SITE_URL with a slash or a path. Nobody held up anyone else, and a busy mailbox got its mail five minutes later.
+- **The data folder:** cut short, damaged, missing, reached through a link, and opened by two servers. Each either worked or was refused with a reason.
+- **Chromium against the built server:** a session that ends under a pledge, with the same person or another signing in; Back during a confirmation; a report that's replaced, sent back or withdrawn under a dialog; two tabs on the evidence and the settings; the mail switch while offline; markup and control characters in evidence; odd links and addresses; six languages and time zones; and dark mode.
+- **Accounts and keys:** joining by the form, taken and disabled addresses, old reset links, other paths and methods for /off.txt, and 2,000 reads of it after 1,500 with wrong keys.
+- **Size, in Chromium:** a board of 1,000 proposals drew in 1 s, and a history of 2,000 reports in 3 s.
+- **Not tried: backups.** `stet release` passed, but this machine lacks the tools for `--verify` and `stet deploy docker`, so there was no out/backup.
