@@ -1,10 +1,10 @@
 // An invitation lasts only as long as its sender is a lead.
-import test_tabs
+import random { Rng }
 import server/scenarios { TestClient, anonymous, checkpoint, kill, start, stored_rows }
 import ../share/roles { Role }
 import ./account { mailed_code, signed_in }
 import ./main { play }
-import ./people { Person, id_of, invited }
+import ./people { id_of, invited }
 import ./reset
 import ./sample { code_of_earlier_invitation, play_on_odd_names }
 
@@ -77,5 +77,101 @@ test "an invitation in older data stays, unless the removed lead has sent it aga
 
     lena.send(Server.people.set_disabled(id_of(lena, "omar"), true))
     expect works(code) == not is_sent_again
+  })
+}
+
+// ## A plain model of who has an account, and whose link works
+
+data PlainAccount {
+  role: Role,
+  is_disabled: Bool = false,
+  sender: Text? = none,  // until they accept
+}
+
+fn PlainAccount.is_lead(self) -> Bool { @role is :lead and not @is_disabled and @sender is none }
+
+data Model {
+  accounts: Map<Text, PlainAccount>,
+  working_codes: Map<Text, Text> = Map(),  // by name
+  mailed: List<(Text, Text)> = [],         // each name and code
+}
+
+fn Model.drop_invitations_of_former_leads(edit self) {
+  leads = @accounts.filter((_, it) => it.is_lead()).keys()
+  @accounts.retain((_, it) => it.sender is none or leads.any(lead => it.sender == lead))
+  unblocked = @accounts.filter((_, it) => not it.is_disabled).keys()
+  @working_codes.retain((name, _) => unblocked.has(name))
+}
+
+// Each address, its rank, and whether it's invited and disabled.
+fn Model.people(self) -> List<(Text, Int, Bool, Bool)> {
+  rows = @accounts.map((name, it) => {
+    (Text("{name}@example.com"), it.role.rank, it.sender is not none, it.is_disabled)
+  })
+
+  rows.sorted()
+}
+
+fn pick<T: Copy>(edit rng: Rng, choices: [T]) -> T { rng.choice(choices) else panic("no choices") }
+
+// One of the leads does something to someone else, or that person tries a link.
+fn take_step(edit rng: Rng, edit model: Model, lead_name: Str) {
+  lead = signed_in(lead_name)
+  name = pick(edit rng, everyone.filter(it => it != lead_name))
+  role = pick(edit rng, [Role.contributor, :maintainer, :lead, :lead])
+  account = copy model.accounts.get(name)
+  is_invitable = account is none or (account?.sender is not none and account?.is_disabled == false)
+  if is_invitable and (account is none or rng.chance(0.3)) {
+    code = invitation(lead, name, role: role)
+    model.accounts[name] = PlainAccount { role, sender: lead_name }
+    model.working_codes[name] = code
+    return model.mailed.push((name, code))
+  }
+
+  edit changed = model.accounts.get(name) else panic("they would have been invited")
+  match rng.below(8) {
+    0..=2 => {
+      changed.role = role
+      lead.send(Server.people.set_role(id_of(lead, name), role))
+    }
+    3..=4 => {
+      changed.is_disabled = not changed.is_disabled
+      lead.send(Server.people.set_disabled(id_of(lead, name), changed.is_disabled))
+    }
+    5 if changed.sender is not none => {
+      lead.send(Server.people.withdraw(id_of(lead, name)))
+      _ = model.accounts.swap_remove(name)
+    }
+    else => if rng.choice(model.mailed) is some((owner, code)) { try_link(edit model, owner, code) }
+  }
+}
+
+fn try_link(edit model: Model, name: Str, code: Str) {
+  should_work = model.working_codes.get(name) == code
+  expect (name, works(code)) == (name, should_work)
+  if should_work and edit model.accounts.get(name) is some(account) {
+    account.sender = none
+    _ = model.working_codes.swap_remove(name)
+  }
+}
+
+const everyone: List<Text> = ["admin", "omar", "max", "a", "b", "c", "d"]
+
+test "whatever leads do, a link works only if its sender has been a lead ever since" (seed: u32) {
+  set_time_limit(2m)
+  play(() => {
+    _ = (invited("omar", :lead), invited("max", :lead))
+    var model = Model { accounts: Map.of(everyone[..3], it => (it, PlainAccount { role: :lead })) }
+    var rng = random.new(seed)
+    for _ in 0..40 {
+      lead_name = pick(edit rng, model.accounts.filter((_, it) => it.is_lead()).keys())
+      take_step(edit rng, edit model, lead_name)
+      model.drop_invitations_of_former_leads()
+      listed = signed_in(lead_name).send(Server.people.list())
+      expect listed.map(it => (it.email, it.role.rank, it.is_invited, it.is_disabled)).sorted()
+        == model.people()
+    }
+
+    for (name, code) in copy model.mailed { try_link(edit model, name, code) }
   })
 }
