@@ -35,6 +35,7 @@ What never happens:
 20. A key is shown once, and only its owner can list or revoke it. Without a session or a working key, nobody gets a name from the list.
 21. Only a lead gives, changes or removes an allowance.
 22. Changing one person's allowance changes nobody else's days, and never changes when a proposal is clear.
+23. No invitation works once its sender has been disabled or has stopped being a lead. The exception is one in older data, which doesn't say who sent it.
 
 ## Other rules that a user would notice
 - A day is 24 hours, and one that has begun is spent. Quarters are calendar quarters in UTC, and days left over don't carry on.
@@ -56,6 +57,7 @@ What never happens:
 - An own allowance lasts from quarter to quarter, and through a change of role or being disabled, though it can't be changed or removed while its owner isn't listed. It's marked as their own even if it equals the standard one. In older data nobody has one.
 - If another lead has changed someone's own allowance since a lead opened it, even by changing it back, the save is refused once and shows what it is now. A pledge or a new standard allowance doesn't put the form out of date.
 - Every maintainer is emailed about a new proposal. After that, its proposer, blockers and seconder hear of each block, second, repair and closing. Anyone can turn their own mail off.
+- An invitation belongs to whoever sent it last. When a lead is disabled or loses that role, each of theirs that hasn't been accepted is withdrawn, and restoring the lead doesn't bring it back. Accounts that were accepted keep their roles.
 - Nobody can make more than 20 proposals in 24 hours.
 - The board gives the date and time of day at which each running block ends. A bar with no room for a label that can be read has none.
 - A test is off just when its latest proposal ended in a switch-off, and no lead has switched it back on since. So in older data, a later proposal overrides a switch-off, and the earlier proposal takes no more repairs.

@@ -20,7 +20,7 @@ pub fn invitation(sender: TestClient, name: Str, role: Role = :maintainer) -> Te
 // Tries to accept an invitation.
 fn works(code: Str) -> Bool {
   reply = anonymous().post_call(Server.reset.set_password(code, "a-password"))
-  expect reply.status() == 200 or reply.contains("bad_code")
+  expect reply.status() == 200 or reply.contains("bad-link")
   reply.status() == 200
 }
 

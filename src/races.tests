@@ -1,11 +1,12 @@
 // What happens between people: calls that arrive together, lost replies and crashes.
 import tasks
 import test_tabs
-import server/scenarios { kill, start, wait }
+import server/scenarios { anonymous, kill, start, wait }
 import ./account { joined, signed_in }
 import ./blocks { block, days_left, first_pledge, maintainer, skip_days }
 import ./closing { declining, switching_off, withdrawing }
 import ./comebacks { switching_on }
+import ./invitations { invitation }
 import ./main { play }
 import ./off { list_for, switched_off }
 import ./own_allowances { giving, removing, standing }
@@ -13,6 +14,7 @@ import ./people { invited }
 import ./policy { setting }
 import ./proposals { proposed, shown_to }
 import ./repairs { reported }
+import ./reset
 import ./seconding
 
 with scenarios
@@ -177,6 +179,40 @@ test "of a confirmation and a new report that arrive together, exactly one is sa
     simulate(only: [], () => {
       saved = tasks.map_index(2, i => racers[i].0.post_call(racers[i].1).status() == 200)
       expect saved[0] != saved[1] and list_for(bo) == if saved[0] { "" } else { "test_a\n" }
+    })
+  })
+}
+
+test "an invitation that's sent as its lead is removed is refused or ended" {
+  play(() => {
+    (lena, (omar, omar_id)) = (signed_in("admin"), invited("omar", :lead))
+    removal =
+      each(Server.people.set_disabled(omar_id, true), Server.people.set_role(omar_id, :maintainer))
+    racers = [
+      (copy lena, removal),
+      (omar, Server.people.invite("Spare", "spare@example.com", :lead)),
+    ]
+    simulate(only: [], () => {
+      statuses = tasks.map_index(2, i => racers[i].0.post_call(racers[i].1).status())
+      expect statuses[0] == 200 and statuses[1] is 200 | 401 | 403
+      expect lena.send(Server.people.list()).map(it => it.name) == ["Project lead", "omar"]
+    })
+  })
+}
+
+test "an invitation that's accepted as its lead is removed makes a whole account or none" {
+  play(() => {
+    (lena, (omar, omar_id)) = (signed_in("admin"), invited("omar", :lead))
+    racers = [
+      (copy lena, Server.people.set_disabled(omar_id, true)),
+      (anonymous(), Server.reset.set_password(invitation(omar, "cy"), "a-password")),
+    ]
+
+    simulate(only: [], () => {
+      saved = tasks.map_index(2, i => racers[i].0.post_call(racers[i].1).status() == 200)
+      cy = lena.send(Server.people.list()).filter(it => it.email == "cy@example.com")
+      expect saved[0] and cy.size == if saved[1] { 1 } else { 0 }
+      expect cy.all(it => it.name == "cy" and not it.is_invited)
     })
   })
 }

@@ -10,6 +10,19 @@ fn mail_choices_are_own(before: State, after: State, tx: Tx) -> Bool {
   after.mail_choices.all_changes(before.mail_choices, (id, _, _) => id == tx.user_id)
 }
 
+// Only a lead's change can remove a lead, so nobody else's pays for looking at every invitation.
+fn invitations_have_a_lead(before: State, after: State, tx: Tx) -> Bool {
+  are_senders_known = after.inviters.all_changes(before.inviters, (id, _, later) => match later {
+    some(sender_id) => sender_id == tx.user_id and tx.role >= Role.lead.rank
+    none => tx.members.get(id)?.invited != true
+  })
+
+  if tx.role < Role.lead.rank { return are_senders_known }
+  are_senders_known and after.inviters.all().values().all(sender_id => {
+    tx.members.get(sender_id) is some(it) and it.role >= Role.lead.rank and not it.disabled
+  })
+}
+
 fn proposals_start_fairly(before: State, after: State, tx: Tx) -> Bool {
   full_notice = Period { starts: tx.now, days: before.policy.notice_days }
   after.proposals.all_changes(before.proposals, (_, earlier, later) => match (earlier, later) {

@@ -30,6 +30,9 @@ pub type State {
   pub history: store.Table<(Int, Text), Event> = store.Table(),  // by proposal and id
   pub comebacks: store.Table<Int, Comeback> = store.Table(),  // by proposal
   pub own_allowances: store.Table<Text, OwnAllowance> = store.Table(),  // by user id
+
+  // Who last sent each invitation that's waiting, by the invitee's id. Older ones have no row.
+  pub inviters: store.Table<Text, Text> = store.Table(),
 }
 
 pub State is store.Tables
@@ -170,6 +173,7 @@ pub State is saved_state.Stored {
       history: _,
       comebacks: _,
       own_allowances: _,
+      inviters: _,
     } = after
 
     kept_names =
@@ -288,6 +292,12 @@ pub State is saved_state.Stored {
 
     kept_pace = tx.keeps_rule("nobody can flood a history", history_is_limited(before, after, tx))
     proved require kept_pace
+
+    // This one is about the accounts, which the proofs take as given.
+    tx.guard_rule(
+      "an invitation ends when its sender stops being a lead",
+      invitations_have_a_lead(before, after, tx),
+    )
 
     // Only state.tests skips these, since package.stet doesn't let the server.
     if not tx.skips_proof {

@@ -80,6 +80,31 @@ test "nobody turns off someone else's mail" {
   expect broken("lena", db => db.mail_choices.put("mia", false)).contains("someone else's mail")
 }
 
+test "an invitation ends when its sender stops being a lead" {
+  rule = "an invitation ends when its sender stops being a lead"
+  var tx = saved_state.fake_tx("lena", on_day(0), Role.lead.rank)
+  by_app = members.allowed_by_app()
+  omar = members.add_account(edit tx, "omar@example.com", members.no_password(), database).id
+  cy = members.add_account(edit tx, "cy@example.com", members.no_password(), database).id
+  members.set_role(edit tx, omar, Role.lead.rank, by_app, database)
+  var before = State {}
+  before.inviters.put(cy, omar)
+  var after = copy before
+  slip = each("nothing", "disabled", "demoted", "sender forgotten", "sender forged")
+  match slip {
+    "disabled" => members.disable(edit tx, omar, by_app, database)
+    "demoted" => members.set_role(edit tx, omar, Role.maintainer.rank, by_app, database)
+    "sender forgotten" => after.inviters.remove(cy)
+    "sender forged" => after.inviters.put("dee", omar)
+    else => {}
+  }
+
+  saved_state.run_rules(before, after, edit tx)
+  expect tx.broken_rule.map(it => Text("{it.text()}"))
+    == if slip == "nothing" { none } else { rule }
+  expect broken("mia", db => db.inviters.put("dee", "mia")) == rule
+}
+
 test "a proposal starts in its proposer's name, with the whole notice period ahead" {
   rule = "a proposal starts in its proposer's name, with full notice"
   anns = Proposal { ..proposal_by("ann"), test_name: "test_other" }
