@@ -57,7 +57,7 @@ What never happens:
 - An own allowance lasts from quarter to quarter, and through a change of role or being disabled, though it can't be changed or removed while its owner isn't listed. It's marked as their own even if it equals the standard one. In older data nobody has one.
 - If another lead has changed someone's own allowance since a lead opened it, even by changing it back, the save is refused once and shows what it is now. A pledge or a new standard allowance doesn't put the form out of date.
 - Every maintainer is emailed about a new proposal. After that, its proposer, blockers and seconder hear of each block, second, repair and closing. Anyone can turn their own mail off.
-- An invitation belongs to whoever sent it last. When a lead is disabled or loses that role, each of theirs that hasn't been accepted is withdrawn, and restoring the lead doesn't bring it back. Accounts that were accepted keep their roles.
+- An invitation belongs to whoever sent it last. When a lead is disabled or loses that role, each of theirs that hasn't been accepted is withdrawn, and restoring the lead doesn't bring it back. Accounts that were accepted keep their roles, so whoever removes a lead is told to look through People.
 - Nobody can make more than 20 proposals in 24 hours.
 - The board gives the date and time of day at which each running block ends. A bar with no room for a label that can be read has none.
 - A test is off just when its latest proposal ended in a switch-off, and no lead has switched it back on since. So in older data, a later proposal overrides a switch-off, and the earlier proposal takes no more repairs.

@@ -9,7 +9,7 @@ Anyone but its proposer can second a proposal, which then can't be withdrawn. So
     ADMIN_EMAIL=you@example.com ADMIN_PASSWORD=… stet run --watch
     stet test
 
-Open http://127.0.0.1:8081 and sign in as the lead. Anyone else can join as a contributor, with a code that's mailed to them, which `stet run` prints. A lead gives roles on the People screen, and can demote or disable any other lead. Both commands need Node 22.15 or later, and the tests of the timeline's labels need Chromium.
+Open http://127.0.0.1:8081 and sign in as the lead. Anyone else can join as a contributor, with a code that's mailed to them, which `stet run` prints. A lead gives roles on the People screen, and can demote or disable any other lead. That ends the invitations that the removed lead has waiting, but look through People afterwards: accounts that were already accepted keep their roles, and so do invitations from a release that didn't record their sender. Both commands need Node 22.15 or later, and the tests of the timeline's labels need Chromium.
 
 The server is in src/, the page in site/, and what both use in share/. Start reading at src/rows.stet, src/rules.stet and src/access.stet.
 

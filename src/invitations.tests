@@ -1,6 +1,7 @@
 // An invitation lasts only as long as its sender is a lead.
 import random { Rng }
-import server/scenarios { TestClient, anonymous, checkpoint, kill, start, stored_rows }
+import test_tabs
+import server/scenarios { TestClient, anonymous, checkpoint, kill, start, stored_rows, wait }
 import ../share/roles { Role }
 import ./account { mailed_code, signed_in }
 import ./main { play }
@@ -77,6 +78,33 @@ test "an invitation in older data stays, unless the removed lead has sent it aga
 
     lena.send(Server.people.set_disabled(id_of(lena, "omar"), true))
     expect works(code) == not is_sent_again
+  })
+}
+
+test "whoever removes a lead is told to look through People, until they dismiss that"
+    with test_tabs {
+  play(() => {
+    (role, step) = (each(Role.lead, :maintainer), each("Disable", "Make contributor"))
+    _ = invited("omar", role)
+    tab = signed_in("admin").open_tab("/people")
+    tab.click("Change omar@example.com")
+    tab.click(step)
+    wait(1m)
+    expect tab.screen().contains("Look through People") == (role is :lead)
+  })
+}
+
+test "nobody is told that when they make a lead, or enable one" with test_tabs {
+  play(() => {
+    (lena, (_, omar_id)) = (signed_in("admin"), invited("omar"))
+    lena.send(Server.people.set_disabled(omar_id, true))
+    tab = lena.open_tab("/people")
+    for step in ["Make lead", "Enable"] {
+      tab.click("Change omar@example.com")
+      tab.click(step)
+    }
+
+    expect not tab.screen().contains("Look through People")
   })
 }
 

@@ -48,15 +48,37 @@ view RoleCell(person: Person) {
   </span>
 }
 
+// Anyone whom a removed lead let in is still here, and may be that lead under another name.
+fn warn_of_leftovers() {
+  toasts.show(
+    "You've removed a lead. Look through People for anyone they let in: accounts that were already accepted keep their roles.",
+    kind: :warning,
+    duration: 0s,
+  )
+}
+
 view PersonMenu(person: Person) {
+  live is_lead = person.role is :lead and not person.is_invited
+
+  fn set_role(role: Role) {
+    was_lead = @is_lead
+    await Server.people.set_role(person.id, role)
+    if was_lead { warn_of_leftovers() }
+  }
+
+  fn set_disabled(is_disabled: Bool) {
+    await Server.people.set_disabled(person.id, is_disabled)
+    if @is_lead and is_disabled { warn_of_leftovers() }
+  }
+
   <Menu class="ghost icon" aria-label="Change {person.email}">
     view label() { <Icon name={icons.ellipsis}/> }
     for role in Role.all if role != person.role {
-      <MenuItem on.click={await Server.people.set_role(person.id, role)}>
+      <MenuItem on.click={await set_role(role)}>
         "Make {role.name}"
       </MenuItem>
     }
-    <MenuItem on.click={await Server.people.set_disabled(person.id, not person.is_disabled)}>
+    <MenuItem on.click={await set_disabled(not person.is_disabled)}>
       if person.is_disabled { "Enable" } else { "Disable" }
     </MenuItem>
     if person.is_invited {
