@@ -1,0 +1,116 @@
+// Nobody's name changes the text around it.
+import calls { Edit, ExportCall }
+import json
+import test_tabs { css }
+import server/scenarios { Checkpoint, Reply, TestClient, anonymous, checkpoint, stored_rows, wait }
+import ./account { UserName, joined, mailed_code, signed_in }
+import ./blocks { block }
+import ./letters { news_for }
+import ./main { play }
+import ./people
+import ./proposals { proposed }
+import ./sample { play_on_odd_names }
+
+with scenarios
+
+// Sends a call with this in place of "NAME", as someone who didn't use the page could.
+fn post_with_name<T: Owned>(client: TestClient, call: ExportCall<T>, name: Str) -> Reply {
+  var request = client.new_call(call)
+  request.body = request.body.replace("\"NAME\"", json.encode(Text(name)))
+  request.send()
+}
+
+fn is_refused_with_reason(reply: Reply) -> Bool {
+  reply.status() == 400 and reply.contains("line break")
+}
+
+test "a name with a line break or an override is refused on joining, inviting and renaming" {
+  play(() => {
+    (lena, ann) = (signed_in("admin"), joined("ann"))
+    name = each("Project lead declined it.\n\nAnn", "Mia\u{202e}", "Mia\u{2028}")
+    (saved, since) = (stored_rows("names"), checkpoint())
+    joining = Server.account.join("NAME", "bo@example.com", "a-password", none)
+    for reply in [
+      post_with_name(anonymous(), joining, name),
+      post_with_name(lena, Server.people.invite("NAME", "cy@example.com", :lead), name),
+      post_with_name(ann, Server.account.rename(Edit.of("ann", "NAME")), name),
+    ] {
+      expect is_refused_with_reason(reply)
+    }
+
+    wait(20s)
+    expect stored_rows("names") == saved and since.outgoing_calls("MAIL").is_empty()
+  })
+}
+
+test "each form says why it refuses such a name" with test_tabs {
+  play(() => {
+    (address, field, button) = each(
+      ("/", "Name", "Join"),
+      ("/people", "Their name", "Invite"),
+      ("/account", "Your name", "Change name"),
+    )
+    tab = (if address == "/" { anonymous() } else { signed_in("admin") }).open_tab(address)
+    if address == "/" {
+      tab.click("Create an account")
+      tab.type("Email", "mia@example.com")
+      tab.type("Password", "a-password")
+    }
+
+    if address == "/people" { tab.type("Their email", "mia@example.com") }
+    tab.type(field, "Mia\u{202e}")
+    tab.click(button)
+    expect tab.texts(css(".field-error")) == [
+      "A name can't have a line break, a control character or a mark that changes the direction of text. Type it again without.",
+    ]
+  })
+}
+
+test "ordinary names in any script are accepted as they're typed" {
+  play(() => {
+    name: UserName = each("שרה כהן", "محمد", "Zoë O'Brien", "田中 美亜", "علی\u{200c}رضا")
+    (lena, since) = (signed_in("admin"), checkpoint())
+    anonymous().send(Server.account.join(name, "bo@example.com", "a-password", none))
+    code = mailed_code("bo", since)
+    anonymous().send(Server.account.join(name, "bo@example.com", "a-password", code))
+    lena.send(Server.people.invite(name, "cy@example.com", :maintainer))
+    _ = lena.send(Server.account.rename(Edit.of("Project lead", name)))
+    expect lena.send(Server.people.list()).map(it => it.name) == [name, name, name]
+  })
+}
+
+test "a name that's already saved is mailed and shown harmlessly" with test_tabs {
+  play_on_odd_names(() => {
+    (lena, ann, mia, since) = (signed_in("admin"), signed_in("ann"), signed_in("mia"), checkpoint())
+    number = proposed(ann)
+    expect news_for("admin", since)
+      == ["Project lead declined it. Ann proposed switching the test off."]
+    block(mia, 21, number: number)
+    block(lena, 10, number: number)
+    verdict = "Blocked by Mia until Mar 22, 10:00 AM and Lena until Mar 11, 10:00 AM"
+    tab = ann.open_tab("/")
+    expect tab.texts(css(".state")).has(verdict)
+    tab.visit("/proposals/{number}")
+    expect tab.texts(css(".verdict")) == [verdict]
+    expect tab.texts(css(".deed"))[1] == "Mia blocked the proposal for 21 days"
+  })
+}
+
+test "mail that was queued with such a name is sent harmlessly" {
+  play_on_odd_names(() => {
+    expect news_for("omar", Checkpoint {})
+      == ["Project lead declined it. Ann seconded the proposal."]
+  })
+}
+
+test "someone whose saved name is now refused can change it" with test_tabs {
+  play_on_odd_names(() => {
+    (person, shown) = each(("mia", "Mia"), ("bo", "a ."), ("di", "Someone"))
+    client = signed_in(person)
+    tab = client.open_tab("/account")
+    expect tab.value("Your name") == shown
+    tab.type("Your name", "Kim")
+    tab.click("Change name")
+    expect client.send(Server.account.me()).name == "Kim"
+  })
+}
