@@ -2,13 +2,14 @@
 import calls { Edit }
 import server/backend { Password, Session, Tx, User }
 import ../share/joining { anyone_may_join }
+import ../share/names
 import ../share/roles { Role }
 import ./account_mail
 import ./state { database, State }
 
 pub type UserName = state.UserName
 
-pub fn name_of(db: State, user_id: Str) -> UserName { db.names.get(user_id) else "Someone" }
+pub fn name_of(db: State, user_id: Str) -> names.UserName { db.names.get(user_id) else "Someone" }
 
 pub data Me { name: UserName, role: Role, wants_mail: Bool }
 

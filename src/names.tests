@@ -2,13 +2,18 @@
 import calls { Edit, ExportCall }
 import json
 import test_tabs { css }
-import server/scenarios { Checkpoint, Reply, TestClient, anonymous, checkpoint, stored_rows, wait }
+import unicode
+import server/scenarios {
+  Checkpoint, Reply, TestClient, anonymous, checkpoint, last_as_reply, stored_rows, wait,
+}
+import ../share/names
 import ./account { UserName, joined, mailed_code, signed_in }
 import ./blocks { block }
 import ./letters { news_for }
 import ./main { play }
 import ./people
 import ./proposals { proposed }
+import ./repairs { reported }
 import ./sample { play_on_odd_names }
 
 with scenarios
@@ -112,5 +117,69 @@ test "someone whose saved name is now refused can change it" with test_tabs {
     tab.type("Your name", "Kim")
     tab.click("Change name")
     expect client.send(Server.account.me()).name == "Kim"
+  })
+}
+
+// ## Every such character, and every screen
+
+// These come from Unicode's tables, and not from the list in share/names.stet.
+fn disturbing_chars() -> List<Char> {
+  var chars = List<Char>()
+  for property in ["Control", "Line_Separator", "Paragraph_Separator", "Bidi_Control"] {
+    ranges = unicode.property_ranges(property) else panic("no such property")
+    for range in ranges.chunks(2) {
+      for code in range[0]..=range[1] { chars.push(Char.of(u32(code)) else panic("a surrogate")) }
+    }
+  }
+
+  chars
+}
+
+test "a name may have any character but a line break, a control or a mark of direction" {
+  disturbing = Set.of(disturbing_chars())
+  for code in 0..0x11_0000 {
+    char = Char.of(u32(code)) else continue
+    expect (code, names.UserName.of("a{char}b") is none) == (code, disturbing.has(char))
+  }
+}
+
+test "nobody can take a name that has one of them, wherever it is" {
+  play(() => {
+    ann = joined("ann")
+    for char in disturbing_chars() {
+      typed: List<Text> = ["{char}Ann", "A{char}nn", "Ann{char}"]
+      for name in typed {
+        renaming = Server.account.rename(Edit.of("ann", "NAME"))
+        expect is_refused_with_reason(post_with_name(ann, renaming, name))
+      }
+    }
+  })
+}
+
+test "no screen or mail has one of them from a saved name" with test_tabs {
+  play_on_odd_names(() => {
+    (lena, ann, mia, bo, di) =
+      (signed_in("admin"), signed_in("ann"), signed_in("mia"), signed_in("bo"), signed_in("di"))
+    block(mia, 3, number: 2)
+    di.send(Server.repairs.send_back(reported(mia, number: 2), "No."))
+    _ = (reported(mia, number: 2), reported(ann), reported(di))
+    lena.send(Server.repairs.send_back(reported(bo), "No."))
+    disturbing = disturbing_chars().filter(it => it != '\n')
+    tab = lena.open_tab("/")
+    for address in [
+      "/", "/off", "/allowances", "/closed", "/people", "/proposals/1", "/proposals/2",
+    ] {
+      tab.visit(address)
+      expect not tab.screen().chars.any(it => disturbing.has(it))
+    }
+
+    wait(20s)
+    mails = Checkpoint {}.outgoing_calls("MAIL").map(it => last_as_reply([it]).body)
+    expect mails.size > 10
+    for mail in mails {
+      expect not mail.chars.any(it => disturbing.has(it))
+      expect mail.lines()[2].starts_with("https://app.example/proposals/")
+        and mail.lines().size == 5
+    }
   })
 }

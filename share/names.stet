@@ -1,0 +1,18 @@
+// People's names, which go into sentences on the page and in mail.
+
+// A form shows the message that follows each `where`.
+pub type UserName = Text
+  where not it.is_blank() and it.char_count() <= 100, "Enter a name of up to 100 characters.",
+    not it.chars.any(char => disturbs_text(char)),
+    "A name can't have a line break, a control character or a mark that changes the direction of text. Type it again without."
+
+// Joiners aren't here, since Persian and Indic names need them.
+fn disturbs_text(char: Char) -> Bool {
+  match char {
+    '\u{0}'..='\u{1f}' | '\u{7f}'..='\u{9f}' => true  // controls, including most line breaks
+    '\u{2028}' | '\u{2029}' => true                   // the other line breaks
+    // direction
+    '\u{61c}' | '\u{200e}' | '\u{200f}' | '\u{202a}'..='\u{202e}' | '\u{2066}'..='\u{2069}' => true
+    else => false
+  }
+}
