@@ -36,6 +36,7 @@ What never happens:
 21. Only a lead gives, changes or removes an allowance.
 22. Changing one person's allowance changes nobody else's days, and never changes when a proposal is clear.
 23. No invitation works once its sender has been disabled or has stopped being a lead. The exception is one in older data, which doesn't say who sent it.
+24. Nobody's name changes the text around it, on a page or in a mail.
 
 ## Other rules that a user would notice
 - A day is 24 hours, and one that has begun is spent. Quarters are calendar quarters in UTC, and days left over don't carry on.
@@ -44,6 +45,7 @@ What never happens:
 - A maintainer may block their own proposal. They're warned first, since nobody can confirm their repair.
 - A maintainer who blocks again while their block is running extends it. A block stands even if its owner is demoted or disabled, and someone who is demoted can still report their repair.
 - Test names are compared without regard to case, or to spaces at either end. A name is refused if it has a double space, an unusual space or an invisible character, which includes the joiners in some emoji and Persian words.
+- A person's name is refused, on joining, inviting and renaming, if it has a line break, a control character or one of Unicode's invisible marks of direction. Joiners are allowed. An older name is shown and mailed with a space in place of those, or as "Someone" if it has nothing else.
 - Someone who proposes a test that's already open gets a link to that proposal, and is told that they can second it, if they can.
 - The page asks before it saves a second. A proposal's page names its seconder, its history records the second, and its proposer is told why they can't withdraw it.
 - A test can be proposed again once its proposal has closed, unless it's off. It gets a new notice period, no blocks and no seconder. Whoever withdrew it has to wait a week. Someone who proposes a test that's off gets a link to the proposal that switched it off.

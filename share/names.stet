@@ -1,4 +1,5 @@
 // People's names, which go into sentences on the page and in mail.
+import unicode
 
 // A form shows the message that follows each `where`.
 pub type UserName = Text
@@ -15,4 +16,10 @@ fn disturbs_text(char: Char) -> Bool {
     '\u{61c}' | '\u{200e}' | '\u{200f}' | '\u{202a}'..='\u{202e}' | '\u{2066}'..='\u{2069}' => true
     else => false
   }
+}
+
+// For what was saved before such characters were refused. Each run of them becomes a space, unless
+// it's at either end.
+pub fn as_one_line(text: Str) -> Text {
+  unicode.split_where(text, char => disturbs_text(char)).filter(it => not it.is_empty()).join(" ")
 }

@@ -7,9 +7,13 @@ import ../share/roles { Role }
 import ./account_mail
 import ./state { database, State }
 
-pub type UserName = state.UserName
+pub type UserName = names.UserName
 
-pub fn name_of(db: State, user_id: Str) -> names.UserName { db.names.get(user_id) else "Someone" }
+// An older name may have characters that are now refused, or nothing else.
+pub fn name_of(db: State, user_id: Str) -> UserName {
+  saved = db.names.get(user_id) else return "Someone"
+  UserName.of(names.as_one_line(saved)) else "Someone"
+}
 
 pub data Me { name: UserName, role: Role, wants_mail: Bool }
 

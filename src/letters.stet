@@ -5,6 +5,7 @@ import smtp
 import server/backend { Tx }
 import server/jobs
 import server/mail
+import ../share/names
 import ./mail_settings { Mailer }
 import ./state { database }
 
@@ -41,11 +42,12 @@ fn send(mailer: Mailer, site_url: Href, job: jobs.Job<Letter>) {
   proposal = db.proposals.get(number) else panic("a proposal is never removed")
   link: Href = "{site_url}/proposals/{number}"
   account_link: Href = "{site_url}/account"
+  first_line = names.as_one_line(news)  // An older release may have queued it.
   message = smtp.Mail {
     sender: smtp.Mailbox { name: "Reprieve", address: mailer.sender },
     to: [smtp.Mailbox { name: "", address }],
     subject: "Proposal #{number}: {proposal.test_name}",
-    text: "{news}\n\n{link}\n\nYou can turn these emails off at {account_link}\n",
+    text: "{first_line}\n\n{link}\n\nYou can turn these emails off at {account_link}\n",
   }
 
   with mail.Transport = mailer.relay {

@@ -11,6 +11,7 @@ import ./main { play }
 import ./people { invited }
 import ./proposals { proposed, rewording, shown_to }
 import ./repairs { reported }
+import ./sample { play_on_odd_names }
 import ./seconding { second_by }
 
 with scenarios
@@ -111,10 +112,9 @@ test "a mail names its proposal and links to it, and isn't sent to someone who i
 }
 
 test "odd characters in a name don't keep the maintainers from hearing" {
-  play(() => {
-    (ann, since) = (joined("ann"), checkpoint())
-    _ = ann.send(Server.account.rename(Edit.of("ann", "a\r\n.\r\n\u{0}")))
-    _ = proposed(ann, "tést\u{85}\u{2028}")
+  play_on_odd_names(() => {
+    (bo, since) = (signed_in("bo"), checkpoint())
+    _ = proposed(bo, "tést\u{85}\u{2028}")
     expect news_for("admin", since).size == 1
   })
 }

@@ -6,7 +6,6 @@ import unicode
 import server/scenarios {
   Checkpoint, Reply, TestClient, anonymous, checkpoint, last_as_reply, stored_rows, wait,
 }
-import ../share/names
 import ./account { UserName, joined, mailed_code, signed_in }
 import ./blocks { block }
 import ./letters { news_for }
@@ -139,7 +138,7 @@ test "a name may have any character but a line break, a control or a mark of dir
   disturbing = Set.of(disturbing_chars())
   for code in 0..0x11_0000 {
     char = Char.of(u32(code)) else continue
-    expect (code, names.UserName.of("a{char}b") is none) == (code, disturbing.has(char))
+    expect (code, UserName.of("a{char}b") is none) == (code, disturbing.has(char))
   }
 }
 

@@ -14,14 +14,13 @@ import ./rows {
   Block, Comeback, Deed, Event, OwnAllowance, Policy, Proposal, ProposalIndexes, Repair,
 }
 
-// A form shows the message that follows each `where`.
-pub type UserName = Text
-  where not it.is_blank() and it.char_count() <= 100, "Enter a name of up to 100 characters."
+// Older names needn't be a UserName, so show one only through `account.name_of`.
+pub type SavedName = Text where not it.is_blank() and it.char_count() <= 100
 
 // Everyone who is signed in may see all of these rows. Email addresses are kept with the accounts.
 pub type State {
   pub policy: Policy = Policy {},
-  pub names: store.Table<Text, UserName> = store.Table(),     // by user id
+  pub names: store.Table<Text, SavedName> = store.Table(),     // by user id
   pub mail_choices: store.Table<Text, Bool> = store.Table(),  // by user id
   pub proposals: store.Table<Int, Proposal, store.InMemory, ProposalIndexes> = store.Table(),
   pub blocks: store.Table<(Int, Text), Block> = store.Table(),  // by proposal and id
