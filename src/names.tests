@@ -7,9 +7,10 @@ import server/scenarios {
   Checkpoint, Reply, TestClient, anonymous, checkpoint, last_as_reply, stored_rows, wait,
 }
 import ./account { UserName, joined, mailed_code, signed_in }
-import ./blocks { block }
+import ./blocks { block, maintainer }
 import ./letters { news_for }
 import ./main { play }
+import ./off { switched_off }
 import ./people
 import ./proposals { proposed }
 import ./repairs { reported }
@@ -180,5 +181,46 @@ test "no screen or mail has one of them from a saved name" with test_tabs {
       expect mail.lines()[2].starts_with("https://app.example/proposals/")
         and mail.lines().size == 5
     }
+  })
+}
+
+// ## Names that are written from right to left
+
+// Such a name draws a number that follows it over to its other side, unless a Latin letter or a
+// left-to-right mark comes between them.
+fn keeps_its_order(text: Str, name: Str) -> Bool {
+  rest = text.cut_text(name).1 else return true
+  for char in rest.chars {
+    if char is 'a'..='z' | 'A'..='Z' | '\u{200e}' { break }
+    if unicode.is_digit(char) or unicode.is_letter(char) { return false }
+  }
+
+  keeps_its_order(rest, name)
+}
+
+test "a name that reads from right to left moves no number, and turns no mail round"
+    with test_tabs {
+  play(() => {
+    name: UserName = each("שרה כהן", "محمد", "\u{fb21}", "\u{fe8d}", "\u{10900}", "\u{1e900}")
+    (lena, mia) = (signed_in("admin"), maintainer("mia"))
+    _ = (mia.send(Server.account.rename(Edit.of("mia", name))), switched_off(mia))
+    wait(20s)
+    since = checkpoint()
+    mia.send(Server.repairs.report(1, "2 retries were missing.", none))
+    block(mia, 5, number: proposed(mia))
+    tab = lena.open_tab("/")
+    for address in ["/", "/off", "/proposals/1", "/proposals/2"] {
+      tab.visit(address)
+      var shown = tab.texts(css("p, small, strong")).filter(it => it.contains(name))
+      if tab.count(css(".blocked .bar")) == 1 {
+        shown.push(tab.attribute(css(".blocked .bar"), "data-tip") else panic("it has a tip"))
+      }
+
+      expect not shown.is_empty() and shown.filter(it => not keeps_its_order(it, name)) == []
+    }
+
+    // A mail program takes a line's direction from its first letter or mark.
+    expect news_for("admin", since)
+      == ["\u{200e}{name} proposed switching the test off.", "\u{200e}{name} reported a repair."]
   })
 }
