@@ -23,3 +23,19 @@ fn disturbs_text(char: Char) -> Bool {
 pub fn as_one_line(text: Str) -> Text {
   unicode.split_where(text, char => disturbs_text(char)).filter(it => not it.is_empty()).join(" ")
 }
+
+// An invisible left-to-right mark if the text has any script that runs the other way, or else "".
+// Put it between a name and a number, which would change places, and before a name that begins a
+// mail, which would turn the whole line round. A Latin word does as well.
+pub fn direction_mark(text: Str) -> Str {
+  if text.chars.any(char => is_right_to_left(char)) { "\u{200e}" } else { "" }
+}
+
+// Unicode keeps these blocks for such scripts.
+fn is_right_to_left(char: Char) -> Bool {
+  match char {
+    '\u{590}'..='\u{8ff}' | '\u{fb1d}'..='\u{fdff}' | '\u{fe70}'..='\u{fefe}' => true
+    '\u{10800}'..='\u{10fff}' | '\u{1e800}'..='\u{1efff}' => true
+    else => false
+  }
+}

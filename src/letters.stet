@@ -42,12 +42,13 @@ fn send(mailer: Mailer, site_url: Href, job: jobs.Job<Letter>) {
   proposal = db.proposals.get(number) else panic("a proposal is never removed")
   link: Href = "{site_url}/proposals/{number}"
   account_link: Href = "{site_url}/account"
-  first_line = names.as_one_line(news)  // An older release may have queued it.
+  line = names.as_one_line(news)  // An older release may have queued it.
+  mark = names.direction_mark(line)
   message = smtp.Mail {
     sender: smtp.Mailbox { name: "Reprieve", address: mailer.sender },
     to: [smtp.Mailbox { name: "", address }],
     subject: "Proposal #{number}: {proposal.test_name}",
-    text: "{first_line}\n\n{link}\n\nYou can turn these emails off at {account_link}\n",
+    text: "{mark}{line}\n\n{link}\n\nYou can turn these emails off at {account_link}\n",
   }
 
   with mail.Transport = mailer.relay {

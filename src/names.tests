@@ -211,9 +211,9 @@ test "a name that reads from right to left moves no number, and turns no mail ro
     tab = lena.open_tab("/")
     for address in ["/", "/off", "/proposals/1", "/proposals/2"] {
       tab.visit(address)
-      var shown = tab.texts(css("p, small, strong")).filter(it => it.contains(name))
-      if tab.count(css(".blocked .bar")) == 1 {
-        shown.push(tab.attribute(css(".blocked .bar"), "data-tip") else panic("it has a tip"))
+      var shown = tab.texts(css("p, small, strong:not(.person)")).filter(it => it.contains(name))
+      if tab.count(css(".lane.blocked .bar")) == 1 {
+        shown.push(tab.attribute(css(".lane.blocked .bar"), "data-tip") else panic("it has a tip"))
       }
 
       expect not shown.is_empty() and shown.filter(it => not keeps_its_order(it, name)) == []

@@ -3,6 +3,7 @@ import browser { window }
 import locale
 import extra/code_view
 import extra/data_table { DataTable, column }
+import ../../share/names
 import ../../src/off
 import ../../src/repairs { ListedRepair }
 import ./layout { Shell }
@@ -46,7 +47,8 @@ view OffScreen() at "/off" in Shell {
 
 view Waiting(repairs: List<ListedRepair>) {
   for repair in repairs {
-    <p class="waiting"><strong>"{repair.owner}: "</strong>{repair.report.note}</p>
+    mark = names.direction_mark(repair.owner)
+    <p class="waiting"><strong>"{repair.owner}{mark}: "</strong>{repair.report.note}</p>
   }
 }
 

@@ -1,5 +1,6 @@
 // Draws notice periods and blocks as bars along a line of days.
 import locale
+import ../../share/names
 import ../../share/timing { Period, day }
 import ../../src/board { Card }
 import ./parts { days, deadline }
@@ -56,7 +57,8 @@ pub view Lanes(axis: Axis, card: Card) {
 view Bar(axis: Axis, period: Period, label: Str) {
   live left = axis.place(period.starts)
   live width = axis.place(period.ends()) - @left
-  live description = "{label}: {days(period.days)}, until {deadline(period.ends())}"
+  live mark = names.direction_mark(label)
+  live description = "{label}{@mark}: {days(period.days)}, until {deadline(period.ends())}"
 
   if @width > 0.0 {
     <div
