@@ -1,4 +1,4 @@
-import calls { Edit }
+import calls { Edit, Seen }
 import test_tabs
 import server/scenarios { Checkpoint, checkpoint, last_as_reply, wait }
 import ../share/inputs { Evidence }
@@ -8,6 +8,7 @@ import ./blocks { block, maintainer, skip_days }
 import ./closing { declining, switching_off, withdrawing }
 import ./comebacks { switching_on }
 import ./main { play }
+import ./off { switched_off }
 import ./people { invited }
 import ./proposals { proposed, rewording, shown_to }
 import ./repairs { reported }
@@ -173,5 +174,40 @@ test "a lead isn't mailed a report on an open proposal, nor any with their mail 
     lead.send(Server.account.choose_mail(false))
     _ = reported(mia)
     expect news_for("admin", since).is_empty()
+  })
+}
+
+test "five people who each report 20 repairs of a test that's off cause ten mails" {
+  play(() => {
+    (lena, ann) = (signed_in("admin"), joined("ann"))
+    newcomers: List<Text> = ["bo", "cy", "di", "ed", "flo"]
+    _ = switched_off(ann)
+    clients = newcomers.map(it => joined(it))
+    wait(20s)
+    var since = checkpoint()
+    for round in 1..=20 {
+      for client in clients { client.send(Server.repairs.report(1, "Try {round}.", none)) }
+    }
+
+    each_once = newcomers.map(it => Text("{it} reported a repair."))
+    expect news_for("admin", since) == each_once and news_for("ann", since) == each_once
+    expect since.outgoing_calls("MAIL").size == 10
+    shown = shown_to(lena)
+    waiting = shown.repairs else panic("it's off")
+    expect shown.history.count(it => it.did == "reported a repair") == 100
+    expect waiting.map(it => it.owner) == newcomers
+      and waiting.all(it => it.report.note == "Try 20.")
+
+    since = checkpoint()
+    lena.send(Server.repairs.send_back(Seen.of(waiting[0].report), "No."))
+    for name in newcomers + ["ann"] {
+      expect news_for(name, since) == ["Project lead sent back bo's repair."]
+    }
+
+    skip_days(2)
+    since = checkpoint()
+    _ = reported(clients[0])
+    for name in ["admin", "ann"] { expect news_for(name, since) == ["bo reported a repair."] }
+    expect since.outgoing_calls("MAIL").size == 2
   })
 }
