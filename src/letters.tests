@@ -1,4 +1,5 @@
 import calls { Edit, Seen }
+import random
 import test_tabs
 import server/scenarios { Checkpoint, checkpoint, last_as_reply, wait }
 import ../share/inputs { Evidence }
@@ -209,5 +210,49 @@ test "five people who each report 20 repairs of a test that's off cause ten mail
     _ = reported(clients[0])
     for name in ["admin", "ann"] { expect news_for(name, since) == ["bo reported a repair."] }
     expect since.outgoing_calls("MAIL").size == 2
+  })
+}
+
+// Everyone reports repairs, and the leads send them back, in any order. Mia's first report was made
+// while the proposal was open.
+test "while a test is off, each step mails just those whom it should" (seed: u32) {
+  set_time_limit(2m)
+  play(() => {
+    everyone: List<Text> = ["admin", "omar", "ann", "cy", "mia", "max", "bo", "di"]
+    (lead, _, ann, cy, mia) =
+      (signed_in("admin"), invited("omar", :lead), joined("ann"), joined("cy"), maintainer("mia"))
+    _ = (maintainer("max"), joined("bo"), joined("di"))
+    block(mia, 1, number: proposed(ann))
+    second_by(cy)
+    _ = reported(mia)
+    skip_days(8)
+    lead.send(switching_off(lead))
+    wait(20s)
+
+    (leads, involved) = (everyone[..2], everyone[2..5])
+    var waiting: List<Text> = ["mia"], rng = random.new(seed)
+    for _ in 0..20 {
+      (name, since) = (everyone[rng.below(everyone.size)], checkpoint())
+      var actor = copy name, told = List<Text>()
+      if waiting.has(name) and rng.chance(0.4) {
+        actor = if name == "omar" { "admin" } else { "omar" }
+        shown_as = signed_in(name).send(Server.account.me()).name
+        repair = (shown_to(lead).repairs else []).first_where(it => it.owner == shown_as)
+        report = repair?.report else panic("it's waiting")
+        signed_in(actor).send(Server.repairs.send_back(Seen.of(report), "No."))
+        told = involved + waiting
+        waiting.retain(it => it != name)
+      } else {
+        _ = reported(signed_in(name))
+        if not waiting.has(name) {
+          told = leads + involved
+          waiting.push(name)
+        }
+      }
+
+      wait(20s)
+      expect everyone.map(it => (it, since.outgoing_calls("MAIL {it}@example.com").size))
+        == everyone.map(it => (it, if told.has(it) and it != actor { 1 } else { 0 }))
+    }
   })
 }
