@@ -70,7 +70,8 @@ What never happens:
 - A lead's board shows other people's waiting repairs of tests that are off. A lead sends one back with a reason, or confirms it, which switches the test back on and credits the repairer. The page asks first, and a report that has been replaced meanwhile has to be seen first.
 - A lead can also switch a test back on with just a reason, which credits nobody. They have to have seen how many repairs are waiting, and afterwards none is.
 - A proposal whose test is back on still counts as switched off. Its page and the Closed screen add when the test came back on, and whose repair it was.
-- Each step after a switch-off is mailed to the proposer, the seconder, the blockers and those whose repair was waiting. A report is mailed to the leads too.
+- While a test is off, a report that replaces its maker's waiting one mails nobody, even if that one dates from before the switch-off. Any other is mailed to the leads, the proposer, the seconder and the blockers.
+- Sending such a repair back, and switching the test back on, are mailed to the proposer, the seconder, the blockers and those whose repair was waiting.
 
 ## Limits that the owner has accepted
 - A block ends with its proposal. If a blocked proposal is withdrawn or declined and the test is proposed again, the test can go off before the block would have ended. The block's owner is mailed and can block again, but not if their days went back to last quarter and this quarter's are spent.

@@ -39,15 +39,21 @@ fn audience(db: State, tx: Tx, number: Int, deed: Deed) -> List<Text> {
   match deed {
     :proposed => everyone_from(:maintainer, tx)
     :edited | :returned(_) => []
-    else => {
-      proposal = db.proposals.get(number) else panic("the caller has found it")
-      var involved = db.blocks_on(number).map(it => it.owner_id) + [proposal.proposer_id]
-      if proposal.seconder_id is some(seconder_id) { involved.push(seconder_id) }
-      involved.append(db.repairers_of(number))
-      if deed is :reported and db.is_off(number) { involved.append(everyone_from(:lead, tx)) }
-      involved
+
+    // Anyone can join and make these, so a repeat mails nobody, and reporters don't mail each other.
+    :reported if db.is_off(number) => {
+      if db.repairs.has((number, tx.user_id)) { return [] }
+      involved_in(db, number) + everyone_from(:lead, tx)
     }
+    else => involved_in(db, number) + db.repairers_of(number)
   }
+}
+
+fn involved_in(db: State, number: Int) -> List<Text> {
+  proposal = db.proposals.get(number) else panic("the caller has found it")
+  var involved = db.blocks_on(number).map(it => it.owner_id) + [proposal.proposer_id]
+  if proposal.seconder_id is some(seconder_id) { involved.push(seconder_id) }
+  involved
 }
 
 fn everyone_from(lowest: Role, tx: Tx) -> List<Text> {

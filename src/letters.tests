@@ -157,7 +157,7 @@ test "after a switch-off, those involved hear of each step once, and the leads o
       ("bo reported a repair.", "di reported a repair.", "omar switched the test back on.")
     for name in ["ann", "cy", "mia"] { expect news_for(name, since) == [bos, dis, back_on] }
     for name in ["admin", "omar"] { expect news_for(name, since) == [bos, dis] }
-    expect news_for("bo", since) == [dis, back_on] and news_for("di", since) == [back_on]
+    expect news_for("bo", since) == [back_on] and news_for("di", since) == [back_on]
     expect news_for("max", since).is_empty()
   })
 }
@@ -173,7 +173,7 @@ test "a lead isn't mailed a report on an open proposal, nor any with their mail 
     skip_days(8)
     lead.send(switching_off(lead))
     lead.send(Server.account.choose_mail(false))
-    _ = reported(mia)
+    _ = (reported(mia), reported(joined("bo")))
     expect news_for("admin", since).is_empty()
   })
 }

@@ -67,8 +67,10 @@ export mutation report(edit db: State, edit tx: Tx, number: Int, note: Note, lin
 
   access.check_may_report(db, tx, number)
   history.check_not_flooding(db, tx, number, :reported)
-  db.repairs.put((number, tx.user_id), Repair { at: tx.now, note, link })
+
+  // This comes first, since who it mails depends on whether a report of theirs is waiting.
   history.record(edit db, edit tx, number, :reported, note: note, link: link)
+  db.repairs.put((number, tx.user_id), Repair { at: tx.now, note, link })
 }
 
 // Whether this is someone else's report, and is unchanged, and the caller judges it. That's the
