@@ -65,6 +65,27 @@ test "a character that doesn't show can't get a second proposal round a block" w
   })
 }
 
+test "a character that's drawn as a blank can't get one round a block either" with scenarios {
+  play(() => {
+    (ann, blocked) = (joined("ann"), "net/pool_test.py::test_reconnect")
+    block(maintainer("mia"), 21, number: proposed(ann, blocked))
+    twins: List<TestName> = [
+      "{blocked}\u{fffc}",
+      "\u{fffc}{blocked}",
+      "net/pool_test.py::\u{fffc}test_reconnect",
+      "{blocked}\u{1d159}",
+      "{blocked}\u{16fe4}",
+      "{blocked}\u{13441}",
+      "{blocked}\u{13442}",
+    ]
+    for twin in twins {
+      expect proposed(ann, twin) fails e and e.message.contains("an invisible character")
+    }
+
+    expect proposed(ann, "test_größe") == 2 and proposed(ann, "テスト_再接続") == 3
+  })
+}
+
 // The first and last character of each range that Unicode gives this property.
 fn samples_of(property: Str) -> List<Char> {
   ranges = unicode.property_ranges(property) else panic("no such property")
