@@ -92,6 +92,31 @@ fn samples_of(property: Str) -> List<Char> {
   ranges.filter_map(code => Char.of(u32(code)))
 }
 
+// No property marks these, so they were found by searching Unicode's list of names.
+table Blank                    | char: Char {
+  combining_grapheme_joiner    | '\u{34f}'
+  hangul_choseong_filler       | '\u{115f}'
+  hangul_jungseong_filler      | '\u{1160}'
+  braille_pattern_blank        | '\u{2800}'
+  tifinagh_consonant_joiner    | '\u{2d7f}'
+  ideographic_half_fill_space  | '\u{303f}'
+  hangul_filler                | '\u{3164}'
+  devanagari_gap_filler        | '\u{a8f9}'
+  halfwidth_hangul_filler      | '\u{ffa0}'
+  object_replacement_character | '\u{fffc}'
+  manichaean_line_filler       | '\u{10af6}'
+  brahmi_number_joiner         | '\u{1107f}'
+  newa_gap_filler              | '\u{1144e}'
+  dives_akuru_gap_filler       | '\u{11945}'
+  bhaiksuki_gap_filler_1       | '\u{11c44}'
+  bhaiksuki_gap_filler_2       | '\u{11c45}'
+  kawi_space_filler            | '\u{11f48}'
+  egyptian_full_blank          | '\u{13441}'
+  egyptian_half_blank          | '\u{13442}'
+  khitan_small_script_filler   | '\u{16fe4}'
+  musical_null_notehead        | '\u{1d159}'
+}
+
 // Persian is here since its words can hold a joiner that changes nothing on the screen.
 test "no two open proposals differ only in spacing, or in what isn't drawn" with scenarios {
   play(() => {
@@ -99,7 +124,7 @@ test "no two open proposals differ only in spacing, or in what isn't drawn" with
     _ = proposed(ann, "{left}{right}")
     unseen = ["Default_Ignorable_Code_Point", "Control", "Format"].flat_map(samples_of)
     spaces = if left.ends_with(" ") { samples_of("White_Space") } else { [] }
-    for char in unseen + spaces + ['\u{200c}', '\u{200d}'] {
+    for char in unseen + spaces + Blank.all.map(it => it.char) + ['\u{200c}', '\u{200d}'] {
       twins: List<Text> = [
         "{char}{left}{right}",
         "{left}{char}{right}",
@@ -125,6 +150,7 @@ test "a name can be in any script, with any punctuation" with scenarios {
       "\u{92a}\u{930}\u{940}\u{915}\u{94d}\u{937}\u{923}",
       "\u{622}\u{632}\u{645}\u{648}\u{646} 1",
       "test_width[\u{1f600}]",
+      "test_shows[\u{2423}\u{2422}\u{fffd}]",  // These stand for blanks, but are drawn.
     ]
     for test_name in test_names {
       expect shown_to(ann, proposed(ann, test_name)).card.test_name == test_name
