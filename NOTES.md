@@ -44,7 +44,7 @@ What never happens:
 - A block is paid for by the quarter in which it was pledged. Unused days go back to that quarter, so they're no use once it's over.
 - A maintainer may block their own proposal. They're warned first, since nobody can confirm their repair.
 - A maintainer who blocks again while their block is running extends it. A block stands even if its owner is demoted or disabled, and someone who is demoted can still report their repair.
-- Test names are compared without regard to case, or to spaces at either end. A name is refused if it has a double space, an unusual space or an invisible character, which includes the joiners in some emoji and Persian words.
+- Test names are compared without regard to case, or to spaces at either end. A name is refused if it has a double space, an unusual space or an invisible character, which includes the joiners in some emoji and Persian words, and whatever Unicode means as a blank or a filler, such as U+FFFC. A name that was saved with one stays as it is.
 - A person's name is refused, on joining, inviting and renaming, if it has a line break, a control character or one of Unicode's invisible marks of direction. Joiners are allowed. An older name is shown and mailed with a space in place of those, or as "Someone" if it has nothing else.
 - Someone who proposes a test that's already open gets a link to that proposal, and is told that they can second it, if they can.
 - The page asks before it saves a second. A proposal's page names its seconder, its history records the second, and its proposer is told why they can't withdraw it.
@@ -76,4 +76,5 @@ What never happens:
 ## Limits that the owner has accepted
 - A block ends with its proposal. If a blocked proposal is withdrawn or declined and the test is proposed again, the test can go off before the block would have ended. The block's owner is mailed and can block again, but not if their days went back to last quarter and this quarter's are spent.
 - Names match by spelling. Another way to write a test's path, or a Cyrillic о for a Latin o, makes another proposal that the first's blocks don't hold, so the lead has to notice.
+- What a font draws can't be known. A character that Unicode means to be seen, or hasn't assigned, is accepted in a test's name even if some font draws it as a blank.
 - An account counts as a person, though anyone can join again and take any name, even "Project lead". So a maintainer can propose from another account and confirm their own repair, and many accounts can crowd the board.
