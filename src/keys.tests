@@ -1,4 +1,4 @@
-import test_tabs { css }
+import test_tabs { BrowserTab, css }
 import server/scenarios { TestClient, anonymous, checkpoint, kill, start, wait }
 import ./account { joined, signed_in }
 import ./blocks { skip_days }
@@ -125,5 +125,45 @@ test "a key whose reply is lost is made once, and is still shown" with test_tabs
     wait(45s)
     expect bo.send(Server.keys.mine()).size == 1
     expect list_for(script_with(tab.texts(css(".keys code"))[0])) == ""
+  })
+}
+
+// Returns the secret that's then shown.
+fn make_by_form(tab: BrowserTab, name: Str) -> Text {
+  tab.type("What a new key is for", name)
+  tab.click("Make a key")
+  copy tab.texts(css(".keys code"))[0]
+}
+
+// The one at this place in the list, since two keys may have one name.
+fn revoke_by_button(tab: BrowserTab, index: Int) {
+  tab.click(css(".keys li:nth-child({index + 1}) button"))
+  tab.click("Revoke this key")
+}
+
+fn shown_secret(tab: BrowserTab) -> Text? {
+  secrets = tab.texts(css(".keys code"))
+  expect tab.screen().contains("Copy this key now") == not secrets.is_empty()
+  secrets.first().map(it => copy it)
+}
+
+test "a secret stays when another key is revoked, and goes when its own key ends" with test_tabs {
+  play(() => {
+    ann = joined("ann")
+    _ = ann.send(Server.keys.make("old"))
+    tab = ann.open_tab("/account")
+    secret = make_by_form(tab, "new")
+    revoke_by_button(tab, 0)
+    expect shown_secret(tab) == secret and list_for(script_with(secret)) == ""
+
+    if each(true, false) {
+      revoke_by_button(tab, 0)
+    } else {
+      tab.type("Current password", "a-password")
+      tab.type("New password", "another-password")
+      tab.click("Change password")
+    }
+
+    expect shown_secret(tab) is none and is_turned_away(script_with(secret))
   })
 }
