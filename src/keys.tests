@@ -1,3 +1,4 @@
+import random
 import test_tabs { BrowserTab, css }
 import server/scenarios { TestClient, anonymous, checkpoint, kill, start, wait }
 import ./account { joined, signed_in }
@@ -165,5 +166,35 @@ test "a secret stays when another key is revoked, and goes when its own key ends
     }
 
     expect shown_secret(tab) is none and is_turned_away(script_with(secret))
+  })
+}
+
+// The server is the judge of whether a key has ended. Keys share names, and another device makes
+// and revokes them too.
+test "the latest secret is shown for just as long as it reads the list" (seed: u32) with test_tabs {
+  set_time_limit(2m)
+  play(() => {
+    ann = joined("ann")
+    tab = ann.open_tab("/account")
+    var latest: Text? = none, rng = random.new(seed)
+    for _ in 0..25 {
+      own = ann.send(Server.keys.mine())
+      name: KeyName = if rng.chance(0.7) { "CI" } else { " Nightly " }
+      match rng.below(10) {
+        0..=2 => latest = make_by_form(tab, name)
+        3..=4 => _ = ann.send(Server.keys.make(name))
+        5..=6 if not own.is_empty() => revoke_by_button(tab, rng.below(own.size))
+        7..=8 if not own.is_empty() => ann.send(Server.keys.revoke(own[rng.below(own.size)].id))
+        else => {
+          tab.click("Board")
+          tab.back()
+          latest = none
+        }
+      }
+
+      wait(5s)
+      is_working = latest is some(secret) and not is_turned_away(script_with(secret))
+      expect shown_secret(tab) == if is_working { latest } else { none }
+    }
   })
 }
