@@ -65,6 +65,7 @@ What never happens:
 - A test is off just when its latest proposal ended in a switch-off, and no lead has switched it back on since. So in older data, a later proposal overrides a switch-off, and the earlier proposal takes no more repairs.
 - The Off screen lists the tests that are off, longest off first, with the whole days that each has been off and its waiting repairs. /off.txt is in order of proposal number, with each name as its proposal spells it, less any spaces at either end.
 - A key ends for good when it's revoked, when its owner is disabled, and when they change or reset their password. Each person can hold 100.
+- A new key's secret stays on the screen until that key ends, its owner makes another there, or they leave the screen.
 - The question before a switch-off says that the test will join the list.
 - While a test is off, anyone may report a repair of it, which replaces their waiting one. A repair that was waiting at the switch-off still is. Reports from before and after it count towards the same daily limit.
 - A lead's board shows other people's waiting repairs of tests that are off. A lead sends one back with a reason, or confirms it, which switches the test back on and credits the repairer. The page asks first, and a report that has been replaced meanwhile has to be seen first.

@@ -169,12 +169,31 @@ test "a secret stays when another key is revoked, and goes when its own key ends
   })
 }
 
+test "a secret outlasts a list that's slow to come, an outage and other changes" with test_tabs {
+  play(() => {
+    tab = joined("ann").open_tab("/account")
+    tab.type("What a new key is for", "x".repeat(200))
+    tab.set_network(:lost_reply(3), only: "keys/mine")
+    tab.click("Make a key")
+    wait(2m)
+    secret = shown_secret(tab) else panic("it's lost")
+    tab.set_network(:offline)
+    tab.hide()
+    tab.show()
+    wait(2m)
+    expect shown_secret(tab) == secret
+    tab.set_network(:ok)
+    tab.click("Email me about proposals")
+    expect shown_secret(tab) == secret and list_for(script_with(secret)) == ""
+  })
+}
+
 // The server is the judge of whether a key has ended. Keys share names, and another device makes
 // and revokes them too.
-test "the latest secret is shown for just as long as it reads the list" (seed: u32) with test_tabs {
+test "the latest secret is shown for just as long as it reads the list" with test_tabs {
   set_time_limit(2m)
   play(() => {
-    ann = joined("ann")
+    (ann, seed) = (joined("ann"), each(0..12))
     tab = ann.open_tab("/account")
     var latest: Text? = none, rng = random.new(seed)
     for _ in 0..25 {

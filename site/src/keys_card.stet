@@ -5,13 +5,25 @@ import widgets/dialog
 import ../../src/keys { Key }
 import ./layout { Field }
 
-data Secret { name: Text, text: Text }
+// A secret comes without its key's id. So that's looked for in the list, among the keys that
+// weren't there before.
+data Secret { name: Text, text: Text, older_ids: List<Text>, key_id: Text? = none }
 
 pub view KeysCard(own: List<Key>) {
   var latest: Secret? = none
 
   fn make(name: keys.KeyName) {
-    @latest = Secret { name, text: await Server.keys.make(name) }
+    older_ids = own.map(it => it.id)
+    @latest = Secret { name, text: await Server.keys.make(name), older_ids }
+  }
+
+  task find_key {
+    restart on own, @latest?.text
+
+    if edit @latest is some(secret) and secret.key_id is none {
+      made = own.last_where(it => it.name == secret.name and not secret.older_ids.has(it.id))
+      secret.key_id = made?.id
+    }
   }
 
   <div class="card stack keys" id="keys">
@@ -21,10 +33,10 @@ pub view KeysCard(own: List<Key>) {
     </p>
     if not own.is_empty() {
       <ul class="list">
-        for item in own { <KeyRow item={item} on.revoke={@latest = none}/> }
+        for item in own { <KeyRow item={item}/> }
       </ul>
     }
-    if @latest is some(secret) {
+    if @latest is some(secret) and own.any(it => it.id == secret.key_id) {
       <p class="alert warning">"Copy this key now. It won't be shown again."</p>
       <code_view.Code text={secret.text} title={secret.name} line_numbers={false} wrap={true}/>
     }
@@ -40,7 +52,7 @@ pub view KeysCard(own: List<Key>) {
   </div>
 }
 
-view KeyRow(item: Key, on.revoke) {
+view KeyRow(item: Key) {
   <li>
     <div class="prose">{item.name}<small>"Made on {locale.moment_date(item.made_at)}"</small></div>
     <button
@@ -53,7 +65,6 @@ view KeyRow(item: Key, on.revoke) {
           is_destructive: true,
         ) {
           await Server.keys.revoke(item.id)
-          await on.revoke()
         }
       }
     >
