@@ -1,7 +1,7 @@
 # Notes
 
 ## Open questions
-- Should a lead be able to cut someone's allowance below what they've spent this quarter? The ticket allows any number from 1 to 90, and any removal, but rule 3 says that blocks never cost more than the allowance. The rule wins: such a cut is refused, and so is a removal while they've spent more than the standard allowance. The lead can cut it to what's been spent, and make the rest of the change next quarter.
+None.
 
 ## Rules that always hold
 Who may do what:
@@ -15,7 +15,7 @@ Who may do what:
 What never happens:
 1. No test is switched off before its notice period and every block have ended, or by anyone but a lead.
 2. A block that's saved before the lead acts always stops the removal. One that comes after is refused, and costs nothing.
-3. Nobody's blocks cost more days in a quarter than their allowance, which is their own if they have one, and otherwise the standard one.
+3. Nobody's blocks cost more days in a quarter than their allowance, which is their own if they have one, and otherwise the standard one. So an allowance is never cut or removed to below what's been spent this quarter.
 4. Only a maintainer blocks, and only with their own days.
 5. Nobody can delete a block, shorten it or hand it to someone else.
 6. Only the proposer judges a repair while the proposal is open, and only a lead once the test is off. Nobody judges their own.
@@ -79,3 +79,7 @@ What never happens:
 - Names match by spelling. Another way to write a test's path, or a Cyrillic о for a Latin o, makes another proposal that the first's blocks don't hold, so the lead has to notice.
 - What a font draws can't be known. A character that Unicode means to be seen, or hasn't assigned, is accepted in a test's name even if some font draws it as a blank.
 - An account counts as a person, though anyone can join again and take any name, even "Project lead". So a maintainer can propose from another account and confirm their own repair, and many accounts can crowd the board.
+- Two tests whose names differ only in case count as one.
+- A block on a test doesn't hold a proposal for its whole file.
+- Mail that can't be sent for three days is given up, and the notice still runs.
+- A history shows people's names as they are now.

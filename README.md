@@ -60,13 +60,17 @@ Where the proofs stop:
 - They trust Stet's store, its calendar, its comparison of names and its sign-in, and the server's clock. They say nothing of a call that panics, or that a full server refuses. Neither saves anything.
 - They cover this build's changes, and so take data from a backup or an older release to be sound. A new server's is proved to be. In other data, a release checks at its start that the days spent add up. That a test with an open proposal has no later one, which the list for CI relies on, is only tested on a sample of older data.
 
+Two rules aren't proved, but are checked on every call:
+- A lead's change can't be saved if it leaves a waiting invitation whose sender is disabled or no longer a lead. That each invitation's sender is recorded, and that a withdrawn link is dead, is only tested.
+- A person's name has no line break, control character or mark of direction when it's chosen, or when it's put on a page or in a mail. That a Hebrew or Arabic name leaves the words around it in order is only tested.
+
 The rest is only tested:
 - Who may read what, all that keys do, and that email addresses stay secret.
 - That valid evidence and settings can be saved, and that an own allowance lasts through a change of role or being disabled.
 - The mail, what the history says, races, crashes and lost replies.
 - All that the screens show and do, including that they ask before seconding or switching a test on with a reason, and that Cancel saves nothing.
 
-src/model.tests compares the server with a plain model over random steps, so a change to a rule belongs there too. The gate tries about a dozen orders of each race, and `stet test --for 2m src/races.tests` tries thousands.
+src/model.tests compares the server with a plain model over random steps, so a change to a rule belongs there too. src/invitations.tests does the same for invitations. The gate tries about a dozen orders of each race, and `stet test --for 2m src/races.tests` tries thousands.
 
 ## Stet's parts
 The page uses the starter's look, data_table, code_view, dialog, toasts, menus, tooltips, avatar, relative_time and icons. The board isn't a data_table, since it's a timeline in a fixed order, with no columns to sort. It has no tabs, so that all three stages show at once, and there are too few commands to need shortcuts. A person's keys are a short list with no columns, and not a data_table. The question about seconding is a dialog with a form, and not `dialog.confirm`, which would be dismissed when a withdrawal overtook it, without saying why.
