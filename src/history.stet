@@ -40,7 +40,7 @@ fn audience(db: State, tx: Tx, number: Int, deed: Deed) -> List<Text> {
     :proposed => everyone_from(:maintainer, tx)
     :edited | :returned(_) => []
 
-    // Anyone can join and make these, so a repeat mails nobody, and reporters don't mail each other.
+    // Anyone can join and report, so a repeat mails nobody, and other reporters are left out.
     :reported if db.is_off(number) => {
       if db.repairs.has((number, tx.user_id)) { return [] }
       involved_in(db, number) + everyone_from(:lead, tx)

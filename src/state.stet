@@ -20,7 +20,7 @@ pub type SavedName = Text where not it.is_blank() and it.char_count() <= 100
 // Everyone who is signed in may see all of these rows. Email addresses are kept with the accounts.
 pub type State {
   pub policy: Policy = Policy {},
-  pub names: store.Table<Text, SavedName> = store.Table(),     // by user id
+  pub names: store.Table<Text, SavedName> = store.Table(),    // by user id
   pub mail_choices: store.Table<Text, Bool> = store.Table(),  // by user id
   pub proposals: store.Table<Int, Proposal, store.InMemory, ProposalIndexes> = store.Table(),
   pub blocks: store.Table<(Int, Text), Block> = store.Table(),  // by proposal and id

@@ -74,9 +74,7 @@ view PersonMenu(person: Person) {
   <Menu class="ghost icon" aria-label="Change {person.email}">
     view label() { <Icon name={icons.ellipsis}/> }
     for role in Role.all if role != person.role {
-      <MenuItem on.click={await set_role(role)}>
-        "Make {role.name}"
-      </MenuItem>
+      <MenuItem on.click={await set_role(role)}>"Make {role.name}"</MenuItem>
     }
     <MenuItem on.click={await set_disabled(not person.is_disabled)}>
       if person.is_disabled { "Enable" } else { "Disable" }
