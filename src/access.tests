@@ -1,4 +1,5 @@
 import calls { Edit, ExportCall }
+import test_tabs
 import server/access_test { Customer }
 import server/scenarios { Reply, TestClient, anonymous, as_user, checkpoint }
 import server/two_worlds
@@ -87,6 +88,18 @@ test "a maintainer can't tell the email address of someone whom they work with" 
     },
     except: ["POST /_calls/account/sign_in"],
   )
+}
+
+test "a screen that's refused says why, and links to the board" with scenarios, test_tabs {
+  play(() => {
+    (reader, address, why) = each(
+      (joined("ann"), "/proposals/99", "There's no proposal #99."),
+      (maintainer("mia"), "/people", "You don't have permission to do that."),
+    )
+
+    tab = reader.open_tab(address)
+    expect tab.is_visible(why) and tab.attribute("Go to the board", "href") == "/"
+  })
 }
 
 // Makes Ann a lead, whose address begins with `mailbox`.

@@ -1,9 +1,10 @@
-// An invitation lasts only as long as its sender is a lead.
+// Who can be invited, and how long an invitation lasts.
 import random { Rng }
-import test_tabs
+import test_tabs { css, open_tab }
 import server/scenarios { TestClient, anonymous, checkpoint, kill, start, stored_rows, wait }
 import ../share/roles { Role }
-import ./account { mailed_code, signed_in }
+import ./account { join_by_form, joined, mailed_code, signed_in }
+import ./blocks { skip_days }
 import ./main { play }
 import ./people { id_of, invited }
 import ./reset
@@ -105,6 +106,42 @@ test "nobody is told that when they make a lead, or enable one" with test_tabs {
     }
 
     expect not tab.screen().contains("Look through People")
+  })
+}
+
+test "someone who has been invited can't join by the form, and is told to use their link"
+    with test_tabs {
+  play(() => {
+    code = invitation(signed_in("admin"), "cy")
+    tab = open_tab("/")
+    join_by_form(tab, "cy")
+    expect tab.texts(css(".field-error, .form-error")) == [
+      "You've already been invited. To choose a password, open the link in your invitation. If that's lost or has expired, ask to be invited again.",
+    ]
+    expect works(code) and signed_in("cy").send(Server.account.me()).role is :maintainer
+  })
+}
+
+test "an address that has an account can't be invited, and keeps its name and role" {
+  play(() => {
+    ann = joined("ann")
+    expect signed_in("admin").send(Server.people.invite("Zed", "ann@example.com", :lead)) fails e
+      and e.message == "That name or email address already has an account."
+    me = ann.send(Server.account.me())
+    expect me.name == "ann" and me.role is :contributor
+  })
+}
+
+test "an invitation's link expires after a week, and a new invitation works" {
+  play(() => {
+    lena = signed_in("admin")
+    expired = invitation(lena, "cy")
+    skip_days(8)
+    expect anonymous().send(Server.reset.set_password(expired, "a-password")) fails e
+      and e.message == "This link has been used or has expired."
+    expect lena.send(Server.people.list()).filter(it => it.is_invited).map(it => it.name) == ["cy"]
+    expect works(invitation(lena, "cy"))
+    expect signed_in("cy").send(Server.account.me()).role is :maintainer
   })
 }
 

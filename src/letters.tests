@@ -1,6 +1,6 @@
 import calls { Edit, Seen }
 import random
-import test_tabs
+import test_tabs { css }
 import server/scenarios { Checkpoint, checkpoint, last_as_reply, wait }
 import ../share/inputs { Evidence }
 import ../share/outcomes { Outcome }
@@ -95,6 +95,25 @@ test "the proposer and blockers hear of a second, and its maker then hears what 
       "mia reported a repair.",
       "mia reported a repair.",
     ]
+  })
+}
+
+test "on an open proposal, a report that replaces another is mailed too" with test_tabs {
+  play(() => {
+    (ann, mia, omar) = (joined("ann"), maintainer("mia"), maintainer("omar"))
+    block(mia, 5, number: proposed(ann))
+    block(omar, 5)
+    wait(20s)
+    since = checkpoint()
+    for note in ["first", "second"] { mia.send(Server.repairs.report(1, note, none)) }
+    for name in ["ann", "omar"] {
+      expect news_for(name, since) == ["mia reported a repair.", "mia reported a repair."]
+    }
+
+    expect news_for("admin", since).is_empty() and news_for("mia", since).is_empty()
+    tab = ann.open_tab("/proposals/1")
+    expect tab.texts(css(".report > strong")) == ["Repair waiting for ann to confirm"]
+    expect tab.texts(css(".report p")) == ["second"]
   })
 }
 

@@ -198,6 +198,18 @@ test "a lead gives two allowances, which everyone sees, even after a restart, an
   })
 }
 
+test "an own allowance that equals the standard one is marked, and stays when that's raised"
+    with test_tabs {
+  play(() => {
+    (lena, _, _, ann) = (signed_in("admin"), maintainer("mia"), maintainer("omar"), joined("ann"))
+    lena.send(giving(lena, "mia", 21))
+    mias = "21 of 21 days left, Own allowance"
+    expect cards(ann.open_tab("/allowances"))[1..] == [mias, "21 of 21 days left"]
+    _ = lena.send(setting(allowance: 30))
+    expect cards(ann.open_tab("/allowances"))[1..] == [mias, "30 of 30 days left"]
+  })
+}
+
 test "an allowance is given and removed around a block, which doesn't move" with test_tabs {
   play(() => {
     (lena, omar, ann) = (signed_in("admin"), maintainer("omar"), joined("ann"))

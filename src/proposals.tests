@@ -1,5 +1,5 @@
 import test_tabs { css }
-import server/scenarios { TestClient, anonymous, move_clock, wait }
+import server/scenarios { TestClient, anonymous, move_clock, stored_rows, wait }
 import ./account { joined }
 import ./blocks { block, maintainer, skip_days }
 import ./detail { Detail }
@@ -164,6 +164,27 @@ test "the longest names are proposed and compared like any other" with scenarios
     (ann, test_name) = (joined("ann"), each("\u{fdfa}", "\u{1f600}").repeat(200))
     expect proposed(ann, test_name) == 1
     expect proposed(ann, test_name) fails e and e.message.contains("already open")
+  })
+}
+
+test "the form takes a name of 200 characters and a summary of 1,000, and no more"
+    with scenarios, test_tabs {
+  play(() => {
+    ann = joined("ann")
+    tab = ann.open_tab("/propose")
+    tab.type("Test", "t".repeat(201))
+    tab.type("What goes wrong", "é".repeat(1_001))
+    tab.click("Propose")
+    expect tab.texts(css(".field-error")) == [
+      "Enter the test's name, on one line of up to 200 characters.",
+      "Write something, in up to 1,000 characters.",
+    ]
+    expect stored_rows("proposals").is_empty()
+
+    tab.type("Test", "t".repeat(200))
+    tab.type("What goes wrong", "é".repeat(1_000))
+    tab.click("Propose")
+    expect tab.address() == "/proposals/1" and shown_to(ann).evidence.summary == "é".repeat(1_000)
   })
 }
 

@@ -2,7 +2,7 @@ import test_tabs { css }
 import server/scenarios { TestClient, wait }
 import ./account { joined, signed_in }
 import ./blocks { block, days_left, maintainer, skip_days }
-import ./closing { switching_off }
+import ./closing { declining, switching_off }
 import ./main { play }
 import ./people { invited }
 import ./proposals { proposed, shown_to }
@@ -167,5 +167,20 @@ test "of two repairs, only the one that the proposer says yes to is confirmed" w
     tab.click("Confirm repair by max")
     tab.click("Yes, it's repaired")
     expect tab.texts(titles) == ["Repair never confirmed", "Repair confirmed by ann"]
+  })
+}
+
+test "a declined proposal keeps a report under its promise, as never confirmed" with test_tabs {
+  play(() => {
+    (lena, ann, mia) = (signed_in("admin"), joined("ann"), maintainer("mia"))
+    block(mia, 10, number: proposed(ann))
+    _ = reported(mia)
+    wait(25h)
+    lena.send(declining(lena))
+    tab = ann.open_tab("/proposals/1")
+    expect tab.texts(css(".terms")) == ["10 days pledged, 8 given back"]
+    expect tab.texts(css(".promise .report > *"))
+      == ["Repair never confirmed", "The clock is faked."]
+    expect not tab.is_visible("Reported repairs") and tab.count(css("main button")) == 0
   })
 }
