@@ -4,19 +4,17 @@ import server/access_test { Customer }
 import server/scenarios { Reply, TestClient, anonymous, as_user, checkpoint }
 import server/two_worlds
 import ../share/inputs { Evidence }
-import ./account { joined, mailed_code, signed_in }
-import ./blocks { block, maintainer, skip_days }
-import ./closing { declining, switching_off, withdrawing }
-import ./comebacks { switching_on }
-import ./keys { script_of }
+import ./account
+import ./helpers {
+  block, declining, giving, invited, joined, mailed_code, maintainer, proposed, removing, reported,
+  script_of, second_by, shown_to, signed_in, skip_days, switched_off, switching_off, switching_on,
+  withdrawing,
+}
 import ./main { play }
-import ./off { switched_off }
-import ./own_allowances { giving, removing }
-import ./people { invited }
-import ./proposals { proposed, shown_to }
-import ./repairs { reported }
+import ./people
+import ./proposals
+import ./repairs
 import ./reset
-import ./seconding { second_by }
 
 // Everyone who is signed in works on the same proposals. So this fails only if a visitor or someone
 // who has left gets in, or a role uses what's above it. It finds each export by itself.

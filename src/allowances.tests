@@ -1,11 +1,8 @@
 import test_tabs { css }
 import server/scenarios { move_clock }
-import ./account { joined, signed_in }
-import ./blocks { block, maintainer, skip_days }
+import ./helpers { block, invited, joined, maintainer, proposed, setting, signed_in, skip_days }
 import ./main { play, play_from }
-import ./people { invited }
-import ./policy { setting }
-import ./proposals { proposed }
+import ./people
 import ./sample { busy_project }
 
 with scenarios, test_tabs

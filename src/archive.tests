@@ -1,9 +1,7 @@
 import test_tabs { css }
 import server/scenarios
-import ./account { joined, signed_in }
-import ./closing { declining, switching_off }
+import ./helpers { declining, joined, proposed, signed_in, switching_off }
 import ./main { play }
-import ./proposals { proposed }
 import ./sample { busy_project }
 
 with scenarios, test_tabs

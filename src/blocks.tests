@@ -1,30 +1,13 @@
-import calls { ExportCall }
 import test_tabs { css, role }
-import server/scenarios { TestClient, move_clock }
-import ./account { joined, signed_in }
+import server/scenarios
+import ./helpers {
+  block, days_left, first_pledge, invited, joined, maintainer, proposed, shown_to, signed_in,
+  skip_days,
+}
 import ./main { play }
-import ./people { invited }
-import ./proposals { proposed, shown_to }
+import ./people
 
 with scenarios
-
-pub fn maintainer(name: Str) -> TestClient { invited(name, :maintainer).0 }
-
-// Only the date moves. An open tab keeps asking the server for news, and days of that are more
-// requests than the simulator allows.
-pub fn skip_days(count: Int) { move_clock(timing.day * count) }
-
-// The call that blocks a proposal for someone who hasn't yet.
-pub fn first_pledge(days: Days, number: Int = 1) -> ExportCall<()> {
-  Server.blocks.pledge(number, Seen.of(none), days, "I'll fake the clock.")
-}
-
-pub fn block(owner: TestClient, days: Days, number: Int = 1) {
-  seen = Seen.of(shown_to(owner, number).held_until)
-  owner.send(Server.blocks.pledge(number, seen, days, "I'll fake the clock."))
-}
-
-pub fn days_left(owner: TestClient) -> Int { shown_to(owner).days_left }
 
 test "a proposal is clear only when its notice and every block have ended" {
   play(() => {

@@ -1,9 +1,7 @@
 import test_tabs { BrowserTab, css }
 import server/scenarios { becomes_true, move_clock }
-import ./account { joined }
-import ./blocks { block, maintainer, skip_days }
+import ./helpers { block, joined, maintainer, proposed, skip_days }
 import ./main { play }
-import ./proposals { proposed }
 import ./sample { Team, busy_project }
 
 with scenarios, test_tabs

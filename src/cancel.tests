@@ -1,13 +1,8 @@
 // A button in a form submits it unless it says otherwise, so every Cancel needs a row here.
 import test_tabs { role }
 import server/scenarios { StoredRow, checkpoint, stored_rows, wait }
-import ./account { signed_in }
-import ./blocks { block, maintainer }
-import ./keys { script_of }
+import ./helpers { block, maintainer, proposed, reported, script_of, signed_in, switched_off }
 import ./main { play }
-import ./off { switched_off }
-import ./proposals { proposed }
-import ./repairs { reported }
 
 // The lead made proposal 1, which has a repair waiting. Proposal 2 is Mia's, and the lead's block
 // on it has run out. Proposal 3 has switched its test off, and Mia has reported a repair.

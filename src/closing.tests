@@ -1,31 +1,12 @@
-import calls { ExportCall }
 import test_tabs { css }
 import server/scenarios { TestClient, move_clock, wait }
-import ./account { joined, signed_in }
-import ./blocks { block, days_left, first_pledge, maintainer, skip_days }
+import ./helpers {
+  block, days_left, declining, first_pledge, joined, maintainer, proposed, reported, second_by,
+  shown_to, signed_in, skip_days, switching_off, withdrawing,
+}
 import ./main { play }
-import ./proposals { proposed, shown_to }
-import ./repairs { reported }
-import ./seconding { second_by }
 
 with scenarios
-
-fn as_seen_by(reader: TestClient, number: Int) -> Seen<Situation> {
-  Seen.of(shown_to(reader, number).situation)
-}
-
-// Each of these makes the call that someone's page would send, going by what it shows now.
-pub fn switching_off(lead: TestClient, number: Int = 1) -> ExportCall<()> {
-  Server.closing.switch_off(as_seen_by(lead, number), none)
-}
-
-pub fn withdrawing(proposer: TestClient, number: Int = 1) -> ExportCall<()> {
-  Server.closing.withdraw(as_seen_by(proposer, number), "It was my machine.")
-}
-
-pub fn declining(lead: TestClient, number: Int = 1) -> ExportCall<()> {
-  Server.closing.decline(as_seen_by(lead, number), "It's finding a real bug.")
-}
 
 test "the lead has to wait for the notice period, and then for the block" {
   play(() => {

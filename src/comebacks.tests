@@ -1,23 +1,15 @@
-import calls { ExportCall }
 import test_tabs { css }
-import server/scenarios { TestClient, checkpoint, kill, move_clock, start, wait }
-import ./account { joined, signed_in }
-import ./blocks { block, days_left, maintainer, skip_days }
-import ./closing { declining, switching_off, withdrawing }
-import ./letters { news_for }
-import ./main { play }
-import ./off { list_for, off_rows, play_on_earlier_data, switched_off }
-import ./people { invited }
-import ./proposals { proposed, shown_to }
-import ./repairs { reported }
+import server/scenarios { checkpoint, kill, move_clock, start, wait }
 import ./board
+import ./helpers {
+  block, days_left, declining, invited, joined, list_for, maintainer, news_for, off_rows, proposed,
+  reported, shown_to, signed_in, skip_days, switched_off, switching_off, switching_on, withdrawing,
+}
+import ./main { play }
+import ./off { play_on_earlier_data }
+import ./repairs
 
 with scenarios
-
-// The call that a lead's page would send, going by what it shows now.
-pub fn switching_on(lead: TestClient, number: Int = 1) -> ExportCall<()> {
-  Server.comebacks.switch_on(Seen.of(shown_to(lead, number).situation), "It passes now.")
-}
 
 test "only a lead switches a test back on, once, and it can then be proposed afresh" {
   play(() => {

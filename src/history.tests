@@ -1,11 +1,13 @@
 import calls { Edit, Seen }
 import server/scenarios { TestClient, move_clock, wait }
-import ./account { joined, signed_in }
-import ./blocks { block, maintainer, skip_days }
-import ./closing { declining, switching_off, withdrawing }
+import ./blocks
+import ./helpers {
+  block, declining, joined, maintainer, proposed, reported, rewording, shown_to, signed_in,
+  skip_days, switching_off, withdrawing,
+}
 import ./main { play }
-import ./proposals { proposed, rewording, shown_to }
-import ./repairs { reported }
+import ./proposals
+import ./repairs
 
 with scenarios
 

@@ -1,23 +1,16 @@
 // Who can be invited, and how long an invitation lasts.
 import random { Rng }
 import test_tabs { css, open_tab }
-import server/scenarios { TestClient, anonymous, checkpoint, kill, start, stored_rows, wait }
+import server/scenarios { TestClient, anonymous, kill, start, stored_rows, wait }
 import ../share/roles { Role }
-import ./account { join_by_form, joined, mailed_code, signed_in }
-import ./blocks { skip_days }
+import ./account
+import ./helpers { id_of, invitation, invited, join_by_form, joined, signed_in, skip_days }
 import ./main { play }
-import ./people { id_of, invited }
+import ./people
 import ./reset
 import ./sample { code_of_earlier_invitation, play_on_odd_names }
 
 with scenarios
-
-// Invites someone, and returns the code in their link.
-pub fn invitation(sender: TestClient, name: Str, role: Role = :maintainer) -> Text {
-  since = checkpoint()
-  sender.send(Server.people.invite(name, "{name}@example.com", role))
-  mailed_code(name, since)
-}
 
 // Tries to accept an invitation.
 fn works(code: Str) -> Bool {

@@ -1,24 +1,15 @@
 import random
 import test_tabs { BrowserTab, css }
 import server/scenarios { TestClient, anonymous, checkpoint, kill, start, wait }
-import ./account { joined, signed_in }
-import ./blocks { skip_days }
+import ./account
 import ./board
+import ./helpers {
+  invited, joined, list_for, proposed, script_of, script_with, signed_in, skip_days, switched_off,
+}
 import ./main { play }
-import ./off { list_for, switched_off }
-import ./people { invited }
-import ./proposals { proposed }
+import ./people
 
 with scenarios
-
-fn script_with(secret: Str) -> TestClient {
-  anonymous().with_header("authorization", "Bearer {secret}")
-}
-
-// Makes a key, and returns a client that has nothing else.
-pub fn script_of(owner: TestClient) -> TestClient {
-  script_with(owner.send(Server.keys.make("CI")))
-}
 
 fn is_turned_away(script: TestClient) -> Bool {
   reply = script.get("/off.txt")

@@ -1,29 +1,21 @@
 import calls { Edit, Seen }
 import random
 import test_tabs { css }
-import server/scenarios { Checkpoint, checkpoint, last_as_reply, wait }
+import server/scenarios { checkpoint, last_as_reply, wait }
 import ../share/inputs { Evidence }
 import ../share/outcomes { Outcome }
-import ./account { joined, signed_in }
-import ./blocks { block, maintainer, skip_days }
-import ./closing { declining, switching_off, withdrawing }
-import ./comebacks { switching_on }
+import ./account
+import ./helpers {
+  block, declining, invited, joined, maintainer, news_for, proposed, reported, rewording, second_by,
+  shown_to, signed_in, skip_days, switched_off, switching_off, switching_on, withdrawing,
+}
 import ./main { play }
-import ./off { switched_off }
-import ./people { invited }
-import ./proposals { proposed, rewording, shown_to }
-import ./repairs { reported }
+import ./people
+import ./proposals
+import ./repairs
 import ./sample { play_on_odd_names }
-import ./seconding { second_by }
 
 with scenarios
-
-// The first line of each mail that someone has had, once the queue has had time to empty.
-pub fn news_for(name: Str, since: Checkpoint) -> List<Text> {
-  wait(20s)
-  mails = since.outgoing_calls("MAIL {name}@example.com")
-  mails.map(it => Text(last_as_reply([it]).body.lines()[0])).sorted()
-}
 
 test "every maintainer hears of a proposal, and then only those involved hear how it goes" {
   play(() => {

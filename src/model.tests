@@ -8,19 +8,20 @@ import ../share/inputs { Evidence }
 import ../share/outcomes { Outcome }
 import ../share/roles { Role }
 import ../share/timing { Days, Stage }
-import ./account { signed_in }
 import ./allowances
 import ./archive
 import ./blocks
 import ./board
-import ./closing { declining, switching_off, withdrawing }
-import ./comebacks { switching_on }
+import ./helpers {
+  days_left, declining, invited, list_for, rewording, shown_to, signed_in, switching_off,
+  switching_on, withdrawing,
+}
 import ./main { play }
-import ./off { list_for }
+import ./off
 import ./own_allowances { Grant }
-import ./people { invited }
+import ./people
 import ./policy { Settings }
-import ./proposals { rewording, shown_to }
+import ./proposals
 import ./repairs { Report }
 import ./seconding
 

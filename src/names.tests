@@ -6,14 +6,13 @@ import unicode
 import server/scenarios {
   Checkpoint, Reply, TestClient, anonymous, checkpoint, last_as_reply, stored_rows, wait,
 }
-import ./account { UserName, joined, mailed_code, signed_in }
-import ./blocks { block, maintainer }
-import ./letters { news_for }
+import ./account { UserName }
+import ./helpers {
+  block, joined, mailed_code, maintainer, news_for, proposed, reported, signed_in, switched_off,
+}
 import ./main { play }
-import ./off { switched_off }
 import ./people
-import ./proposals { proposed }
-import ./repairs { reported }
+import ./repairs
 import ./sample { play_on_odd_names }
 
 with scenarios

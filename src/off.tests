@@ -1,30 +1,12 @@
-import test_tabs { BrowserTab, css, open_tab }
-import server/scenarios { TestClient, anonymous, kill, move_clock, start }
-import ../share/inputs { TestName }
-import ./account { joined, signed_in }
-import ./blocks { block, maintainer, skip_days }
-import ./closing { declining, switching_off }
+import test_tabs { css, open_tab }
+import server/scenarios { anonymous, kill, move_clock, start }
+import ./helpers {
+  block, declining, joined, list_for, maintainer, off_rows, propose_by_form, proposed, reported,
+  shown_to, signed_in, skip_days, switched_off, switching_off,
+}
 import ./main { play, play_from }
-import ./proposals { proposed, shown_to }
-import ./repairs { reported }
-import ./seconding { propose_by_form }
 
 with scenarios
-
-// Proposes a test, and has the lead switch it off eight days later.
-pub fn switched_off(proposer: TestClient, test_name: TestName = "test_a") -> Int {
-  number = proposed(proposer, test_name)
-  skip_days(8)
-  lead = signed_in("admin")
-  lead.send(switching_off(lead, number: number))
-  number
-}
-
-pub fn list_for(reader: TestClient) -> Text {
-  reply = reader.get("/off.txt")
-  expect reply.status() == 200
-  reply.body
-}
 
 // The last build in which a switch-off was final saved these, by March 15. #1 and #4 both switched
 // off test_a, and each has a repair of the lead's that was never answered. #2 switched off test_b,
@@ -102,10 +84,6 @@ test "a visitor gets no names, from the list or the screen" with test_tabs {
 }
 
 // ## The screen
-
-pub fn off_rows(tab: BrowserTab) -> List<Text> {
-  tab.texts(css("tbody :is(td, th)")).chunks(4).map(row => row.join(" | "))
-}
 
 test "the screen lists the longest off first, with whole days and a link to each proposal"
     with test_tabs {

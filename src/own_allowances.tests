@@ -1,37 +1,15 @@
-import calls { ExportCall }
 import test_tabs { BrowserTab, css }
-import server/scenarios { TestClient, checkpoint, kill, move_clock, start, wait }
-import ./account { joined, signed_in }
-import ./allowances { Balance }
-import ./blocks { block, days_left, maintainer, skip_days }
-import ./closing { withdrawing }
+import server/scenarios { checkpoint, kill, move_clock, start, wait }
+import ./allowances
+import ./helpers {
+  block, days_left, giving, invited, joined, maintainer, proposed, removing, reported, setting,
+  shown_to, signed_in, skip_days, standing, withdrawing,
+}
 import ./main { play }
-import ./people { invited }
-import ./policy { setting }
-import ./proposals { proposed, shown_to }
-import ./repairs { reported }
+import ./people
+import ./repairs
 
 with scenarios
-
-pub fn balance_of(reader: TestClient, name: Str) -> Balance {
-  listed = reader.send(Server.allowances.this_quarter()).maintainers
-  copy (listed.first_where(it => it.name == name) else panic("not listed"))
-}
-
-// These two calls go by what the caller's page shows now.
-pub fn giving(lead: TestClient, name: Str, days: Days) -> ExportCall<()> {
-  Server.own_allowances.give(Seen.of(balance_of(lead, name).grant), days)
-}
-
-pub fn removing(lead: TestClient, name: Str) -> ExportCall<()> {
-  Server.own_allowances.remove(Seen.of(balance_of(lead, name).grant))
-}
-
-// As in "10 of 40, own".
-pub fn standing(reader: TestClient, name: Str) -> Text {
-  balance = balance_of(reader, name)
-  "{balance.left} of {balance.allowance}{if balance.grant.days is none { "" } else { ", own" }}"
-}
 
 test "a lead gives themselves an allowance, changes it and removes it" {
   play(() => {

@@ -1,15 +1,11 @@
 import test_tabs { css }
-import server/scenarios { TestClient }
-import ./account { joined, signed_in }
-import ./blocks { block, days_left, maintainer, skip_days }
+import server/scenarios
+import ./helpers {
+  block, days_left, joined, maintainer, proposed, setting, shown_to, signed_in, skip_days,
+}
 import ./main { play }
-import ./proposals { proposed, shown_to }
 
 with scenarios
-
-pub fn setting(notice_days: Days = 7, allowance: Days = 21) -> calls.ExportCall<Settings> {
-  Server.policy.update(Edit.of(Settings.of(Policy {}), Settings { notice_days, allowance }))
-}
 
 test "a shorter notice period doesn't hurry a proposal that's already open" {
   play(() => {

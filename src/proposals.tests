@@ -1,27 +1,7 @@
 import test_tabs { css }
-import server/scenarios { TestClient, anonymous, move_clock, stored_rows, wait }
-import ./account { joined }
-import ./blocks { block, maintainer, skip_days }
-import ./detail { Detail }
+import server/scenarios { anonymous, move_clock, stored_rows, wait }
+import ./helpers { block, joined, maintainer, proposed, shown_to, skip_days }
 import ./main { play }
-
-pub fn proposed(proposer: TestClient, test_name: TestName = "test_retry") -> Int {
-  proposer.send(Server.proposals.propose(test_name, Evidence { summary: "Times out." }))
-}
-
-pub fn shown_to(reader: TestClient, number: Int = 1) -> Detail {
-  reader.send(Server.detail.one(number))
-}
-
-// The call that edits a proposal's evidence, going by what the caller's page shows now.
-pub fn rewording(
-  proposer: TestClient,
-  summary: inputs.Note,
-  number: Int = 1,
-) -> calls.ExportCall<Evidence> {
-  saved = shown_to(proposer, number).evidence
-  Server.proposals.edit_evidence(number, Edit.of(saved, Evidence { ..saved, summary }))
-}
 
 test "a contributor proposes switching a test off, and it's clear a week later"
     with scenarios, test_tabs {

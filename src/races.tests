@@ -2,18 +2,14 @@
 import tasks
 import test_tabs
 import server/scenarios { anonymous, kill, start, wait }
-import ./account { joined, signed_in }
-import ./blocks { block, days_left, first_pledge, maintainer, skip_days }
-import ./closing { declining, switching_off, withdrawing }
-import ./comebacks { switching_on }
-import ./invitations { invitation }
+import ./helpers {
+  block, days_left, declining, first_pledge, giving, invitation, invited, joined, list_for,
+  maintainer, proposed, removing, reported, setting, shown_to, signed_in, skip_days, standing,
+  switched_off, switching_off, switching_on, withdrawing,
+}
 import ./main { play }
-import ./off { list_for, switched_off }
-import ./own_allowances { giving, removing, standing }
-import ./people { invited }
-import ./policy { setting }
-import ./proposals { proposed, shown_to }
-import ./repairs { reported }
+import ./people
+import ./repairs
 import ./reset
 import ./seconding
 

@@ -1,22 +1,13 @@
 import test_tabs { css }
-import server/scenarios { TestClient, wait }
-import ./account { joined, signed_in }
-import ./blocks { block, days_left, maintainer, skip_days }
-import ./closing { declining, switching_off }
+import server/scenarios { wait }
+import ./helpers {
+  block, days_left, declining, invited, joined, maintainer, proposed, reported, signed_in,
+  skip_days, switching_off,
+}
 import ./main { play }
-import ./people { invited }
-import ./proposals { proposed, shown_to }
+import ./people
 
 with scenarios
-
-// Reports a repair, and returns it as a page would now show it.
-pub fn reported(owner: TestClient, number: Int = 1) -> Seen<Report> {
-  owner.send(Server.repairs.report(number, "The clock is faked.", none))
-  shown = shown_to(owner, number)
-  promised = shown.card.holds.first_where(it => it.is_mine)?.report
-  offered = (shown.repairs else []).first_where(it => it.is_mine)?.report
-  Seen.of(offered else promised else panic("it has just been reported"))
-}
 
 test "an early repair gives each maintainer their unused days back, once" {
   play(() => {

@@ -4,13 +4,13 @@ import test_tabs { css }
 import server/scenarios { TestClient, move_clock }
 import ../share/inputs { Evidence, Note, TestName }
 import ../share/timing { Days }
-import ./account { UserName, joined, signed_in }
+import ./account { UserName }
 import ./allowances
-import ./blocks { maintainer, skip_days }
-import ./closing { switching_off }
+import ./blocks
+import ./helpers { joined, maintainer, reported, signed_in, skip_days, switching_off }
 import ./main { play_from }
 import ./proposals
-import ./repairs { reported }
+import ./repairs
 
 // Lena leads, Mia and Omar maintain, and Ann contributes.
 pub data Team { lena: TestClient, mia: TestClient, omar: TestClient, ann: TestClient }

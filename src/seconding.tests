@@ -1,19 +1,14 @@
-import test_tabs { BrowserTab, css }
-import server/scenarios { TestClient, anonymous, checkpoint, kill, move_clock, start, wait }
-import ./account { joined, signed_in }
-import ./blocks { block, days_left, maintainer, skip_days }
-import ./closing { declining, switching_off, withdrawing }
-import ./letters { news_for }
+import test_tabs { css }
+import server/scenarios { anonymous, checkpoint, kill, move_clock, start, wait }
+import ./helpers {
+  block, days_left, declining, invited, joined, maintainer, news_for, propose_by_form, proposed,
+  reported, rewording, second_by, shown_to, signed_in, skip_days, switching_off, withdrawing,
+}
 import ./main { play, play_from }
-import ./people { invited }
-import ./proposals { proposed, rewording, shown_to }
-import ./repairs { reported }
+import ./people
+import ./repairs
 
 with scenarios
-
-pub fn second_by(seconder: TestClient, number: Int = 1) {
-  seconder.send(Server.seconding.second(number))
-}
 
 test "people who take turns to propose and withdraw can't keep a test on for nothing"
     with test_tabs {
@@ -121,12 +116,6 @@ test "a proposal that was saved before there was seconding has no seconder" {
 }
 
 // ## Through the page
-
-pub fn propose_by_form(tab: BrowserTab, test_name: Str) {
-  tab.type("Test", test_name)
-  tab.type("What goes wrong", "Times out.")
-  tab.click("Propose")
-}
 
 test "someone who finds their test already proposed seconds it, and it runs its course"
     with test_tabs {
