@@ -1,18 +1,15 @@
-import calls { Edit, ExportCall }
 import test_tabs
 import server/access_test { Customer }
 import server/scenarios { Reply, TestClient, anonymous, as_user, checkpoint }
 import server/two_worlds
-import ../share/inputs { Evidence }
 import ./account
 import ./helpers {
   block, declining, giving, invited, joined, mailed_code, maintainer, proposed, removing, reported,
-  script_of, second_by, shown_to, signed_in, skip_days, switched_off, switching_off, switching_on,
+  rewording, script_of, second_by, signed_in, skip_days, switched_off, switching_off, switching_on,
   withdrawing,
 }
 import ./main { play }
 import ./people
-import ./proposals
 import ./repairs
 import ./reset
 
@@ -110,14 +107,9 @@ fn ann_signs_in(admin: TestClient, mailbox: Str) -> Reply {
 
 // two_worlds can't make up the arguments of these. It compares their replies, even if refused.
 fn try_hard_calls(outsider: TestClient, number: Int) {
-  _ = outsider.post_call(rewording(outsider, number))
+  _ = outsider.post_call(rewording(outsider, "Hangs.", number: number))
   _ = outsider.post_call(Server.repairs.report(number, "Done.", none))
   _ = outsider.post_call(switching_off(outsider, number: number))
-}
-
-fn rewording(proposer: TestClient, number: Int) -> ExportCall<Evidence> {
-  evidence = Evidence { summary: "Hangs.", link: "https://ci.example/7", output: "Timed out." }
-  Server.proposals.edit_evidence(number, Edit.of(shown_to(proposer, number).evidence, evidence))
 }
 
 // This is called for each of two users, on one server. If the test can't make an export work, it
@@ -136,7 +128,7 @@ fn set_up_users(name: Str) -> Customer {
   restored = proposed(user, "test_restored_{name}")
   skip_days(8)
   blocked = proposed(user, "test_blocked_{name}")
-  _ = user.send(rewording(user, blocked))
+  _ = user.send(rewording(user, "Hangs.", number: blocked))
   block(blocker, 10, number: blocked)
   _ = reported(blocker, number: blocked)
   admin.send(switching_off(admin, number: removed))

@@ -3,6 +3,7 @@
 // `Server.FILE.NAME(…)` makes the call that the page would. A client's `send` sends it and returns
 // the result, or fails as it would on the page. `post_call` returns the whole reply.
 import calls { Edit, ExportCall, Seen }
+import random { Rng }
 import test_tabs { BrowserTab, css }
 import server/scenarios {
   Checkpoint, Reply, TestClient, anonymous, as_user, becomes_true, checkpoint, last_as_reply,
@@ -55,9 +56,8 @@ pub fn invitation(sender: TestClient, name: Str, role: Role = :maintainer) -> Te
 
 // Returns someone whom the lead has invited, and their account's id.
 pub fn invited(name: Str, role: Role = :contributor) -> (TestClient, Text) {
-  (admin, since) = (signed_in("admin"), checkpoint())
-  admin.send(Server.people.invite(name, "{name}@example.com", role))
-  anonymous().send(Server.reset.set_password(mailed_code(name, since), "a-password"))
+  admin = signed_in("admin")
+  anonymous().send(Server.reset.set_password(invitation(admin, name, role: role), "a-password"))
   (signed_in(name), id_of(admin, name))
 }
 
@@ -114,8 +114,12 @@ pub fn news_for(name: Str, since: Checkpoint) -> List<Text> {
 
 // ## Proposals
 
-pub fn proposed(proposer: TestClient, test_name: TestName = "test_retry") -> Int {
-  proposer.send(Server.proposals.propose(test_name, Evidence { summary: "Times out." }))
+pub fn proposed(
+  proposer: TestClient,
+  test_name: TestName = "test_retry",
+  evidence: Evidence = Evidence { summary: "Times out." },
+) -> Int {
+  proposer.send(Server.proposals.propose(test_name, evidence))
 }
 
 pub fn propose_by_form(tab: BrowserTab, test_name: Str) {
@@ -130,8 +134,8 @@ pub fn shown_to(reader: TestClient, number: Int = 1) -> Detail {
 
 // The call that edits a proposal's evidence, going by what the caller's page shows now.
 pub fn rewording(proposer: TestClient, summary: Note, number: Int = 1) -> ExportCall<Evidence> {
-  saved = shown_to(proposer, number).evidence
-  Server.proposals.edit_evidence(number, Edit.of(saved, Evidence { ..saved, summary }))
+  evidence = Evidence { summary, link: "https://ci.example/7", output: "Timed out." }
+  Server.proposals.edit_evidence(number, Edit.of(shown_to(proposer, number).evidence, evidence))
 }
 
 pub fn second_by(seconder: TestClient, number: Int = 1) {
@@ -140,14 +144,16 @@ pub fn second_by(seconder: TestClient, number: Int = 1) {
 
 // ## Blocks and repairs
 
+const usual_promise: Note = "I'll fake the clock."
+
 // The call that blocks a proposal for someone who hasn't yet.
 pub fn first_pledge(days: Days, number: Int = 1) -> ExportCall<()> {
-  Server.blocks.pledge(number, Seen.of(none), days, "I'll fake the clock.")
+  Server.blocks.pledge(number, Seen.of(none), days, usual_promise)
 }
 
-pub fn block(owner: TestClient, days: Days, number: Int = 1) {
+pub fn block(owner: TestClient, days: Days, number: Int = 1, promise: Note = usual_promise) {
   seen = Seen.of(shown_to(owner, number).held_until)
-  owner.send(Server.blocks.pledge(number, seen, days, "I'll fake the clock."))
+  owner.send(Server.blocks.pledge(number, seen, days, promise))
 }
 
 pub fn days_left(owner: TestClient) -> Int { shown_to(owner).days_left }
@@ -240,4 +246,10 @@ pub fn removing(lead: TestClient, name: Str) -> ExportCall<()> {
 pub fn standing(reader: TestClient, name: Str) -> Text {
   balance = balance_of(reader, name)
   "{balance.left} of {balance.allowance}{if balance.grant.days is none { "" } else { ", own" }}"
+}
+
+// ## Random steps
+
+pub fn pick<T: Copy>(edit rng: Rng, choices: [T]) -> T {
+  rng.choice(choices) else panic("no choices")
 }

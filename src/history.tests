@@ -1,6 +1,5 @@
-import calls { Edit, Seen }
+import calls { Edit }
 import server/scenarios { TestClient, move_clock, wait }
-import ./blocks
 import ./helpers {
   block, declining, joined, maintainer, proposed, reported, rewording, shown_to, signed_in,
   skip_days, switching_off, withdrawing,
@@ -24,7 +23,7 @@ test "a history tells an extension from a new block, and adds up the days given 
     block(mia, 1, number: proposed(ann))
     skip_days(2)
     block(mia, 5)
-    mia.send(Server.blocks.pledge(1, Seen.of(shown_to(mia).held_until), 2, "It's the pool."))
+    block(mia, 2, promise: "It's the pool.")
     block(max, 3)
     max.send(Server.repairs.report(1, "Done.", "https://git.example/9"))
     wait(1h)

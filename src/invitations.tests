@@ -4,7 +4,7 @@ import test_tabs { css, open_tab }
 import server/scenarios { TestClient, anonymous, kill, start, stored_rows, wait }
 import ../share/roles { Role }
 import ./account
-import ./helpers { id_of, invitation, invited, join_by_form, joined, signed_in, skip_days }
+import ./helpers { id_of, invitation, invited, join_by_form, joined, pick, signed_in, skip_days }
 import ./main { play }
 import ./people
 import ./reset
@@ -169,8 +169,6 @@ fn Model.people(self) -> List<(Text, Int, Bool, Bool)> {
 
   rows.sorted()
 }
-
-fn pick<T: Copy>(edit rng: Rng, choices: [T]) -> T { rng.choice(choices) else panic("no choices") }
 
 // One of the leads does something to someone else, or that person tries a link.
 fn take_step(edit rng: Rng, edit model: Model, lead_name: Str) {

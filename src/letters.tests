@@ -1,8 +1,7 @@
-import calls { Edit, Seen }
+import calls { Seen }
 import random
 import test_tabs { css }
 import server/scenarios { checkpoint, last_as_reply, wait }
-import ../share/inputs { Evidence }
 import ../share/outcomes { Outcome }
 import ./account
 import ./helpers {
@@ -11,7 +10,6 @@ import ./helpers {
 }
 import ./main { play }
 import ./people
-import ./proposals
 import ./repairs
 import ./sample { play_on_odd_names }
 
@@ -41,10 +39,7 @@ test "those involved hear once of an extension, a repair sent back and a closing
     wait(20s)
     since = checkpoint()
     block(mia, 2)
-    _ = ann.send(Server.proposals.edit_evidence(1, Edit.of(shown_to(ann).evidence, Evidence {
-      summary: "Hangs.",
-    })))
-
+    _ = ann.send(rewording(ann, "Hangs."))
     ann.send(Server.repairs.send_back(reported(mia), "No."))
     wait(20s)
     skip_days(8)

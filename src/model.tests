@@ -13,7 +13,7 @@ import ./archive
 import ./blocks
 import ./board
 import ./helpers {
-  days_left, declining, invited, list_for, rewording, shown_to, signed_in, switching_off,
+  days_left, declining, invited, list_for, pick, rewording, shown_to, signed_in, switching_off,
   switching_on, withdrawing,
 }
 import ./main { play }
@@ -272,8 +272,6 @@ fn step_towards_comeback(edit rng: Rng, model: Model, anyone: Person) -> (Person
     else => (:admin, :switch_on(number))
   }
 }
-
-fn pick<T: Copy>(edit rng: Rng, choices: [T]) -> T { rng.choice(choices) else panic("no choices") }
 
 // ## The server
 

@@ -1,7 +1,8 @@
 import test_tabs { css }
 import server/scenarios
 import ./helpers {
-  block, days_left, joined, maintainer, proposed, setting, shown_to, signed_in, skip_days,
+  block, days_left, joined, maintainer, propose_by_form, proposed, setting, shown_to, signed_in,
+  skip_days,
 }
 import ./main { play }
 
@@ -37,9 +38,7 @@ test "the lead sets the notice period, and a proposer is told it and gets it" wi
     _ = proposed(ann, "test_other")
     tab = ann.open_tab("/propose")
     expect tab.has_text(css("hgroup"), "Maintainers get 3 days of notice.")
-    tab.type("Test", "test_retry")
-    tab.type("What goes wrong", "Times out.")
-    tab.click("Propose")
+    propose_by_form(tab, "test_retry")
     expect tab.address() == "/proposals/2" and tab.is_visible("Notice ends Mar 4, 9:00 AM")
   })
 }

@@ -1,15 +1,14 @@
 // A project that has been busy for two weeks, for the tests of each screen and for screenshots.
-import calls { Edit, Seen }
+import calls { Edit }
 import test_tabs { css }
 import server/scenarios { TestClient, move_clock }
-import ../share/inputs { Evidence, Note, TestName }
-import ../share/timing { Days }
+import ../share/inputs { Evidence }
 import ./account { UserName }
 import ./allowances
-import ./blocks
-import ./helpers { joined, maintainer, reported, signed_in, skip_days, switching_off }
+import ./helpers {
+  block, joined, maintainer, proposed, reported, signed_in, skip_days, switching_off,
+}
 import ./main { play_from }
-import ./proposals
 import ./repairs
 
 // Lena leads, Mia and Omar maintain, and Ann contributes.
@@ -21,24 +20,35 @@ pub fn busy_project() -> Team {
   (mia, omar) = (named(maintainer("mia"), "Mia Tanaka"), named(maintainer("omar"), "Omar Haddad"))
 
   // March 1
-  dns = propose(ann, "net/dns_test.py::test_ipv6_fallback")
-  lock = propose(ann, "store/lock_test.py::test_stale_lock")
-  watch = propose(omar, "cli/watch_test.py::test_debounce")
-  block(mia, lock, 9, "I'll stop it from sharing a temporary folder.")
-  block(lena, watch, 12, "I'll replace the sleep with an event.")
+  dns = proposed(ann, "net/dns_test.py::test_ipv6_fallback", evidence: evidence)
+  lock = proposed(ann, "store/lock_test.py::test_stale_lock", evidence: evidence)
+  watch = proposed(omar, "cli/watch_test.py::test_debounce", evidence: evidence)
+  block(mia, 9, number: lock, promise: "I'll stop it from sharing a temporary folder.")
+  block(lena, 12, number: watch, promise: "I'll replace the sleep with an event.")
   skip_days(3)
   ann.send(Server.repairs.confirm(reported(mia, number: lock)))
 
   skip_days(5)  // March 9
   lena.send(switching_off(lena, number: dns))
-  pool = propose(ann, "net/pool_test.py::test_reconnect")
-  block(mia, pool, 14, "It's our only test of failover. I'll give the pool a fake clock.")
+  pool = proposed(ann, "net/pool_test.py::test_reconnect", evidence: evidence)
+  block(
+    mia,
+    14,
+    number: pool,
+    promise: "It's our only test of failover. I'll give the pool a fake clock.",
+  )
 
   skip_days(4)  // March 13
-  block(omar, pool, 5, "I think that the port is being reused. I'll bind to port 0.")
+  block(
+    omar,
+    5,
+    number: pool,
+    promise: "I think that the port is being reused. I'll bind to port 0.",
+  )
   _ = reported(omar, number: pool)
-  block(omar, propose(mia, "sync/merge_test.py::test_three_way"), 8, "I'll sort the keys first.")
-  _ = propose(ann, "ui/render_test.py::test_emoji_width")
+  merge = proposed(mia, "sync/merge_test.py::test_three_way", evidence: evidence)
+  block(omar, 8, number: merge, promise: "I'll sort the keys first.")
+  _ = proposed(ann, "ui/render_test.py::test_emoji_width", evidence: evidence)
   skip_days(2)
   Team { lena, mia, omar, ann }
 }
@@ -56,14 +66,6 @@ const evidence = Evidence {
     E       TimeoutError: no reply after 0.5s
     1 failed, 2214 passed in 312.07s
     """,
-}
-
-fn propose(proposer: TestClient, test_name: TestName) -> Int {
-  proposer.send(Server.proposals.propose(test_name, evidence))
-}
-
-fn block(owner: TestClient, number: Int, days: Days, promise: Note) {
-  owner.send(Server.blocks.pledge(number, Seen.of(none), days, promise))
 }
 
 // The last build that took any name, and didn't record who sent an invitation, saved these on
