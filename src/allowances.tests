@@ -1,7 +1,8 @@
 import test_tabs { css }
-import server/scenarios { move_clock }
+import server/scenarios
 import ./helpers { block, invited, joined, maintainer, proposed, setting, signed_in, skip_days }
-import ./main { play, play_from }
+import ./main { play }
+import ./older_data { play_on }
 import ./people
 import ./sample { busy_project }
 
@@ -67,13 +68,8 @@ test "the ledger charges an extension to the quarter in which it was pledged" {
   })
 }
 
-// The last build in which everyone got the same saved these: `busy_project()`, and then an
-// allowance of 25.
-const earlier_data = embed "../support/before_own_allowances/"
-
 test "in older data, everyone has the days that they had, out of the standard allowance" {
-  play_from(earlier_data, () => {
-    move_clock(361h)  // to March 16 at 10:00
+  play_on(:before_own_allowances, () => {
     tab = joined("bo").open_tab("/allowances")
     expect tab.texts(css(".balances p"))
       == ["13 of 25 days left", "7 of 25 days left", "12 of 25 days left"]

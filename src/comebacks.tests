@@ -6,8 +6,9 @@ import ./helpers {
   reported, shown_to, signed_in, skip_days, switched_off, switching_off, switching_on, withdrawing,
 }
 import ./main { play }
-import ./off { play_on_earlier_data }
+import ./older_data { play_on }
 import ./repairs
+import ./off
 
 with scenarios
 
@@ -45,7 +46,7 @@ test "a test that was never switched off can't be switched on" {
 
 test "in older data, one switch-on is enough for a test that was switched off twice"
     with test_tabs {
-  play_on_earlier_data(() => {
+  play_on(:before_comebacks, () => {
     lead = signed_in("admin")
     for (number, latest) in [(1, 4), (2, 5), (3, 6)] {
       expect lead.send(switching_on(lead, number: number)) fails e
@@ -177,7 +178,7 @@ test "a stranger reports no repair of a proposal that's open, or whose test is o
 }
 
 test "in older data, only the latest proposal for a test takes a repair" {
-  play_on_earlier_data(() => {
+  play_on(:before_comebacks, () => {
     bo = joined("bo")
     for number in 1..=3 {
       expect reported(bo, number: number) fails e and e.message.contains("proposed again since")

@@ -6,9 +6,9 @@ import ../share/roles { Role }
 import ./account
 import ./helpers { id_of, invitation, invited, join_by_form, joined, pick, signed_in, skip_days }
 import ./main { play }
+import ./older_data { code_of_earlier_invitation, play_on }
 import ./people
 import ./reset
-import ./sample { code_of_earlier_invitation, play_on_odd_names }
 
 with scenarios
 
@@ -62,7 +62,7 @@ test "an invitation belongs to whoever sent it last, and an accepted one keeps i
 }
 
 test "an invitation in older data stays, unless the removed lead has sent it again" {
-  play_on_odd_names(() => {
+  play_on(:before_safe_names, () => {
     (lena, is_sent_again) = (signed_in("admin"), each(false, true))
     code = if is_sent_again {
       invitation(signed_in("omar"), "cy")

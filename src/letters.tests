@@ -9,9 +9,9 @@ import ./helpers {
   shown_to, signed_in, skip_days, switched_off, switching_off, switching_on, withdrawing,
 }
 import ./main { play }
+import ./older_data { play_on }
 import ./people
 import ./repairs
-import ./sample { play_on_odd_names }
 
 with scenarios
 
@@ -120,7 +120,7 @@ test "a mail names its proposal and links to it, and isn't sent to someone who i
 }
 
 test "odd characters in a name don't keep the maintainers from hearing" {
-  play_on_odd_names(() => {
+  play_on(:before_safe_names, () => {
     (bo, since) = (signed_in("bo"), checkpoint())
     _ = proposed(bo, "tést\u{85}\u{2028}")
     expect news_for("admin", since).size == 1

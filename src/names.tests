@@ -7,13 +7,14 @@ import server/scenarios {
   Checkpoint, Reply, TestClient, anonymous, checkpoint, last_as_reply, stored_rows, wait,
 }
 import ./account { UserName }
+import ./allowances
 import ./helpers {
   block, joined, mailed_code, maintainer, news_for, proposed, reported, signed_in, switched_off,
 }
 import ./main { play }
+import ./older_data { play_on }
 import ./people
 import ./repairs
-import ./sample { play_on_odd_names }
 
 with scenarios
 
@@ -83,8 +84,18 @@ test "ordinary names in any script are accepted as they're typed" {
   })
 }
 
+test "data with odd names opens with the same days, dates and list" with test_tabs {
+  play_on(:before_safe_names, () => {
+    lena = signed_in("admin")
+    expect lena.get("/off.txt").body == "test_pasted\u{fffc}\n"
+    expect lena.send(Server.allowances.this_quarter()).maintainers.map(it => it.left).sorted()
+      == [9, 21, 21]
+    expect lena.open_tab("/").texts(css(".state")) == ["Blocked by omar until Mar 12, 9:00 AM"]
+  })
+}
+
 test "a name that's already saved is mailed and shown harmlessly" with test_tabs {
-  play_on_odd_names(() => {
+  play_on(:before_safe_names, () => {
     (lena, ann, mia, since) = (signed_in("admin"), signed_in("ann"), signed_in("mia"), checkpoint())
     number = proposed(ann)
     expect news_for("admin", since)
@@ -101,14 +112,14 @@ test "a name that's already saved is mailed and shown harmlessly" with test_tabs
 }
 
 test "mail that was queued with such a name is sent harmlessly" {
-  play_on_odd_names(() => {
+  play_on(:before_safe_names, () => {
     expect news_for("omar", Checkpoint {})
       == ["Project lead declined it. Ann seconded the proposal."]
   })
 }
 
 test "someone whose saved name is now refused can change it" with test_tabs {
-  play_on_odd_names(() => {
+  play_on(:before_safe_names, () => {
     (person, shown) = each(("mia", "Mia"), ("bo", "a ."), ("di", "Someone"))
     client = signed_in(person)
     tab = client.open_tab("/account")
@@ -156,7 +167,7 @@ test "nobody can take a name that has one of them, wherever it is" {
 }
 
 test "no screen or mail has one of them from a saved name" with test_tabs {
-  play_on_odd_names(() => {
+  play_on(:before_safe_names, () => {
     (lena, ann, mia, bo, di) =
       (signed_in("admin"), signed_in("ann"), signed_in("mia"), signed_in("bo"), signed_in("di"))
     block(mia, 3, number: 2)

@@ -4,21 +4,10 @@ import ./helpers {
   block, declining, joined, list_for, maintainer, off_rows, propose_by_form, proposed, reported,
   shown_to, signed_in, skip_days, switched_off, switching_off,
 }
-import ./main { play, play_from }
+import ./main { play }
+import ./older_data { play_on }
 
 with scenarios
-
-// The last build in which a switch-off was final saved these, by March 15. #1 and #4 both switched
-// off test_a, and each has a repair of the lead's that was never answered. #2 switched off test_b,
-// and #5 is open for it. #3 switched off test_c, and #6 for it was declined.
-const earlier_data = embed "../support/before_the_way_back/"
-
-pub fn play_on_earlier_data(scene: fn()) {
-  play_from(earlier_data, () => {
-    move_clock(361h)  // to March 16 at 10:00
-    scene()
-  })
-}
 
 test "a test that's off can't be proposed, and the refusal links to its proposal" with test_tabs {
   play(() => {
@@ -33,7 +22,7 @@ test "a test that's off can't be proposed, and the refusal links to its proposal
 }
 
 test "in older data, a test is off just when its latest proposal switched it off" {
-  play_on_earlier_data(() => {
+  play_on(:before_comebacks, () => {
     (ann, mia) = (joined("ann"), maintainer("mia"))
     expect list_for(ann) == "test_a\n"
     expect proposed(ann, "test_a") fails e and e.message.ends_with("off, by proposal #4.")
@@ -120,7 +109,7 @@ test "the screen shows the repairs that were waiting at a switch-off" with test_
 
 test "in older data, the screen links a test to the latest proposal that switched it off"
     with test_tabs {
-  play_on_earlier_data(() => {
+  play_on(:before_comebacks, () => {
     tab = joined("ann").open_tab("/off")
     expect off_rows(tab) == ["test_a | Mar 15, 2027 | 1 day | Project lead: The clock is faked."]
     expect tab.attribute("test_a", "href") == "/proposals/4"

@@ -1,14 +1,11 @@
 // A project that has been busy for two weeks, for the tests of each screen and for screenshots.
 import calls { Edit }
-import test_tabs { css }
-import server/scenarios { TestClient, move_clock }
+import server/scenarios { TestClient }
 import ../share/inputs { Evidence }
 import ./account { UserName }
-import ./allowances
 import ./helpers {
   block, joined, maintainer, proposed, reported, signed_in, skip_days, switching_off,
 }
-import ./main { play_from }
 import ./repairs
 
 // Lena leads, Mia and Omar maintain, and Ann contributes.
@@ -66,32 +63,4 @@ const evidence = Evidence {
     E       TimeoutError: no reply after 0.5s
     1 failed, 2214 passed in 312.07s
     """,
-}
-
-// The last build that took any name, and didn't record who sent an invitation, saved these on
-// February 28.
-// - Lena and Omar lead, Mia maintains, and Omar has invited Cy with `code_of_earlier_invitation`.
-// - Ann is called "Project lead declined it.\n\nAnn", Mia "Mia\u{202e}", Bo "a\r\n.\r\n\u{0}" and
-//   Di "\u{202e}\u{1b}".
-// - Bo's #1 switched off "test_pasted\u{fffc}".
-// - Omar blocked Di's #2 for 12 days. Ann seconded it, and the mail about that is still queued.
-const odd_names = embed "../support/before_safe_names/"
-
-pub const code_of_earlier_invitation = "7237cc4c723e249332bb9424bc37bbfn"
-
-pub fn play_on_odd_names(scene: fn()) {
-  play_from(odd_names, () => {
-    move_clock(1h)  // to March 1 at 10:00, when no call is taken for a repeat of a saved one
-    scene()
-  })
-}
-
-test "data with odd names opens with the same days, dates and list" with scenarios, test_tabs {
-  play_on_odd_names(() => {
-    lena = signed_in("admin")
-    expect lena.get("/off.txt").body == "test_pasted\u{fffc}\n"
-    expect lena.send(Server.allowances.this_quarter()).maintainers.map(it => it.left).sorted()
-      == [9, 21, 21]
-    expect lena.open_tab("/").texts(css(".state")) == ["Blocked by omar until Mar 12, 9:00 AM"]
-  })
 }

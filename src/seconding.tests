@@ -4,7 +4,8 @@ import ./helpers {
   block, days_left, declining, invited, joined, maintainer, news_for, propose_by_form, proposed,
   reported, rewording, second_by, shown_to, signed_in, skip_days, switching_off, withdrawing,
 }
-import ./main { play, play_from }
+import ./main { play }
+import ./older_data { play_on }
 import ./people
 import ./repairs
 
@@ -102,11 +103,8 @@ test "a second outlasts its maker's account and a restart, but not its proposal"
   })
 }
 
-// The last build without seconding saved these, once its lead had made two proposals.
-const earlier_data = embed "../support/before_seconding/"
-
 test "a proposal that was saved before there was seconding has no seconder" {
-  play_from(earlier_data, () => {
+  play_on(:before_seconding, () => {
     ann = joined("ann")
     shown = shown_to(ann)
     expect (shown.card.test_name, shown.seconder, shown.history.size) == ("test_a", none, 1)
