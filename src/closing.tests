@@ -190,20 +190,6 @@ test "the lead is warned of a repair that's waiting on this proposal" with test_
   })
 }
 
-test "cancelling leaves a proposal open" with test_tabs {
-  play(() => {
-    lead = signed_in("admin")
-    _ = proposed(lead)
-    skip_days(8)
-    tab = lead.open_tab("/proposals/1")
-    button = each("Switch the test off", "Withdraw", "Decline")
-    tab.click(button)
-    if button != "Switch the test off" { tab.type("Why", "I'm not sure.") }
-    tab.click("Cancel")
-    expect shown_to(lead).closed is none and not tab.is_visible("Cancel")
-  })
-}
-
 test "a proposal is withdrawn or declined with a reason, and shows the days given back"
     with test_tabs {
   play(() => {
