@@ -3,7 +3,7 @@ import server/backend { Now, User }
 import ../share/timing { Period, Stage }
 import ./access { Actor }
 import ./account
-import ./repairs { Report }
+import ./repairs
 import ./rows { Proposal }
 import ./state { State }
 
@@ -16,7 +16,7 @@ pub data Hold {
   until: Moment,
   is_running: Bool,
   returned: Int,
-  report: Report?,
+  has_reported: Bool,
   is_mine: Bool,
 }
 
@@ -34,7 +34,7 @@ fn holds(db: State, reader: Actor, number: Int, now: Moment) -> List<Hold> {
       until: latest.period.ends(),
       is_running: now < latest.period.ends(),
       returned: own.sum(it => it.returned),
-      report: repairs.report_by(db, number, owner_id),
+      has_reported: db.repairs.has((number, owner_id)),
       is_mine: owner_id == reader.id,
     })
   }

@@ -14,7 +14,7 @@ import ./history
 import ./repairs { ListedRepair }
 import ./state { State }
 
-pub data Closed { outcome: Outcome, by: Text, at: Moment, repairer_id: Text? }
+pub data Closed { outcome: Outcome, by: Text, at: Moment }
 
 pub data Detail {
   now: Moment,
@@ -22,9 +22,10 @@ pub data Detail {
   seconder: Text?,
   situation: Situation,
   closed: Closed?,
+  was_switched_off: Bool,  // even if the test has come back on since
   is_off: Bool,
   back_on: BackOn?,
-  repairs: List<ListedRepair>?,  // once it has been switched off, when they needn't be blockers'
+  repairs: List<ListedRepair>,
   evidence: Evidence,
   history: List<history.Entry>,
   earlier: List<PastProposal>,  // for the same test
@@ -39,7 +40,6 @@ export query one(user: User, db: State, now: Now, number: Int) -> Detail {
   actor = Actor.reading(user)
   proposal = access.proposal(db, actor, number)
   same_test = access.closed_proposals_for(db, actor, proposal.test_name)
-  was_switched_off = proposal.ending?.outcome == :switched_off
   Detail {
     now: board.page_clock(now),
     card: board.card(db, actor, number, proposal, now),
@@ -49,11 +49,11 @@ export query one(user: User, db: State, now: Now, number: Int) -> Detail {
       outcome: it.outcome,
       by: account.name_of(db, it.by_id),
       at: it.at,
-      repairer_id: it.repairer_id,
     }),
+    was_switched_off: proposal.ending?.outcome == :switched_off,
     is_off: db.is_off(number),
     back_on: comebacks.back_on(db, number),
-    repairs: if was_switched_off { repairs.listed(db, actor, number) } else { none },
+    repairs: repairs.listed(db, actor, number),
     evidence: proposal.evidence,
     history: history.entries(db, number),
     earlier: same_test

@@ -161,10 +161,8 @@ pub fn days_left(owner: TestClient) -> Int { shown_to(owner).days_left }
 // Reports a repair, and returns it as a page would now show it.
 pub fn reported(owner: TestClient, number: Int = 1) -> Seen<Report> {
   owner.send(Server.repairs.report(number, "The clock is faked.", none))
-  shown = shown_to(owner, number)
-  promised = shown.card.holds.first_where(it => it.is_mine)?.report
-  offered = (shown.repairs else []).first_where(it => it.is_mine)?.report
-  Seen.of(offered else promised else panic("it has just been reported"))
+  own = shown_to(owner, number).repairs.first_where(it => it.is_mine)
+  Seen.of(own?.report else panic("it has just been reported"))
 }
 
 // ## Closing a proposal, and switching its test back on

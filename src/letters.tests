@@ -200,7 +200,8 @@ test "five people who each report 20 repairs of a test that's off cause ten mail
     expect news_for("admin", since) == each_once and news_for("ann", since) == each_once
     expect since.outgoing_calls("MAIL").size == 10
     shown = shown_to(lena)
-    waiting = shown.repairs else panic("it's off")
+    waiting = shown.repairs
+    expect shown.is_off
     expect shown.history.count(it => it.did == "reported a repair") == 100
     expect waiting.map(it => it.owner) == newcomers
       and waiting.all(it => it.report.note == "Try 20.")
@@ -243,7 +244,7 @@ test "while a test is off, each step mails just those whom it should" (seed: u32
       if waiting.has(name) and rng.chance(0.4) {
         actor = if name == "omar" { "admin" } else { "omar" }
         shown_as = signed_in(name).send(Server.account.me()).name
-        repair = (shown_to(lead).repairs else []).first_where(it => it.owner == shown_as)
+        repair = shown_to(lead).repairs.first_where(it => it.owner == shown_as)
         report = repair?.report else panic("it's waiting")
         signed_in(actor).send(Server.repairs.send_back(Seen.of(report), "No."))
         told = involved + waiting

@@ -331,8 +331,6 @@ fn send_step(edit accounts: Accounts, model: Model, actor: Person, step: Step) -
 fn report_of(accounts: Accounts, repairer: Person, number: Int) -> Seen<Report> {
   owner_id = accounts.ids[Int(repairer)]
   shown = shown_to(accounts.clients[0], number)
-  promised = shown.card.holds.first_where(it => it.owner_id == owner_id)?.report
-  offered = (shown.repairs else []).first_where(it => it.owner_id == owner_id)?.report
   made_up = Report {
     number,
     owner_id,
@@ -342,7 +340,7 @@ fn report_of(accounts: Accounts, repairer: Person, number: Int) -> Seen<Report> 
     is_off: shown.is_off,
   }
 
-  Seen.of(offered else promised else made_up)
+  Seen.of(shown.repairs.first_where(it => it.owner_id == owner_id)?.report else made_up)
 }
 
 // This too makes one up, for someone who isn't listed.
@@ -393,8 +391,8 @@ fn expect_same(reader: TestClient, model: Model) {
   expect cards.size + closed.size == model.proposals.size
   for card in cards {
     expect model.is_open(card.number) and card.stage == model.stage(card.number)
-    expect shown_to(reader, card.number).seconder
-      == model.proposal(card.number).seconder.map(it => Text(it.shown_as))
+    shown = shown_to(reader, card.number)
+    expect shown.seconder == model.proposal(card.number).seconder.map(it => Text(it.shown_as))
     expect card.holds.size
       == Person.all.count(it => not model.blocks_by(it, card.number).is_empty())
     for hold in card.holds {
@@ -402,7 +400,9 @@ fn expect_same(reader: TestClient, model: Model) {
       ends = model.blocks_by(owner, card.number).last()?.ends else panic("they haven't blocked it")
       expect hold.until.round_down(1h) == ends.round_down(1h)
         and hold.is_running == (model.now < ends)
-      expect (hold.report is not none) == model.proposal(card.number).reporters.has(owner)
+      has_reported = model.proposal(card.number).reporters.has(owner)
+      expect hold.has_reported == has_reported
+      expect shown.repairs.any(it => it.owner == hold.owner and it.fate is :waiting) == has_reported
     }
   }
 }

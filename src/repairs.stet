@@ -19,7 +19,7 @@ pub data Report { number: Int, owner_id: Text, at: Moment, note: Text, link: Tex
 
 pub Report is fields.Fields
 
-pub fn report_by(db: State, number: Int, owner_id: Str) -> Report? {
+fn report_by(db: State, number: Int, owner_id: Str) -> Report? {
   repair = try db.repairs.get((number, owner_id))
   Report {
     number,
@@ -31,20 +31,37 @@ pub fn report_by(db: State, number: Int, owner_id: Str) -> Report? {
   }
 }
 
-pub data ListedRepair { key owner_id: Text, owner: Text, is_mine: Bool, report: Report }
+// What has become of a repair that wasn't sent back.
+pub type Fate = waiting | confirmed(judge: Text) | never_confirmed
+
+// A reported repair as every screen shows it, both before and after a switch-off.
+pub data ListedRepair { key owner_id: Text, owner: Text, is_mine: Bool, report: Report, fate: Fate }
 
 pub ListedRepair is fields.Fields
 
 // A proposal's repairs, with the oldest first.
 pub fn listed(db: State, reader: Actor, number: Int) -> List<ListedRepair> {
-  found = db.repairers_of(number).map(owner_id => ListedRepair {
-    owner_id,
-    owner: account.name_of(db, owner_id),
-    is_mine: owner_id == reader.id,
-    report: report_by(db, number, owner_id) else panic("they have reported one"),
+  found = db.repairers_of(number).map(owner_id => {
+    report = report_by(db, number, owner_id) else panic("they have reported one")
+    fate = fate_of(db, report)
+    owner = account.name_of(db, owner_id)
+    ListedRepair { owner_id, owner, is_mine: owner_id == reader.id, report, fate }
   })
 
   found.sorted_by(it => it.report.at)
+}
+
+fn fate_of(db: State, report: Report) -> Fate {
+  if report.is_off { return :waiting }
+  ending = db.proposals.get(report.number)?.ending else return :waiting
+  (judge_id, repairer_id) = if db.comebacks.get(report.number) is some(comeback) {
+    (comeback.by_id, comeback.repairer_id)
+  } else {
+    (ending.by_id, ending.repairer_id)
+  }
+
+  if repairer_id != report.owner_id { return :never_confirmed }
+  :confirmed(account.name_of(db, judge_id))
 }
 
 // So no test is switched, and nobody's days change.

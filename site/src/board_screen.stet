@@ -94,6 +94,6 @@ view Group(stage: Stage, cards: List<Card>, axis: Axis, now: Moment) {
 fn byline(card: Card, now: Moment) -> Text {
   var parts: List<Text> = ["#{card.number} by {card.proposer}"]
   if card.stage is not :clear { parts.push(time_left(card, now)) }
-  if card.holds.any(it => it.report is not none) { parts.push("Repair reported") }
+  if card.holds.any(it => it.has_reported) { parts.push("Repair reported") }
   parts.join(" · ")
 }

@@ -6,9 +6,9 @@ import ./parts { deadline }
 data Errand { number: Int, test_name: Text, what: Text }
 
 fn errand(card: Card, hold: Hold) -> Errand? {
-  what: Text = if hold.is_mine and hold.report is none {
+  what: Text = if hold.is_mine and not hold.has_reported {
     "Your repair {if hold.is_running { "is" } else { "was" }} due {deadline(hold.until)}"
-  } else if card.is_mine and not hold.is_mine and hold.report is not none {
+  } else if card.is_mine and not hold.is_mine and hold.has_reported {
     "Check {hold.owner}'s repair"
   } else {
     return none

@@ -3,7 +3,7 @@ import avatar { Avatar }
 import ../../src/board { Hold }
 import ../../src/detail { Detail }
 import ./parts { days, deadline }
-import ./repair { JudgeButtons, ReportBox, ReportButton }
+import ./repair { RepairBox, ReportButton }
 
 pub view Promises(shown: Detail) {
   <section class="stack">
@@ -20,28 +20,16 @@ view Promise(shown: Detail, hold: Hold) {
       <small class="muted end terms">{terms(hold, is_open: shown.closed is none)}</small>
     </div>
     <p class="prose">{hold.promise}</p>
-
-    // After a switch-off, the repairs have a list of their own.
-    if shown.repairs is not none { return }
-
-    if hold.report is some(report) {
-      <ReportBox title={report_title(shown, hold)} report={report}>
-        if shown.allowed.has(:judge_repair) and not hold.is_mine {
-          <div class="row"><JudgeButtons report={report} owner={hold.owner}/></div>
-        }
-      </ReportBox>
-    } else if hold.is_mine and shown.allowed.has(:report_repair) {
-      <div class="row"><ReportButton number={shown.card.number} kind={:promised}/></div>
-    }
+    // After a switch-off anyone can report a repair, so they're all under "Reported repairs".
+    if not shown.was_switched_off { <PromisedRepair shown={shown} hold={hold}/> }
   </article>
 }
 
-fn report_title(shown: Detail, hold: Hold) -> Text {
-  closed = shown.closed else return "Repair waiting for {shown.card.proposer} to confirm"
-  if closed.repairer_id == hold.owner_id {
-    "Repair confirmed by {closed.by}"
-  } else {
-    "Repair never confirmed"
+view PromisedRepair(shown: Detail, hold: Hold) {
+  if shown.repairs.first_where(it => it.owner_id == hold.owner_id) is some(repair) {
+    <RepairBox shown={shown} repair={repair}/>
+  } else if hold.is_mine and shown.allowed.has(:report_repair) {
+    <div class="row"><ReportButton number={shown.card.number} kind={:promised}/></div>
   }
 }
 

@@ -8,8 +8,8 @@ import ./evidence { EvidenceSection }
 import ./layout { Shell }
 import ./parts { OutsideLink }
 import ./promises { Promises }
+import ./repair { ReportedRepairs }
 import ./standing { Standing }
-import ./way_back { Repairs }
 
 view ProposalScreen(number: Int) at "/proposals/{number}" in Shell {
   live shown = await Server.detail.one(number)
@@ -33,7 +33,7 @@ view ProposalScreen(number: Int) at "/proposals/{number}" in Shell {
     <Standing shown={@shown}/>
     <div class="proposal">
       <div class="stack">
-        if @shown.repairs is some(listed) { <Repairs shown={@shown} listed={listed}/> }
+        if @shown.was_switched_off { <ReportedRepairs shown={@shown}/> }
         <Promises shown={@shown}/>
         <EvidenceSection
           number={number}

@@ -1,8 +1,9 @@
-// Reporting a repair, and its judge's answer.
+// Reporting a repair, showing it, and its judge's answer.
 import calls
 import icons { Icon }
 import widgets/dialog
-import ../../src/repairs { Report }
+import ../../src/detail { Detail }
+import ../../src/repairs { ListedRepair, Report }
 import ./dialogs { FormDialog, ReasonDialog }
 import ./layout { Field }
 import ./parts { OutsideLink, TextField }
@@ -40,7 +41,38 @@ pub view ReportButton(number: Int, kind: Reporting) {
   }
 }
 
-pub view JudgeButtons(report: Report, owner: Str) {
+pub view ReportedRepairs(shown: Detail) {
+  <section class="stack">
+    <h2>"Reported repairs"</h2>
+    if shown.repairs.is_empty() { <p class="muted">"Nobody has reported a repair."</p> }
+    for repair in shown.repairs { <RepairBox shown={shown} repair={repair}/> }
+  </section>
+}
+
+pub view RepairBox(shown: Detail, repair: ListedRepair) {
+  <div class="stack report">
+    <strong>{heading(shown, repair)}</strong>
+    <p class="prose">{repair.report.note}</p>
+    if repair.report.link is some(link) { <OutsideLink address={link}/> }
+    if shown.allowed.has(:judge_repair) and not repair.is_mine {
+      <div class="row"><JudgeButtons report={repair.report} owner={repair.owner}/></div>
+    }
+  </div>
+}
+
+// Until a switch-off, the box is inside its owner's promise, and so needn't name them.
+fn heading(shown: Detail, repair: ListedRepair) -> Text {
+  match (shown.was_switched_off, repair.fate) {
+    (false, :waiting) => "Repair waiting for {shown.card.proposer} to confirm"
+    (false, :confirmed(judge)) => "Repair confirmed by {judge}"
+    (false, :never_confirmed) => "Repair never confirmed"
+    (true, :waiting) => "{repair.owner}'s repair is waiting for a lead to confirm it"
+    (true, :confirmed(judge)) => "{repair.owner}'s repair was confirmed by {judge}"
+    (true, :never_confirmed) => "{repair.owner}'s repair was never confirmed"
+  }
+}
+
+view JudgeButtons(report: Report, owner: Str) {
   live decision = calls.deciding_on(report)
   var is_sending_back = false
 
@@ -78,13 +110,4 @@ pub view JudgeButtons(report: Report, owner: Str) {
       "{if report.is_off { "The test stays off" } else { "The proposal stays open" }}, and {owner} can try again."
     </ReasonDialog>
   }
-}
-
-pub view ReportBox(title: Str, report: Report, children: view()) {
-  <div class="stack report">
-    <strong>{title}</strong>
-    <p class="prose">{report.note}</p>
-    if report.link is some(link) { <OutsideLink address={link}/> }
-    children()
-  </div>
 }

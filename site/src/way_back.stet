@@ -4,14 +4,13 @@ import icons { Icon }
 import locale
 import ../../src/comebacks
 import ../../src/detail { Detail }
-import ../../src/repairs { ListedRepair }
 import ./dialogs { ReasonDialog }
-import ./repair { JudgeButtons, ReportBox, ReportButton }
+import ./repair { ReportButton }
 
 pub view WayBack(shown: Detail) {
   live decision = calls.deciding_on(shown.situation)
   live waiting = if shown.is_off { shown.situation.waiting_repairs } else { 0 }
-  live has_reported = (shown.repairs else []).any(it => it.is_mine)
+  live has_reported = shown.repairs.any(it => it.is_mine)
   var is_asking = false
 
   <p class="alert since" class.success={shown.back_on is not none}>{since_then(shown)}</p>
@@ -48,27 +47,4 @@ fn since_then(shown: Detail) -> Text {
   date = locale.moment_date(back.at)
   repairer = back.repairer else return "On {date}, {back.by} switched the test back on."
   "On {date}, the test came back on by {repairer}'s repair."
-}
-
-pub view Repairs(shown: Detail, listed: List<ListedRepair>) {
-  <section class="stack">
-    <h2>"Reported repairs"</h2>
-    if listed.is_empty() { <p class="muted">"Nobody has reported a repair."</p> }
-    for repair in listed {
-      <ReportBox title="{repair.owner}'s repair {fate(shown, repair)}" report={repair.report}>
-        if shown.allowed.has(:judge_repair) and not repair.is_mine {
-          <div class="row"><JudgeButtons report={repair.report} owner={repair.owner}/></div>
-        }
-      </ReportBox>
-    }
-  </section>
-}
-
-fn fate(shown: Detail, repair: ListedRepair) -> Text {
-  if shown.is_off { return "is waiting for a lead to confirm it" }
-  if shown.back_on is some(back) and back.repairer_id == repair.owner_id {
-    "was confirmed by {back.by}"
-  } else {
-    "was never confirmed"
-  }
 }
