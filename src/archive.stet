@@ -4,7 +4,6 @@ import server/backend { User }
 import ../share/outcomes { Outcome }
 import ./access { Actor }
 import ./account
-import ./comebacks
 import ./rows { Proposal }
 import ./state { State }
 
@@ -15,15 +14,15 @@ pub data PastProposal {
   proposer: Text,
   repairer: Text,
   closed_at: Moment,
-  back_on_at: Moment?,
+  comeback_at: Moment?,
 }
 
 pub PastProposal is fields.Fields
 
 pub fn past(db: State, number: Int, proposal: Proposal) -> PastProposal {
   ending = proposal.ending else panic("only closed proposals are listed")
-  back_on = comebacks.back_on(db, number)
-  repairer_id = if back_on is some(it) { it.repairer_id } else { ending.repairer_id }
+  comeback = db.comebacks.get(number)
+  repairer_id = if comeback is some(it) { it.repairer_id } else { ending.repairer_id }
   PastProposal {
     number,
     test_name: proposal.test_name,
@@ -31,7 +30,7 @@ pub fn past(db: State, number: Int, proposal: Proposal) -> PastProposal {
     proposer: account.name_of(db, proposal.proposer_id),
     repairer: if repairer_id is some(id) { account.name_of(db, id) } else { "" },
     closed_at: ending.at,
-    back_on_at: back_on?.at,
+    comeback_at: comeback?.at,
   }
 }
 

@@ -1,4 +1,5 @@
-// Switching a test back on. Its proposal stays as it was closed, and nobody's days change.
+// A comeback is a test coming back on, when a lead confirms a repair of it or calls `switch_on`.
+// Its proposal stays as it was closed, and nobody's days change.
 import calls { Seen }
 import server/backend { Tx }
 import ../share/inputs { Note }
@@ -22,7 +23,7 @@ export mutation switch_on(edit db: State, edit tx: Tx, seen: Seen<Situation>, re
   number = seen.value.number
   proposal = access.proposal_to(:switch_on, db, tx, number)
   seen.check_unchanged(closing.situation(db, number, proposal))
-  bring_back(edit db, edit tx, number, none, reason: reason)
+  add(edit db, edit tx, number, none, reason: reason)
 }
 
 // Whether this test has come back on, and nothing else has changed but the history.
@@ -33,21 +34,15 @@ pub spec fn has_come_back(before: State, after: State, number: Int, repairer_id:
     and identical(after, State { ..before, comebacks: after.comebacks, history: after.history })
 }
 
-pub fn bring_back(
-  edit db: State,
-  edit tx: Tx,
-  number: Int,
-  repairer_id: Text?,
-  reason: Note? = none,
-) {
+pub fn add(edit db: State, edit tx: Tx, number: Int, repairer_id: Text?, reason: Note? = none) {
   history.record(edit db, edit tx, number, :switched_on(repairer_id), note: reason)
   db.comebacks.insert(number, Comeback { by_id: tx.user_id, at: tx.now, repairer_id })
 }
 
-pub data BackOn { by: Text, at: Moment, repairer_id: Text?, repairer: Text? }
+pub data ShownComeback { by: Text, at: Moment, repairer: Text? }
 
-pub fn back_on(db: State, number: Int) -> BackOn? {
+pub fn shown(db: State, number: Int) -> ShownComeback? {
   Comeback { by_id, at, repairer_id } = try db.comebacks.get(number)
   repairer = repairer_id.map(id => Text(account.name_of(db, id)))
-  BackOn { by: account.name_of(db, by_id), at, repairer_id, repairer }
+  ShownComeback { by: account.name_of(db, by_id), at, repairer }
 }

@@ -206,7 +206,7 @@ test "a switch-on with a reason credits nobody, and the lead has to have seen wh
     tab.click("Switch this test back on")
     expect tab.texts(titles)
       == ["Project lead's repair was never confirmed", "bo's repair was never confirmed"]
-    expect shown_to(bo).back_on is some(back) and back.repairer is none
+    expect shown_to(bo).comeback is some(it) and it.repairer is none
     expect news_for("bo", since) == ["Project lead switched the test back on."]
     expect off_rows(bo.open_tab("/off")) == []
   })
@@ -296,7 +296,9 @@ test "a repair that was waiting at the switch-off is the lead's to confirm, and 
 
     skip_days(1)
     lead.send(confirming)
-    expect list_for(ann) == "" and shown_to(ann).back_on?.repairer == "mia" and days_left(mia) == 11
+    expect list_for(ann) == ""
+      and shown_to(ann).comeback?.repairer == "mia"
+      and days_left(mia) == 11
   })
 }
 
@@ -332,7 +334,7 @@ test "a lead doesn't judge their own repair, and none is judged once the test is
       lead.send(switching_on(lead))
     }
 
-    expect shown_to(bo).back_on?.repairer
+    expect shown_to(bo).comeback?.repairer
       == if is_confirmed { some(Text("Project lead")) } else { none }
     for call in [Server.repairs.confirm(bos), Server.repairs.send_back(bos, "No.")] {
       expect lead.send(call) fails e and e.message.contains("already been switched back on")

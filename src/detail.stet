@@ -9,7 +9,7 @@ import ./archive { PastProposal }
 import ./blocks
 import ./board { Card }
 import ./closing { Situation }
-import ./comebacks { BackOn }
+import ./comebacks { ShownComeback }
 import ./history
 import ./repairs { ListedRepair }
 import ./state { State }
@@ -24,7 +24,7 @@ pub data Detail {
   closed: Closed?,
   was_switched_off: Bool,  // even if the test has come back on since
   is_off: Bool,
-  back_on: BackOn?,
+  comeback: ShownComeback?,
   repairs: List<ListedRepair>,
   evidence: Evidence,
   history: List<history.Entry>,
@@ -52,7 +52,7 @@ export query one(user: User, db: State, now: Now, number: Int) -> Detail {
     }),
     was_switched_off: proposal.ending?.outcome == :switched_off,
     is_off: db.is_off(number),
-    back_on: comebacks.back_on(db, number),
+    comeback: comebacks.shown(db, number),
     repairs: repairs.listed(db, actor, number),
     evidence: proposal.evidence,
     history: history.entries(db, number),

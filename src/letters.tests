@@ -159,11 +159,11 @@ test "after a switch-off, those involved hear of each step once, and the leads o
     _ = reported(di)
     omar.send(switching_on(omar))
 
-    (bos, dis, back_on) =
+    (bos, dis, switched_on) =
       ("bo reported a repair.", "di reported a repair.", "omar switched the test back on.")
-    for name in ["ann", "cy", "mia"] { expect news_for(name, since) == [bos, dis, back_on] }
+    for name in ["ann", "cy", "mia"] { expect news_for(name, since) == [bos, dis, switched_on] }
     for name in ["admin", "omar"] { expect news_for(name, since) == [bos, dis] }
-    expect news_for("bo", since) == [back_on] and news_for("di", since) == [back_on]
+    expect news_for("bo", since) == [switched_on] and news_for("di", since) == [switched_on]
     expect news_for("max", since).is_empty()
   })
 }

@@ -70,7 +70,7 @@ data PlainProposal {
   reporters: List<Person> = [],
   outcome: Outcome? = none,
   closed_at: Moment? = none,
-  is_back_on: Bool = false,
+  has_come_back: Bool = false,
   repairer: Person? = none,
 }
 
@@ -118,7 +118,7 @@ fn Model.proposal(self, number: Int) -> PlainProposal {
 fn Model.is_open(self, number: Int) -> Bool { @proposal(number).outcome is none }
 
 fn Model.is_off(self, number: Int) -> Bool {
-  @proposal(number).outcome == :switched_off and not @proposal(number).is_back_on
+  @proposal(number).outcome == :switched_off and not @proposal(number).has_come_back
 }
 
 fn Model.judge(self, number: Int) -> Person? {
@@ -185,11 +185,11 @@ fn Model.apply(edit self, actor: Person, step: Step) {
       it.reporters.retain(reporter => reporter != repairer)
     }
     :confirm(number, repairer) => {
-      is_back_on = @is_off(number)
-      @proposals[number] = PlainProposal { ..@proposal(number), is_back_on, repairer }
-      if not is_back_on { @close(actor, number, :repaired) }
+      has_come_back = @is_off(number)
+      @proposals[number] = PlainProposal { ..@proposal(number), has_come_back, repairer }
+      if not has_come_back { @close(actor, number, :repaired) }
     }
-    :switch_on(number) => if edit @proposals.get(number) is some(it) { it.is_back_on = true }
+    :switch_on(number) => if edit @proposals.get(number) is some(it) { it.has_come_back = true }
     :switch_off(number) => @close(actor, number, :switched_off)
     :withdraw(number) => @close(actor, number, :withdrawn)
     :decline(number) => @close(actor, number, :declined)
@@ -372,7 +372,7 @@ fn expect_same(reader: TestClient, model: Model) {
 
   for past in closed {
     plain = model.proposal(past.number)
-    expect (past.back_on_at is not none) == plain.is_back_on
+    expect (past.comeback_at is not none) == plain.has_come_back
     expect past.repairer == (plain.repairer?.shown_as else "")
   }
 

@@ -161,7 +161,7 @@ test "of two leads' confirmations and a switch-on that arrive together, exactly 
     simulate(only: [], () => {
       statuses = tasks.map_index(3, i => racers[i].0.post_call(racers[i].1).status())
       expect statuses.sorted() == [200, 400, 400] and list_for(ann) == ""
-      credited = shown_to(ann).back_on?.repairer else "nobody"
+      credited = shown_to(ann).comeback?.repairer else "nobody"
       expect ["ann", "bo", "nobody"].find(credited) == statuses.find(200)
     })
   })

@@ -121,9 +121,7 @@ export mutation confirm(edit db: State, edit tx: Tx, seen: Seen<Report>) {
 
   Report { number, owner_id, .. } = seen.value
   check_can_judge(db, tx, seen)
-  if db.is_off(number) {
-    return comebacks.bring_back(edit db, edit tx, number, owner_id)
-  }
+  if db.is_off(number) { return comebacks.add(edit db, edit tx, number, owner_id) }
 
   history.record(edit db, edit tx, number, :confirmed(owner_id))
   ending = Ending { outcome: :repaired, by_id: tx.user_id, at: tx.now, repairer_id: owner_id }

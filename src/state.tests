@@ -496,7 +496,7 @@ test "only what's been spent of the standard allowance holds that up" {
 
 const comeback = Comeback { by_id: "lena", at: on_day(10), repairer_id: none }
 
-fn back_on() -> State {
+fn with_comeback() -> State {
   var db = switched_off()
   db.comebacks.put(1, comeback)
   db
@@ -526,9 +526,12 @@ test "only a lead switches a test back on, once, and never credits their own rep
   }
 
   expect comeback_breaks("lena", comeback, before: sample()) == rule
-  expect comeback_breaks("lena", Comeback { ..comeback, repairer_id: "mia" }, before: back_on())
-    == rule
-  expect broken("lena", before: back_on(), db => db.comebacks.remove(1)) == rule
+  expect comeback_breaks(
+    "lena",
+    Comeback { ..comeback, repairer_id: "mia" },
+    before: with_comeback(),
+  ) == rule
+  expect broken("lena", before: with_comeback(), db => db.comebacks.remove(1)) == rule
 }
 
 test "anyone reports a repair of a test that's off, in their own name, until it's back on" {
@@ -537,7 +540,8 @@ test "anyone reports a repair of a test that's off, in their own name, until it'
   expect broken("bo", day: 11, before: switched_off(), db => db.repairs.put((1, "bo"), late)) == ""
   expect broken("lena", day: 11, before: switched_off(), db => db.repairs.put((1, "bo"), late))
     == rule
-  expect broken("mia", day: 11, before: back_on(), db => db.repairs.put((1, "mia"), late)) == rule
+  expect broken("mia", day: 11, before: with_comeback(), db => db.repairs.put((1, "mia"), late))
+    == rule
 }
 
 test "once a test is off, only a lead sends a repair back, and never their own" {
@@ -547,5 +551,5 @@ test "once a test is off, only a lead sends a repair back, and never their own" 
   expect broken("lena", before: off, db => db.repairs.remove((1, "mia"))) == ""
   expect broken("lena", before: off, db => db.repairs.remove((1, "lena"))) == rule
   expect broken(each("ann", "max"), before: off, db => db.repairs.remove((1, "mia"))) == rule
-  expect broken("lena", before: back_on(), db => db.repairs.remove((1, "mia"))) == rule
+  expect broken("lena", before: with_comeback(), db => db.repairs.remove((1, "mia"))) == rule
 }

@@ -15,7 +15,7 @@ view ArchiveScreen() at "/closed" in Shell {
     column("proposer", "Proposed by"),
     column("repairer", "Repaired by"),
     column("closed_at", "Closed on"),
-    column("back_on_at", "Back on"),
+    column("comeback_at", "Back on"),
   ]
   live table = data_table.table(@closed, it => "{it.number}", @columns, default_sort: "-closed_at")
 
@@ -40,7 +40,7 @@ view ArchiveScreen() at "/closed" in Shell {
           </a>
           "outcome" => <OutcomeBadge outcome={past.outcome}/>
           "closed_at" => "{locale.moment_date(past.closed_at)}"
-          "back_on_at" => if past.back_on_at is some(at) { "{locale.moment_date(at)}" }
+          "comeback_at" => if past.comeback_at is some(at) { "{locale.moment_date(at)}" }
           else => "{@table.cell_text(past, field)}"
         }
       }

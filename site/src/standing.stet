@@ -4,10 +4,10 @@ import locale
 import ../../src/detail { Closed, Detail }
 import ./block_dialog { BlockButton }
 import ./closing_buttons { ClosingButtons }
+import ./comeback_panel { ComebackPanel }
 import ./parts { OutcomeBadge, StageBadge, time_left, verdict }
 import ./second_dialog { SecondDialog }
 import ./timeline { Axis, Lanes, Scale }
-import ./way_back { WayBack }
 
 pub view Standing(shown: Detail) {
   var is_seconding = false
@@ -56,6 +56,6 @@ view ClosedPanel(shown: Detail, closed: Closed) {
     <div class="cut-short">
       <Scale axis={@axis} now_label="Closed"/><Lanes axis={@axis} card={shown.card}/>
     </div>
-    if closed.outcome is :switched_off { <WayBack shown={shown}/> }
+    if closed.outcome is :switched_off { <ComebackPanel shown={shown}/> }
   </div>
 }

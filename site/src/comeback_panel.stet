@@ -1,4 +1,4 @@
-// What has become of a test that was switched off, and the buttons that bring it back.
+// What has become of a test that was switched off, and the buttons that lead to its comeback.
 import calls
 import icons { Icon }
 import locale
@@ -7,13 +7,13 @@ import ../../src/detail { Detail }
 import ./dialogs { ReasonDialog }
 import ./repair { ReportButton }
 
-pub view WayBack(shown: Detail) {
+pub view ComebackPanel(shown: Detail) {
   live decision = calls.deciding_on(shown.situation)
   live waiting = if shown.is_off { shown.situation.waiting_repairs } else { 0 }
   live has_reported = shown.repairs.any(it => it.is_mine)
   var is_asking = false
 
-  <p class="alert since" class.success={shown.back_on is not none}>{since_then(shown)}</p>
+  <p class="alert since" class.success={shown.comeback is not none}>{since_then(shown)}</p>
   <div class="row actions">
     if shown.allowed.has(:report_repair) {
       <ReportButton
@@ -43,8 +43,8 @@ pub view WayBack(shown: Detail) {
 
 fn since_then(shown: Detail) -> Text {
   if shown.is_off { return "The test is off, and on the list that CI reads." }
-  back = shown.back_on else return "A later proposal for this test has taken this one's place."
-  date = locale.moment_date(back.at)
-  repairer = back.repairer else return "On {date}, {back.by} switched the test back on."
+  comeback = shown.comeback else return "A later proposal for this test has taken this one's place."
+  date = locale.moment_date(comeback.at)
+  repairer = comeback.repairer else return "On {date}, {comeback.by} switched the test back on."
   "On {date}, the test came back on by {repairer}'s repair."
 }
