@@ -10,11 +10,15 @@ import ./blocks
 import ./board { Card }
 import ./closing { Situation }
 import ./comebacks { ShownComeback }
-import ./history
+import ./deeds
 import ./repairs { ListedRepair }
+import ./rows { Event }
 import ./state { State }
 
 pub data Closed { outcome: Outcome, by: Text, at: Moment }
+
+// A line of the history, in which `actor` and `did` make a sentence.
+pub data Entry { key id: Text, at: Moment, actor: Text, did: Text, note: Text?, link: Text? }
 
 pub data Detail {
   now: Moment,
@@ -27,7 +31,7 @@ pub data Detail {
   comeback: ShownComeback?,
   repairs: List<ListedRepair>,
   evidence: Evidence,
-  history: List<history.Entry>,
+  history: List<Entry>,
   earlier: List<PastProposal>,  // for the same test
 
   // The rest is about the reader.
@@ -55,12 +59,28 @@ export query one(user: User, db: State, now: Now, number: Int) -> Detail {
     comeback: comebacks.shown(db, number),
     repairs: repairs.listed(db, actor, number),
     evidence: proposal.evidence,
-    history: history.entries(db, number),
+    history: history_of(db, number),
     earlier: same_test
       .map((other, it) => archive.past(db, other, it))
       .filter(it => it.number < number),
     allowed: access.allowed(db, actor, number, proposal),
     held_until: blocks.held_until(db, number, actor.id),
     days_left: db.days_left(Quarter.at(now), actor.id),
+  }
+}
+
+fn history_of(db: State, number: Int) -> List<Entry> {
+  db.history.all().under(number).map(row => entry(db, row.key().1, row.value()))
+}
+
+fn entry(db: State, id: Str, event: Event) -> Entry {
+  actor = account.name_of(db, event.actor_id)
+  Entry {
+    id,
+    at: event.at,
+    actor,
+    did: deeds.describe(db, event.deed),
+    note: event.note,
+    link: event.link,
   }
 }

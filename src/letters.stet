@@ -1,4 +1,5 @@
-// Mail about proposals. It's queued in the change that it's about, so a crash can't lose it.
+// Mail about proposals: who gets it, and how it's sent. It's queued in the change that it's about,
+// so a crash can't lose it.
 import error
 import json { Json }
 import smtp
@@ -6,8 +7,56 @@ import server/backend { Tx }
 import server/jobs
 import server/mail
 import ../share/names
+import ../share/roles { Role }
+import ./account
+import ./deeds
 import ./mail_settings { Mailer }
-import ./state { database }
+import ./rows { Deed }
+import ./state { State, database }
+
+// ## Who gets it
+
+// Nobody is told of their own deed, or told twice. `send` also leaves out anyone who is disabled,
+// is only invited or has turned their mail off.
+pub fn announce(db: State, edit tx: Tx, number: Int, deed: Deed, is_replacement: Bool) {
+  news: Text = "{account.name_of(db, tx.user_id)} {deeds.describe(db, deed)}."
+  for recipient_id in Set.of(audience(db, tx, number, deed, is_replacement)) {
+    if recipient_id != tx.user_id {
+      Letters {}.add(edit tx, recipient_id, Letter { recipient_id, number, news })
+    }
+  }
+}
+
+// Apart from its doer, a deed's audience is the same before and after the deed is saved.
+fn audience(db: State, tx: Tx, number: Int, deed: Deed, is_replacement: Bool) -> List<Text> {
+  match deed {
+    // Notice only means something if it's given, so every maintainer hears of a new proposal.
+    :proposed => everyone_from(:maintainer, tx)
+    :edited | :returned(_) => []
+
+    // Anyone can join and report, so a replacement mails nobody, and other reporters are left out.
+    :reported if db.is_off(number) => if is_replacement {
+      []
+    } else {
+      involved_in(db, number) + everyone_from(:lead, tx)
+    }
+    :sent_back(owner_id) => involved_in(db, number) + db.repairers_of(number) + [owner_id]
+    else => involved_in(db, number) + db.repairers_of(number)
+  }
+}
+
+fn involved_in(db: State, number: Int) -> List<Text> {
+  proposal = db.proposals.get(number) else panic("the caller has found it")
+  var involved = db.blocks_on(number).map(it => it.owner_id) + [proposal.proposer_id]
+  if proposal.seconder_id is some(seconder_id) { involved.push(seconder_id) }
+  involved
+}
+
+fn everyone_from(lowest: Role, tx: Tx) -> List<Text> {
+  tx.members.list().items.filter(it => it.role >= lowest.rank).map(it => it.id)
+}
+
+// ## How it's sent
 
 data Letter { recipient_id: Text, number: Int, news: Text }
 
@@ -18,10 +67,6 @@ data Letters {}
 Letters is jobs.Queue {
   name = "letters"
   Value = Letter
-}
-
-pub fn queue(edit tx: Tx, recipient_id: Str, number: Int, news: Str) {
-  Letters {}.add(edit tx, recipient_id, Letter { recipient_id, number, news })
 }
 
 // Runs until the server stops. `account_mail.send_links` logs what's wrong with the settings.

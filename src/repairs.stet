@@ -84,10 +84,17 @@ export mutation report(edit db: State, edit tx: Tx, number: Int, note: Note, lin
 
   access.check_may_report(db, tx, number)
   history.check_not_flooding(db, tx, number, :reported)
-
-  // This comes first, since who it mails depends on whether a report of theirs is waiting.
-  history.record(edit db, edit tx, number, :reported, note: note, link: link)
+  is_replacement = db.repairs.has((number, tx.user_id))
   db.repairs.put((number, tx.user_id), Repair { at: tx.now, note, link })
+  history.record(
+    edit db,
+    edit tx,
+    number,
+    :reported,
+    note: note,
+    link: link,
+    is_replacement: is_replacement,
+  )
 }
 
 // Whether this is someone else's report, and is unchanged, and the caller judges it. That's the
@@ -137,10 +144,8 @@ export mutation send_back(edit db: State, edit tx: Tx, seen: Seen<Report>, reaso
 
   Report { number, owner_id, .. } = seen.value
   check_can_judge(db, tx, seen)
-
-  // This comes first, since it mails those whose repairs are waiting.
-  history.record(edit db, edit tx, number, :sent_back(owner_id), note: reason)
   db.repairs.remove((number, owner_id))
+  history.record(edit db, edit tx, number, :sent_back(owner_id), note: reason)
 }
 
 fn check_can_judge(db: State, tx: Tx, seen: Seen<Report>) {

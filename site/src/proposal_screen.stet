@@ -2,8 +2,7 @@
 import avatar { Avatar }
 import locale
 import widgets/relative_time { RelativeTime }
-import ../../src/detail
-import ../../src/history { Entry }
+import ../../src/detail { Entry }
 import ./evidence { EvidenceSection }
 import ./layout { Shell }
 import ./parts { OutsideLink }
