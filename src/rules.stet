@@ -1,6 +1,9 @@
-// The rules that `State.rules` holds every change to. Each compares the State before a change with
-// the State after it.
+// The rules that `State.rules` holds every change to, in the same order and under the same
+// headings. Each compares the State before a change with the State after it. What only the proofs
+// need is in allowance_proofs.stet and list_proofs.stet.
 part of state
+
+// ## People
 
 fn names_are_own(before: State, after: State, tx: Tx) -> Bool {
   tx.role >= Role.lead.rank or after.names.all_changes(before.names, (id, _, _) => id == tx.user_id)
@@ -22,6 +25,8 @@ fn invitations_have_a_lead(before: State, after: State, tx: Tx) -> Bool {
     tx.members.get(sender_id) is some(it) and it.role >= Role.lead.rank and not it.disabled
   })
 }
+
+// ## Proposing
 
 fn proposals_start_fairly(before: State, after: State, tx: Tx) -> Bool {
   full_notice = Period { starts: tx.now, days: before.policy.notice_days }
@@ -61,58 +66,7 @@ fn proposals_keep_their_terms(before: State, after: State, tx: Tx) -> Bool {
   })
 }
 
-pub fn State.is_open(self, number: Int) -> Bool {
-  @proposals.get(number) is some(proposal) and proposal.ending is none
-}
-
-fn closings_are_allowed(before: State, after: State, tx: Tx) -> Bool {
-  after.proposals.all_changes(before.proposals, (number, earlier, later) => {
-    was = earlier else return true
-    if was.ending is not none { return later == was }
-    ending = later?.ending else return true
-    may_close = match ending.outcome {
-      :switched_off | :declined => tx.role >= Role.lead.rank
-      :withdrawn => tx.user_id == was.proposer_id
-      :repaired => tx.user_id == was.proposer_id
-        and ending.repairer_id is some(repairer_id)
-        and repairer_id != tx.user_id
-        and before.repairs.has((number, repairer_id))
-    }
-
-    may_close and ending.by_id == tx.user_id and ending.at == tx.now
-  })
-}
-
-fn seconds_stand(before: State, after: State, tx: Tx) -> Bool {
-  after.proposals.all_changes(before.proposals, (_, earlier, later) => {
-    if later?.seconder_id == earlier?.seconder_id { return true }
-    now = later else return false
-    earlier?.seconder_id is none
-      and now.seconder_id == tx.user_id
-      and now.proposer_id != tx.user_id
-      and now.ending is none
-  })
-}
-
-// This lists the endings that are allowed, so that any new way to close a proposal is ruled out
-// too.
-fn seconded_proposals_run_their_course(before: State, after: State, tx: Tx) -> Bool {
-  after.proposals.all_changes(before.proposals, (_, earlier, later) => {
-    if earlier?.seconder_id is none { return true }
-    ending = later?.ending else return true
-    ending.outcome is :repaired
-      or (ending.outcome is :switched_off | :declined and tx.role >= Role.lead.rank)
-  })
-}
-
-fn removals_are_clear(before: State, after: State, tx: Tx) -> Bool {
-  after.proposals.all_changes(before.proposals, (number, _, later) => {
-    proposal = later else return true
-    if proposal.ending?.outcome != :switched_off { return true }
-    proposal.notice.ends() <= tx.now
-      and before.blocks.all().under(number).values().all(block => block.period.ends() <= tx.now)
-  })
-}
+// ## Blocking
 
 fn blocks_start_fairly(before: State, after: State, tx: Tx) -> Bool {
   after.blocks.all_changes(before.blocks, (key, earlier, later) => match (earlier, later) {
@@ -151,6 +105,95 @@ fn blocks_stand(before: State, after: State) -> Bool {
   })
 }
 
+// ## Allowances
+
+fn policy_is_fair(before: State, after: State, tx: Tx) -> Bool {
+  if after.policy == before.policy { return true }
+  tx.role >= Role.lead.rank
+    and after.spent.all()
+      .under(Quarter.at(tx.now))
+      .keys()
+      .all(it => after.own_days(it.1) is not none or after.days_left(it.0, it.1) >= 0)
+}
+
+fn own_allowances_are_fair(before: State, after: State, tx: Tx) -> Bool {
+  after.own_allowances.all_changes(before.own_allowances, (owner_id, _, _) => {
+    tx.role >= Role.lead.rank and after.days_left(Quarter.at(tx.now), owner_id) >= 0
+  })
+}
+
+// This limits each total, and the next rule keeps the totals right.
+fn is_within_allowance(before: State, after: State) -> Bool {
+  after.spent.all_changes(before.spent, (payer, earlier, later) => {
+    (later else 0) <= max(earlier else 0, after.allowance_of(payer.1))
+  })
+}
+
+// This is in `State.invariants`, which follows `State.rules`.
+fn spending_adds_up(before: State, after: State) -> Bool {
+  after.blocks.totals_match(
+    before.blocks,
+    key: block => (block.quarter, block.owner_id),
+    amount: block => block.period.days - block.returned,
+    totals: after.spent,
+    totals_before: before.spent,
+    total: days => days,
+  )
+}
+
+// ## Closing and seconding
+
+fn closings_are_allowed(before: State, after: State, tx: Tx) -> Bool {
+  after.proposals.all_changes(before.proposals, (number, earlier, later) => {
+    was = earlier else return true
+    if was.ending is not none { return later == was }
+    ending = later?.ending else return true
+    may_close = match ending.outcome {
+      :switched_off | :declined => tx.role >= Role.lead.rank
+      :withdrawn => tx.user_id == was.proposer_id
+      :repaired => tx.user_id == was.proposer_id
+        and ending.repairer_id is some(repairer_id)
+        and repairer_id != tx.user_id
+        and before.repairs.has((number, repairer_id))
+    }
+
+    may_close and ending.by_id == tx.user_id and ending.at == tx.now
+  })
+}
+
+fn switch_offs_are_clear(before: State, after: State, tx: Tx) -> Bool {
+  after.proposals.all_changes(before.proposals, (number, _, later) => {
+    proposal = later else return true
+    if proposal.ending?.outcome != :switched_off { return true }
+    proposal.notice.ends() <= tx.now
+      and before.blocks.all().under(number).values().all(block => block.period.ends() <= tx.now)
+  })
+}
+
+fn seconds_stand(before: State, after: State, tx: Tx) -> Bool {
+  after.proposals.all_changes(before.proposals, (_, earlier, later) => {
+    if later?.seconder_id == earlier?.seconder_id { return true }
+    now = later else return false
+    earlier?.seconder_id is none
+      and now.seconder_id == tx.user_id
+      and now.proposer_id != tx.user_id
+      and now.ending is none
+  })
+}
+
+// This lists the endings that are allowed, so that any new way to close a proposal is ruled out
+// too.
+fn seconded_proposals_run_their_course(before: State, after: State, tx: Tx) -> Bool {
+  after.proposals.all_changes(before.proposals, (_, earlier, later) => {
+    if earlier?.seconder_id is none { return true }
+    ending = later?.ending else return true
+    ending.outcome is :repaired
+      or (ending.outcome is :switched_off | :declined and tx.role >= Role.lead.rank)
+  })
+}
+
+// ## Days that go back
+
 fn refunds_are_fair(before: State, after: State, tx: Tx) -> Bool {
   after.blocks.all_changes(before.blocks, (key, earlier, later) => match (earlier, later) {
     (some(was), some(now)) if now.returned != was.returned => was.owner_id != tx.user_id
@@ -172,75 +215,7 @@ fn refunds_are_made(before: State, after: State, tx: Tx) -> Bool {
   })
 }
 
-// The allowance takes two rules. This one limits each total, and the next keeps the totals right.
-fn is_within_allowance(before: State, after: State) -> Bool {
-  after.spent.all_changes(before.spent, (payer, earlier, later) => {
-    (later else 0) <= max(earlier else 0, after.allowance_of(payer.1))
-  })
-}
-
-fn spending_adds_up(before: State, after: State) -> Bool {
-  after.blocks.totals_match(
-    before.blocks,
-    key: block => (block.quarter, block.owner_id),
-    amount: block => block.period.days - block.returned,
-    totals: after.spent,
-    totals_before: before.spent,
-    total: days => days,
-  )
-}
-
-// The prover can't follow `totals_match` through a loop, so the proofs add the blocks up for
-// themselves. A Payer is one maintainer's allowance for one quarter.
-pub type Payer = (Quarter, Text)
-
-pub spec fn State.cost_of_blocks(self, payer: Payer) -> Int {
-  @blocks.sum(it => if (it.quarter, it.owner_id) == payer {
-    it.period.days - it.returned
-  } else {
-    0
-  })
-}
-
-pub spec fn State.total_for(self, payer: Payer) -> Int { @spent.row(payer) else 0 }
-
-// This doesn't use `allowance_of`, so that a mistake there can't be in the claims too.
-pub spec fn State.limit_for(self, owner_id: Text) -> Int {
-  if @own_allowances.row(owner_id)?.days is some(own) { own } else { @policy.allowance }
-}
-
-spec fn State.has_true_totals(self) -> Bool {
-  every payer: Payer { @total_for(payer) == @cost_of_blocks(payer) }
-}
-
-pub proof fn new_state_has_true_totals() { claim State {}.has_true_totals() }
-
-// What the totals are for, said without them. A quarter's blocks cost nothing until it begins, and
-// then never more than their owner's allowance, even if a lead changes that.
-spec fn blocks_fit_allowance(before: State, after: State, now: Moment) -> Bool {
-  every payer: Payer {
-    if payer.0 != Quarter.at(now) {
-      after.cost_of_blocks(payer) <= before.cost_of_blocks(payer)
-    } else if before.cost_of_blocks(payer) <= before.limit_for(payer.1) {
-      after.cost_of_blocks(payer) <= after.limit_for(payer.1)
-    }
-  }
-}
-
-fn policy_is_fair(before: State, after: State, tx: Tx) -> Bool {
-  if after.policy == before.policy { return true }
-  tx.role >= Role.lead.rank
-    and after.spent.all()
-      .under(Quarter.at(tx.now))
-      .keys()
-      .all(it => after.own_days(it.1) is not none or after.days_left(it.0, it.1) >= 0)
-}
-
-fn own_allowances_are_fair(before: State, after: State, tx: Tx) -> Bool {
-  after.own_allowances.all_changes(before.own_allowances, (owner_id, _, _) => {
-    tx.role >= Role.lead.rank and after.days_left(Quarter.at(tx.now), owner_id) >= 0
-  })
-}
+// ## Repairs and comebacks
 
 fn repairs_are_own(before: State, after: State, tx: Tx) -> Bool {
   after.repairs.all_changes(before.repairs, (key, _, later) => {
@@ -273,6 +248,8 @@ fn comebacks_are_allowed(before: State, after: State, tx: Tx) -> Bool {
       and comeback.at == tx.now
   })
 }
+
+// ## The history
 
 fn history_only_grows(before: State, after: State, tx: Tx) -> Bool {
   after.history.all_changes(before.history, (_, earlier, later) => {

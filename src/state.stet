@@ -1,5 +1,6 @@
 // What the server saves, and the rules that it follows. Rows are held in memory, and each change is
 // synced to a log on disk before the reply is sent.
+part allowance_proofs
 part list_proofs
 part rules
 
@@ -37,6 +38,10 @@ pub type State {
 pub State is store.Tables
 
 pub fn State.wants_mail(self, user_id: Str) -> Bool { @mail_choices.get(user_id) else true }
+
+pub fn State.is_open(self, number: Int) -> Bool {
+  @proposals.get(number) is some(proposal) and proposal.ending is none
+}
 
 pub fn State.blocks_on(self, number: Int) -> List<Block> { @blocks.all().under(number).values() }
 
@@ -175,6 +180,8 @@ pub State is saved_state.Stored {
       inviters: _,
     } = after
 
+    // ## People
+
     kept_names =
       tx.keeps_rule("only a lead can set someone else's name", names_are_own(before, after, tx))
     proved require kept_names
@@ -182,6 +189,14 @@ pub State is saved_state.Stored {
     kept_mail =
       tx.keeps_rule("nobody turns off someone else's mail", mail_choices_are_own(before, after, tx))
     proved require kept_mail
+
+    // This one is about the accounts, which the proofs take as given.
+    tx.guard_rule(
+      "an invitation ends when its sender stops being a lead",
+      invitations_have_a_lead(before, after, tx),
+    )
+
+    // ## Proposing
 
     kept_notice = tx.keeps_rule(
       "a proposal starts in its proposer's name, with full notice",
@@ -205,6 +220,8 @@ pub State is saved_state.Stored {
     )
     proved require kept_terms
 
+    // ## Blocking
+
     kept_blocker = tx.keeps_rule(
       "only a maintainer blocks, with their own days",
       blocks_start_fairly(before, after, tx),
@@ -221,57 +238,7 @@ pub State is saved_state.Stored {
       tx.keeps_rule("a block is never removed, shortened or handed on", blocks_stand(before, after))
     proved require kept_blocks
 
-    kept_allowance =
-      tx.keeps_rule("nobody spends more than their allowance", is_within_allowance(before, after))
-    proved require kept_allowance
-
-    kept_closing = tx.keeps_rule(
-      "a proposal is closed once, by someone who may",
-      closings_are_allowed(before, after, tx),
-    )
-    proved require kept_closing
-
-    kept_seconds = tx.keeps_rule(
-      "an open proposal is seconded once and for good, by someone other than its proposer",
-      seconds_stand(before, after, tx),
-    )
-    proved require kept_seconds
-
-    kept_course = tx.keeps_rule(
-      "only a lead's decision or a confirmed repair closes a seconded proposal",
-      seconded_proposals_run_their_course(before, after, tx),
-    )
-    proved require kept_course
-
-    kept_clear = tx.keeps_rule(
-      "a test is only switched off once its notice and every block have ended",
-      removals_are_clear(before, after, tx),
-    )
-    proved require kept_clear
-
-    kept_refund_limit = tx.keeps_rule(
-      "only unused days come back, when someone else closes the proposal",
-      refunds_are_fair(before, after, tx),
-    )
-    proved require kept_refund_limit
-
-    kept_refunds = tx.keeps_rule(
-      "closing a proposal gives everyone else their unused days back",
-      refunds_are_made(before, after, tx),
-    )
-    proved require kept_refunds
-
-    kept_repairs = tx.keeps_rule(
-      "a repair is reported by its maker, and sent back by its judge",
-      repairs_are_own(before, after, tx),
-    )
-    proved require kept_repairs
-
-    kept_comebacks = tx.keeps_rule(
-      "only a lead switches a test back on, once, and never credits their own repair",
-      comebacks_are_allowed(before, after, tx),
-    )
-    proved require kept_comebacks
+    // ## Allowances
 
     kept_policy = tx.keeps_rule(
       "only a lead sets the allowance, and never below what's been spent",
@@ -285,6 +252,66 @@ pub State is saved_state.Stored {
     )
     proved require kept_own_allowances
 
+    kept_allowance =
+      tx.keeps_rule("nobody spends more than their allowance", is_within_allowance(before, after))
+    proved require kept_allowance
+
+    // ## Closing and seconding
+
+    kept_closing = tx.keeps_rule(
+      "a proposal is closed once, by someone who may",
+      closings_are_allowed(before, after, tx),
+    )
+    proved require kept_closing
+
+    kept_clear = tx.keeps_rule(
+      "a test is only switched off once its notice and every block have ended",
+      switch_offs_are_clear(before, after, tx),
+    )
+    proved require kept_clear
+
+    kept_seconds = tx.keeps_rule(
+      "an open proposal is seconded once and for good, by someone other than its proposer",
+      seconds_stand(before, after, tx),
+    )
+    proved require kept_seconds
+
+    kept_course = tx.keeps_rule(
+      "only a lead's decision or a confirmed repair closes a seconded proposal",
+      seconded_proposals_run_their_course(before, after, tx),
+    )
+    proved require kept_course
+
+    // ## Days that go back
+
+    kept_refund_limit = tx.keeps_rule(
+      "only unused days come back, when someone else closes the proposal",
+      refunds_are_fair(before, after, tx),
+    )
+    proved require kept_refund_limit
+
+    kept_refunds = tx.keeps_rule(
+      "closing a proposal gives everyone else their unused days back",
+      refunds_are_made(before, after, tx),
+    )
+    proved require kept_refunds
+
+    // ## Repairs and comebacks
+
+    kept_repairs = tx.keeps_rule(
+      "a repair is reported by its maker, and sent back by its judge",
+      repairs_are_own(before, after, tx),
+    )
+    proved require kept_repairs
+
+    kept_comebacks = tx.keeps_rule(
+      "only a lead switches a test back on, once, and never credits their own repair",
+      comebacks_are_allowed(before, after, tx),
+    )
+    proved require kept_comebacks
+
+    // ## The history
+
     kept_history =
       tx.keeps_rule("the history is never rewritten", history_only_grows(before, after, tx))
     proved require kept_history
@@ -292,11 +319,7 @@ pub State is saved_state.Stored {
     kept_pace = tx.keeps_rule("nobody can flood a history", history_is_limited(before, after, tx))
     proved require kept_pace
 
-    // This one is about the accounts, which the proofs take as given.
-    tx.guard_rule(
-      "an invitation ends when its sender stops being a lead",
-      invitations_have_a_lead(before, after, tx),
-    )
+    // ## What the rules are for
 
     // Only state.tests skips these, since package.stet doesn't let the server.
     if not tx.skips_proof {
