@@ -124,15 +124,15 @@ fn set_up_users(name: Str) -> Customer {
 
   // The test needs a proposal in each state that a route acts on.
   _ = proposed(user, "test_clear_{name}")
-  removed = proposed(user, "test_removed_{name}")
+  off = proposed(user, "test_off_{name}")
   restored = proposed(user, "test_restored_{name}")
   skip_days(8)
   blocked = proposed(user, "test_blocked_{name}")
   _ = user.send(rewording(user, "Hangs.", number: blocked))
   block(blocker, 10, number: blocked)
   _ = reported(blocker, number: blocked)
-  admin.send(switching_off(admin, number: removed))
-  _ = (reported(user, number: removed), reported(blocker, number: removed))
+  admin.send(switching_off(admin, number: off))
+  _ = (reported(user, number: off), reported(blocker, number: off))
   admin.send(switching_off(admin, number: restored))
   admin.send(switching_on(admin, number: restored))
   admin.send(declining(admin, number: proposed(user, "test_declined_{name}")))

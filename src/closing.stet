@@ -45,7 +45,7 @@ export mutation switch_off(edit db: State, edit tx: Tx, seen: Seen<Situation>, l
 }
 
 fn check_clear(db: State, number: Int, proposal: Proposal, now: Moment) {
-  // Nothing but the notice and the blocks ever holds a removal up.
+  // Nothing but the notice and the blocks ever holds a switch-off up.
   claim succeeds
     == (proposal.notice.ends() <= now
       and every block in db.blocks_on(number) { block.period.ends() <= now })

@@ -24,7 +24,7 @@ test "the lead has to wait for the notice period, and then for the block" {
   })
 }
 
-test "a block stops a removal that was decided on before it, and one that's too late is free" {
+test "a block stops a switch-off that was decided on before it, and one that's too late is free" {
   play(() => {
     (lead, mia, max) = (signed_in("admin"), maintainer("mia"), maintainer("max"))
     _ = proposed(joined("ann"))
@@ -116,7 +116,8 @@ test "the wait after a withdrawal is a week from then, and there's none after an
 
 // ## Through the page
 
-test "the lead is offered a removal once the proposal is clear, and carries it out" with test_tabs {
+test "the lead is offered a switch-off once the proposal is clear, and carries it out"
+    with test_tabs {
   play(() => {
     mia = maintainer("mia")
     tab = signed_in("admin").open_tab("/proposals/{proposed(joined("ann"))}")

@@ -44,17 +44,17 @@ test "a history tells an extension from a new block, and adds up the days given 
 test "each proposal has its own history, which leaves out what changed nothing" {
   play(() => {
     (lead, ann) = (signed_in("admin"), joined("ann"))
-    (declined, removed) = (proposed(ann, "test_a"), proposed(ann, "test_b"))
+    (declined, off) = (proposed(ann, "test_a"), proposed(ann, "test_b"))
     evidence = shown_to(ann, declined).evidence
     _ = ann.send(Server.proposals.edit_evidence(declined, Edit.of(evidence, evidence)))
     skip_days(8)
     lead.send(declining(lead, number: declined))
-    lead.send(switching_off(lead, number: removed))
+    lead.send(switching_off(lead, number: off))
     expect lines(ann, declined) == [
       "ann proposed switching the test off",
       "Project lead declined the proposal | It's finding a real bug.",
     ]
-    expect lines(ann, removed)
+    expect lines(ann, off)
       == ["ann proposed switching the test off", "Project lead switched the test off"]
   })
 }

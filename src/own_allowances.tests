@@ -117,11 +117,11 @@ test "a change from an old starting point is refused, even if the days are as th
     late = giving(lena, "mia", each(12, 30))
     omar.send(giving(omar, "mia", 30))
     expect lena.send(late) fails e and e.message.contains("is now 30 days")
-    late_removal = removing(lena, "mia")
+    late_removing = removing(lena, "mia")
     omar.send(removing(omar, "mia"))
     expect lena.send(late) fails e and e.message.contains("is now 21 days")
     omar.send(giving(omar, "mia", 30))
-    expect lena.send(late_removal) fails e and e.message.contains("is now 30 days")
+    expect lena.send(late_removing) fails e and e.message.contains("is now 30 days")
     expect standing(lena, "mia") == "30 of 30, own"
   })
 }

@@ -15,7 +15,7 @@ import ./seconding
 
 with scenarios
 
-test "of a block and a removal that arrive together, exactly one is saved" {
+test "of a block and a switch-off that arrive together, exactly one is saved" {
   play(() => {
     (lead, mia) = (signed_in("admin"), maintainer("mia"))
     _ = proposed(lead)
@@ -85,30 +85,30 @@ test "of a pledge and a cut in the allowance that don't both fit, exactly one is
 
 test "of a pledge and a change to an own allowance that don't both fit, exactly one is saved" {
   play(() => {
-    (lead, mia, is_removal) = (signed_in("admin"), maintainer("mia"), each(true, false))
+    (lead, mia, is_back_to_standard) = (signed_in("admin"), maintainer("mia"), each(true, false))
     _ = proposed(lead)
     lead.send(giving(lead, "mia", 40))
-    change = if is_removal { removing(lead, "mia") } else { giving(lead, "mia", 10) }
+    change = if is_back_to_standard { removing(lead, "mia") } else { giving(lead, "mia", 10) }
     racers = [(copy mia, first_pledge(30)), (lead, change)]
     simulate(only: [], () => {
       statuses = tasks.map_index(2, i => racers[i].0.post_call(racers[i].1).status())
       expect statuses.sorted() == [200, 400]
-      changed = if is_removal { "21 of 21" } else { "10 of 10, own" }
+      changed = if is_back_to_standard { "21 of 21" } else { "10 of 10, own" }
       expect standing(mia, "mia") == if statuses[0] == 200 { "10 of 40, own" } else { changed }
     })
   })
 }
 
-test "of a removal and a cut in the standard allowance that don't both fit, exactly one is saved" {
+test "of a return to the standard allowance and a cut in it that clash, exactly one is saved" {
   play(() => {
     (lead, mia) = (signed_in("admin"), maintainer("mia"))
     lead.send(giving(lead, "mia", 40))
     block(mia, 20, number: proposed(lead))
-    removal = removing(lead, "mia")
+    back_to_standard = removing(lead, "mia")
     simulate(only: [], () => {
       statuses = tasks.map_index(2, i => {
         reply = if i == 0 {
-          lead.post_call(removal)
+          lead.post_call(back_to_standard)
         } else {
           lead.post_call(setting(allowance: 14))
         }
@@ -182,10 +182,10 @@ test "of a confirmation and a new report that arrive together, exactly one is sa
 test "an invitation that's sent as its lead is removed is refused or ended" {
   play(() => {
     (lena, (omar, omar_id)) = (signed_in("admin"), invited("omar", :lead))
-    removal =
+    unseating_omar =
       each(Server.people.set_disabled(omar_id, true), Server.people.set_role(omar_id, :maintainer))
     racers = [
-      (copy lena, removal),
+      (copy lena, unseating_omar),
       (omar, Server.people.invite("Spare", "spare@example.com", :lead)),
     ]
     simulate(only: [], () => {
@@ -213,7 +213,7 @@ test "an invitation that's accepted as its lead is removed makes a whole account
   })
 }
 
-test "a pledge is charged once and stops the removal, even if the server crashes" {
+test "a pledge is charged once and stops the switch-off, even if the server crashes" {
   set_time_limit(3m)
   play(() => {
     (lead, mia) = (signed_in("admin"), maintainer("mia"))

@@ -90,7 +90,7 @@ test "a repair that was replaced or sent back isn't confirmed from a page that's
   })
 }
 
-test "a waiting repair doesn't stop a removal, but the lead has to have seen it" {
+test "a waiting repair doesn't stop a switch-off, but the lead has to have seen it" {
   play(() => {
     (lead, mia) = (signed_in("admin"), maintainer("mia"))
     block(mia, 8, number: proposed(joined("ann")))

@@ -56,9 +56,9 @@ pub view ClosingButtons(shown: Detail) {
 const stays_on =
   "The test stays on. Anyone else who has blocked the proposal gets their unused days back."
 
-data Removal { link: Link? }
+data SwitchOffAnswer { link: Link? }
 
-view SwitchOffDialog(shown: Detail, on.accept: Removal, on.close) {
+view SwitchOffDialog(shown: Detail, on.accept: SwitchOffAnswer, on.close) {
   <FormDialog title="Switch this test off?" on.close={on.close()}>
     <p><code>{shown.card.test_name}</code></p>
     if shown.card.stage is :clear {
