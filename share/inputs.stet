@@ -1,8 +1,5 @@
-// What people type. A form shows the message that follows each `where`.
-
-pub type TestName = Text
-  where not it.is_blank() and it.char_count() <= 200 and not it.bytes.any(byte => byte < ' '),
-    "Enter the test's name, on one line of up to 200 characters."
+// What people type, apart from names, which are in names.stet. A form shows the message that
+// follows each `where`.
 
 pub type Note = Text
   where not it.is_blank() and it.char_count() <= 1_000,

@@ -2,12 +2,10 @@
 import calls { Edit }
 import server/backend { Password, Session, Tx, User }
 import ../share/joining { anyone_may_join }
-import ../share/names
+import ../share/names { UserName }
 import ../share/roles { Role }
 import ./account_mail
 import ./state { database, State }
-
-pub type UserName = names.UserName
 
 // An older name may have characters that are now refused, or nothing else.
 pub fn name_of(db: State, user_id: Str) -> UserName {

@@ -9,8 +9,9 @@ import server/scenarios {
   Checkpoint, Reply, TestClient, anonymous, as_user, becomes_true, checkpoint, last_as_reply,
   move_clock, wait,
 }
-import ../share/inputs { Evidence, Note, TestName }
+import ../share/inputs { Evidence, Note }
 import ../share/joining { anyone_may_join }
+import ../share/names { TestName }
 import ../share/roles { Role }
 import ../share/timing { Days }
 import ./account

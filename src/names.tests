@@ -6,7 +6,8 @@ import unicode
 import server/scenarios {
   Checkpoint, Reply, TestClient, anonymous, checkpoint, last_as_reply, stored_rows, wait,
 }
-import ./account { UserName }
+import ../share/names { UserName }
+import ./account
 import ./allowances
 import ./helpers {
   block, joined, mailed_code, maintainer, news_for, proposed, reported, signed_in, switched_off,

@@ -7,8 +7,9 @@ import fields
 import server/backend { After, Staff, Tx }
 import server/members
 import server/password_reset
+import ../share/names { UserName }
 import ../share/roles { Role }
-import ./account { UserName }
+import ./account
 import ./account_mail
 import ./state { database, State }
 

@@ -1,10 +1,10 @@
 // Proposing that a test be switched off.
 import calls { Edit }
 import unicode
-import server/account as accounts
 import server/backend { Tx }
 import ../share/in_the_way
-import ../share/inputs { Evidence, TestName }
+import ../share/inputs { Evidence }
+import ../share/names { TestName, shows_as_typed }
 import ../share/timing { Period }
 import ./access
 import ./history
@@ -45,29 +45,6 @@ export mutation propose(
   db.proposals.insert(number, Proposal { test_name, proposer_id: tx.user_id, evidence, notice })
   history.record(edit db, edit tx, number, :proposed)
   number
-}
-
-// Otherwise a name could look just like a blocked one, and count as another test. A page draws two
-// spaces as one, and `is_visible_name` allows some format characters, such as a joiner in Persian.
-// This isn't part of TestName, which also has to fit the names that are already saved.
-fn shows_as_typed(test_name: Str) -> Bool {
-  name = unicode.trim(test_name)
-  accounts.is_visible_name(name)
-    and not name.contains("  ")
-    and not name.chars.any(char => unicode.category(char) is :format or is_blank_or_filler(char))
-}
-
-// Unicode classes these as ordinary symbols, letters and marks, so `is_visible_name` allows them.
-fn is_blank_or_filler(char: Char) -> Bool {
-  match char {
-    '\u{fffc}' => true  // where a document had a picture
-    '\u{303f}' | '\u{13441}' | '\u{13442}' | '\u{16fe4}' | '\u{1d159}' => true  // blanks
-    '\u{2d7f}' | '\u{1107f}' => true  // joiners
-    // These fill a gap in a line of a manuscript.
-    '\u{a8f9}' | '\u{10af6}' | '\u{1144e}' | '\u{11945}' => true
-    '\u{11c44}' | '\u{11c45}' | '\u{11f48}' => true
-    else => false
-  }
 }
 
 // Anyone can join, and each proposal is mailed to every maintainer.

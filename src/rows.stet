@@ -1,7 +1,8 @@
 // The rows that the server saves. state.stet has their tables.
 import unicode
 import server/store
-import ../share/inputs { Evidence, Link, Note, TestName }
+import ../share/inputs { Evidence, Link, Note }
+import ../share/names { TestName }
 import ../share/outcomes { Outcome }
 import ../share/timing { Days, Period, Quarter }
 

@@ -2,7 +2,8 @@
 import calls { Edit }
 import server/scenarios { TestClient }
 import ../share/inputs { Evidence }
-import ./account { UserName }
+import ../share/names { UserName }
+import ./account
 import ./helpers {
   block, joined, maintainer, proposed, reported, signed_in, skip_days, switching_off,
 }

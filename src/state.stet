@@ -8,15 +8,13 @@ import unicode
 import server/members
 import server/saved_state { Tx }
 import server/store
+import ../share/names { SavedName }
 import ../share/outcomes { Outcome }
 import ../share/roles { Role }
 import ../share/timing { Days, Period, Quarter, Schedule }
 import ./rows {
   Block, Comeback, Deed, Event, OwnAllowance, Policy, Proposal, ProposalIndexes, Repair,
 }
-
-// Older names needn't be a UserName, so show one only through `account.name_of`.
-pub type SavedName = Text where not it.is_blank() and it.char_count() <= 100
 
 // Everyone who is signed in may see all of these rows. Email addresses are kept with the accounts.
 pub type State {

@@ -1,7 +1,8 @@
 // A user's own account.
 import editing { Draft }
 import widgets/toasts
-import ../../src/account { UserName }
+import ../../share/names { UserName }
+import ../../src/account
 import ../../src/keys
 import ./keys_card { KeysCard }
 import ./layout { Field, Shell }
