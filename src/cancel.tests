@@ -1,4 +1,5 @@
-// A button in a form submits it unless it says otherwise, so every Cancel needs a row here.
+// A button in a form submits it unless it says otherwise. FormDialog's Cancel does, but each form
+// still closes itself after a save, and some have a Cancel of their own. So each needs a row here.
 import test_tabs { role }
 import server/scenarios { StoredRow, checkpoint, stored_rows, wait }
 import ./helpers { block, maintainer, proposed, reported, script_of, signed_in, switched_off }

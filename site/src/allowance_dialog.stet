@@ -18,13 +18,11 @@ pub view AllowanceButton(balance: Balance, standard: Int) {
     "Change"
   </button>
   if @is_open {
-    <FormDialog title="{balance.name}'s allowance" on.close={@is_open = false}>
-      <AllowanceForm balance={balance} standard={standard} on.close={@is_open = false}/>
-    </FormDialog>
+    <AllowanceDialog balance={balance} standard={standard} on.close={@is_open = false}/>
   }
 }
 
-view AllowanceForm(balance: Balance, standard: Int, on.close) {
+view AllowanceDialog(balance: Balance, standard: Int, on.close) {
   live decision = calls.deciding_on(balance.grant)
   live kind = if balance.grant.days is none {
     "the standard allowance"
@@ -32,12 +30,15 @@ view AllowanceForm(balance: Balance, standard: Int, on.close) {
     "their own allowance"
   }
 
-  <form
+  <FormDialog
+    title="{balance.name}'s allowance"
+    submitter="Save"
     on.submit={
       await Server.own_allowances.give(@decision.seen, form)
       toasts.show("The allowance is saved.", kind: :success)
       await on.close()
     }
+    on.close={on.close()}
   >
     <p role="status">
       "They have {@kind} of {days(balance.allowance)}, and have spent {balance.allowance - balance.left} this quarter."
@@ -54,9 +55,7 @@ view AllowanceForm(balance: Balance, standard: Int, on.close) {
       "It applies at once, and lasts until a lead changes or removes it."
       if balance.grant.days is not none { " Without it, they get the standard {days(standard)}." }
     </p>
-    <footer>
-      <button class="primary">"Save"</button>
-      <button type="button" on.click={on.close()}>"Cancel"</button>
+    view other_buttons() {
       if balance.grant.days is not none {
         <button
           type="button"
@@ -70,6 +69,6 @@ view AllowanceForm(balance: Balance, standard: Int, on.close) {
           "Remove it"
         </button>
       }
-    </footer>
-  </form>
+    }
+  </FormDialog>
 }

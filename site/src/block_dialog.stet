@@ -20,22 +20,23 @@ pub view BlockButton(shown: Detail) {
     <p class="muted">"You have no days left to block with this quarter."</p>
   }
   if @is_open {
-    <FormDialog title={@title} on.close={@is_open = false}>
-      <PledgeForm shown={shown} on.close={@is_open = false}/>
-    </FormDialog>
+    <PledgeDialog title={@title} shown={shown} on.close={@is_open = false}/>
   }
 }
 
-view PledgeForm(shown: Detail, on.close) {
+view PledgeDialog(title: Str, shown: Detail, on.close) {
   live decision = calls.deciding_on(shown.held_until)
   var pledged: Days? = none
 
-  <form
+  <FormDialog
+    title={title}
+    submitter="Pledge"
     on.submit={
       await Server.blocks.pledge(shown.card.number, @decision.seen, form)
       toasts.show("Your block is saved.", kind: :success)
       await on.close()
     }
+    on.close={on.close()}
   >
     <Field
       label="Days to pledge"
@@ -54,11 +55,7 @@ view PledgeForm(shown: Detail, on.close) {
     if shown.card.is_mine {
       <p class="warning">"This is your own proposal, so nobody could confirm your repair."</p>
     }
-    <footer>
-      <button class="primary">"Pledge"</button>
-      <button type="button" on.click={on.close()}>"Cancel"</button>
-    </footer>
-  </form>
+  </FormDialog>
 }
 
 view PledgePreview(shown: Detail, pledged: Days?) {

@@ -38,18 +38,16 @@ pub view ClosingButtons(shown: Detail) {
     />
     :decline => <ReasonDialog
       title="Decline this proposal"
+      detail={stays_on}
       on.accept={await Server.closing.decline(@decision.seen, value.reason)}
       on.close={@asking = none}
-    >
-      {stays_on}
-    </ReasonDialog>
+    />
     :withdraw => <ReasonDialog
       title="Withdraw this proposal"
+      detail={stays_on}
       on.accept={await Server.closing.withdraw(@decision.seen, value.reason)}
       on.close={@asking = none}
-    >
-      {stays_on}
-    </ReasonDialog>
+    />
   }
 }
 
@@ -59,28 +57,28 @@ const stays_on =
 data SwitchOffAnswer { link: Link? }
 
 view SwitchOffDialog(shown: Detail, on.accept: SwitchOffAnswer, on.close) {
-  <FormDialog title="Switch this test off?" on.close={on.close()}>
-    <p><code>{shown.card.test_name}</code></p>
-    if shown.card.stage is :clear {
-      <p>"Do this before you merge the change. Until then, a maintainer can still block it."</p>
-      <p>"The test will join the list that CI reads, until a lead switches it back on."</p>
-    } else {
-      <p class="alert danger">{verdict(shown.card)}</p>
+  <FormDialog
+    title="Switch this test off?"
+    submitter="Switch it off"
+    is_destructive={true}
+    on.submit={
+      await on.accept(form)
+      await on.close()
     }
-    if shown.situation.waiting_repairs > 0 {
-      <p class="alert warning">"A repair is waiting for {shown.card.proposer} to confirm it."</p>
-    }
-    <form
-      on.submit={
-        await on.accept(form)
-        await on.close()
+    on.close={on.close()}
+  >
+    view intro() {
+      <p><code>{shown.card.test_name}</code></p>
+      if shown.card.stage is :clear {
+        <p>"Do this before you merge the change. Until then, a maintainer can still block it."</p>
+        <p>"The test will join the list that CI reads, until a lead switches it back on."</p>
+      } else {
+        <p class="alert danger">{verdict(shown.card)}</p>
       }
-    >
-      <Field label="Link to the change (optional)" name="link" type="url"/>
-      <footer>
-        <button class="danger">"Switch it off"</button>
-        <button type="button" on.click={on.close()}>"Cancel"</button>
-      </footer>
-    </form>
+      if shown.situation.waiting_repairs > 0 {
+        <p class="alert warning">"A repair is waiting for {shown.card.proposer} to confirm it."</p>
+      }
+    }
+    <Field label="Link to the change (optional)" name="link" type="url"/>
   </FormDialog>
 }

@@ -30,15 +30,17 @@ pub view ComebackPanel(shown: Detail) {
   if @is_asking {
     <ReasonDialog
       title="Switch this test back on"
+      detail={effect_of_switching_on(@waiting)}
       on.accept={await Server.comebacks.switch_on(@decision.seen, value.reason)}
       on.close={@is_asking = false}
-    >
-      "The test leaves the list that CI reads, and nobody is credited with a repair."
-      if @waiting > 0 {
-        " {@waiting.with_noun("waiting repair", "waiting repairs")} can then never be confirmed."
-      }
-    </ReasonDialog>
+    />
   }
+}
+
+fn effect_of_switching_on(waiting: Int) -> Text {
+  effect = "The test leaves the list that CI reads, and nobody is credited with a repair."
+  if waiting == 0 { return effect }
+  "{effect} {waiting.with_noun("waiting repair", "waiting repairs")} can then never be confirmed."
 }
 
 fn since_then(shown: Detail) -> Text {

@@ -22,21 +22,18 @@ pub view ReportButton(number: Int, kind: Reporting) {
     <Icon name={icons.wrench}/>{kind.opener}
   </button>
   if @is_open {
-    <FormDialog title="Report your repair" on.close={@is_open = false}>
-      <p>{kind.hint}</p>
-      <form
-        on.submit={
-          await Server.repairs.report(number, form)
-          @is_open = false
-        }
-      >
-        <TextField label="What you changed" name="note" required autofocus/>
-        <Field label="Link to the change (optional)" name="link" type="url"/>
-        <footer>
-          <button class="primary">{kind.submitter}</button>
-          <button type="button" on.click={@is_open = false}>"Cancel"</button>
-        </footer>
-      </form>
+    <FormDialog
+      title="Report your repair"
+      submitter={kind.submitter}
+      on.submit={
+        await Server.repairs.report(number, form)
+        @is_open = false
+      }
+      on.close={@is_open = false}
+    >
+      view intro() { <p>{kind.hint}</p> }
+      <TextField label="What you changed" name="note" required autofocus/>
+      <Field label="Link to the change (optional)" name="link" type="url"/>
     </FormDialog>
   }
 }
@@ -104,10 +101,9 @@ view JudgeButtons(report: Report, owner: Str) {
   if @is_sending_back {
     <ReasonDialog
       title="Send this repair back"
+      detail="{if report.is_off { "The test stays off" } else { "The proposal stays open" }}, and {owner} can try again."
       on.accept={await Server.repairs.send_back(@decision.seen, value.reason)}
       on.close={@is_sending_back = false}
-    >
-      "{if report.is_off { "The test stays off" } else { "The proposal stays open" }}, and {owner} can try again."
-    </ReasonDialog>
+    />
   }
 }

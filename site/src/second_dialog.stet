@@ -4,20 +4,20 @@ import ../../src/seconding
 import ./dialogs { FormDialog }
 
 pub view SecondDialog(card: Card, on.close) {
-  <FormDialog title="Second this proposal?" on.close={on.close()}>
-    <p>
-      "{card.proposer} will no longer be able to withdraw it. A second costs no days, and can't be taken back."
-    </p>
-    <form
-      on.submit={
-        await Server.seconding.second(card.number)
-        await on.close()
-      }
-    >
-      <footer>
-        <button class="primary">"Yes, second it"</button>
-        <button type="button" autofocus on.click={on.close()}>"Cancel"</button>
-      </footer>
-    </form>
+  <FormDialog
+    title="Second this proposal?"
+    submitter="Yes, second it"
+    starts_on_cancel={true}
+    on.submit={
+      await Server.seconding.second(card.number)
+      await on.close()
+    }
+    on.close={on.close()}
+  >
+    view intro() {
+      <p>
+        "{card.proposer} will no longer be able to withdraw it. A second costs no days, and can't be taken back."
+      </p>
+    }
   </FormDialog>
 }
