@@ -33,9 +33,8 @@ export mutation choose_mail(edit db: State, edit tx: Tx, wants_mail: Bool) {
 }
 
 // The page calls this twice: the first call mails a code, and the second brings it. Without that, a
-// stranger could take someone's address, and be given their records by staff who go by it. The
-// function that's passed last runs in the transaction that adds the user. It can refuse them or
-// save rows.
+// stranger could take someone's address, and be given their role by a lead who goes by it. The
+// function that's passed last saves the name, in the transaction that adds the user.
 export mutation join(
   edit session: Session,
   name: UserName,

@@ -1,12 +1,12 @@
-// Scenes run the real main on a simulated network, disk and clock. items.tests has examples.
+// Scenes run the real main on a simulated network, disk and clock. helpers.tests has their steps.
 import server/scenarios
 import ./helpers { joined }       // so that stet eval has it
 import ./sample { busy_project }  // and this
 
-// Starts the server and runs a scene. Put any settings that the server needs here, as in "LIMIT=5".
+// Starts the server and runs a scene.
 pub fn play(scene: fn()) { play_from([], scene) }
 
-// The same, with these files in the data folder.
+// The same, with these files in the data folder. The server's settings go here.
 pub fn play_from(saved: [(Str, [u8])], scene: fn()) {
   paths = saved.map(((name, _)) => Text("data/{name}"))
   files = List.filled_by(paths.size, i => (paths[i][..], saved[i].1))

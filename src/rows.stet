@@ -14,7 +14,7 @@ pub data Policy { notice_days: Days = 7, allowance: Days = 21 }
 // `revision`, so that a page which is behind is noticed even if the days were changed back.
 pub data OwnAllowance { days: Days?, revision: Text }
 
-// `repairer_id` is the maintainer whose repair was confirmed.
+// `repairer_id` is the person whose repair was confirmed.
 pub data Ending { outcome: Outcome, by_id: Text, at: Moment, repairer_id: Text? = none }
   where (outcome is :repaired) == (repairer_id is not none)
 

@@ -24,7 +24,7 @@ pub type State {
   pub proposals: store.Table<Int, Proposal, store.InMemory, ProposalIndexes> = store.Table(),
   pub blocks: store.Table<(Int, Text), Block> = store.Table(),  // by proposal and id
   pub spent: store.Table<(Quarter, Text), Size> = store.Table(),  // days, by quarter and maintainer
-  pub repairs: store.Table<(Int, Text), Repair> = store.Table(),  // by proposal and maintainer
+  pub repairs: store.Table<(Int, Text), Repair> = store.Table(),  // by proposal and repairer
   pub history: store.Table<(Int, Text), Event> = store.Table(),  // by proposal and id
   pub comebacks: store.Table<Int, Comeback> = store.Table(),  // by proposal
   pub own_allowances: store.Table<Text, OwnAllowance> = store.Table(),  // by user id
