@@ -45,6 +45,7 @@ pub view ReasonDialog(title: Str, detail: Str, on.accept: Answer, on.close) {
     title="{title}?"
     submitter={title}
     on.submit={
+      // allow(unchecked-edit): the field starts blank, and only the title comes from the caller
       await on.accept(form)
       await on.close()
     }
