@@ -1,5 +1,4 @@
-// What people type, apart from names, which are in names.stet. A form shows the message that
-// follows each `where`.
+// What people type, apart from names. A form shows the message that follows each `where`.
 
 pub type Note = Text
   where not it.is_blank() and it.char_count() <= 1_000,

@@ -10,7 +10,6 @@ import server/scenarios {
   move_clock, wait,
 }
 import ../share/inputs { Evidence, Note }
-import ../share/names { TestName }
 import ../share/roles { Role }
 import ../share/timing { Days }
 import ./account
@@ -27,6 +26,7 @@ import ./proposals
 import ./repairs { Report }
 import ./reset
 import ./seconding
+import ./test_names { TestName }
 
 // ## People
 

@@ -4,12 +4,12 @@ import unicode
 import server/backend { Tx }
 import ../share/in_the_way
 import ../share/inputs { Evidence }
-import ../share/names { TestName, shows_as_typed }
 import ../share/timing { Period }
 import ./access
 import ./history
 import ./rows { Proposal }
 import ./state { State }
+import ./test_names { TestName, shows_as_typed }
 
 // Returns the new proposal's number.
 export mutation propose(

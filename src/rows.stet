@@ -2,9 +2,9 @@
 import unicode
 import server/store
 import ../share/inputs { Evidence, Link, Note }
-import ../share/names { TestName }
 import ../share/outcomes { Outcome }
 import ../share/timing { Days, Period, Quarter }
+import ./test_names { TestName }
 
 // The lead's settings. `allowance` is the standard one: the days that a maintainer gets in a
 // quarter, unless they have their own.
