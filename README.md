@@ -1,76 +1,86 @@
 # Reprieve
 
-A veto with a deadline. Contributors propose switching off tests that fail at random. A maintainer can block a proposal only by promising a repair and pledging days from their allowance for the quarter, and gets the unused days back if the proposer confirms the repair early. The board shows who is blocking what and until when, and what the project lead is free to switch off. The app keeps a list of the tests that are off for your CI to read, and doesn't touch your repository. Anyone can report a repair of a test that's off, and a lead can switch it back on. NOTES.md has the rules.
+Reprieve helps an open source project decide what to do about tests that fail at random. It gives maintainers a veto with a deadline.
 
-Maintainers get the standard allowance, which is in the settings, unless a lead has given them their own on the Allowances screen. Neither kind can be cut below what's been spent of it this quarter.
+A contributor proposes switching a test off, which starts a notice period. A maintainer can block the proposal, but only by promising a repair and pledging days from their allowance for the quarter. If the proposer confirms the repair early, the unused days go back. Otherwise the proposal becomes *clear* once its notice period and every block have ended, and a project lead can switch the test off.
 
-Anyone but its proposer can second a proposal, which then can't be withdrawn. So people can't keep a test on for nothing by taking turns to propose it and withdraw. Two people can still close a proposal by confirming a false repair. The remedy is for a lead to propose the test, since only the proposer can confirm a repair while a proposal is open.
+The board shows who is blocking what and until when. The app doesn't touch your repository. It keeps a list of the tests that are off, which your CI can read. NOTES.md has the detailed rules.
 
-    ADMIN_EMAIL=you@example.com ADMIN_PASSWORD=… stet run --watch
-    stet test
+## Running it
+You need Stet, and Node 22.15 or later. This starts the app at http://127.0.0.1:8080, with one project lead, and saves its data in the folder data/:
 
-Open http://127.0.0.1:8081 and sign in as the lead. Anyone else can join as a contributor, with a code that's mailed to them, which `stet run` prints. A lead gives roles on the People screen, and can demote or disable any other lead. That ends the invitations that the removed lead has waiting, but look through People afterwards: accounts that were already accepted keep their roles, and so do invitations from a release that didn't record their sender. Both commands need Node 22.15 or later, and the tests of the timeline's labels need Chromium.
+    ADMIN_EMAIL=lena@example.com ADMIN_PASSWORD=change-this-password stet run
 
-The server is in src/, the page in site/, and what both use in share/. Start reading at src/rows.stet, src/rules.stet and src/access.stet.
+No mail is sent. Each one is printed in the terminal instead, including the code that someone needs to create an account.
+
+While you edit the code, you can add `--watch`, which serves the app on port 8081. Mailed links still say 8080 and open a blank page, so change the port in them by hand.
+
+`stet test` runs the tests, a few of which need Chromium, and `stet prove` checks the proofs.
+
+## An example
+This takes one proposal to the list for CI. Even the shortest notice period is a day, so you'll have to come back for step 6.
+
+1. Start the app with the command above, open http://127.0.0.1:8080, and sign in with that address and password.
+2. On **Settings**, change the notice period to 1 day, and press **Save**.
+3. On **People**, invite Mia at mia@example.com as a maintainer. Open the link that the terminal prints in a private window, choose a password, and sign in there as Mia.
+4. As the lead, go to **Board** and press **New proposal**. Enter `test_reconnect` as the test, say what goes wrong, and press **Propose**.
+5. As Mia, open the proposal and press **Block and promise a repair**. Pledge 1 day, say what you'll do, and press **Pledge**. The board now says that Mia is blocking it, and until when.
+6. Let Mia's day run out without a repair. You can stop the app meanwhile, and start it again with the same command. As the lead, open the proposal, and press **Switch the test off** and then **Switch it off**.
+7. Click your name to open your account. Say what a new key is for, and press **Make a key**. In a second terminal, set the variable REPRIEVE_KEY to that key, and run this, which prints `test_reconnect`:
+
+       curl -fsS -H "Authorization: Bearer $REPRIEVE_KEY" http://127.0.0.1:8080/off.txt
+
+If you'd rather not wait, `stet test src/readme.tests` takes the same steps on a simulated clock.
 
 ## The list for CI
-Make a key on your account's screen, and put it in REPRIEVE_KEY. This then prints the name of each test that's off, one on a line, or nothing if none is:
+/off.txt has the name of each test that's off, one on a line, and is empty if none is. Anyone who is signed in can make a key for it, as in the example. If the key has ended, the command fails with 401.
 
-    curl -fsS -H "Authorization: Bearer $REPRIEVE_KEY" https://reprieve.example.com/off.txt
-
-A key opens that list and nothing else. It ends when it's revoked, or when its owner is disabled or gets a new password, and the command then fails with 401. Anyone who can join can propose a name, so have your script treat each line as plain text, and not as a pattern or part of a command.
+Anyone who can join can propose a name. So have your script treat each line as plain text, and not as a pattern or part of a command.
 
 ## What's proved, and what's only tested
-Here a maintainer includes a lead, and a proposal is *clear* once its notice period and every block on it have ended.
+A proof covers every input, while a test covers only those that it tries. In this section, a lead counts as a maintainer too.
 
-Proved of every change that the server can save, including any kind that's added later:
-- Only a lead switches a test off, and only by an open proposal that's clear. It then can't be proposed, and stays off until a lead switches it back on.
-- A saved block is never removed, shortened or handed on, and none is added once its proposal has closed.
-- Only a maintainer blocks, with their own days from this quarter. A block starts at once, or just as its owner's running block on that proposal ends.
-- A maintainer's blocks never cost more this quarter than their allowance, whether that's their own or the standard one. No other quarter's cost goes up, and the days recorded as spent are what the blocks cost.
-- Only a lead changes the settings, or gives, changes or removes someone's own allowance.
-- When a proposal closes, everyone but the person who closed it gets their unused days back, and no days come back at any other time. They go to the quarter that paid for them, even if that's over.
-- While a proposal is open, only someone who has blocked it reports a repair, and only the proposer confirms that or sends it back. While its test is off, only a lead does those last two. Nobody judges their own repair, and at any other time no repair is reported or judged.
-- A proposal starts with the full notice period, and a test's name has one open proposal at most. Its test, proposer and notice never change, it closes once, and its history is never rewritten.
-- A proposal is seconded once at most, while it's open, by someone other than its proposer and in their own name. The second is never removed or handed on, and after it only a lead's decision or a confirmed repair closes the proposal.
-- In 24 hours, nobody adds more than 20 edits or 20 reports to one proposal's history. Counting them is only tested.
+### Proved of every change that's saved
+These hold for any kind of change, even one that's added later.
 
-Those rules are also checked as each change is saved, and src/state.tests breaks each on purpose. A server that refused everything would keep them all, so it's also proved that each of these is accepted exactly when it should be, and then has its effect:
-- A maintainer can pledge if they have the days, the proposal is open, and their page shows their own latest block. That saves one block of that many days.
-- Anyone can propose a test that isn't off, has no open proposal, and has none that they withdrew in the last week. Its name also has to pass the check for invisible characters, and they have to be within the daily limit. Those two checks are only tested.
-- Anyone but its proposer can second an open proposal that has no seconder. No date moves, and nobody's days change.
-- If their page is up to date, a lead can switch off an open proposal that's clear, or decline any open one. Its proposer can likewise withdraw it, until it's seconded.
-- Within the daily limit, a repair can be reported by someone who has blocked an open proposal, or by anyone while the test is off. Its judge can confirm it or send it back, if it's still the report that they saw. Confirming it credits its maker.
-- If their page is up to date, a lead can switch a test that's off back on, which credits nobody. Nothing that follows a switch-off changes anybody's days.
-- If their page is up to date, a lead can give, change or remove the own allowance of anyone who can block, so long as what that person has spent this quarter still fits. Nobody else's days change, and no proposal is clear any sooner or later.
+- **Switching off.** Only a lead switches a test off, and only by an open proposal that's clear. The test can't be proposed again until a lead has switched it back on.
+- **Proposals.** A test's name has one open proposal at most, which starts with the full notice period. Its test, proposer and notice never change, and it closes only once.
+- **Blocks.** Only a maintainer blocks, on an open proposal, with their own days from this quarter. A block starts at once, or when its owner's running block ends. It's never removed, shortened or handed on.
+- **Allowances.** A maintainer's blocks never cost more this quarter than their allowance, and no other quarter's cost goes up. Only a lead changes an allowance or the settings.
+- **Unused days.** When a proposal closes, everyone but the person who closed it gets their unused days back, in the quarter that paid for them. No days come back at any other time.
+- **Repairs.** While a proposal is open, only someone who has blocked it reports a repair, and only the proposer judges that. While its test is off, only a lead judges one. Nobody judges their own.
+- **Seconding.** A proposal has one seconder at most, who isn't its proposer and can't take it back. After that, only a lead's decision or a confirmed repair closes it.
+- **History.** A proposal's history is never rewritten. Nobody adds more than 20 edits or 20 reports to it in 24 hours, though counting them is only tested.
 
-Proved of what the server works out:
-- Someone's days left are their own allowance, or else the standard one, less what they've spent.
-- Saving the settings doesn't change how many days someone with their own allowance gets. That it never gives or removes an own allowance, even one that equals the standard, is only tested.
-- A proposal is called free exactly when it's clear. Listing who blocks it, and until when, is only tested.
-- The list for CI is made from exactly the proposals whose tests are off, in order of number. No test is there twice, and none has an open proposal. Writing out their names and serving them is only tested.
-- A block's unused days are the whole days that it has left, and a quarter is the right three months.
+### Proved of what people can do
+A server that refused everything would keep all of those rules. So it's also proved that each of these steps is accepted exactly when it should be, and then has its effect:
 
-One thing is proved of the page: it asks before it confirms a repair. That rests on Stet's experimental model of a page.
+- Someone proposes a test, seconds a proposal, or withdraws their own.
+- A maintainer pledges days.
+- Someone reports a repair, and its judge confirms it or sends it back.
+- A lead switches a test off, declines a proposal, or switches a test back on.
+- A lead gives someone their own allowance, changes it or removes it.
 
-Where the proofs stop:
-- They take each person's role as given. That only a lead can give roles, invite people or disable them is only tested.
-- They're about one proposal, one name and one account at a time. A test can be proposed under another name, even one that looks the same. A new proposal starts without a closed one's blocks, and one person can hold two accounts. NOTES.md lists these as limits.
-- What puts a page out of date is only tested. For closing a proposal or switching a test back on, it's a change in when the proposal becomes clear, or in how many repairs are waiting, and a second isn't one. For an own allowance, it's any change to that allowance.
-- They trust Stet's store, its calendar, its comparison of names and its sign-in, and the server's clock. They say nothing of a call that panics, or that a full server refuses. Neither saves anything.
-- They cover this build's changes, and so take data from a backup or an older release to be sound. A new server's is proved to be. In other data, a release checks at its start that the days spent add up. That a test with an open proposal has no later one, which the list for CI relies on, is only tested on a sample of older data.
+It's proved too that the board calls a proposal free exactly when it's clear, and that someone's days left are their allowance less what they've spent. The list for CI is made from exactly the proposals whose tests are off, with no test twice. Finally, the page asks before it confirms a repair, though that proof rests on Stet's experimental model of a page.
 
-Two rules aren't proved, but are checked on every call:
-- A lead's change can't be saved if it leaves a waiting invitation whose sender is disabled or no longer a lead. That each invitation's sender is recorded, and that a withdrawn link is dead, is only tested.
-- A person's name has no line break, control character or mark of direction when it's chosen, or when it's put on a page or in a mail. That a Hebrew or Arabic name leaves the words around it in order is only tested.
+### Checked on every call, but not proved
+- A lead's change isn't saved if it leaves a waiting invitation whose sender is disabled or no longer a lead.
+- A person's name has no line break, control character or mark of direction when it's chosen, shown or mailed.
 
-The rest is only tested:
-- Who may read what, all that keys do, and that email addresses stay secret.
-- That valid evidence and settings can be saved, and that an own allowance lasts through a change of role or being disabled.
-- The mail, what the history says, races, crashes and lost replies.
-- All that the screens show and do, including that they ask before seconding or switching a test on with a reason, and that Cancel saves nothing.
+### Only tested
+- Signing in, roles, invitations and keys are only tested. So is who may read what, including that email addresses stay secret.
+- So are the mail, the wording of the history, the writing out of /off.txt, and everything else that the screens show and do.
+- So are the check for invisible characters in a test's name, the daily limit on proposals, and which changes put a page out of date.
+- So is that valid evidence and settings can be saved, and that an own allowance lasts through new settings or a change of role.
+- So is what happens in a race, in a crash or when a reply is lost. `stet test` tries a few orders of each race, and `stet test --for 2m src/races.tests` tries thousands.
 
-src/model.tests compares the server with a plain model over random steps, so a change to a rule belongs there too. src/invitations.tests does the same for invitations. The gate tries about a dozen orders of each race, and `stet test --for 2m src/races.tests` tries thousands.
+### Where the proofs stop
+- They take each person's role as given, and are about one spelling of a name and one account at a time. NOTES.md lists the limits that follow from that.
+- They trust the server's clock, and Stet's store, calendar, sign-in and comparison of names. They say nothing of a call that panics or that a full server refuses, and neither of those saves anything.
+- They take data from a backup or an older release to be sound. A release checks at its start that the days spent add up, and samples of older data are tested.
+
+## The code
+The server is in src/, the page is in site/, and what both use is in share/. Start with src/rows.stet for what's saved, src/rules.stet for the rules that every change has to pass, and src/access.stet for who may do what. AGENTS.md says how to make a change.
 
 ## Stet's parts
 The page uses the starter's look, data_table, code_view, dialog, toasts, menus, tooltips, avatar, relative_time and icons. The board isn't a data_table, since it's a timeline in a fixed order, with no columns to sort. It has no tabs, so that all three stages show at once, and there are too few commands to need shortcuts. A person's keys are a short list with no columns, and not a data_table. The question about seconding is a dialog with a form, and not `dialog.confirm`, which would be dismissed when a withdrawal overtook it, without saying why.
