@@ -61,7 +61,7 @@ A server that refused everything would keep all of those rules. So it's also pro
 - A lead switches a test off, declines a proposal, or switches a test back on.
 - A lead gives someone their own allowance, changes it or removes it.
 
-It's proved too that the board calls a proposal free exactly when it's clear, and that someone's days left are their allowance less what they've spent. The list for CI is made from exactly the proposals whose tests are off, with no test twice. Finally, the page asks before it confirms a repair, though that proof rests on Stet's experimental model of a page.
+It's proved too that the board calls a proposal free exactly when it's clear, and that someone's days left are their allowance less what they've spent. The list for CI is made from exactly the proposals whose tests are off, and no test is there twice or has an open proposal. Finally, the page asks before it confirms a repair, though that proof rests on Stet's experimental model of a page.
 
 ### Checked on every call, but not proved
 - A lead's change isn't saved if it leaves a waiting invitation whose sender is disabled or no longer a lead.

@@ -1,6 +1,5 @@
 // Takes random steps on the server and on a plain model, which is written from SPEC.md and NOTES.md
-// and calls none of the server's code. They have to accept the same steps, and show the same
-// things.
+// and calls none of the server's code. They have to accept the same steps and show the same things.
 import calls { Edit, Seen }
 import random { Rng }
 import time

@@ -131,6 +131,11 @@ test "someone whose saved name is now refused can change it" with test_tabs {
   })
 }
 
+test "a name can't be blank, or longer than 100 characters" {
+  expect UserName.of("é".repeat(100)) is not none
+  expect UserName.of(each("", " ").repeat(2)) is none and UserName.of("é".repeat(101)) is none
+}
+
 // ## Every such character, and every screen
 
 // These come from Unicode's tables, and not from the list in share/names.stet.
