@@ -19,16 +19,9 @@ pub data Report { number: Int, owner_id: Text, at: Moment, note: Text, link: Tex
 
 pub Report is fields.Fields
 
-fn report_by(db: State, number: Int, owner_id: Str) -> Report? {
+fn report_by(db: State, number: Int, owner_id: Str, is_off: Bool) -> Report? {
   repair = try db.repairs.get((number, owner_id))
-  Report {
-    number,
-    owner_id,
-    at: repair.at,
-    note: repair.note,
-    link: repair.link,
-    is_off: db.is_off(number),
-  }
+  Report { number, owner_id, at: repair.at, note: repair.note, link: repair.link, is_off }
 }
 
 // What has become of a repair that wasn't sent back.
@@ -41,27 +34,37 @@ pub ListedRepair is fields.Fields
 
 // A proposal's repairs, with the oldest first.
 pub fn listed(db: State, reader: Actor, number: Int) -> List<ListedRepair> {
-  found = db.repairers_of(number).map(owner_id => {
-    report = report_by(db, number, owner_id) else panic("they have reported one")
-    fate = fate_of(db, report)
-    owner = account.name_of(db, owner_id)
-    ListedRepair { owner_id, owner, is_mine: owner_id == reader.id, report, fate }
+  repairers = db.repairers_of(number)
+  if repairers.is_empty() { return [] }
+
+  is_off = db.is_off(number)
+  last_word = if is_off { none } else { last_word_on(db, number) }
+  found = repairers.map(owner_id => ListedRepair {
+    owner_id,
+    owner: account.name_of(db, owner_id),
+    is_mine: owner_id == reader.id,
+    report: report_by(db, number, owner_id, is_off) else panic("they have reported one"),
+    fate: match last_word {
+      none => :waiting
+      some(it) if it.repairer_id == owner_id => :confirmed(account.name_of(db, it.by_id))
+      some(_) => :never_confirmed
+    },
   })
 
   found.sorted_by(it => it.report.at)
 }
 
-fn fate_of(db: State, report: Report) -> Fate {
-  if report.is_off { return :waiting }
-  ending = db.proposals.get(report.number)?.ending else return :waiting
-  (judge_id, repairer_id) = if db.comebacks.get(report.number) is some(comeback) {
-    (comeback.by_id, comeback.repairer_id)
-  } else {
-    (ending.by_id, ending.repairer_id)
+// Who ended the wait for a proposal's repairs, and whose repair they confirmed, if anyone's.
+data LastWord { by_id: Text, repairer_id: Text? }
+
+// For a proposal whose test isn't off. It's none while the proposal is open.
+fn last_word_on(db: State, number: Int) -> LastWord? {
+  if db.comebacks.get(number) is some(comeback) {
+    return LastWord { by_id: comeback.by_id, repairer_id: comeback.repairer_id }
   }
 
-  if repairer_id != report.owner_id { return :never_confirmed }
-  :confirmed(account.name_of(db, judge_id))
+  ending = try db.proposals.get(number)?.ending
+  LastWord { by_id: ending.by_id, repairer_id: ending.repairer_id }
 }
 
 // So no test is switched, and nobody's days change.
@@ -151,7 +154,7 @@ export mutation send_back(edit db: State, edit tx: Tx, seen: Seen<Report>, reaso
 fn check_can_judge(db: State, tx: Tx, seen: Seen<Report>) {
   Report { number, owner_id, .. } = seen.value
   access.check_may_judge(db, tx, number, owner_id)
-  current = report_by(db, number, owner_id)
+  current = report_by(db, number, owner_id, db.is_off(number))
     else fail calls.invalid("That repair isn't waiting for an answer.")
   seen.check_unchanged(current)
 }
