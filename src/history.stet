@@ -25,6 +25,9 @@ pub fn record(
 
 // For a deed that costs nothing, and so could otherwise be repeated without end.
 pub fn check_not_flooding(db: State, tx: Tx, number: Int, deed: Deed) {
+  // The rule against flooding needs this, and its proof doesn't always find it unaided.
+  claim succeeds == (db.times_today(number, tx.user_id, deed, tx.now) < daily_repeats)
+
   if db.times_today(number, tx.user_id, deed, tx.now) >= daily_repeats {
     fail calls.invalid(
       "You've {deeds.describe(db, deed)} {daily_repeats} times in a day. Try again tomorrow."
