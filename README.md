@@ -68,11 +68,13 @@ It's proved too that the board calls a proposal free exactly when it's clear, an
 - A person's name has no line break, control character or mark of direction when it's chosen, shown or mailed.
 
 ### Only tested
-- Signing in, roles, invitations and keys are only tested. So is who may read what, including that email addresses stay secret.
-- So are the mail, the wording of the history, the writing out of /off.txt, and everything else that the screens show and do.
-- So are the check for invisible characters in a test's name, the daily limit on proposals, and which changes put a page out of date.
-- So is that valid evidence and settings can be saved, and that an own allowance lasts through new settings or a change of role.
-- So is what happens in a race, in a crash or when a reply is lost. `stet test` tries a few orders of each race, and `stet test --for 2m src/races.tests` tries thousands.
+Everything else has tests but no proof.
+
+- Tests cover signing in, roles, invitations and keys. They also cover who may read what, including that email addresses stay secret.
+- They cover the mail, the wording of the history, the writing out of /off.txt, and all else that the screens show and do.
+- They cover the check for invisible characters in a test's name, the daily limit on proposals, and which changes put a page out of date.
+- They show that valid evidence and settings can be saved, and that an own allowance lasts through new settings or a change of role.
+- They try races, crashes and lost replies. `stet test` tries a few orders of each race, and `stet test --for 2m src/races.tests` tries thousands.
 
 ### Where the proofs stop
 - They take each person's role as given, and are about one spelling of a name and one account at a time. NOTES.md lists the limits that follow from that.
